@@ -1,0 +1,60 @@
+// The items and recipes of one game, linked in both directions.
+import unicode
+
+pub type ItemId = index of Book.items
+pub type RecipeId = index of Book.recipes
+
+pub type Count = Int where it >= 1
+
+pub data Stack { item: ItemId, count: Count }
+
+// One batch uses up the ingredients and makes the output. The tools survive it.
+pub data Recipe {
+  output: Stack,
+  ingredients: List<Stack> = [],
+  tools: List<ItemId> = [],
+  // Where it's crafted. This is only a label, and is never counted.
+  station: Text? = none,
+}
+
+// Everything that has to be at hand: the ingredients, and then the tools.
+pub fn Recipe.inputs(self) -> List<ItemId> { @ingredients.map(stack => stack.item) + @tools }
+
+pub data Item {
+  name: Text,
+  // The file says to gather it, even if it has recipes.
+  is_marked_raw: Bool = false,
+  made_by: List<RecipeId> = [],
+  used_in: List<RecipeId> = [],
+}
+
+// Items and recipes are in the order of the file.
+pub type Book {
+  pub readonly items: List<Item> = [],
+  pub readonly recipes: List<Recipe> = [],
+  by_key: Map<Text, ItemId> = Map(),
+}
+
+pub fn Book.new() -> Book { Book {} }
+
+pub fn Book.name(self, item: ItemId) -> Str { @items[item].name }
+
+pub fn Book.find(self, name: Str) -> ItemId? { @by_key.get(unicode.name_key(name)) }
+
+// An item keeps the spelling that it was first given.
+pub fn Book.find_or_add(edit self, name: Str) -> ItemId {
+  if @find(name) is some(known) { return known }
+  @items.push(Item { name })
+  item = ItemId.at(@items, @items.size - 1)
+  @by_key[unicode.name_key(name)] = item
+  item
+}
+
+pub fn Book.mark_raw(edit self, item: ItemId) { @items[item].is_marked_raw = true }
+
+pub fn Book.add_recipe(edit self, recipe: Recipe) {
+  @recipes.push(recipe)
+  id = RecipeId.at(@recipes, @recipes.size - 1)
+  @items[recipe.output.item].made_by.push(id)
+  for input in Set.of(recipe.inputs()) { @items[input].used_in.push(id) }
+}

@@ -1,0 +1,126 @@
+// Reads a file of recipes, which has lines like these:
+//
+//     4 Torch = Coal + Stick                           # a comment
+//     Iron Plate = 2 Iron Ingot + [Hammer] @ Anvil
+//     raw: Diamond
+import unicode
+import ./book { Book, Count, ItemId, Recipe, Stack }
+
+pub table Problem | message: LogLine {
+  not_a_recipe    | "expected a recipe with one =, such as: 4 Plank = Log"
+  several_outputs | "a recipe makes only one kind of item"
+  bad_count       | "a count is written in digits, from 1 to 9223372036854775807"
+  needless_count  | "a tool or a raw: item takes no count"
+  missing_name    | "a name is missing"
+  stray_symbol    | "a name with any of = + @ [ ] # goes in double quotes, and can't contain one"
+  unsafe_name     | "a name has a control character in it"
+  unclosed_quote  | "a double quote isn't closed"
+}
+
+pub data BadLine { number: Int, problem: Problem }
+
+const symbols = ascii_set("=+@[]#\"")
+
+pub fn parse(text: Str) -> Book {
+  var book = Book.new()
+  for index, line in text.trim_prefix("\u{feff}").lines() {
+    add_line(edit book, line) catch problem { fail BadLine { number: index + 1, problem } }
+  }
+
+  book
+}
+
+fn add_line(edit book: Book, line: Str) {
+  content = unicode.trim(split_outside_quotes(line, '#')[0])
+  if content.is_empty() { return }
+  if content.count("\"") % 2 == 1 { fail Problem.unclosed_quote }
+
+  if split_outside_quotes(content, '=') is [made, needed] {
+    recipe = parse_recipe(edit book, made, needed)
+    book.add_recipe(recipe)
+  } else {
+    name = content.strip_prefix("raw:") else fail Problem.not_a_recipe
+    item = parse_uncounted(edit book, name)
+    book.mark_raw(item)
+  }
+}
+
+fn parse_recipe(edit book: Book, made: Str, needed: Str) -> Recipe {
+  if split_outside_quotes(made, '+').size > 1 { fail Problem.several_outputs }
+  var recipe = Recipe { output: parse_stack(edit book, made) }
+  parts = split_outside_quotes(needed, '@')
+  if parts.size > 2 { fail Problem.stray_symbol }
+  if parts is [_, station] { recipe.station = parse_name(station) }
+
+  for input in split_outside_quotes(parts[0], '+') {
+    if enclosed(input, "[", "]") is some(tool) {
+      recipe.tools.push_unique(parse_uncounted(edit book, tool))
+    } else {
+      add_ingredient(edit recipe, parse_stack(edit book, input))
+    }
+  }
+
+  recipe
+}
+
+// An ingredient may be listed once for each slot of a crafting grid, so repeats are added up.
+fn add_ingredient(edit recipe: Recipe, stack: Stack) {
+  if edit recipe.ingredients.first_where(listed => listed.item == stack.item) is some(earlier) {
+    earlier.count = earlier.count.checked_add(stack.count) else fail Problem.bad_count
+  } else {
+    recipe.ingredients.push(stack)
+  }
+}
+
+fn parse_stack(edit book: Book, text: Str) -> Stack {
+  (count, name) = split_count(text)
+  Stack { item: book.find_or_add(parse_name(name)), count: count else 1 }
+}
+
+fn parse_uncounted(edit book: Book, text: Str) -> ItemId {
+  (none, name) = split_count(text) else fail Problem.needless_count
+  book.find_or_add(parse_name(name))
+}
+
+// A first word such as 1.5, -2 or 1,000 is a mistaken count, but one such as 64k begins a name.
+fn split_count(text: Str) -> (Count?, Str) {
+  (word, rest) = unicode.split_prefix_where(unicode.trim(text), char => not char.is_space())
+  chars = word.char_list()
+  if chars.any(unicode.is_letter) or not chars.any(unicode.is_digit) or word.starts_with("\"") {
+    return (none, text)
+  }
+
+  count = parse_count(word) else fail Problem.bad_count
+  (count, rest)
+}
+
+pub fn parse_count(digits: Str) -> Count? { Count.of(try digits.parse_digits(10)) }
+
+fn parse_name(text: Str) -> Text {
+  quoted = enclosed(text, "\"", "\"")
+  has_stray = if quoted is some(inner) { inner.has('"') } else { text.find_in(symbols) is not none }
+  if has_stray { fail Problem.stray_symbol }
+
+  name = unicode.words(quoted else text).join(" ")
+  if name.is_empty() { fail Problem.missing_name }
+  if name.char_list().any(char => char.is_unsafe_to_print()) { fail Problem.unsafe_name }
+  name
+}
+
+fn enclosed(text: Str, opening: Str, closing: Str) -> Str? {
+  (try unicode.trim(text).strip_prefix(opening)).strip_suffix(closing)
+}
+
+fn split_outside_quotes(text: Str, separator: u8) -> List<Str> {
+  var parts = List<Str>(), start = 0, is_quoted = false
+  for at, byte in text.bytes {
+    if byte == '"' { is_quoted = not is_quoted }
+    if byte == separator and not is_quoted {
+      parts.push(text[start..at])
+      start = at + 1
+    }
+  }
+
+  parts.push(text[start..])
+  parts
+}
