@@ -17,8 +17,16 @@ pub data Recipe {
   station: Text? = none,
 }
 
+pub spec fn Recipe.needs(self, item: ItemId) -> Bool {
+  @tools.has(item) or any stack in @ingredients { stack.item == item }
+}
+
 // Everything that has to be at hand: the ingredients, and then the tools.
-pub fn Recipe.inputs(self) -> List<ItemId> { @ingredients.map(stack => stack.item) + @tools }
+pub fn Recipe.inputs(self) -> List<ItemId> {
+  claim every item: ItemId { result.has(item) == @needs(item) }
+
+  @ingredients.map(stack => stack.item) + @tools
+}
 
 pub data Item {
   name: Text,
