@@ -1,0 +1,48 @@
+import ./helpers
+import ./recipe_file
+
+// Returns the numbers of the recipes that are chosen, counting from 1.
+fn chosen(text: Str) -> List<Int> {
+  parsed = recipe_file.parse(text)
+  starting = starting_choices(parsed).recipes.values()
+  List
+    .filled_by(parsed.recipes.size, at => at + 1)
+    .filter(number => starting.has(parsed.recipes[number - 1]))
+}
+
+test "an item starts with its first recipe, even if another is shorter" {
+  expect chosen("Gear = Plate\nGear = Wood\nPlate = Ingot\nIngot = Ore") == [1, 3, 4]
+}
+
+test "unpacking a block gives way to a recipe that reaches raw materials" {
+  expect chosen("9 Ingot = Block\nBlock = 9 Ingot\nIngot = Ore") == [2, 3]
+}
+
+test "a machine isn't used to make its own parts" {
+  expect chosen("2 Ingot = Ore + [Mill]\nIngot = Ore\nMill = 8 Ingot") == [2, 3]
+}
+
+test "in a loop with no way in, the smallest unit is gathered" {
+  expect chosen("Block = 9 Gem\n9 Gem = Block") == [1]
+  expect chosen("16 Drill = Gem\n9 Gem = Block\nBlock = 9 Gem") == [1, 3]
+}
+
+test "a loop that can be entered from another loop isn't broken" {
+  expect chosen("16 Bit = Bar\nBar = 16 Bit\nBar = Gem\n9 Gem = Block\nBlock = 9 Gem") == [1, 3, 5]
+}
+
+test "an item that's marked as raw is gathered" {
+  expect chosen("Block = 9 Gem\n9 Gem = Block\nraw: Block") == [2]
+  expect chosen("Sand = Stone\nraw: Sand").is_empty()
+}
+
+test "a recipe is only passed over if it would make a loop" (lines: List<helpers.Line>) {
+  generated = helpers.book_of(lines)
+  var starting = starting_choices(generated)
+  for id: ItemId, item in generated.items {
+    for recipe in item.made_by {
+      if starting.recipes.get(id) == generated.recipes[recipe] { break }
+      expect starting.choose(generated.recipes[recipe]) fails choices.Loop { .. }
+    }
+  }
+}
