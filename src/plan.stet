@@ -1,0 +1,182 @@
+// The counting: what to gather, how many batches to craft, and what's left over.
+//
+// A plan is built backward. It starts as "gather the goal", and each recipe that's put at its
+// start trades one gathered item for that recipe's inputs. It's a true plan at every stage.
+part proofs/plan
+
+import ./book { ItemId, Recipe, Stack }
+
+pub type Amount = Int where it >= 0
+
+pub data Step { recipe: Recipe, batches: Amount, made: Amount }
+
+// The total for this item doesn't fit in an Int.
+pub data TooMany { item: ItemId }
+
+pub type Plan {
+  pub readonly goal: Stack,
+  pub readonly raw: Tally,
+  // This includes the tools.
+  pub readonly leftovers: Tally = Tally {},
+  last_step_first: List<Step> = [],
+}
+  // With the raw materials, no step runs short, and exactly the leftovers remain beside the goal.
+  // With fewer of any of them, the steps can't be finished.
+  claim every item: ItemId {
+    takes_exactly(@last_step_first, @goal, item, @raw.count(item), @leftovers.count(item))
+  }
+
+  claim every step in @last_step_first { step.made == step.batches * step.recipe.output.count }
+
+  // One batch fewer wouldn't make enough for the steps that follow.
+  claim every at, step in @last_step_first {
+    output = step.recipe.output
+    step.batches == 0
+      or left_after(@last_step_first[..at], @goal, output.item, step.made - output.count) is none
+  }
+
+  // Of an item that's only a tool, one is gathered, or a step makes one batch.
+  claim every item: ItemId {
+    if item != @goal.item and every step in @last_step_first { used_up(step, item) == 0 } {
+      @raw.count(item) <= 1
+        and every step in @last_step_first { step.recipe.output.item != item or step.batches <= 1 }
+    }
+  }
+
+spec fn takes_exactly(
+  last_step_first: [Step],
+  goal: Stack,
+  item: ItemId,
+  raw: Int,
+  leftover: Int,
+) -> Bool {
+  left_after(last_step_first, goal, item, raw) is some(left)
+    and left == leftover
+    and every fewer in 0..raw { left_after(last_step_first, goal, item, fewer) is none }
+}
+
+// Plays the steps for one item, starting with `held` of it, and hands over the goal. Returns how
+// many remain, or none if they ran short.
+spec fn left_after(last_step_first: [Step], goal: Stack, item: ItemId, held: Int) -> Int? {
+  step = last_step_first.last() else {
+    wanted = if item == goal.item { goal.count } else { 0 }
+    return if held < wanted { none } else { held - wanted }
+  }
+
+  kept = held - used_up(step, item)
+  if kept < 0 or (kept == 0 and step.recipe.tools.has(item)) { return none }
+  made = if step.recipe.output.item == item { step.made } else { 0 }
+  left_after(last_step_first[..last_step_first.size - 1], goal, item, kept + made)
+}
+
+spec fn used_up(step: Step, item: ItemId) -> Int {
+  claim result >= 0
+
+  step.batches * count_in(step.recipe.ingredients, item)
+}
+
+spec fn count_in(stacks: [Stack], item: ItemId) -> Int {
+  claim result >= 0
+
+  stacks.sum(stack => if stack.item == item { Int(stack.count) } else { 0 })
+}
+
+// `order` has to make each item once, before any recipe that needs it.
+pub fn Plan.new(goal: Stack, order: [Recipe]) -> Plan {
+  claim if succeeds { result.goal == goal }
+
+  var raw = Tally {}
+  raw.add(goal.item, goal.count)
+  var plan = Plan { goal, raw }
+  for recipe in reverse order { plan = plan.starting_with(recipe) }
+  plan
+}
+
+// The crafting order.
+pub fn Plan.steps(self) -> List<Step> { @last_step_first.reversed() }
+
+// The batches cover all later uses together, so what one use leaves over goes to the next.
+fn Plan.starting_with(take self, recipe: Recipe) -> Plan {
+  claim if succeeds { result.goal == (old self).goal }
+
+  goal = @goal
+  var raw = take @raw, leftovers = take @leftovers, last_step_first = take @last_step_first
+
+  output = recipe.output
+  needed = raw.remove(output.item)
+  batches = needed.ceil_div(output.count)
+  made = times(output, batches)
+  leftovers.add(output.item, made - needed)
+
+  add_tools(edit raw, edit leftovers, recipe.tools)
+  add_ingredients(edit raw, recipe.ingredients, batches)
+  step = Step { recipe, batches, made }
+  proof step_is_exact(old self, step, raw, leftovers)
+  last_step_first.push(step)
+  Plan { goal, raw, leftovers, last_step_first }
+}
+
+// A tool that a later step needs anyway, as a tool or as an ingredient, serves for this one too.
+fn add_tools(edit raw: Tally, edit leftovers: Tally, tools: [ItemId]) {
+  claim if succeeds {
+    has_added_tools(old raw, old leftovers, raw, leftovers, tools)
+  }
+
+  for at, tool in tools {
+    invariant has_added_tools(old raw, old leftovers, raw, leftovers, tools[..at])
+
+    if raw.count(tool) == 0 {
+      raw.add(tool, 1)
+      leftovers.add(tool, 1)
+    }
+  }
+}
+
+spec fn has_added_tools(
+  old_raw: Tally,
+  old_leftovers: Tally,
+  raw: Tally,
+  leftovers: Tally,
+  tools: [ItemId],
+) -> Bool {
+  every item: ItemId {
+    added = if tools.has(item) and old_raw.count(item) == 0 { 1 } else { 0 }
+    raw.count(item) == old_raw.count(item) + added
+      and leftovers.count(item) == old_leftovers.count(item) + added
+  }
+}
+
+fn add_ingredients(edit raw: Tally, ingredients: [Stack], batches: Amount) {
+  claim if succeeds {
+    every item: ItemId {
+      raw.count(item) == (old raw).count(item) + batches * count_in(ingredients, item)
+    }
+  }
+
+  for at, stack in ingredients {
+    invariant every item: ItemId {
+      raw.count(item) == (old raw).count(item) + batches * count_in(ingredients[..at], item)
+    }
+
+    raw.add(stack.item, times(stack, batches))
+  }
+}
+
+fn times(stack: Stack, batches: Amount) -> Amount {
+  stack.count.checked_mul(batches) else fail TooMany { item: stack.item }
+}
+
+// How many there are of each item.
+pub type Tally { counts: Map<ItemId, book.Count> = Map() }
+
+pub fn Tally.count(self, item: ItemId) -> Amount { @counts.get(item) else 0 }
+
+pub fn Tally.items(self) -> List<ItemId> { @counts.keys() }
+
+fn Tally.add(edit self, item: ItemId, amount: Amount) {
+  if amount > 0 {
+    @counts[item] = @count(item).checked_add(amount) else fail TooMany { item }
+  }
+}
+
+fn Tally.remove(edit self, item: ItemId) -> Amount { @counts.swap_remove(item) else 0 }

@@ -1,0 +1,87 @@
+import ./defaults
+import ./helpers
+import ./order { crafting_order }
+import ./recipe_file
+
+// Plans the file's first item, and returns "raw materials | batches in order | leftovers".
+fn planned(text: Str, count: book.Count = 1) -> Text {
+  parsed = recipe_file.parse(text)
+  item = parsed.recipes[0].output.item
+  plan = Plan.new(Stack { item, count }, crafting_order(defaults.starting_choices(parsed), item))
+  steps = plan.steps().map(step => "{parsed.name(step.recipe.output.item)} x{step.batches}")
+  "{listed(parsed, plan.raw)} | {steps.join(", ")} | {listed(parsed, plan.leftovers)}"
+}
+
+fn listed(parsed: book.Book, tally: Tally) -> Text {
+  tally.items().sorted().map(item => "{tally.count(item)} {parsed.name(item)}").join(", ")
+}
+
+test "recipes run in whole batches" {
+  expect planned("4 Plank = Log", 4) == "1 Log | Plank x1 | "
+  expect planned("4 Plank = Log", 5) == "2 Log | Plank x2 | 3 Plank"
+}
+
+test "one branch uses what another leaves over" {
+  expect planned("Shovel = Plank + 2 Stick\n4 Stick = 2 Plank\n4 Plank = Log")
+    == "1 Log | Plank x1, Stick x1, Shovel x1 | 1 Plank, 2 Stick"
+}
+
+test "a tool is needed once, for every batch and every recipe" {
+  recipes = "Gear = 4 Plate + [Hammer]\nPlate = Iron + [Hammer]"
+  expect planned(recipes, 2) == "1 Hammer, 8 Iron | Plate x8, Gear x2 | 1 Hammer"
+  expect planned(recipes + "\nHammer = 5 Iron", 2)
+    == "13 Iron | Hammer x1, Plate x8, Gear x2 | 1 Hammer"
+}
+
+test "a tool can be used up once its work is done" {
+  expect planned("Kiln = Oven + 5 Brick\nBrick = Clay + [Oven]\nOven = 8 Stone")
+    == "5 Clay, 8 Stone | Oven x1, Brick x5, Kiln x1 | "
+}
+
+test "a tool that's used up while it's still needed is replaced" {
+  expect planned("Pie = Kiln + [Oven]\nKiln = Oven") == "2 Oven | Kiln x1, Pie x1 | 1 Oven"
+  expect planned("Scrap = Hammer + [Hammer]", 3) == "4 Hammer | Scrap x3 | 1 Hammer"
+}
+
+test "a total that's too large is refused" {
+  most = Int.max_value()
+  expect planned("A = B", most) == "{most} B | A x{most} | "
+  expect planned(
+    each("A = 2 B", "2 A = B", "A = B + C\nC = B", "A = B + [B]"),
+    most,
+  ) fails TooMany { .. }
+}
+
+// A player, who gathers the bill and follows the steps.
+test "following a plan works, and wastes nothing" (lines: List<helpers.Line>, count: helpers.Few) {
+  generated = helpers.book_of(lines)
+  chosen = defaults.starting_choices(generated)
+  for item: ItemId, _ in generated.items {
+    plan = Plan.new(Stack { item, count }, crafting_order(chosen, item))
+    var chest = Map.of(plan.raw.items(), raw => (raw, Int(plan.raw.count(raw))))
+    expect not chest.any((raw, _) => chosen.recipes.has(raw))
+
+    // The fewest of each item that could have been spared, at any moment since it was obtained.
+    var spare = copy chest
+    for step in plan.steps() {
+      output = step.recipe.output
+      expect chosen.recipes.get(output.item) == step.recipe and not chest.has(output.item)
+      for stack in step.recipe.ingredients {
+        chest[stack.item] -= stack.count * step.batches
+        spare[stack.item] = min(spare[stack.item], chest[stack.item])
+      }
+
+      for tool in step.recipe.tools { spare[tool] = min(spare[tool], chest[tool] - 1) }
+      chest[output.item] = output.count * step.batches
+      spare[output.item] = chest[output.item]
+    }
+
+    chest[item] -= count
+    spare[item] -= count
+    expect plan.leftovers.items().all(left => chest.has(left))
+    for held, amount in chest {
+      expect amount == plan.leftovers.count(held)
+      expect 0 <= spare[held] < (chosen.recipes.get(held)?.output.count else 1)
+    }
+  }
+}
