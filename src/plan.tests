@@ -38,6 +38,23 @@ test "a tool can be used up once its work is done" {
     == "5 Clay, 8 Stone | Oven x1, Brick x5, Kiln x1 | "
 }
 
+test "a tool does its work before it's used up, whichever is listed first" {
+  parts = each("Kiln + Brick", "Brick + Kiln")
+  expect planned("Plant = {parts}\nKiln = Oven\nBrick = Clay + [Oven]")
+    == "1 Oven, 1 Clay | Brick x1, Kiln x1, Plant x1 | "
+}
+
+test "of two steps that use up a tool, the one that can wait does" {
+  parts = each("Kiln + Cart + Pie", "Cart + Kiln + Pie", "Pie + Kiln + Cart")
+  expect planned("Feast = {parts}\nCart = Oven\n2 Kiln = Oven\nPie = Kiln + [Oven]")
+    == "2 Oven | Kiln x1, Pie x1, Cart x1, Feast x1 | "
+}
+
+test "when two tools each use the other up, only one is replaced" {
+  expect planned("Set = Pin + Rod\nPin = Saw + [File]\nRod = File + [Saw]")
+    == "2 Saw, 1 File | Pin x1, Rod x1, Set x1 | 1 Saw"
+}
+
 test "a tool that's used up while it's still needed is replaced" {
   expect planned("Pie = Kiln + [Oven]\nKiln = Oven") == "2 Oven | Kiln x1, Pie x1 | 1 Oven"
   expect planned("Scrap = Hammer + [Hammer]", 3) == "4 Hammer | Scrap x3 | 1 Hammer"
