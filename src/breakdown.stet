@@ -1,0 +1,62 @@
+// A plan in the forms that people read: a bill, and a nested list of what goes into what.
+import unicode
+import ./book { Book, ItemId, Stack }
+import ./choices { Choices }
+import ./order
+import ./plan { Plan, Step, Tally }
+
+pub data Entry { item: ItemId, count: Int, is_tool: Bool = false }
+
+// The lists of entries are sorted by name.
+pub data Breakdown { goal: Stack, raw: List<Entry>, steps: List<Step>, leftovers: List<Entry> }
+
+pub fn Breakdown.new(book: Book, choices: Choices, goal: Stack) -> Breakdown {
+  counted = Plan.new(goal, order.crafting_order(choices, goal.item))
+  steps = counted.steps()
+  tools = Set.of(steps.flat_map(step => step.recipe.tools))
+  ingredients = Set.of(steps.flat_map(step => step.recipe.ingredients.map(stack => stack.item)))
+  Breakdown {
+    goal,
+    raw: entries(book, counted.raw, tools.difference(ingredients)),
+    steps,
+    leftovers: entries(book, counted.leftovers, tools),
+  }
+}
+
+fn entries(book: Book, tally: Tally, tools: Set<ItemId>) -> List<Entry> {
+  named = tally.items().map(item => (unicode.name_key(book.name(item)), item)).sorted()
+  named.map(((_, item)) => Entry { item, count: tally.count(item), is_tool: tools.has(item) })
+}
+
+// Where the items in a row of the outline come from. `crafted` holds a position in `steps`.
+pub type Source = gathered | crafted(Size) | shown_above
+
+// The entry's count is what all the batches of the row's parent take.
+pub data Row { depth: Size, entry: Entry, source: Source }
+
+// An item's inputs are listed only where it first appears, for all its batches. A batch may serve
+// several branches, so to list it under each would count its materials more than once.
+pub fn Breakdown.outline(self) -> List<Row> {
+  var sources = Map<ItemId, Source>(), rows = List<Row>()
+  for at, step in @steps { sources[step.recipe.output.item] = :crafted(at) }
+
+  var pending: List<(Size, Entry)> = [(0, Entry { item: @goal.item, count: @goal.count })]
+  while pending.pop() is some((depth, entry)) {
+    source = sources.get(entry.item) else :gathered
+    rows.push(Row { depth, entry, source })
+    if source is :crafted(at) {
+      sources[entry.item] = :shown_above
+      for input in reverse inputs_of(@steps[at]) { pending.push((depth + 1, input)) }
+    }
+  }
+
+  rows
+}
+
+// What all of a step's batches take together.
+pub fn inputs_of(step: Step) -> List<Entry> {
+  step.recipe.ingredients.map(stack => Entry {
+    item: stack.item,
+    count: stack.count * step.batches,
+  }) + step.recipe.tools.map(item => Entry { item, count: 1, is_tool: true })
+}
