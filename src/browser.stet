@@ -1,0 +1,98 @@
+// An editor's session: the item that they're looking at, their choices, and the item that's being
+// totaled. It knows nothing about the screen.
+import ./book { Book, Count, ItemId, RecipeId, Stack }
+import ./breakdown { Breakdown, Entry }
+import ./choices { Choices }
+import ./defaults
+
+// An item, and the selected row in each of its two lists.
+pub data Visit { item: ItemId, made_by_row: Size = 0, used_in_row: Size = 0 }
+
+pub type Totals = counted(Frozen<Breakdown>) | too_many(ItemId)
+
+// The large parts are frozen, since the whole state is copied for each key.
+pub type Browser {
+  pub readonly book: Frozen<Book>,
+  pub here: Visit,
+  pub readonly trail: List<Visit> = [],
+  pub readonly goal: Stack,
+  pub readonly totals: Totals,
+  // The goal's raw materials before the last pick, for showing what that changed.
+  pub readonly earlier_raw: Frozen<List<Entry>>? = none,
+  choices: Frozen<Choices>,
+}
+
+pub fn Browser.new(take book: Book) -> Browser {
+  require book.items.size > 0
+
+  goal = Stack { item: ItemId.at(book.items, 0), count: 1 }
+  choices = defaults.starting_choices(book)
+  totals = totals_for(book, choices, goal)
+  Browser {
+    book: Frozen.of(book),
+    here: Visit { item: goal.item },
+    goal,
+    totals,
+    choices: Frozen.of(choices),
+  }
+}
+
+fn totals_for(book: Book, choices: Choices, goal: Stack) -> Totals {
+  counted = Breakdown.new(book, choices, goal) catch overflow { return :too_many(overflow.item) }
+  :counted(Frozen.of(counted))
+}
+
+// The goal stays as it is, so that a pick far down the chain shows in its bill.
+pub fn Browser.step_to(edit self, item: ItemId) {
+  if item != @here.item { @trail.push(replace(edit @here, Visit { item })) }
+}
+
+pub fn Browser.step_back(edit self) {
+  if @trail.pop() is some(earlier) { @here = earlier }
+}
+
+pub fn Browser.start_over_at(edit self, item: ItemId) {
+  @trail.clear()
+  @here = Visit { item }
+  @total_this_item()
+}
+
+pub fn Browser.total_this_item(edit self) {
+  if @here.item != @goal.item { @set_goal(Stack { item: @here.item, count: 1 }) }
+}
+
+pub fn Browser.set_amount(edit self, count: Count) { @set_goal(Stack { item: @goal.item, count }) }
+
+fn Browser.set_goal(edit self, goal: Stack) {
+  @goal = goal
+  @earlier_raw = none
+  @recount()
+}
+
+pub fn Browser.is_picked(self, id: RecipeId) -> Bool {
+  recipe = @book.recipes[id]
+  @choices.recipes.get(recipe.output.item) == recipe
+}
+
+pub fn Browser.is_gathered(self, item: ItemId) -> Bool { not @choices.recipes.has(item) }
+
+// Fails with the loop, and changes nothing, if the recipe's output would depend on itself.
+pub fn Browser.pick(edit self, recipe: RecipeId) {
+  var choices = @choices.value
+  choices.choose(@book.recipes[recipe])
+  @set_choices(choices)
+}
+
+pub fn Browser.gather(edit self, item: ItemId) {
+  var choices = @choices.value
+  choices.gather(item)
+  @set_choices(choices)
+}
+
+fn Browser.set_choices(edit self, take choices: Choices) {
+  @choices = Frozen.of(choices)
+  @earlier_raw = if @totals is :counted(earlier) { Frozen.of(earlier.raw) } else { none }
+  @recount()
+}
+
+fn Browser.recount(edit self) { @totals = totals_for(@book.value, @choices.value, @goal) }
