@@ -4,4 +4,4 @@ import ./choices { Loop }
 
 pub data App { browser: Browser, mode: Mode = :browsing }
 
-pub type Mode = browsing | refusing(Loop)
+pub type Mode = browsing | refusing(Loop) | typing_amount(Text)

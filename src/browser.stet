@@ -5,8 +5,8 @@ import ./breakdown { Breakdown, Entry }
 import ./choices { Choices }
 import ./defaults
 
-// An item, and the selected row in each of its two lists.
-pub data Visit { item: ItemId, made_by_row: Size = 0, used_in_row: Size = 0 }
+// An item, and the selected row in each list beside it.
+pub data Visit { item: ItemId, made_by_row: Size = 0, used_in_row: Size = 0, bill_row: Size = 0 }
 
 pub type Totals = counted(Frozen<Breakdown>) | too_many(ItemId)
 

@@ -1,16 +1,19 @@
 // What the screen shows, and what each key does.
-part view/item
+part view/bill, view/item
 
 import unicode
 import extra/term_ui as ui
 import extra/tui { Run, Style }
 import ./app { App }
-import ./book { ItemId, RecipeId, Stack }
+import ./book { Count, ItemId, RecipeId, Stack }
+import ./breakdown { Breakdown, Entry }
 import ./browser { Browser }
 import ./choices { Loop }
+import ./recipe_file
 
 const muted = Style { dim: true }
 const strong = Style { bold: true }
+const alarm = Style { color: :red, bold: true }
 const tool_style = Style { color: :yellow }
 
 pub fn show(edit app: App) {
@@ -19,6 +22,10 @@ pub fn show(edit app: App) {
     :refusing(refused) => {
       item_screen(edit app)
       loop_dialog(edit app, refused)
+    }
+    :typing_amount(typed) => {
+      item_screen(edit app)
+      amount_dialog(edit app, typed)
     }
   }
 }

@@ -49,6 +49,43 @@ test "a pick that makes a loop is refused, with the loop" {
   expect ui.highlighted_text(frame_after("{keys}{escape}")).contains("○ Make 1")
 }
 
+// The text in the bill's panel, with its spacing removed.
+fn bill_after(keys: Str) -> Text {
+  lines = screen_after(keys)
+    .lines()[2..22]
+    .map(line => line.char_list()[41..79].map(char => "{char}").join(""))
+  unicode.words(lines.join(" ")).join(" ")
+}
+
+test "the bill shows what a pick further down has changed" {
+  expect bill_after("") == "Raw materials 2 Log Left over 3 Plank 2 Stick"
+  sawn = "{down}\r{down}{down}\r"
+  expect bill_after(sawn)
+    == "Raw materials 1 Log -1 2 Ore +2 Left over 1 Plank 1 Saw (tool) 2 Stick"
+  expect bill_after("{sawn}{down.repeat(3)}\r")
+    == "Raw materials 5 Plank +5 0 Log -1 0 Ore -2 Left over 2 Stick"
+}
+
+test "an item on the bill can be opened, and t totals it" {
+  keys = "\t\t{down.repeat(3)}\r"
+  expect ui.highlighted_text(frame_after(keys)).contains("Make 4")
+  expect screen_after(keys).contains("Bill for 1 Pickaxe")
+  expect bill_after("{keys}t") == "Raw materials 1 Log Left over 3 Plank"
+}
+
+test "the amount is stepped or typed, and is never below 1" {
+  expect screen_after("--+++-").contains("Bill for 3 Pickaxe")
+  expect bill_after("n1000\r") == "Raw materials 1,000 Log"
+  keys = "n{each("0", "q", "-1", "9223372036854775808")}\r"
+  expect screen_after(keys).contains("Type a whole number")
+  expect screen_after("{keys}{escape}") == screen_after("")
+}
+
+test "a total that's too large says so" {
+  expect bill_after("n{Int.max_value()}\r+")
+    .starts_with("That takes more Plank than can be counted.")
+}
+
 type Side = Int where 1 <= it <= 100
 
 test "no keys make it panic, on a screen of any size" (picks: List<u8>, columns: Side, rows: Side) {

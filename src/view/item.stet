@@ -3,10 +3,17 @@ part of view
 
 fn item_screen(edit app: App) {
   trail_line(app.browser)
-  made_by_panel(edit app)
-  used_in_panel(edit app.browser)
+  ui.row(() => {
+    ui.column(width: :fill, () => {
+      made_by_panel(edit app)
+      used_in_panel(edit app.browser)
+    })
+
+    bill_panel(edit app.browser)
+  })
 
   if ui.is_pressed(:left, help: "back") or ui.is_pressed(:backspace) { app.browser.step_back() }
+  goal_keys(edit app)
   if ui.is_pressed(:char('q'), help: "quit") { ui.quit() }
   ui.key_help()
 }
@@ -137,7 +144,7 @@ fn used_in_runs(browser: Browser, id: RecipeId) -> List<Run> {
 fn loop_dialog(edit app: App, refused: Loop) {
   names = refused.items.map(item => "{app.browser.book.name(item)}")
   ui.dialog("loop", "That recipe is refused", () => {
-    ui.text("{names[0]} would depend on itself:\n", style: Style { color: :red, bold: true })
+    ui.text("{names[0]} would depend on itself:\n", style: alarm)
     for at, name in names {
       ui.text(if at == 0 { name } else { "  needs {name}" })
     }
