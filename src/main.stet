@@ -8,7 +8,6 @@ import terminal
 import extra/term_ui as ui
 import ./app { App }
 import ./book { Book }
-import ./browser { Browser }
 import ./recipe_file
 import ./view
 
@@ -50,7 +49,7 @@ fn run(path: Path) -> ui.Ending {
   loaded = load(path)
   if loaded.recipes.is_empty() { fail Failure { message: "that file has no recipes" } }
 
-  var app = App { browser: Browser.new(loaded) }
+  var app = App.new(loaded)
   run_on_screen(edit app) catch e { fail Failure { message: "can't use the terminal: {e}" } }
 }
 

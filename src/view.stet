@@ -1,5 +1,5 @@
 // What the screen shows, and what each key does.
-part view/bill, view/item
+part view/bill, view/find, view/item
 
 import unicode
 import extra/term_ui as ui
@@ -10,6 +10,7 @@ import ./breakdown { Breakdown, Entry }
 import ./browser { Browser }
 import ./choices { Loop }
 import ./recipe_file
+import ./search { Search }
 
 const muted = Style { dim: true }
 const strong = Style { bold: true }
@@ -19,6 +20,7 @@ const tool_style = Style { color: :yellow }
 pub fn show(edit app: App) {
   match copy app.mode {
     :browsing => item_screen(edit app)
+    :finding(search) => find_screen(edit app, search)
     :refusing(refused) => {
       item_screen(edit app)
       loop_dialog(edit app, refused)

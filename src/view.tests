@@ -86,6 +86,22 @@ test "a total that's too large says so" {
     .starts_with("That takes more Plank than can be counted.")
 }
 
+test "an item that's found is opened and totaled" {
+  screen = screen_after("/s{down}\r")
+  expect screen.contains("What makes Stick") and screen.contains("Bill for 1 Stick")
+  expect ui.highlighted_text(frame_after("\t/s{down}a\r")).contains("Make 1")
+}
+
+test "Tab opens an item that's found, and keeps the bill" {
+  screen = screen_after("+/saw\t")
+  expect screen.contains("What makes Saw") and screen.contains("Bill for 2 Pickaxe")
+}
+
+test "a search that finds nothing stays open" {
+  expect screen_after("/q\r\t").contains("0 of 7 items")
+  expect screen_after("/q{escape}") == screen_after("")
+}
+
 type Side = Int where 1 <= it <= 100
 
 test "no keys make it panic, on a screen of any size" (picks: List<u8>, columns: Side, rows: Side) {

@@ -30,6 +30,8 @@ fn main() {
   :started(child) = exec.start("{program} recipes.txt", options) else panic("it didn't start")
   terminal = Exec.stream(child, :input) else panic("it has no terminal")
   var screen = tui.Pane.new(80, 24, 0)
+  wait_for(terminal, edit screen, "Find an item")
+  terminal.add("pl\r".bytes)
   wait_for(terminal, edit screen, "What makes Plank")
   terminal.add("\x1b[B\r".bytes)
   wait_for(terminal, edit screen, "What makes Log")

@@ -13,6 +13,10 @@ fn item_screen(edit app: App) {
   })
 
   if ui.is_pressed(:left, help: "back") or ui.is_pressed(:backspace) { app.browser.step_back() }
+  if ui.is_pressed(:char('/'), help: "find") {
+    app.mode = :finding(Search.new(app.browser.book.value))
+  }
+
   goal_keys(edit app)
   if ui.is_pressed(:char('q'), help: "quit") { ui.quit() }
   ui.key_help()

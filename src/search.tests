@@ -1,0 +1,20 @@
+import ./recipe_file
+
+fn found(query: Str) -> Text {
+  parsed = recipe_file.parse("Iron Gear = Iron + Cast Iron + Épée")
+  var search = Search.new(parsed)
+  search.set_query(query)
+  search.matches.value.map(item => parsed.name(item)).join(", ")
+}
+
+test "an empty query lists every item by name" {
+  expect found("") == "Cast Iron, Épée, Iron, Iron Gear"
+}
+
+test "names that start with the query come first" {
+  expect found("iron") == "Iron, Iron Gear, Cast Iron"
+}
+
+test "every word has to match, in any order, case and accent" {
+  expect found(" ge  IR") == "Iron Gear" and found("epee") == "Épée" and found("cast gear") == ""
+}
