@@ -1,6 +1,6 @@
 // craft FILE
 //
-// Browses the recipes in FILE on the terminal.
+// Browses the recipes in FILE on the terminal, and prints a breakdown if one is asked for.
 import cli
 import io
 import screen_io { ScreenIo }
@@ -50,7 +50,19 @@ fn run(path: Path) -> ui.Ending {
   if loaded.recipes.is_empty() { fail Failure { message: "that file has no recipes" } }
 
   var app = App.new(loaded)
-  run_on_screen(edit app) catch e { fail Failure { message: "can't use the terminal: {e}" } }
+
+  // The screen goes to the terminal even if standard output is a file or a pipe.
+  ending = terminal.take_over_output(() => run_on_screen(edit app)) catch e {
+    fail Failure { message: "can't use the terminal: {e}" }
+  }
+
+  if app.page_to_print is some(page) {
+    io.write_stdout(page.value.join("\n") + "\n") catch e {
+      fail Failure { message: "can't print the breakdown: {e}" }
+    }
+  }
+
+  ending
 }
 
 fn main() -> u8 {

@@ -24,7 +24,14 @@ test "q quits, and the terminal is put back" {
   Stdin.after(1s, "\r")
   Stdin.after(2s, "q")
   expect main() == 0 and Terminal.mode is :normal
-  expect Stdout.out.contains("Pickaxe")
+  expect Stdout.out.contains("Pickaxe") and not Stdout.out.contains("==")
+}
+
+test "p prints the breakdown once the screen has closed" {
+  run_as_written()
+  Stdin.after(1s, "stick\rwp")
+  expect main() == 0 and Terminal.mode is :normal
+  expect Stdout.out.ends_with("=== Left over ===\n* 2 Plank\n* 3 Stick\n")
 }
 
 test "Ctrl-C isn't a success" {

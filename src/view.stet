@@ -1,5 +1,5 @@
 // What the screen shows, and what each key does.
-part view/bill, view/find, view/item
+part view/bill, view/find, view/item, view/preview
 
 import unicode
 import extra/term_ui as ui
@@ -11,6 +11,7 @@ import ./browser { Browser }
 import ./choices { Loop }
 import ./recipe_file
 import ./search { Search }
+import ./wiki
 
 const muted = Style { dim: true }
 const strong = Style { bold: true }
@@ -21,6 +22,7 @@ pub fn show(edit app: App) {
   match copy app.mode {
     :browsing => item_screen(edit app)
     :finding(search) => find_screen(edit app, search)
+    :previewing(page) => preview_screen(edit app, page)
     :refusing(refused) => {
       item_screen(edit app)
       loop_dialog(edit app, refused)

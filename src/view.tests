@@ -102,6 +102,15 @@ test "a search that finds nothing stays open" {
   expect screen_after("/q{escape}") == screen_after("")
 }
 
+test "the wiki's page follows the picks and the amount" {
+  screen = screen_after("w{escape}{down}\r{down}{down}\r+w")
+  expect screen.contains("== 2 Pickaxe ==") and screen.contains("# 12 Plank from 2 Log, using Saw")
+}
+
+test "there's no page for a total that's too large" {
+  expect not screen_after("n{Int.max_value()}\rw").contains("wiki")
+}
+
 type Side = Int where 1 <= it <= 100
 
 test "no keys make it panic, on a screen of any size" (picks: List<u8>, columns: Side, rows: Side) {

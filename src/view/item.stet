@@ -18,6 +18,7 @@ fn item_screen(edit app: App) {
   }
 
   goal_keys(edit app)
+  preview_key(edit app)
   if ui.is_pressed(:char('q'), help: "quit") { ui.quit() }
   ui.key_help()
 }
