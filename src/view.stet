@@ -34,6 +34,14 @@ pub fn show(edit app: App) {
   }
 }
 
+// The library's help leaves out the keys that its own widgets take, so this adds one of those.
+fn key_help_with(key: Str, help: Str) {
+  ui.row(gap: 2, () => {
+    ui.styled_text([Run { text: key, style: strong }, Run { text: " {help}", style: muted }])
+    ui.key_help()
+  })
+}
+
 fn counted(browser: Browser, stack: Stack) -> Text {
   "{stack.count.with_commas()} {browser.book.name(stack.item)}"
 }

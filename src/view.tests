@@ -45,7 +45,7 @@ test "a pick that makes a loop is refused, with the loop" {
   keys = "{down}\r{down.repeat(4)}\r{down}\r{down}{down}\r"
   screen = screen_after(keys)
   expect screen.contains("Iron would depend on itself")
-  expect screen.contains("needs Saw") and screen.contains("needs Iron")
+  expect screen.contains("Iron needs Saw") and screen.contains("Saw needs Iron")
   expect ui.highlighted_text(frame_after("{keys}{escape}")).contains("○ Make 1")
 }
 
@@ -109,6 +109,12 @@ test "the wiki's page follows the picks and the amount" {
 
 test "there's no page for a total that's too large" {
   expect not screen_after("n{Int.max_value()}\rw").contains("wiki")
+}
+
+test "the help fits in 80 columns, and lists Tab and Enter" {
+  expect screen_after("{down}\r").lines()[23]
+    == "tab next list  enter pick  left back  / find  t total  n amount  w wiki  q quit"
+  expect screen_after("/").lines()[23].starts_with("enter open and total  tab open")
 }
 
 type Side = Int where 1 <= it <= 100

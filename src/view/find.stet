@@ -32,8 +32,7 @@ fn find_screen(edit app: App, take search: Search) {
 
   app.mode = :finding(search)
   if matches.value.get(search.selected) is some(item) {
-    // The input takes Enter, so this only asks for it to have it listed in the help.
-    if ui.is_pressed(:enter, help: "open and total") or is_entered {
+    if is_entered {
       app.browser.start_over_at(item)
       app.mode = :browsing
     }
@@ -45,5 +44,5 @@ fn find_screen(edit app: App, take search: Search) {
   }
 
   if ui.is_pressed(:escape, help: "close") { app.mode = :browsing }
-  ui.key_help()
+  key_help_with("enter", "open and total")
 }

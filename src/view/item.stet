@@ -20,7 +20,7 @@ fn item_screen(edit app: App) {
   goal_keys(edit app)
   preview_key(edit app)
   if ui.is_pressed(:char('q'), help: "quit") { ui.quit() }
-  ui.key_help()
+  key_help_with("tab", "next list")
 }
 
 fn trail_line(browser: Browser) {
@@ -149,11 +149,8 @@ fn used_in_runs(browser: Browser, id: RecipeId) -> List<Run> {
 fn loop_dialog(edit app: App, refused: Loop) {
   names = refused.items.map(item => "{app.browser.book.name(item)}")
   ui.dialog("loop", "That recipe is refused", () => {
-    ui.text("{names[0]} would depend on itself:\n", style: alarm)
-    for at, name in names {
-      ui.text(if at == 0 { name } else { "  needs {name}" })
-    }
-
+    ui.text("{names[0]} would depend on itself:", style: alarm)
+    for at in 1..names.size { ui.text("  {names[at - 1]} needs {names[at]}") }
     ui.label("")
     if ui.is_pressed(:escape, help: "close") or ui.is_pressed(:enter) { app.mode = :browsing }
     ui.key_help()

@@ -2,7 +2,7 @@
 part of view
 
 fn preview_key(edit app: App) {
-  if app.browser.totals is :counted(totals) and ui.is_pressed(:char('w'), help: "wiki page") {
+  if app.browser.totals is :counted(totals) and ui.is_pressed(:char('w'), help: "wiki") {
     app.mode = :previewing(Frozen.of(wiki.page(app.browser.book.value, totals.value)))
   }
 }
