@@ -4,7 +4,7 @@
 // "9 Ingot = Block" shut out both "Block = 9 Ingot" and "Ingot = Ore", and leave blocks as a raw
 // material. So the choices are first built upward from the raw materials.
 import graph
-import ./book { Book, ItemId, RecipeId }
+import ./book { Book, Item, ItemId, RecipeId }
 import ./choices { Choices }
 
 pub fn starting_choices(book: Book) -> Choices {
@@ -38,24 +38,38 @@ fn prefer_earlier_recipes(book: Book, edit choices: Choices) -> Bool {
 type Progress {
   settled: Set<ItemId> = Set(),
   unsettled_inputs: SideTable<RecipeId, Int>,
-  ready: Heap<RecipeId> = Heap(),
+  // The items' layers, if each used its first recipe.
+  layers: SideTable<ItemId, u32>,
+  ready: Heap<Candidate> = Heap(),
 }
+
+// A later recipe is only taken when no first one is ready, and then in the lowest layer, since
+// that's where the loop is that holds the rest up. This leaves few items to move afterward, which
+// matters in a large file, as each move searches all that the recipe depends on.
+type Candidate { is_later: Bool, layer: u32, recipe: RecipeId }
+
+Candidate is Ordered
+
+fn is_preferred(first: Candidate, second: Candidate) -> Bool { first < second }
 
 fn Progress.settle(edit self, book: Book, item: ItemId) {
   if not @settled.add(item) { return }
   for recipe in book.items[item].used_in {
     @unsettled_inputs[recipe] -= 1
-    if @unsettled_inputs[recipe] == 0 { @ready.push(recipe, is_earlier) }
+    if @unsettled_inputs[recipe] > 0 { continue }
+
+    output = book.recipes[recipe].output.item
+    is_later = recipe != book.items[output].made_by[0]
+    @ready.push(Candidate { is_later, layer: @layers[output], recipe }, is_preferred)
   }
 }
-
-fn is_earlier(first: RecipeId, second: RecipeId) -> Bool { first < second }
 
 // Returns at most one recipe for each item. Each needs only raw items, and what earlier ones make.
 fn build_upward(book: Book) -> List<RecipeId> {
   var recipes = List<RecipeId>()
   var progress = Progress {
     unsettled_inputs: SideTable { items: book.recipes.map(recipe => Set.of(recipe.inputs()).size) },
+    layers: layers(book, item => item.made_by.first_items(1)),
   }
 
   for id: ItemId, item in book.items {
@@ -63,10 +77,10 @@ fn build_upward(book: Book) -> List<RecipeId> {
   }
 
   for fallback in fallback_order(book) {
-    while progress.ready.pop(is_earlier) is some(ready) {
-      output = book.recipes[ready].output.item
+    while progress.ready.pop(is_preferred) is some(ready) {
+      output = book.recipes[ready.recipe].output.item
       if progress.settled.has(output) { continue }
-      recipes.push(ready)
+      recipes.push(ready.recipe)
       progress.settle(book, output)
     }
 
@@ -80,18 +94,23 @@ fn build_upward(book: Book) -> List<RecipeId> {
 // loop that others depend on goes first. Within it, the item that comes in the largest batches is
 // the smallest unit, and so the likeliest to be gathered.
 fn fallback_order(book: Book) -> List<ItemId> {
-  may_need = graph.Graph.of(book.items, (edges, item) => {
-    for recipe in item.made_by {
+  layer = layers(book, item => item.made_by)
+  batch_size = SideTable<ItemId, Int>.filled_by(book.items, item => largest_batch(book, item))
+  items = List.filled_by(book.items.size, at => ItemId.at(book.items, at))
+  items.sorted_by(item => (layer[item], -batch_size[item]))
+}
+
+fn largest_batch(book: Book, item: Item) -> Int {
+  item.made_by.map(recipe => Int(book.recipes[recipe].output.count)).max() else 0
+}
+
+// Numbers each item above all that these recipes need for it. The items of a loop share a number.
+fn layers(book: Book, recipes_of: fn(Item) -> List<RecipeId>) -> SideTable<ItemId, u32> {
+  needs = graph.Graph.of(book.items, (edges, item) => {
+    for recipe in recipes_of(item) {
       for input in book.recipes[recipe].inputs() { edges.add(Int(input)) }
     }
   })
 
-  loops = may_need.strongly_connected_components().labels
-  batch_sizes = book.items.map(item => largest_batch(book, item.made_by))
-  items = List.filled_by(book.items.size, at => ItemId.at(book.items, at))
-  items.sorted_by(item => (loops[Int(item)], -batch_sizes[Int(item)]))
-}
-
-fn largest_batch(book: Book, recipes: [RecipeId]) -> Int {
-  recipes.map(recipe => Int(book.recipes[recipe].output.count)).max() else 0
+  SideTable { items: needs.strongly_connected_components().labels }
 }
