@@ -13,3 +13,13 @@
 4. No item ever depends on itself. A choice is refused only for a real loop, which I'm shown, and a refusal changes nothing.
 5. The bill that I see and the breakdown that I print follow the recipes that I picked.
 6. A line of the file that can't be read, or a total that's too large to count, is reported. It never turns into a wrong number.
+
+## Other rules
+- A pick applies to the item wherever it's needed, and lasts for the session.
+- All the batches of an item are crafted in one step.
+- If a tool is also an ingredient, it does its work first where the order allows, and is then used up. Otherwise one more is needed. When several such tools compete for the order, they're served in turn, which may not give the cheapest bill.
+- In the nested list, an item's inputs are listed where it first appears, for all of its batches. Later it's marked "made above".
+- Where first recipes make a loop, the starting picks prefer a way to reach raw materials. If there's none, as with a gem and its block, the item that's made in the largest batches is gathered.
+- Names match whatever their case and spacing, and keep their first spelling. An ingredient that's listed twice in a recipe is added up.
+- The first bad line stops the program before the screen opens, with its number and exit code 1. So does a file with no recipes. Ctrl-C exits with 130, and prints nothing.
+- Totaling a different item sets the amount back to 1. Closing the first search without choosing shows the file's first item.

@@ -1,0 +1,51 @@
+# A small technology mod pack. Try finding the Quarry.
+
+# Wood and stone
+4 Plank = Log
+6 Plank = Log + [Saw] @ Workbench
+4 Stick = 2 Plank
+4 Torch = Coal + Stick
+Chest = 8 Plank @ Workbench
+Wooden Pickaxe = 3 Plank + 2 Stick @ Workbench
+Furnace = 8 Cobblestone @ Workbench
+8 Glass = 8 Sand + Coal + [Furnace]
+Sand = Cobblestone + [Macerator]
+raw: Sand
+
+# Metals
+8 Iron Ingot = 8 Iron Ore + Coal + [Furnace]
+8 Iron Ingot = 8 Iron Dust + Coal + [Furnace]  # A loop, unless you already have a Macerator.
+9 Iron Ingot = Iron Block
+Iron Block = 9 Iron Ingot @ Workbench
+2 Iron Dust = Iron Ore + [Macerator]
+8 Copper Ingot = 8 Copper Ore + Coal + [Furnace]
+8 Copper Ingot = 8 Copper Dust + Coal + [Furnace]
+2 Copper Dust = Copper Ore + [Macerator]
+Steel Ingot = Iron Ingot + 2 Coal + [Blast Furnace]
+Diamond Block = 9 Diamond @ Workbench
+9 Diamond = Diamond Block
+
+# Hand tools
+Hammer = 5 Iron Ingot + 2 Stick @ Workbench
+Cutter = 3 Iron Plate + 2 Iron Ingot @ Workbench
+Saw = 3 Iron Ingot + Flint @ Workbench
+
+# Parts
+Iron Plate = 2 Iron Ingot + [Hammer]
+Iron Plate = Iron Ingot + [Metal Press]
+Copper Plate = 2 Copper Ingot + [Hammer]
+Copper Plate = Copper Ingot + [Metal Press]
+3 Copper Wire = Copper Plate + [Cutter]
+3 Rubber = Resin + [Furnace]
+Cable = Copper Wire + Rubber
+Circuit = 6 Cable + 2 Redstone + Iron Plate @ Workbench
+Machine Casing = 8 Iron Plate @ Workbench
+Wooden Gear = 4 Stick @ Workbench
+Steel Gear = 4 Steel Ingot + Wooden Gear @ Workbench
+
+# Machines
+Blast Furnace = Furnace + 5 Iron Plate @ Workbench
+Macerator = Machine Casing + Circuit + 3 Flint + 2 Cobblestone @ Workbench
+Metal Press = Machine Casing + Iron Block + 2 Redstone @ Workbench
+Mining Drill = 3 Diamond + 5 Steel Ingot + Circuit @ Workbench
+Quarry = Mining Drill + Machine Casing + 4 Steel Gear + 2 Circuit + Chest + 2 Glass @ Workbench
