@@ -65,9 +65,6 @@ pub fn Choices.gather(edit self, item: ItemId) {
   }
 
   _ = @recipes.swap_remove(item)
-  prove every items: [ItemId] { not is_loop(@recipes, items) } by {
-    prove not is_loop(old @recipes, items)
-  }
 }
 
 // Returns everything that the recipe depends on, each with the item that led to it. Fails if the
@@ -108,7 +105,6 @@ fn chain_to(item: ItemId, needed_by: Map<ItemId, ItemId>) -> List<ItemId> {
 
   var backward: List<ItemId> = [item]
   while needed_by.get(backward[backward.size - 1]) is some(user) {
-    invariant backward.size >= 1 and backward[0] == item
     invariant every at in 1..backward.size { needed_by.get(backward[at - 1]) == backward[at] }
 
     backward.push(user)

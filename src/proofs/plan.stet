@@ -38,11 +38,7 @@ proof fn item_is_exact(later: Plan, step: Step, item: ItemId, raw: Int, leftover
 
   spec rest = later.last_step_first
   spec needed = later.raw.count(item)
-  prove takes_exactly(rest, later.goal, item, needed, later.leftovers.count(item))
   play_first(rest, step, later.goal, item, raw)
-  prove every fewer in 0..raw { left_after(rest + [step], later.goal, item, fewer) is none } by {
-    play_first(rest, step, later.goal, item, fewer)
-  }
 
   extra_remains(rest, later.goal, item, needed, leftover - later.leftovers.count(item))
 }
@@ -55,8 +51,6 @@ proof fn play_first(rest: [Step], step: Step, goal: Stack, item: ItemId, held: I
   } else {
     left_after(rest + [step], goal, item, held) == left_after(rest, goal, item, kept + made)
   }
-
-  prove (rest + [step])[..rest.size] == rest
 }
 
 // Anything beyond what the steps need is still there at the end.
