@@ -2,7 +2,6 @@
 part of view
 
 fn find_screen(edit app: App, take search: Search) {
-  book = copy app.browser.book
   var is_entered = false
   ui.panel("Find an item", () => {
     var query = copy search.query
@@ -10,28 +9,9 @@ fn find_screen(edit app: App, take search: Search) {
     search.set_query(query)
   })
 
-  matches = copy search.matches
-  ui.panel(
-    "{matches.value.size.with_commas()} of {book.items.size.with_noun("item", "items")}",
-    () => {
-      search.selected = ui.list(
-        "matches",
-        matches.value.size,
-        search.selected,
-        takes_focus: false,
-        at => {
-          item = matches.value[at]
-          ui.styled_text(
-            [Run { text: book.name(item) }, source_run(app.browser, item)],
-            wraps: false,
-          )
-        },
-      )
-    },
-  )
-
+  search.selected = matches_panel(app.browser, search.matches.value, search.selected)
   app.mode = :finding(search)
-  if matches.value.get(search.selected) is some(item) {
+  if search.matches.value.get(search.selected) is some(item) {
     if is_entered {
       app.browser.start_over_at(item)
       app.mode = :browsing
@@ -45,4 +25,17 @@ fn find_screen(edit app: App, take search: Search) {
 
   if ui.is_pressed(:escape, help: "close") { app.mode = :browsing }
   key_help_with("enter", "open and total")
+}
+
+// Returns the new selection.
+fn matches_panel(browser: Browser, matches: [ItemId], take selected: Size) -> Size {
+  items = browser.book.items.size.with_noun("item", "items")
+  ui.panel("{matches.size.with_commas()} of {items}", () => {
+    selected = ui.list("matches", matches.size, selected, takes_focus: false, at => {
+      name = Run { text: browser.book.name(matches[at]) }
+      ui.styled_text([name, source_run(browser, matches[at])], wraps: false)
+    })
+  })
+
+  selected
 }
