@@ -5,6 +5,7 @@
 - **Which wiki?** The breakdown is MediaWiki markup, with no links.
 - **Is there an existing file format?** None was given, so README.md defines one.
 - **Does the bill include making the tools?** Here it does, once. To leave out a tool's materials, pick "Gather it" for the tool.
+- **If only one of two tools can be saved, which?** In `Pin = Saw + [File]` and `Rod = File + [Saw]`, one of them has to be replaced. Here the tool that's used nearest the goal is saved, which may not give the cheapest bill.
 
 ## Rules that must always hold
 1. If I gather the bill and follow the crafting order, I never run short, and I end with what I asked for and exactly the leftovers that are listed.
@@ -13,11 +14,11 @@
 4. No item ever depends on itself. A choice is refused only for a real loop, which I'm shown, and a refusal changes nothing.
 5. The bill that I see and the breakdown that I print follow the recipes that I picked.
 6. A line of the file that can't be read, or a total that's too large to count, is reported. It never turns into a wrong number.
+7. If a tool is also an ingredient, it does its work first where the order allows, and is then used up. Otherwise one more is needed. No other order of the steps would save that one without costing another tool.
 
 ## Other rules
 - A pick applies to the item wherever it's needed, and lasts for the session.
 - All the batches of an item are crafted in one step.
-- If a tool is also an ingredient, it does its work first where the order allows, and is then used up. Otherwise one more is needed. When several such tools compete for the order, they're served in turn, which may not give the cheapest bill.
 - In the nested list, an item's inputs are listed where it first appears, for all of its batches. Later it's marked "made above".
 - Where first recipes make a loop, the starting picks prefer a way to reach raw materials. If there's none, as with a gem and its block, the item that's made in the largest batches is gathered.
 - Names match whatever their case and spacing, and keep their first spelling. An ingredient that's listed twice in a recipe is added up.

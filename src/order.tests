@@ -1,0 +1,70 @@
+import random
+import ./defaults
+import ./model
+import ./recipe_file
+
+// Compares the order for the file's first item with all the others that are possible.
+fn check_order(text: Str) {
+  parsed = recipe_file.parse(text)
+  choices = defaults.starting_choices(parsed)
+  goal = parsed.recipes[0].output.item
+  order = crafting_order(choices, goal)
+  possible = model.all_orders(model.recipes_for(choices.recipes, goal))
+  expect possible.has(order)
+
+  surviving = model.surviving_tools(order)
+  has_better = possible.any(other => {
+    fewer = model.surviving_tools(other)
+    fewer != surviving and surviving.has_all(fewer)
+  })
+
+  if has_better { panic("another order saves a tool in:\n{text}") }
+}
+
+// A goal that takes a few parts. They use three tools, use them up or do both, and some need
+// later parts in the same ways. A tool may be crafted from those after it.
+fn tangled_pack(edit rng: random.Rng) -> Text {
+  var parts = List.filled_by(2 + rng.below(4), at => "Part {at}")
+  tools: List<Text> = ["Oven", "Saw", "File"]
+  var lines = List<Text>()
+  for at, part in parts {
+    inputs = some_of(edit rng, tools, percent: 50) + some_of(edit rng, parts[at + 1..], percent: 20)
+    lines.push("{part} = {(inputs + ["Ore"]).join(" + ")}")
+  }
+
+  if rng.below(2) == 0 {
+    lines.push("Oven = {(some_of(edit rng, tools[1..], percent: 50) + ["Ore"]).join(" + ")}")
+  }
+
+  rng.shuffle(edit parts)
+  "Goal = {parts.join(" + ")}\n{lines.join("\n")}"
+}
+
+fn some_of(edit rng: random.Rng, names: [Text], percent: Int) -> List<Text> {
+  var inputs = List<Text>()
+  for name in names {
+    if rng.below(100) >= percent { continue }
+    inputs.push(match rng.below(7) {
+      0..=2 => name
+      3..=5 => "[{name}]"
+      else => "{name} + [{name}]"
+    })
+  }
+
+  inputs
+}
+
+test "no other order saves a tool, unless it costs another" (seed: u64) {
+  var rng = random.new(seed)
+  for _ in 0..10 { check_order(tangled_pack(edit rng)) }
+}
+
+test "a step that also needs the tool isn't the one to use it up" {
+  parts = each("Forge + Scrap", "Scrap + Forge")
+  check_order("Set = {parts}\nForge = Anvil\nAnvil = Hammer\nScrap = Hammer + [Hammer]")
+}
+
+test "the step that uses up one tool is chosen so that another can be saved too" {
+  parts = each("Pin + Rod + Bar", "Rod + Pin + Bar", "Bar + Pin + Rod")
+  check_order("Set = {parts}\nPin = Saw + [File]\nRod = File + [Saw]\nBar = {each("Saw", "File")}")
+}

@@ -1,0 +1,89 @@
+// A furnace that goes into a machine can do all the smelting first, which saves making a second.
+// So a tool is saved if some step that uses it up comes after all those that work with it.
+import graph
+import ./book { ItemId, Recipe }
+
+// Returns pairs of a step and another that it should wait for. Steps are positions in `recipes`,
+// and `suppliers` has those that each has to wait for anyway. The tools are taken in turn, and one
+// is only given up if no order saves it along with those that are saved already.
+pub fn waits(recipes: [Recipe], suppliers: [List<Int>]) -> List<(Int, Int)> {
+  var schedule = Schedule { waits_for: copy suppliers }
+  for _, roles in tool_roles(recipes) { schedule.save_if_possible(roles) }
+  if schedule.consumers.is_empty() { return [] }
+
+  nodes = List.filled_by(schedule.waits_for.size, node => node)
+  last = schedule.last_consumers(nodes) else panic("a tool is only kept if there's an order")
+  last.entry_list().flat_map(tool => schedule.waits_for[tool.key].map(user => (tool.value, user)))
+}
+
+// The steps that need an item as a tool, and those that only use it up. A step that does both
+// still needs one to survive, so it's just a user.
+type Roles { users: List<Int> = [], consumers: List<Int> = [] }
+
+fn tool_roles(recipes: [Recipe]) -> Map<ItemId, Roles> {
+  var tools = Map<ItemId, Roles>()
+  for step, recipe in recipes {
+    for tool in recipe.tools { tools.get_or_insert(tool, Roles {}).users.push(step) }
+  }
+
+  for step, recipe in recipes {
+    for stack in recipe.ingredients {
+      if recipe.tools.has(stack.item) { continue }
+      if edit tools.get(stack.item) is some(roles) { roles.consumers.push(step) }
+    }
+  }
+
+  tools
+}
+
+// The nodes are the steps, and then one for each saved tool, which stands for the end of its work.
+// That waits for the tool's users. It's listed under all its consumers, but only one has to wait
+// for it. Which one is left open until the end, since choosing early could shut out another tool.
+type Schedule { waits_for: List<List<Int>>, consumers: Map<Int, List<Int>> = Map() }
+
+fn Schedule.save_if_possible(edit self, roles: Roles) {
+  if roles.consumers.is_empty() { return }
+  earlier = graph.reachable(roles.users, node => @waits_for[node])
+  tool = @waits_for.size
+  @waits_for.push(roles.users)
+  @consumers[tool] = roles.consumers
+  for consumer in roles.consumers { @waits_for[consumer].push(tool) }
+
+  // Only what might come before a user can be in the way, so the other nodes needn't be tried.
+  if roles.consumers.any(consumer => not earlier.has(consumer)) { return }
+  if @last_consumers(earlier.keys() + [tool]) is not none { return }
+
+  _ = @waits_for.pop()
+  _ = @consumers.swap_remove(tool)
+  for consumer in roles.consumers { _ = @waits_for[consumer].pop() }
+}
+
+// Returns the consumer that waits for each tool, or none if these nodes can't be put in order.
+// They have to include all that they wait for, and any other nodes are taken to come after them.
+//
+// It places the nodes from last to first. Placing one never holds up another, so if it gets stuck
+// there's no order at all.
+fn Schedule.last_consumers(self, nodes: [Int]) -> Map<Int, Int>? {
+  var held_by = Map.of(nodes, node => (node, 0))
+  for node in nodes {
+    for earlier in @waits_for[node] { held_by[earlier] += 1 }
+  }
+
+  for node in nodes {
+    consumers = @consumers.get(node) else continue
+    held_by[node] = if held_by[node] == consumers.size { 1 } else { 0 }
+  }
+
+  var placed = nodes.filter(node => held_by[node] == 0), next = 0, last = Map<Int, Int>()
+  while placed.get(next) is some(node) {
+    next += 1
+    for earlier in @waits_for[node] {
+      held_by[earlier] -= 1
+      if held_by[earlier] != 0 { continue }
+      placed.push(earlier)
+      if @consumers.has(earlier) { last[earlier] = node }
+    }
+  }
+
+  if placed.size == nodes.size { last } else { none }
+}
