@@ -69,3 +69,151 @@ test "no line makes the reader panic" (picks: List<u8>) {
   pieces: List<Str> = ["é", "B", " ", "2", "=", "+", "@", "[", "]", "#", "\"", "raw:"]
   _ = problem_in(picks.map(pick => pieces[pick % pieces.size]).join(""))
 }
+
+// Ways to write a name. `item` is the same for those that name one item.
+table Spelling | item: Int | kept: Str        | written: Str {
+  plain        | 0         | "Iron Bar"       | "Iron Bar"
+  lower        | 0         | "iron bar"       | "iron \t bar"
+  quoted       | 0         | "IRON BAR"       | `" IRON  BAR "`
+  accented     | 1         | "Épée"           | "Épée"
+  capitals     | 1         | "ÉPÉE"           | "ÉPÉE"
+  digits       | 2         | "4x Cable"       | "4x Cable"
+  numbered     | 3         | "Tier 2"         | "Tier 2"
+  number       | 4         | "7 Up"           | `"7 Up"`
+  symbols      | 5         | "[a+b] = #1 @ c" | `"[a+b] = #1 @ c"`
+  raw_word     | 6         | "raw Fish"       | "raw Fish"
+}
+
+table Gap  | text: Str {
+  tight    | ""
+  space    | " "
+  wide     | " \t "
+  no_break | "\u{a0}"
+}
+
+table Ending | text: Str {
+  newline    | "\n"
+  windows    | "\r\n"
+  comment    | " # 5\" = 2 [A] + B @ C\n"
+  blank      | "\n \n# A = B\n"
+}
+
+// Small enough that adding up one line's repeats can't overflow.
+type Digits = Int where 1 <= it <= 1_000_000_000_000_000_000
+data WrittenStack { count: Digits?, name: Spelling }
+type WrittenInput = ingredient(WrittenStack) | tool(Spelling)
+type WrittenInputs = List<WrittenInput> where 1 <= it.size <= 9
+type WrittenLine = recipe(WrittenStack, WrittenInputs, station: Spelling?) | raw(Spelling)
+
+fn WrittenStack.text(self, gap: Str) -> Text {
+  if @count is some(count) { "{count}{gap} {@name.written}" } else { @name.written }
+}
+
+fn WrittenLine.text(self, gap: Str) -> Text {
+  match self {
+    :raw(name) => "{gap}raw:{gap}{name.written}{gap}"
+    :recipe(output, inputs, station) => {
+      parts = inputs.map(input => match input {
+        :ingredient(stack) => stack.text(gap)
+        :tool(name) => "[{gap}{name.written}{gap}]"
+      })
+
+      place = if station is some(name) { "@{gap}{name.written}{gap}" } else { "" }
+      "{gap}{output.text(gap)}{gap}={gap}{parts.join("{gap}+{gap}")}{gap}{place}"
+    }
+  }
+}
+
+// A book with names in place of ids, and positions in place of recipes' ids.
+data Meaning { items: List<NamedItem> = [], recipes: List<NamedRecipe> = [] }
+
+data NamedItem {
+  name: Text,
+  is_raw: Bool = false,
+  made_by: List<Int> = [],
+  used_in: List<Int> = [],
+}
+
+data NamedRecipe {
+  output: (Text, Int),
+  ingredients: List<(Text, Int)>,
+  tools: List<Text>,
+  station: Text?,
+}
+
+fn as_read(book: Book) -> Meaning {
+  Meaning {
+    items: book.items.map(item => NamedItem {
+      name: item.name,
+      is_raw: item.is_marked_raw,
+      made_by: item.made_by.map(id => Int(id)),
+      used_in: item.used_in.map(id => Int(id)),
+    }),
+    recipes: book.recipes.map(recipe => NamedRecipe {
+      output: named(book, recipe.output),
+      ingredients: recipe.ingredients.map(stack => named(book, stack)),
+      tools: recipe.tools.map(tool => book.items[tool].name),
+      station: recipe.station,
+    }),
+  }
+}
+
+fn named(book: Book, stack: Stack) -> (Text, Int) { (book.name(stack.item), stack.count) }
+
+// What the lines mean, worked out without reading their text.
+fn as_meant(lines: [WrittenLine]) -> Meaning {
+  var items = Map<Int, NamedItem>(), recipes = List<NamedRecipe>()
+  for line in lines {
+    match line {
+      :raw(name) => item_for(edit items, name).is_raw = true
+      :recipe(output, inputs, station) => {
+        item_for(edit items, output.name).made_by.push(recipes.size)
+        var counts = Map<Text, Int>(), tools = Set<Text>()
+        for input in inputs {
+          edit item = item_for(edit items, input.spelling())
+          item.used_in.push_unique(recipes.size)
+          match input {
+            :ingredient(stack) => counts.get_or_insert(item.name, 0) += stack.count else 1
+            :tool(_) => _ = tools.add(item.name)
+          }
+        }
+
+        recipes.push(NamedRecipe {
+          output: (items[output.name.item].name, output.count else 1),
+          ingredients: counts.map((name, count) => (name, count)),
+          tools: tools.keys(),
+          station: station.map(name => "{name.kept}"),
+        })
+      }
+    }
+  }
+
+  Meaning { items: items.values(), recipes }
+}
+
+fn item_for(edit items: Map<Int, NamedItem>, name: Spelling) -> edit NamedItem {
+  items.get_or_insert(name.item, NamedItem { name: name.kept })
+}
+
+fn WrittenInput.spelling(self) -> Spelling {
+  match self {
+    :ingredient(stack) => stack.name
+    :tool(name) => name
+  }
+}
+
+type WrittenLines = List<(WrittenLine, Gap, Ending)>
+
+fn file_of(lines: WrittenLines) -> Text {
+  lines.map(((line, gap, ending)) => "{line.text(gap.text)}{ending.text}").join("")
+}
+
+test "each line is read as the recipe that it spells out" (lines: WrittenLines) {
+  expect as_read(parse(file_of(lines))) == as_meant(lines.map(((line, _, _)) => line))
+}
+
+test "the first bad line is the one that's reported" (before: WrittenLines, after: WrittenLines) {
+  good = file_of(before)
+  expect parse("{good}A = 0 B\n{file_of(after)}C") fails BadLine { number, problem: :bad_count }
+    and number == good.count("\n") + 1
+}
