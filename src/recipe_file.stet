@@ -82,16 +82,24 @@ fn parse_uncounted(edit book: Book, text: Str) -> ItemId {
   book.find_or_add(parse_name(name))
 }
 
-// A first word such as 1.5, -2 or 1,000 is a mistaken count, but one such as 64k begins a name.
 fn split_count(text: Str) -> (Count?, Str) {
-  (word, rest) = unicode.split_prefix_where(unicode.trim(text), char => not char.is_space())
-  chars = word.char_list()
-  if chars.any(unicode.is_letter) or not chars.any(unicode.is_digit) or word.starts_with("\"") {
-    return (none, text)
-  }
+  (word, rest) = split_first_word(text)
+  if not is_number(word) { return (none, text) }
 
+  // Otherwise "1 000 Stone" would be one of an item that's named "000 Stone".
+  if is_number(split_first_word(rest).0) { fail Problem.bad_count }
   count = parse_count(word) else fail Problem.bad_count
   (count, rest)
+}
+
+fn split_first_word(text: Str) -> (Str, Str) {
+  unicode.split_prefix_where(unicode.trim(text), char => not char.is_space())
+}
+
+// A word such as 1.5, -2 or 1,000 is a mistaken count, but one such as 64k begins a name.
+fn is_number(word: Str) -> Bool {
+  chars = word.char_list()
+  chars.any(unicode.is_digit) and not chars.any(unicode.is_letter) and not word.starts_with("\"")
 }
 
 pub fn parse_count(digits: Str) -> Count? { Count.of(try digits.parse_digits(10)) }

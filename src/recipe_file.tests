@@ -55,6 +55,12 @@ test "a mistaken count never becomes part of a name" {
   expect problem_in("A = {count} B") == :bad_count
 }
 
+test "a count with a space in it isn't read as its first digits" {
+  expect problem_in(each("A = 1 000 Stone", "A = 2\u{202f}500 Stone", "1 1/2 A = B", "A = 2 7 Up"))
+    == :bad_count
+  expect names(`A = 2 "7 Up" + 2 64k Cell`) == ["A", "7 Up", "64k Cell"]
+}
+
 test "every part needs a name" {
   expect problem_in(each("= B", "A =", "A = B +", "A = 2", "A = []", "A = B @", "raw:"))
     == :missing_name
