@@ -1,5 +1,5 @@
 // A slow and plain account of crafting, to judge the program by. It shares none of its code.
-import ./book { ItemId, Recipe }
+import ./book { ItemId, Recipe, Stack }
 
 pub type Picks = Map<ItemId, Recipe>
 
@@ -43,4 +43,52 @@ pub fn surviving_tools(order: [Recipe]) -> Set<ItemId> {
   }
 
   tools
+}
+
+// Whether no other order saves all the tools that this one does, and more.
+pub fn is_best(order: [Recipe], possible: [List<Recipe>]) -> Bool {
+  surviving = surviving_tools(order)
+  not possible.any(other => {
+    fewer = surviving_tools(other)
+    fewer != surviving and surviving.has_all(fewer)
+  })
+}
+
+// A goal, and the order that it's crafted in. Its totals are wider than the program's.
+pub data Job { goal: Stack, order: List<Recipe> }
+
+pub fn Job.recipe(self, item: ItemId) -> Recipe? {
+  @order.first_where(recipe => recipe.output.item == item)
+}
+
+// How many go into other things, or are what was asked for.
+fn Job.used_up(self, item: ItemId) -> i128 {
+  var total: i128 = if item == @goal.item { @goal.count } else { 0 }
+  for recipe in @order {
+    for stack in recipe.ingredients {
+      if stack.item == item { total += @batches(recipe) * stack.count }
+    }
+  }
+
+  total
+}
+
+fn Job.needed(self, item: ItemId) -> i128 {
+  @used_up(item) + if surviving_tools(@order).has(item) { 1 } else { 0 }
+}
+
+pub fn Job.batches(self, recipe: Recipe) -> i128 {
+  (@needed(recipe.output.item) + recipe.output.count - 1) / recipe.output.count
+}
+
+// How many are made or gathered.
+pub fn Job.obtained(self, item: ItemId) -> i128 {
+  recipe = @recipe(item) else return @needed(item)
+  @batches(recipe) * recipe.output.count
+}
+
+pub fn Job.left_over(self, item: ItemId) -> i128 { @obtained(item) - @used_up(item) }
+
+pub fn Job.gathered(self, item: ItemId) -> i128 {
+  if @recipe(item) is none { @needed(item) } else { 0 }
 }

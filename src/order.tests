@@ -11,14 +11,7 @@ fn check_order(text: Str) {
   order = crafting_order(choices, goal)
   possible = model.all_orders(model.recipes_for(choices.recipes, goal))
   expect possible.has(order)
-
-  surviving = model.surviving_tools(order)
-  has_better = possible.any(other => {
-    fewer = model.surviving_tools(other)
-    fewer != surviving and surviving.has_all(fewer)
-  })
-
-  if has_better { panic("another order saves a tool in:\n{text}") }
+  if not model.is_best(order, possible) { panic("another order saves a tool in:\n{text}") }
 }
 
 // A goal that takes a few parts. They use three tools, use them up or do both, and some need

@@ -1,0 +1,208 @@
+// Whole sessions. An editor types drawn runs of keys and keeps their own record of what they asked
+// for, and the screen has to agree with that record.
+import unicode
+import extra/term_ui as ui
+import ./book { Count, ItemId, Recipe, Stack }
+import ./defaults
+import ./helpers
+import ./model { Job }
+import ./view
+
+const columns = 160
+const down = "\x1b[B"
+const home = "\x1b[H"
+const escape = "\x1b"
+
+// A number chooses one of the book's recipes or items.
+type Action =
+  | pick(u8)
+  | gather(u8)
+  | find_and_total(u8)
+  | open_and_total(u8)
+  | one_more
+  | one_fewer
+  | type_amount(Count)
+
+type Editor {
+  app: App,
+  session: ui.Session,
+  book: Book,
+  picks: model.Picks,
+  goal: Stack,
+  // What the bill is for now, and was for before the last pick. Each is none if there's no bill.
+  job: Job? = none,
+  earlier: Job? = none,
+}
+
+fn Editor.new(book: Book) -> Editor {
+  Editor {
+    app: App.new(book),
+    session: ui.Session.new((columns, 24)),
+    book,
+    picks: defaults.starting_choices(book).recipes,
+    goal: Stack { item: book.recipes[0].output.item, count: 1 },
+  }
+}
+
+// Returns the screen.
+fn Editor.press(edit self, keys: Str) -> Text {
+  @session.send_keys(keys, uses_alt: false)
+  @session.render((edit provider) => with ui.View = edit provider { view.show(edit @app) }).text()
+}
+
+fn Editor.act(edit self, action: Action) {
+  match action {
+    :pick(number) => @pick(number % @book.recipes.size)
+    :gather(number) => {
+      item = @item(number)
+      _ = @press(@keys_to_pick(item, after: @book.recipes))
+      _ = @picks.swap_remove(item)
+      @earlier = @job
+    }
+    :find_and_total(number) => @total(@item(number), "\r")
+    :open_and_total(number) => @total(@item(number), "\tt")
+    :one_more => @set_amount("+", @goal.count.checked_add(1))
+    :one_fewer => @set_amount("-", @goal.count - 1)
+    :type_amount(count) => @set_amount("n{count}\r", count)
+  }
+}
+
+fn Editor.item(self, number: u8) -> ItemId { ItemId.at(@book.items, number % @book.items.size) }
+
+// Opens the item, and moves down past its recipes that are among `after`.
+fn Editor.keys_to_pick(self, item: ItemId, after: [Recipe]) -> Text {
+  passed = after.filter(recipe => recipe.output.item == item)
+  "/{@book.name(item)}\t{home}{down.repeat(passed.sum(recipe => 1 + model.inputs(recipe).size))}\r"
+}
+
+fn Editor.pick(edit self, at: Size) {
+  recipe = copy @book.recipes[at]
+  item = recipe.output.item
+  screen = @press(@keys_to_pick(item, after: @book.recipes[..at]))
+  is_loop =
+    model.inputs(recipe).any(input => input == item or model.depends_on(@picks, input, item))
+  expect screen.contains("That recipe is refused") == is_loop
+  if is_loop {
+    @check_loop(screen, recipe)
+    _ = @press(escape)
+  } else {
+    @picks[item] = recipe
+    @earlier = @job
+  }
+}
+
+// The links that are shown lead from the recipe's output back to it, and each of them is real.
+fn Editor.check_loop(self, screen: Str, refused: Recipe) {
+  words = unicode.words(screen)
+  var recipe = copy refused, last: ItemId? = none
+  for at, word in words {
+    if word != "needs" or words[at + 1] == "it." { continue }
+    input = @named(words[at + 1])
+    expect @named(words[at - 1]) == recipe.output.item and model.inputs(recipe).has(input)
+    recipe = @picks.get(input) else refused
+    last = input
+  }
+
+  expect last == refused.output.item
+}
+
+fn Editor.named(self, name: Str) -> ItemId { @book.find(name) else panic("there's no {name}") }
+
+fn Editor.total(edit self, item: ItemId, keys: Str) {
+  _ = @press("/{@book.name(item)}{keys}")
+  if item != @goal.item {
+    @goal = Stack { item, count: 1 }
+    @earlier = none
+  }
+}
+
+fn Editor.set_amount(edit self, keys: Str, amount: Int?) {
+  _ = @press(keys)
+  @goal.count = Count.of(amount else return) else return
+  @earlier = none
+}
+
+fn Editor.items_by_name(self) -> List<ItemId> {
+  items = List.filled_by(@book.items.size, at => ItemId.at(@book.items, at))
+  items.sorted_by(item => @book.name(item))
+}
+
+fn Editor.counted(self, count: i128, item: ItemId) -> Text {
+  "{Int(count).with_commas()} {@book.name(item)}"
+}
+
+// The order is the only thing that's taken from the program, and it's checked against all others.
+fn Editor.check_bill(edit self) {
+  screen = @press("")
+  expect screen.contains("Bill for {@counted(@goal.count, @goal.item)} ")
+  shown = bill_text(screen)
+  possible = model.all_orders(model.recipes_for(@picks, @goal.item))
+  @job = none
+  :counted(totals) = @app.browser.totals else {
+    item = @named(shown.trim_prefix("That takes more ").cut(' ').0)
+    expect possible.any(order => Job { goal: @goal, order }.obtained(item) > Int.max_value())
+    return
+  }
+
+  job = Job { goal: @goal, order: totals.steps.map(step => step.recipe) }
+  expect possible.has(job.order) and model.is_best(job.order, possible)
+  expect shown == @bill(job)
+  @job = job
+}
+
+// The text in the bill's panel, with its spacing removed.
+fn bill_text(screen: Str) -> Text {
+  rows = screen.lines()[2..22]
+    .map(line => line.char_list()[columns / 2 + 1..columns - 1].map(char => "{char}").join(""))
+  unicode.words(rows.join(" ")).join(" ")
+}
+
+fn Editor.gathered(self, job: Job) -> List<ItemId> {
+  @items_by_name().filter(item => job.gathered(item) > 0)
+}
+
+fn Editor.raw_entry(self, job: Job, item: ItemId, count: i128) -> Text {
+  is_used_up = job.order.any(recipe => recipe.ingredients.any(stack => stack.item == item))
+  "{@counted(count, item)}{if is_used_up or item == job.goal.item { "" } else { " (tool)" }}"
+}
+
+fn Editor.leftover_entries(self, job: Job) -> List<Text> {
+  @items_by_name().filter(item => job.left_over(item) > 0).map(item => {
+    note = if job.order.any(recipe => recipe.tools.has(item)) { " (tool)" } else { "" }
+    "{@counted(job.left_over(item), item)}{note}"
+  })
+}
+
+fn Editor.bill(self, job: Job) -> Text {
+  earlier = @earlier else job
+  var rows: List<Text> = ["Raw materials"]
+  for item in @gathered(job) {
+    rows.push(@raw_entry(job, item, job.gathered(item)))
+    change = Int(job.gathered(item) - earlier.gathered(item))
+    if change != 0 {
+      rows.push("{if change > 0 { "+" } else { "" }}{change.with_commas()}")
+    }
+  }
+
+  for item in @gathered(earlier) {
+    saved = Int(earlier.gathered(item)).with_commas()
+    if job.gathered(item) == 0 { rows.push("{@raw_entry(earlier, item, 0)} -{saved}") }
+  }
+
+  leftovers = @leftover_entries(job)
+  if not leftovers.is_empty() { rows.push("Left over") }
+  (rows + leftovers).join(" ")
+}
+
+type Lines = List<helpers.Line> where 1 <= it.size <= 12
+type Actions = List<Action> where it.size <= 12
+
+test "the bill follows any run of picks, refusals and amounts" (lines: Lines, actions: Actions) {
+  var editor = Editor.new(helpers.book_of(lines))
+  _ = editor.press(escape)
+  editor.check_bill()
+  for action in actions {
+    editor.act(action)
+    editor.check_bill()
+  }
+}
