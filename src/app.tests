@@ -1,5 +1,5 @@
 // Whole sessions. An editor types drawn runs of keys and keeps their own record of what they asked
-// for, and the screen has to agree with that record.
+// for, and the screen and the printed page have to agree with that record.
 import unicode
 import extra/term_ui as ui
 import ./book { Count, ItemId, Recipe, Stack }
@@ -194,10 +194,72 @@ fn Editor.bill(self, job: Job) -> Text {
   (rows + leftovers).join(" ")
 }
 
+// Prints the page, if there's a bill, and checks every line of it.
+fn Editor.check_page(edit self) {
+  _ = @press("wp")
+  expect @session.has_quit() == (@job is not none)
+  expect @app.page_to_print?.value == @job.map(job => @page(job))
+}
+
+fn Editor.page(self, job: Job) -> List<Text> {
+  var lines: List<Text> = ["== {@counted(job.goal.count, job.goal.item)} =="]
+  var listed = Set<ItemId>()
+  lines += @nested_list(job, edit listed, "*", job.goal.item, job.goal.count, is_tool: false)
+  raw = @gathered(job).map(item => "* {@raw_entry(job, item, job.gathered(item))}")
+  lines += section("Raw materials", raw)
+  lines += section("Crafting order", job.order.map(recipe => @step(job, recipe)))
+  lines + section("Left over", @leftover_entries(job).map(entry => "* {entry}"))
+}
+
+fn section(title: Str, lines: List<Text>) -> List<Text> {
+  ["", "=== {title} ==="] + if lines.is_empty() { ["Nothing."] } else { lines }
+}
+
+fn Editor.nested_list(
+  self,
+  job: Job,
+  edit listed: Set<ItemId>,
+  stars: Str,
+  item: ItemId,
+  count: i128,
+  is_tool: Bool,
+) -> List<Text> {
+  var notes: List<Text> = if is_tool { ["tool"] } else { [] }, below = List<Text>()
+  if job.recipe(item) is some(recipe) {
+    if listed.add(item) {
+      made = job.obtained(item)
+      if made != count { notes.push("{Int(made).with_commas()} made in all") }
+      for stack in recipe.ingredients {
+        taken = job.batches(recipe) * stack.count
+        below += @nested_list(job, edit listed, "{stars}*", stack.item, taken, is_tool: false)
+      }
+
+      for tool in recipe.tools {
+        below += @nested_list(job, edit listed, "{stars}*", tool, 1, is_tool: true)
+      }
+    } else {
+      notes.push("made above")
+    }
+  }
+
+  note = if notes.is_empty() { "" } else { " ({notes.join(", ")})" }
+  ["{stars} {@counted(count, item)}{note}"] + below
+}
+
+fn Editor.step(self, job: Job, recipe: Recipe) -> Text {
+  batches = job.batches(recipe)
+  taken = recipe.ingredients.map(stack => @counted(batches * stack.count, stack.item))
+  tools = recipe.tools.map(tool => "{@book.name(tool)}")
+  "# {@counted(job.obtained(recipe.output.item), recipe.output.item)}"
+    + (if taken.is_empty() { "" } else { " from {taken.join(" + ")}" })
+    + (if tools.is_empty() { "" } else { ", using {tools.join(" + ")}" })
+    + " ({Int(batches).with_commas()} {if batches == 1 { "batch" } else { "batches" }})"
+}
+
 type Lines = List<helpers.Line> where 1 <= it.size <= 12
 type Actions = List<Action> where it.size <= 12
 
-test "the bill follows any run of picks, refusals and amounts" (lines: Lines, actions: Actions) {
+test "the bill and the page follow any run of actions" (lines: Lines, actions: Actions) {
   var editor = Editor.new(helpers.book_of(lines))
   _ = editor.press(escape)
   editor.check_bill()
@@ -205,4 +267,6 @@ test "the bill follows any run of picks, refusals and amounts" (lines: Lines, ac
     editor.act(action)
     editor.check_bill()
   }
+
+  editor.check_page()
 }

@@ -34,6 +34,33 @@ test "p prints the breakdown once the screen has closed" {
   expect Stdout.out.ends_with("=== Left over ===\n* 2 Plank\n* 3 Stick\n")
 }
 
+test "the whole page is printed, with the picks and the amount" {
+  run_as_written()
+  Stdin.after(1s, "stick\r/plank\t\x1b[B\x1b[B\r/saw\t\x1b[B\x1b[B\rn13\rwp")
+  expect main() == 0
+  expect Stdout.out.ends_with("""
+    == 13 Stick ==
+    * 13 Stick (16 made in all)
+    ** 8 Plank (12 made in all)
+    *** 2 Log
+    *** 1 Saw (tool)
+
+    === Raw materials ===
+    * 2 Log
+    * 1 Saw (tool)
+
+    === Crafting order ===
+    # 12 Plank from 2 Log, using Saw (2 batches)
+    # 16 Stick from 8 Plank (4 batches)
+
+    === Left over ===
+    * 4 Plank
+    * 1 Saw (tool)
+    * 3 Stick
+
+    """)
+}
+
 test "Ctrl-C isn't a success" {
   run_as_written()
   Stdin.after(1s, "\x03")
