@@ -4,10 +4,11 @@ import graph
 import ./book { ItemId, Recipe }
 
 // Returns pairs of a step and another that it should wait for. Steps are positions in `recipes`,
-// and `suppliers` has those that each has to wait for anyway. The tools are taken in turn, and one
-// is only given up if no order saves it along with those that are saved already.
-pub fn waits(recipes: [Recipe], suppliers: [List<Int>]) -> List<(Int, Int)> {
-  var schedule = Schedule { waits_for: copy suppliers }
+// and `supplies` has the pairs that have to hold anyway. The tools are taken in turn, and one is
+// only given up if no order saves it along with those that are saved already.
+pub fn waits(recipes: [Recipe], supplies: [(Int, Int)]) -> List<(Int, Int)> {
+  var schedule = Schedule { waits_for: List.filled(recipes.size, List<Int>()) }
+  for (step, supplier) in supplies { schedule.waits_for[step].push(supplier) }
   for _, roles in tool_roles(recipes) { schedule.save_if_possible(roles) }
   if schedule.consumers.is_empty() { return [] }
 
