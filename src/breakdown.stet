@@ -2,7 +2,6 @@
 import unicode
 import ./book { Book, ItemId, Stack }
 import ./choices { Choices }
-import ./order
 import ./plan { Plan, Step, Tally }
 
 pub data Entry { item: ItemId, count: Int, is_tool: Bool = false }
@@ -11,7 +10,7 @@ pub data Entry { item: ItemId, count: Int, is_tool: Bool = false }
 pub data Breakdown { goal: Stack, raw: List<Entry>, steps: List<Step>, leftovers: List<Entry> }
 
 pub fn Breakdown.new(book: Book, choices: Choices, goal: Stack) -> Breakdown {
-  counted = Plan.new(goal, order.crafting_order(choices, goal.item))
+  counted = Plan.new(goal, choices)
   steps = counted.steps()
   tools = Set.of(steps.flat_map(step => step.recipe.tools))
   ingredients = Set.of(steps.flat_map(step => step.recipe.ingredients.map(stack => stack.item)))

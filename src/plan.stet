@@ -5,6 +5,10 @@
 part proofs/plan
 
 import ./book { ItemId, Recipe, Stack }
+import ./choices { Choices }
+import ./order {
+  are_picked_for, crafting_order, is_wanted, makes, makes_each_once, makes_inputs_first,
+}
 
 pub type Amount = Int where it >= 0
 
@@ -27,6 +31,11 @@ pub type Plan {
   }
 
   claim every step in @last_step_first { step.made == step.batches * step.recipe.output.count }
+
+  // No step is idle, and nothing is both made and gathered.
+  claim every step in @last_step_first {
+    step.batches >= 1 and @raw.count(step.recipe.output.item) == 0
+  }
 
   // One batch fewer wouldn't make enough for the steps that follow.
   claim every at, step in @last_step_first {
@@ -81,23 +90,49 @@ spec fn count_in(stacks: [Stack], item: ItemId) -> Int {
   stacks.sum(stack => if stack.item == item { Int(stack.count) } else { 0 })
 }
 
-// `order` has to make each item once, before any recipe that needs it.
-pub fn Plan.new(goal: Stack, order: [Recipe]) -> Plan {
-  claim if succeeds { result.goal == goal }
+pub fn Plan.new(goal: Stack, choices: Choices) -> Plan {
+  claim if succeeds {
+    result.goal == goal and are_picked_for(choices, goal.item, result.recipes())
+  }
 
+  claim if succeeds {
+    makes_each_once(result.recipes()) and makes_inputs_first(result.recipes())
+  }
+
+  // The bill has just what's needed and has no picked recipe.
+  claim if succeeds {
+    every item: ItemId {
+      (result.raw.count(item) > 0)
+        == (is_wanted(goal.item, result.recipes(), item) and not choices.recipes.has(item))
+    }
+  }
+
+  order = crafting_order(choices, goal.item)
   var raw = Tally {}
   raw.add(goal.item, goal.count)
   var plan = Plan { goal, raw }
-  for recipe in reverse order { plan = plan.starting_with(recipe) }
+  for at, recipe in reverse order {
+    invariant plan.goal == goal and has_steps_from(plan, order, at)
+
+    proof can_go_first(plan, choices, order, at)
+    spec later = plan
+    plan = plan.starting_with(recipe)
+    proof has_gone_first(later, plan, order, at)
+  }
+
+  prove plan.recipes() == order
   plan
 }
+
+pub spec fn Plan.recipes(self) -> [Recipe] { @last_step_first.reversed().map(step => step.recipe) }
 
 // The crafting order.
 pub fn Plan.steps(self) -> List<Step> { @last_step_first.reversed() }
 
 // The batches cover all later uses together, so what one use leaves over goes to the next.
 fn Plan.starting_with(take self, recipe: Recipe) -> Plan {
-  claim if succeeds { result.goal == (old self).goal }
+  proved require can_start_with(self, recipe)
+  claim if succeeds { is_started_with(result, old self, recipe) }
 
   goal = @goal
   var raw = take @raw, leftovers = take @leftovers, last_step_first = take @last_step_first

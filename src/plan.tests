@@ -1,13 +1,12 @@
 import ./defaults
 import ./helpers
-import ./order { crafting_order }
 import ./recipe_file
 
 // Plans the file's first item, and returns "raw materials | batches in order | leftovers".
 fn planned(text: Str, count: book.Count = 1) -> Text {
   parsed = recipe_file.parse(text)
   item = parsed.recipes[0].output.item
-  plan = Plan.new(Stack { item, count }, crafting_order(defaults.starting_choices(parsed), item))
+  plan = Plan.new(Stack { item, count }, defaults.starting_choices(parsed))
   steps = plan.steps().map(step => "{parsed.name(step.recipe.output.item)} x{step.batches}")
   "{listed(parsed, plan.raw)} | {steps.join(", ")} | {listed(parsed, plan.leftovers)}"
 }
@@ -74,7 +73,7 @@ test "following a plan works, and wastes nothing" (lines: List<helpers.Line>, co
   generated = helpers.book_of(lines)
   chosen = defaults.starting_choices(generated)
   for item: ItemId, _ in generated.items {
-    plan = Plan.new(Stack { item, count }, crafting_order(chosen, item))
+    plan = Plan.new(Stack { item, count }, chosen)
     var chest = Map.of(plan.raw.items(), raw => (raw, Int(plan.raw.count(raw))))
     expect not chest.any((raw, _) => chosen.recipes.has(raw))
 

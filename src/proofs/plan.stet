@@ -66,3 +66,51 @@ proof fn extra_remains(last_step_first: [Step], goal: Stack, item: ItemId, held:
     extra_remains(rest, goal, item, held - used_up(step, item) + made, extra)
   }
 }
+
+// The output has yet to be made, and the recipe needs nothing that it or a later step makes.
+spec fn can_start_with(later: Plan, recipe: Recipe) -> Bool {
+  later.raw.count(recipe.output.item) > 0
+    and not recipe.needs(recipe.output.item)
+    and every step in later.last_step_first { not recipe.needs(step.recipe.output.item) }
+}
+
+spec fn is_started_with(plan: Plan, later: Plan, recipe: Recipe) -> Bool {
+  size = later.last_step_first.size
+  plan.goal == later.goal
+    and plan.last_step_first.size == size + 1
+    and plan.last_step_first[..size] == later.last_step_first
+    and plan.last_step_first[size].recipe == recipe
+    and every item: ItemId {
+      (plan.raw.count(item) > 0)
+        == (item != recipe.output.item and (later.raw.count(item) > 0 or recipe.needs(item)))
+    }
+}
+
+// The plan's steps are `order[from..]`, and it gathers what those need and don't make.
+spec fn has_steps_from(plan: Plan, order: [Recipe], from: Int) -> Bool {
+  0 <= from
+    and plan.last_step_first.size == order.size - from
+    and (every at, step in plan.last_step_first { step.recipe == order[order.size - 1 - at] })
+    and every item: ItemId {
+      (plan.raw.count(item) > 0)
+        == (is_wanted(plan.goal.item, order[from..], item) and not makes(order[from..], item))
+    }
+}
+
+proof fn can_go_first(later: Plan, choices: Choices, order: [Recipe], at: Int) {
+  require 0 <= at < order.size, has_steps_from(later, order, at + 1)
+  require are_picked_for(choices, later.goal.item, order)
+  require makes_each_once(order), makes_inputs_first(order)
+  claim can_start_with(later, order[at])
+
+  spec output = order[at].output.item
+  prove makes(order, output)
+  prove is_wanted(later.goal.item, order[at + 1..], output)
+  prove not makes(order[at + 1..], output)
+}
+
+proof fn has_gone_first(later: Plan, plan: Plan, order: [Recipe], at: Int) {
+  require 0 <= at < order.size, has_steps_from(later, order, at + 1)
+  require makes_inputs_first(order), is_started_with(plan, later, order[at])
+  claim has_steps_from(plan, order, at)
+}
