@@ -40,17 +40,38 @@ pub type Plan {
   // One batch fewer wouldn't make enough for the steps that follow.
   claim every at, step in @last_step_first {
     output = step.recipe.output
-    step.batches == 0
-      or left_after(@last_step_first[..at], @goal, output.item, step.made - output.count) is none
+    left_after(@last_step_first[..at], @goal, output.item, step.made - output.count) is none
   }
 
-  // Of an item that's only a tool, one is gathered, or a step makes one batch.
+  // An item that's only a tool is obtained once in all: one is gathered, or one batch is made.
   claim every item: ItemId {
     if item != @goal.item and every step in @last_step_first { used_up(step, item) == 0 } {
-      @raw.count(item) <= 1
-        and every step in @last_step_first { step.recipe.output.item != item or step.batches <= 1 }
+      @raw.count(item) + batches_of(@last_step_first, item) == one_if_tool(@last_step_first, item)
     }
   }
+
+  // Nothing goes to waste. All that's left over is one of a tool, and less than a batch.
+  claim every item: ItemId {
+    if every step in @last_step_first { step.recipe.output.item != item } {
+      @leftovers.count(item) <= min(@raw.count(item), one_if_tool(@last_step_first, item))
+    }
+  }
+
+  claim every step in @last_step_first {
+    output = step.recipe.output
+    @leftovers.count(output.item) < output.count + one_if_tool(@last_step_first, output.item)
+  }
+
+spec fn batches_of(steps: [Step], item: ItemId) -> Int {
+  claim result >= 0
+  claim result == 0 or any step in steps { step.recipe.output.item == item }
+
+  steps.sum(step => if step.recipe.output.item == item { Int(step.batches) } else { 0 })
+}
+
+spec fn one_if_tool(steps: [Step], item: ItemId) -> Int {
+  if any step in steps { step.recipe.tools.has(item) } { 1 } else { 0 }
+}
 
 spec fn takes_exactly(
   last_step_first: [Step],
