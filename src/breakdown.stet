@@ -10,6 +10,10 @@ pub data Entry { item: ItemId, count: Int, is_tool: Bool = false }
 pub data Breakdown { goal: Stack, raw: List<Entry>, steps: List<Step>, leftovers: List<Entry> }
 
 pub fn Breakdown.new(book: Book, choices: Choices, goal: Stack) -> Breakdown {
+  claim if succeeds {
+    Plan.new(goal, choices) returns planned and presents(result, planned)
+  }
+
   counted = Plan.new(goal, choices)
   steps = counted.steps()
   tools = Set.of(steps.flat_map(step => step.recipe.tools))
@@ -22,7 +26,25 @@ pub fn Breakdown.new(book: Book, choices: Choices, goal: Stack) -> Breakdown {
   }
 }
 
+pub spec fn presents(breakdown: Breakdown, planned: Plan) -> Bool {
+  breakdown.goal == planned.goal
+    and breakdown.steps == planned.steps()
+    and lists(breakdown.raw, planned.raw)
+    and lists(breakdown.leftovers, planned.leftovers)
+}
+
+// Each item of the tally has one entry, with its count, and there are no others.
+spec fn lists(entries: [Entry], tally: Tally) -> Bool {
+  entries.all_distinct(entry => entry.item)
+    and (every entry in entries { entry.count == tally.count(entry.item) and entry.count > 0 })
+    and every item: ItemId {
+      tally.count(item) == 0 or any entry in entries { entry.item == item }
+    }
+}
+
 fn entries(book: Book, tally: Tally, tools: Set<ItemId>) -> List<Entry> {
+  claim lists(result, tally)
+
   named = tally.items().map(item => (unicode.name_key(book.name(item)), item)).sorted()
   named.map(((_, item)) => Entry { item, count: tally.count(item), is_tool: tools.has(item) })
 }

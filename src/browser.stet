@@ -2,8 +2,9 @@
 // totaled. It knows nothing about the screen.
 import ./book { Book, Count, ItemId, RecipeId, Stack }
 import ./breakdown { Breakdown, Entry }
-import ./choices { Choices }
+import ./choices { Choices, Loop, would_loop }
 import ./defaults
+import ./plan { TooMany }
 
 // An item, and the selected row in each list beside it.
 pub data Visit { item: ItemId, made_by_row: Size = 0, used_in_row: Size = 0, bill_row: Size = 0 }
@@ -21,6 +22,9 @@ pub type Browser {
   pub readonly earlier_raw: Frozen<List<Entry>>? = none,
   choices: Frozen<Choices>,
 }
+  // The totals are never out of date, and only a pick changes the choices.
+  claim @totals == totals_for(@book.value, @choices.value, @goal)
+  claim every method except [pick, gather, set_choices] { identical(@choices, old @choices) }
 
 pub fn Browser.new(take book: Book) -> Browser {
   require book.items.size > 0
@@ -38,6 +42,11 @@ pub fn Browser.new(take book: Book) -> Browser {
 }
 
 fn totals_for(book: Book, choices: Choices, goal: Stack) -> Totals {
+  claim match result {
+    :counted(counted) => Breakdown.new(book, choices, goal) returns made and counted.value == made
+    :too_many(_) => Breakdown.new(book, choices, goal) fails TooMany { .. }
+  }
+
   counted = Breakdown.new(book, choices, goal) catch overflow { return :too_many(overflow.item) }
   :counted(Frozen.of(counted))
 }
@@ -58,15 +67,21 @@ pub fn Browser.start_over_at(edit self, item: ItemId) {
 }
 
 pub fn Browser.total_this_item(edit self) {
+  claim @goal.item == (old @here).item
+
   if @here.item != @goal.item { @set_goal(Stack { item: @here.item, count: 1 }) }
 }
 
-pub fn Browser.set_amount(edit self, count: Count) { @set_goal(Stack { item: @goal.item, count }) }
+pub fn Browser.set_amount(edit self, count: Count) {
+  claim @goal == Stack { item: (old @goal).item, count }
+
+  @set_goal(Stack { item: @goal.item, count })
+}
 
 fn Browser.set_goal(edit self, goal: Stack) {
   @goal = goal
   @earlier_raw = none
-  @recount()
+  @totals = totals_for(@book.value, @choices.value, @goal)
 }
 
 pub fn Browser.is_picked(self, id: RecipeId) -> Bool {
@@ -78,21 +93,37 @@ pub fn Browser.is_gathered(self, item: ItemId) -> Bool { not @choices.recipes.ha
 
 // Fails with the loop, and changes nothing, if the recipe's output would depend on itself.
 pub fn Browser.pick(edit self, recipe: RecipeId) {
+  spec picked = (old @book).recipes[recipe]
+  claim if succeeds {
+    @is_picked(recipe) and changes_only(old self, self, picked.output.item)
+  }
+
+  claim if fails Loop { items } {
+    identical(self, old self) and would_loop(@choices.recipes, picked, items)
+  }
+
   var choices = @choices.value
   choices.choose(@book.recipes[recipe])
   @set_choices(choices)
 }
 
 pub fn Browser.gather(edit self, item: ItemId) {
+  claim @is_gathered(item) and changes_only(old self, self, item)
+
   var choices = @choices.value
   choices.gather(item)
   @set_choices(choices)
 }
 
+// The goal is the same, and so is the pick for every other item.
+spec fn changes_only(before: Browser, after: Browser, item: ItemId) -> Bool {
+  after.goal == before.goal and every other: ItemId {
+    other == item or after.choices.recipes.get(other) == before.choices.recipes.get(other)
+  }
+}
+
 fn Browser.set_choices(edit self, take choices: Choices) {
   @choices = Frozen.of(choices)
   @earlier_raw = if @totals is :counted(earlier) { Frozen.of(earlier.raw) } else { none }
-  @recount()
+  @totals = totals_for(@book.value, @choices.value, @goal)
 }
-
-fn Browser.recount(edit self) { @totals = totals_for(@book.value, @choices.value, @goal) }

@@ -31,7 +31,7 @@ spec fn would_need(
   if item == recipe.output.item { recipe.needs(input) } else { needs(recipes, item, input) }
 }
 
-spec fn would_loop(recipes: Map<ItemId, Recipe>, recipe: Recipe, items: [ItemId]) -> Bool {
+pub spec fn would_loop(recipes: Map<ItemId, Recipe>, recipe: Recipe, items: [ItemId]) -> Bool {
   items.size >= 2
     and items[0] == recipe.output.item
     and items[items.size - 1] == recipe.output.item
