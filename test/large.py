@@ -1,5 +1,5 @@
 #!/usr/bin/env python3
-"""Totals an item that needs all of a 100,000-recipe pack, with the page sent to a file."""
+"""Totals items that need all of a 100,000-recipe pack, with the page sent to a file."""
 import fcntl
 import os
 import pty
@@ -8,6 +8,33 @@ import struct
 import termios
 
 METALS = 20_000
+MACHINES = 20_000
+
+
+def printed_page():
+    """Returns the page for Machine 1 in pack.txt."""
+    child, terminal = pty.fork()
+    if child == 0:
+        fcntl.ioctl(0, termios.TIOCSWINSZ, struct.pack("4H", 24, 80, 0, 0))
+        os.dup2(os.open("page.txt", os.O_WRONLY | os.O_CREAT | os.O_TRUNC), 1)
+        os.execl(os.environ["PROGRAM"], "craft", "pack.txt")
+
+    signal.alarm(60)
+    screen = b""
+    while b"Find an item" not in screen:
+        screen += os.read(terminal, 65536)
+    os.write(terminal, b"machine 1\rwp")
+
+    # The program can't end while the terminal's buffer is full. Linux reports the end as an error.
+    try:
+        while os.read(terminal, 65536):
+            pass
+    except OSError:
+        pass
+    assert os.waitpid(child, 0)[1] == 0
+    with open("page.txt") as printed:
+        return printed.read()
+
 
 with open("pack.txt", "w") as pack:
     print("Hammer = 3 Stone", file=pack)
@@ -19,30 +46,23 @@ with open("pack.txt", "w") as pack:
         print(f"Plate {n} = 2 Ingot {n} + [Hammer]", file=pack)
         print(f"Machine {n} = 3 Plate {n}{parts}", file=pack)
 
-child, terminal = pty.fork()
-if child == 0:
-    fcntl.ioctl(0, termios.TIOCSWINSZ, struct.pack("4H", 24, 80, 0, 0))
-    os.dup2(os.open("page.txt", os.O_WRONLY | os.O_CREAT), 1)
-    os.execl(os.environ["PROGRAM"], "craft", "pack.txt")
-
-signal.alarm(60)
-screen = b""
-while b"Find an item" not in screen:
-    screen += os.read(terminal, 65536)
-os.write(terminal, b"machine 1\rwp")
-
-# The program can't end while the terminal's buffer is full. Linux reports the end as an error.
-try:
-    while os.read(terminal, 65536):
-        pass
-except OSError:
-    pass
-assert os.waitpid(child, 0)[1] == 0
-
 # Each metal takes 6 ingots, which is 2 batches with 2 left over.
-with open("page.txt") as printed:
-    page = printed.read()
+page = printed_page()
 assert page.startswith("== 1 Machine 1 ==\n") and "\x1b" not in page
 assert f"=== Raw materials ===\n* {2 * METALS:,} Ore\n* 3 Stone\n\n" in page
 assert page.count("\n# ") == 3 * METALS + 1
 assert page.count("\n* 2 Ingot ") == METALS
+
+# Each machine has a saw and a file, and both are saved only if the bar is made last.
+with open("pack.txt", "w") as pack:
+    for n in range(1, MACHINES + 1):
+        parts = "".join(f" + Machine {part}" for part in (2 * n, 2 * n + 1) if part <= MACHINES)
+        print(f"Machine {n} = Pin {n} + Rod {n} + Bar {n}{parts}", file=pack)
+        print(f"Pin {n} = Saw {n} + [File {n}]", file=pack)
+        print(f"Rod {n} = File {n} + [Saw {n}]", file=pack)
+        print(f"Bar {n} = File {n}", file=pack)
+        print(f"File {n} = Ore", file=pack)
+
+page = printed_page()
+assert f"\n* {2 * MACHINES:,} Ore\n" in page and page.count("\n* 1 Saw ") == MACHINES
+assert page.endswith("=== Left over ===\nNothing.\n")
