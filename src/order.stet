@@ -49,6 +49,7 @@ fn picked_recipes(choices: Choices, goal: ItemId) -> List<Recipe> {
   var recipes: List<Recipe> = [choices.recipes.get(goal) else return []]
   var made = Set.of([goal]), next: Size = 0
   while next < recipes.size {
+    // Once every recipe that was found has been followed, this says that none is missing.
     invariant is_search(choices, goal, recipes, made, next)
 
     inputs = recipes[next].inputs()

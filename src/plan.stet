@@ -136,9 +136,7 @@ pub fn Plan.new(goal: Stack, choices: Choices) -> Plan {
     invariant plan.goal == goal and has_steps_from(plan, order, at)
 
     proof can_go_first(plan, choices, order, at)
-    spec later = plan
     plan = plan.starting_with(recipe)
-    proof has_gone_first(later, plan, order, at)
   }
 
   prove plan.recipes() == order

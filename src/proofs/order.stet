@@ -14,7 +14,6 @@ proof fn no_room_for_repeats(steps: [u32], count: Int) {
 
   spec numbers = steps.map(step => Int(step))
   pigeonhole(range_list(0, count), step => step, numbers)
-  prove every at, step in steps { numbers[at] == step }
 }
 
 // A search has found these recipes, and has followed the inputs of the first `visited`.

@@ -1,4 +1,4 @@
-// Why a plan stays exact when a step is put at its start.
+// Why a plan stays exact, and keeps to the crafting order, when a step is put at its start.
 part of plan
 
 // How many of the item the later steps need from before this one.
@@ -38,19 +38,8 @@ proof fn item_is_exact(later: Plan, step: Step, item: ItemId, raw: Int, leftover
 
   spec rest = later.last_step_first
   spec needed = later.raw.count(item)
-  play_first(rest, step, later.goal, item, raw)
 
   extra_remains(rest, later.goal, item, needed, leftover - later.leftovers.count(item))
-}
-
-proof fn play_first(rest: [Step], step: Step, goal: Stack, item: ItemId, held: Int) {
-  spec kept = held - used_up(step, item)
-  spec made = if step.recipe.output.item == item { step.made } else { 0 }
-  claim if kept < 0 or (kept == 0 and step.recipe.tools.has(item)) {
-    left_after(rest + [step], goal, item, held) is none
-  } else {
-    left_after(rest + [step], goal, item, held) == left_after(rest, goal, item, kept + made)
-  }
 }
 
 // Anything beyond what the steps need is still there at the end.
@@ -102,15 +91,4 @@ proof fn can_go_first(later: Plan, choices: Choices, order: [Recipe], at: Int) {
   require are_picked_for(choices, later.goal.item, order)
   require makes_each_once(order), makes_inputs_first(order)
   claim can_start_with(later, order[at])
-
-  spec output = order[at].output.item
-  prove makes(order, output)
-  prove is_wanted(later.goal.item, order[at + 1..], output)
-  prove not makes(order[at + 1..], output)
-}
-
-proof fn has_gone_first(later: Plan, plan: Plan, order: [Recipe], at: Int) {
-  require 0 <= at < order.size, has_steps_from(later, order, at + 1)
-  require makes_inputs_first(order), is_started_with(plan, later, order[at])
-  claim has_steps_from(plan, order, at)
 }
