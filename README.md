@@ -35,17 +35,33 @@ Type `quarry` and press Enter to see its bill. Then press `w` to preview the bre
 - Put a name in double quotes if its first word is a number, or it has any of `= + @ [ ] #`.
 
 ## What's proved
-In src/plan.stet, for any steps in the order that they're given:
-- With the raw materials, no step runs short of an ingredient or a tool, and exactly the leftovers remain beside what you asked for. With fewer of any raw material, those steps can't be finished.
-- Each step makes whole batches, and one batch fewer wouldn't make enough for the steps after it.
-- Of an item that's only used as a tool, at most one is gathered, and no step makes more than one batch.
+The proofs start from the recipes as they were read, and end at the totals that the screen and the page are drawn from. They cover each call that returns.
 
-In src/choices.stet:
+The steps, in src/order.stet and src/plan.stet:
+- They're the picked recipes for your item and for all that it depends on, and no others. Each comes once, after those that make its inputs.
+- The bill has just the items that are needed and have no picked recipe.
+
+The counts, in src/plan.stet:
+- With the raw materials, no step runs short of an ingredient or a tool, and exactly the leftovers remain beside what you asked for. With fewer of any raw material, those steps can't be finished in that order.
+- Each step makes one or more whole batches, and one batch fewer wouldn't make enough for the steps after it.
+- An item that's only used as a tool is obtained once in the whole plan: either one is gathered, or one batch is made.
+- All that's left over of an item is less than a batch if it's crafted, and one more if it's a tool.
+
+The picks, in src/choices.stet and src/browser.stet:
 - No item ever depends on itself, through ingredients or tools.
-- A pick is only refused with a loop that it would really make, and then nothing changes. Otherwise it sets that item's recipe, and no other's.
+- A pick is only refused with a loop that it would really make, and then nothing changes. Otherwise it sets that item's recipe, and no other's. So does "Gather it". Stepping around and changing the amount leave the picks alone.
+
+The session, in src/browser.stet and src/breakdown.stet:
+- Its totals are never out of date. Unless they're too large to count, they're the plan for the current item, amount and picks, with each raw material and leftover listed once and with the plan's count.
 
 ## What's only tested
-- That the steps are the recipes you picked, each once and after those that make its inputs. This is what keeps anything craftable off the bill, and lets one branch use another's leftovers.
-- Reading the file, the starting picks, search, the screens, and turning the totals into the bill and the wiki's page.
+- **That a tool which is also an ingredient is saved where it can be.** On drawn packs, the order is compared with every other possible one (src/order.tests). Whichever order is chosen, the proofs above hold.
+- **Reading the file.** Drawn recipes are written out in many spellings, and have to read back the same (src/recipe_file.tests).
+- **The keys, the bill on the screen and the printed page,** including the nested list, the "(tool)" marks and what a pick changed. Drawn runs of picks, refusals and amounts are compared with a slow model (src/app.tests).
+- **That a total is only called too large when it is.** Those runs check this too.
+- **That the program finishes without a panic.** Packs of 100,000 recipes go through the built program (test/large.py).
+- The starting picks, search, the other screens, and escaping names for the wiki.
 
-Totals are checked as they're counted, and one above 9,223,372,036,854,775,807 is reported in place of the bill.
+## What's checked as it runs
+- Totals are checked as they're counted, and one above 9,223,372,036,854,775,807 is reported in place of the bill.
+- The sort that orders the steps checks that saving tools has left none of them waiting for itself. If a bug broke that, the program would panic rather than show a wrong order.
