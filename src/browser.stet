@@ -94,6 +94,7 @@ pub fn Browser.is_gathered(self, item: ItemId) -> Bool { not @choices.recipes.ha
 // Fails with the loop, and changes nothing, if the recipe's output would depend on itself.
 pub fn Browser.pick(edit self, recipe: RecipeId) {
   spec picked = (old @book).recipes[recipe]
+  claim if succeeds { @choices.recipes.get(picked.output.item) == picked }
   claim if succeeds {
     @is_picked(recipe) and changes_only(old self, self, picked.output.item)
   }
@@ -108,6 +109,7 @@ pub fn Browser.pick(edit self, recipe: RecipeId) {
 }
 
 pub fn Browser.gather(edit self, item: ItemId) {
+  claim not @choices.recipes.has(item)
   claim @is_gathered(item) and changes_only(old self, self, item)
 
   var choices = @choices.value

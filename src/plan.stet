@@ -146,7 +146,12 @@ pub fn Plan.new(goal: Stack, choices: Choices) -> Plan {
 pub spec fn Plan.recipes(self) -> [Recipe] { @last_step_first.reversed().map(step => step.recipe) }
 
 // The crafting order.
-pub fn Plan.steps(self) -> List<Step> { @last_step_first.reversed() }
+pub fn Plan.steps(self) -> List<Step> {
+  claim result.size == @last_step_first.size
+  claim every at, step in result { step == @last_step_first[result.size - 1 - at] }
+
+  @last_step_first.reversed()
+}
 
 // The batches cover all later uses together, so what one use leaves over goes to the next.
 fn Plan.starting_with(take self, recipe: Recipe) -> Plan {
