@@ -32,6 +32,11 @@ test "case, spacing, a byte-order mark and CR LF make no new items" {
   expect names("A = 2\u{a0}Iron\u{a0}Bar + Iron Bar") == ["A", "Iron Bar"]
 }
 
+test "a character that can't be seen makes no new item" {
+  expect names("Cart = Chest\n\u{feff}Chest = 8 Plank") == ["Cart", "Chest", "Plank"]
+  expect names("Wall = Cobble\u{ad}stone + Cobblestone\u{200b}") == ["Wall", "Cobblestone"]
+}
+
 test "a name can have digits, or symbols if it's quoted" {
   expect names(`64k Cell = 2 "Sword +1 [#=@]" + "7 Up" # it's 5" long`)
     == ["64k Cell", "Sword +1 [#=@]", "7 Up"]
