@@ -1,4 +1,5 @@
 // Books for tests.
+import unicode
 import ./book { Book }
 import ./recipe_file
 
@@ -21,6 +22,27 @@ pub fn book_of(lines: [Line]) -> Book {
   }
 
   recipe_file.parse(text)
+}
+
+// The first and last character of each range that has this Unicode property or category.
+pub fn edge_chars(property: Str) -> List<Char> {
+  edges = unicode.property_ranges(property) else panic("there's no {property}")
+  edges.filter_map(code => Char.of(u32(code)))
+}
+
+// Chooses a place in a text, and a character that can't be seen.
+pub data Hidden { place: u16, char: u8 }
+
+// The marks that change the direction of text do show, and a name that has one is refused.
+pub fn with_hidden(text: Str, hidden: [Hidden]) -> Text {
+  invisible =
+    edge_chars("Default_Ignorable_Code_Point").filter(char => not char.is_unsafe_to_print())
+  var chars = text.char_list()
+  for one in hidden {
+    chars.insert(one.place % (chars.size + 1), invisible[one.char % invisible.size])
+  }
+
+  chars.map(char => "{char}").join("")
 }
 
 // A book with a second recipe for planks, and a recipe for iron that would make a loop.

@@ -1,3 +1,5 @@
+import ./helpers
+
 fn names(text: Str) -> List<Text> { parse(text).items.map(item => item.name) }
 
 fn problem_in(line: Str) -> Problem? {
@@ -155,7 +157,7 @@ data NamedRecipe {
 fn as_read(book: Book) -> Meaning {
   Meaning {
     items: book.items.map(item => NamedItem {
-      name: item.name,
+      name: as_seen(item.name),
       is_raw: item.is_marked_raw,
       made_by: item.made_by.map(id => Int(id)),
       used_in: item.used_in.map(id => Int(id)),
@@ -163,13 +165,20 @@ fn as_read(book: Book) -> Meaning {
     recipes: book.recipes.map(recipe => NamedRecipe {
       output: named(book, recipe.output),
       ingredients: recipe.ingredients.map(stack => named(book, stack)),
-      tools: recipe.tools.map(tool => book.items[tool].name),
-      station: recipe.station,
+      tools: recipe.tools.map(tool => as_seen(book.name(tool))),
+      station: recipe.station.map(as_seen),
     }),
   }
 }
 
-fn named(book: Book, stack: Stack) -> (Text, Int) { (book.name(stack.item), stack.count) }
+fn named(book: Book, stack: Stack) -> (Text, Int) { (as_seen(book.name(stack.item)), stack.count) }
+
+fn as_seen(name: Str) -> Text {
+  name.char_list()
+    .filter(char => not unicode.is_default_ignorable(char))
+    .map(char => "{char}")
+    .join("")
+}
 
 // What the lines mean, worked out without reading their text.
 fn as_meant(lines: [WrittenLine]) -> Meaning {
@@ -221,6 +230,11 @@ fn file_of(lines: WrittenLines) -> Text {
 
 test "each line is read as the recipe that it spells out" (lines: WrittenLines) {
   expect as_read(parse(file_of(lines))) == as_meant(lines.map(((line, _, _)) => line))
+}
+
+test "a file means what it looks like" (lines: WrittenLines, hidden: List<helpers.Hidden>) {
+  text = helpers.with_hidden(file_of(lines), hidden)
+  expect as_read(parse(text)) == as_meant(lines.map(((line, _, _)) => line))
 }
 
 test "the first bad line is the one that's reported" (before: WrittenLines, after: WrittenLines) {

@@ -1,3 +1,4 @@
+import ./helpers
 import ./recipe_file
 
 fn found(query: Str) -> Text {
@@ -17,4 +18,14 @@ test "names that start with the query come first" {
 
 test "every word has to match, in any order, case and accent" {
   expect found(" ge  IR") == "Iron Gear" and found("epee") == "Épée" and found("cast gear") == ""
+}
+
+test "a name is found by how it looks" (
+  in_file: List<helpers.Hidden>,
+  typed: List<helpers.Hidden>,
+) {
+  parsed = recipe_file.parse("{helpers.with_hidden("Épée", in_file)} = Big Épée")
+  var search = Search.new(parsed)
+  search.set_query(helpers.with_hidden("épée", typed))
+  expect search.matches.value.map(item => Int(item)) == [0, 1]
 }
