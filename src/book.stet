@@ -47,14 +47,26 @@ pub fn Book.new() -> Book { Book {} }
 
 pub fn Book.name(self, item: ItemId) -> Str { @items[item].name }
 
-pub fn Book.find(self, name: Str) -> ItemId? { @by_key.get(unicode.name_key(name)) }
+// Names are compared without the characters that can't be seen, such as a soft hyphen.
+pub fn visible(name: Str) -> Text {
+  var text = ""
+  for char in name.chars {
+    if not unicode.is_default_ignorable(char) { text.push_char(char) }
+  }
+
+  text
+}
+
+fn key(name: Str) -> Text { unicode.name_key(visible(name)) }
+
+pub fn Book.find(self, name: Str) -> ItemId? { @by_key.get(key(name)) }
 
 // An item keeps the spelling that it was first given.
 pub fn Book.find_or_add(edit self, name: Str) -> ItemId {
   if @find(name) is some(known) { return known }
   @items.push(Item { name })
   item = ItemId.at(@items, @items.size - 1)
-  @by_key[unicode.name_key(name)] = item
+  @by_key[key(name)] = item
   item
 }
 

@@ -23,11 +23,28 @@ const symbols = ascii_set("=+@[]#\"")
 
 pub fn parse(text: Str) -> Book {
   var book = Book.new()
-  for index, line in text.trim_prefix("\u{feff}").lines() {
+  for index, line in without_strays(text).lines() {
     add_line(edit book, line) catch problem { fail BadLine { number: index + 1, problem } }
   }
 
   book
+}
+
+// Pasted text and joined files bring characters that can't be seen, which mustn't change how a line
+// is read. One that follows a letter or symbol outside ASCII is kept, since it may shape that, as
+// in Persian or an emoji. So is one that's unsafe to print, for `parse_name` to refuse.
+fn without_strays(text: Str) -> Text {
+  var kept = "", may_be_shaped = false
+  for char in text.chars {
+    if unicode.is_default_ignorable(char) and not may_be_shaped and not char.is_unsafe_to_print() {
+      continue
+    }
+
+    kept.push_char(char)
+    may_be_shaped = Int(char) > 127 and not char.is_space()
+  }
+
+  kept
 }
 
 fn add_line(edit book: Book, line: Str) {

@@ -39,6 +39,11 @@ test "a character that can't be seen makes no new item" {
   expect names("Wall = Cobble\u{ad}stone + Cobblestone\u{200b}") == ["Wall", "Cobblestone"]
 }
 
+test "a name keeps the joiners that shape it" {
+  name = each("تخته\u{200c}سنگ", "❤\u{fe0f} Potion")
+  expect names("raw: {name}") == [name]
+}
+
 test "a name can have digits, or symbols if it's quoted" {
   expect names(`64k Cell = 2 "Sword +1 [#=@]" + "7 Up" # it's 5" long`)
     == ["64k Cell", "Sword +1 [#=@]", "7 Up"]
@@ -53,7 +58,7 @@ test "a mistake is reported with its line" {
   expect problem_in("A = B = C") == :not_a_recipe
   expect problem_in("A + B = C") == :several_outputs
   expect problem_in("A = [2 Saw]") == :needless_count
-  expect problem_in("A = B\x1b") == :unsafe_name
+  expect problem_in(each("A = B\x1b", "A = B\u{202e}")) == :unsafe_name
   expect problem_in(`A = "B + C`) == :unclosed_quote
 }
 

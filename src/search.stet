@@ -1,7 +1,7 @@
 // Finds items by parts of their names, whatever the case and accents.
 import text_search
 import unicode
-import ./book { Book, ItemId }
+import ./book { Book, ItemId, visible }
 
 pub type Search {
   pub readonly query: Text = "",
@@ -13,7 +13,7 @@ pub type Search {
 
 pub fn Search.new(book: Book) -> Search {
   var names = List<(Text, ItemId)>()
-  for id: ItemId, item in book.items { names.push((text_search.fold(item.name), id)) }
+  for id: ItemId, item in book.items { names.push((text_search.fold(visible(item.name)), id)) }
   names.sort()
   Search { matches: Frozen.of(matching(names, "")), names: Frozen.of(names) }
 }
@@ -27,7 +27,7 @@ pub fn Search.set_query(edit self, query: Str) {
 
 // A name has to contain every word of the query. Those that start with the query come first.
 fn matching(names: [(Text, ItemId)], query: Str) -> List<ItemId> {
-  folded = text_search.fold(query)
+  folded = text_search.fold(visible(query))
   words = unicode.words(folded)
   start = words.join(" ")
   var best = List<ItemId>(), others = List<ItemId>()
