@@ -44,6 +44,10 @@ test "a name keeps the joiners that shape it" {
   expect names("raw: {name}") == [name]
 }
 
+test "a comment ends at a lone CR" {
+  expect parse("Cart = Chest  # by hand\rChest = 8 Plank\r").recipes.size == 2
+}
+
 test "a name can have digits, or symbols if it's quoted" {
   expect names(`64k Cell = 2 "Sword +1 [#=@]" + "7 Up" # it's 5" long`)
     == ["64k Cell", "Sword +1 [#=@]", "7 Up"]
