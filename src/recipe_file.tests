@@ -113,12 +113,24 @@ table Gap  | text: Str {
   no_break | "\u{a0}"
 }
 
-table Ending | text: Str {
-  newline    | "\n"
-  windows    | "\r\n"
-  comment    | " # 5\" = 2 [A] + B @ C\n"
-  blank      | "\n \n# A = B\n"
+table Remark | text: Str {
+  nothing    | ""
+  comment    | " # 5\" = 2 [A] + B @ C"
+  blank      | "\n \n# A = B"
 }
+
+table Break           | text: Str {
+  newline             | "\n"
+  windows             | "\r\n"
+  old_mac             | "\r"
+  next_line           | "\u{85}"
+  line_separator      | "\u{2028}"
+  paragraph_separator | "\u{2029}"
+}
+
+data Ending { remark: Remark, line_break: Break }
+
+fn Ending.text(self) -> Text { "{@remark.text}\n".replace("\n", @line_break.text) }
 
 // Small enough that adding up one line's repeats can't overflow.
 type Digits = Int where 1 <= it <= 1_000_000_000_000_000_000
@@ -234,7 +246,7 @@ fn WrittenInput.spelling(self) -> Spelling {
 type WrittenLines = List<(WrittenLine, Gap, Ending)>
 
 fn file_of(lines: WrittenLines) -> Text {
-  lines.map(((line, gap, ending)) => "{line.text(gap.text)}{ending.text}").join("")
+  lines.map(((line, gap, ending)) => "{line.text(gap.text)}{ending.text()}").join("")
 }
 
 test "each line is read as the recipe that it spells out" (lines: WrittenLines) {
@@ -247,7 +259,9 @@ test "a file means what it looks like" (lines: WrittenLines, hidden: List<helper
 }
 
 test "the first bad line is the one that's reported" (before: WrittenLines, after: WrittenLines) {
-  good = file_of(before)
-  expect parse("{good}A = 0 B\n{file_of(after)}C") fails BadLine { number, problem: :bad_count }
-    and number == good.count("\n") + 1
+  good_lines = before.sum(((_, _, ending)) => 1 + ending.remark.text.count("\n"))
+  expect parse("{file_of(before)}A = 0 B\n{file_of(after)}C") fails BadLine {
+    number,
+    problem: :bad_count,
+  } and number == good_lines + 1
 }
