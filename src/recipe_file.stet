@@ -23,11 +23,20 @@ const symbols = ascii_set("=+@[]#\"")
 
 pub fn parse(text: Str) -> Book {
   var book = Book.new()
-  for index, line in without_strays(text).lines() {
+  for index, line in with_lf_breaks(without_strays(text)).lines() {
     add_line(edit book, line) catch problem { fail BadLine { number: index + 1, problem } }
   }
 
   book
+}
+
+// `Str.lines` only knows LF and CR LF, so a comment would run on through any other line break.
+fn with_lf_breaks(take text: Text) -> Text {
+  for line_break in ["\r\n", "\r", "\u{85}", "\u{2028}", "\u{2029}"] {
+    text = text.replace(line_break, "\n")
+  }
+
+  text
 }
 
 // Pasted text and joined files bring characters that can't be seen, which mustn't change how a line
