@@ -77,6 +77,11 @@ test "a count with a space in it isn't read as its first digits" {
   expect names(`A = 2 "7 Up" + 2 64k Cell`) == ["A", "7 Up", "64k Cell"]
 }
 
+test "a fraction is a mistaken count" {
+  expect problem_in(each("A = 1 ½ Ore", "A = ½ Ore")) == :bad_count
+  expect names(`A = 2 "½ Slab"`) == ["A", "½ Slab"]
+}
+
 test "every part needs a name" {
   expect problem_in(each("= B", "A =", "A = B +", "A = 2", "A = []", "A = B @", "raw:"))
     == :missing_name
