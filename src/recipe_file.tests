@@ -82,6 +82,13 @@ test "a fraction is a mistaken count" {
   expect names(`A = 2 "½ Slab"`) == ["A", "½ Slab"]
 }
 
+test "no numeral begins a name, however it's written" {
+  for numeral in helpers.edge_chars("Nd") + helpers.edge_chars("No") {
+    expect problem_in("A = 1 {numeral} Ore") == :bad_count
+    expect problem_in("{numeral} A = Ore") == :bad_count or names("{numeral} A = Ore")[0] == "A"
+  }
+}
+
 test "every part needs a name" {
   expect problem_in(each("= B", "A =", "A = B +", "A = 2", "A = []", "A = B @", "raw:"))
     == :missing_name
