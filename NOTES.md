@@ -23,6 +23,6 @@
 - Where first recipes make a loop, the starting picks prefer a way to reach raw materials. If there's none, as with a gem and its block, the item that's made in the largest batches is gathered.
 - Names match whatever their case and spacing, and whatever characters in them can't be seen, such as a soft hyphen. They keep their first spelling. An ingredient that's listed twice in a recipe is added up.
 - A line ends at LF, CR LF, a lone CR or one of Unicode's line breaks.
-- A count that's followed by another number, as in `1 000 Stone`, makes a bad line.
+- A count that's followed by another number, as in `1 000 Stone` or `1 ½ Ore`, makes a bad line.
 - The first bad line stops the program before the screen opens, with its number and exit code 1. So does a file with no recipes. Ctrl-C exits with 130, and prints nothing.
 - Totaling a different item sets the amount back to 1. Closing the first search without choosing shows the file's first item.

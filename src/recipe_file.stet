@@ -122,11 +122,13 @@ fn split_first_word(text: Str) -> (Str, Str) {
   unicode.split_prefix_where(unicode.trim(text), char => not char.is_space())
 }
 
-// A word such as 1.5, -2 or 1,000 is a mistaken count, but one such as 64k begins a name.
+// A word such as 1.5, ½, -2 or 1,000 is a mistaken count, but one such as 64k begins a name.
 fn is_number(word: Str) -> Bool {
   chars = word.char_list()
-  chars.any(unicode.is_digit) and not chars.any(unicode.is_letter) and not word.starts_with("\"")
+  chars.any(is_numeral) and not chars.any(unicode.is_letter) and not word.starts_with("\"")
 }
+
+fn is_numeral(char: Char) -> Bool { unicode.category(char) is :decimal_number | :other_number }
 
 pub fn parse_count(digits: Str) -> Count? { Count.of(try digits.parse_digits(10)) }
 
