@@ -54,6 +54,13 @@ test "when two tools each use the other up, only one is replaced" {
     == "2 Saw, 1 File | Pin x1, Rod x1, Set x1 | 1 Saw"
 }
 
+test "a tool isn't replaced to save one that its batch has to spare" {
+  parts = each("Pin + Rod", "Rod + Pin")
+  tools = "2 File = Iron\nSaw = Diamond"
+  expect planned("Set = {parts}\nPin = Saw + [File]\nRod = File + [Saw]\n{tools}")
+    .starts_with("1 Iron, 1 Diamond |")
+}
+
 test "a tool that's used up while it's still needed is replaced" {
   expect planned("Pie = Kiln + [Oven]\nKiln = Oven") == "2 Oven | Kiln x1, Pie x1 | 1 Oven"
   expect planned("Scrap = Hammer + [Hammer]", 3) == "4 Hammer | Scrap x3 | 1 Hammer"
