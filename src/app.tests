@@ -145,7 +145,9 @@ fn Editor.check_bill(edit self) {
   }
 
   job = Job { goal: @goal, order: totals.steps.map(step => step.recipe) }
-  expect possible.has(job.order) and model.is_best(job.order, possible)
+  expect possible.has(job.order)
+    and model.is_best(job.order, possible)
+    and job.is_thriftiest(possible)
   expect shown == @bill(job)
   @job = job
 }

@@ -92,3 +92,13 @@ pub fn Job.left_over(self, item: ItemId) -> i128 { @obtained(item) - @used_up(it
 pub fn Job.gathered(self, item: ItemId) -> i128 {
   if @recipe(item) is none { @needed(item) } else { 0 }
 }
+
+// Whether no other order takes fewer of some item, and no more of any.
+pub fn Job.is_thriftiest(self, possible: [List<Recipe>]) -> Bool {
+  items = @order.flat_map(inputs)
+  taken = items.map(item => @obtained(item))
+  not possible.any(order => {
+    other = items.map(item => Job { goal: @goal, order }.obtained(item))
+    other != taken and List.filled_by(items.size, at => at).all(at => other[at] <= taken[at])
+  })
+}

@@ -4,7 +4,7 @@ import ./model
 import ./recipe_file
 
 // Compares the order for the file's first item with all the others that are possible.
-fn check_order(text: Str) {
+fn check_order(text: Str, count: book.Count = 1) {
   parsed = recipe_file.parse(text)
   choices = defaults.starting_choices(parsed)
   goal = parsed.recipes[0].output.item
@@ -12,6 +12,9 @@ fn check_order(text: Str) {
   possible = model.all_orders(model.recipes_for(choices.recipes, goal))
   expect possible.has(order)
   if not model.is_best(order, possible) { panic("another order saves a tool in:\n{text}") }
+
+  job = model.Job { goal: book.Stack { item: goal, count }, order }
+  if not job.is_thriftiest(possible) { panic("another order takes less for {count} of:\n{text}") }
 }
 
 // A goal that takes a few parts. They use three tools, use them up or do both, and some need
@@ -50,6 +53,31 @@ fn some_of(edit rng: random.Rng, names: [Text], percent: Int) -> List<Text> {
 test "no other order saves a tool, unless it costs another" (seed: u64) {
   var rng = random.new(seed)
   for _ in 0..10 { check_order(tangled_pack(edit rng)) }
+}
+
+// Each part uses up one tool and works with another. Most tools are crafted, in batches.
+fn rival_pack(edit rng: random.Rng) -> Text {
+  parts = List.filled_by(2 + rng.below(2), at => "Part {at}")
+  var tools: List<Text> = ["Oven", "Saw", "File"]
+  var lines: List<Text> = ["Goal = {parts.join(" + ")}"]
+  for part in parts {
+    rng.shuffle(edit tools)
+    lines.push("{1 + rng.below(2)} {part} = {1 + rng.below(2)} {tools[0]} + [{tools[1]}]")
+  }
+
+  for at, tool in tools {
+    inputs = some_of(edit rng, tools[at + 1..], percent: 40) + ["Ore"]
+    if rng.below(4) > 0 {
+      lines.push("{1 + rng.below(3)} {tool} = {inputs.join(" + ")}")
+    }
+  }
+
+  lines.join("\n")
+}
+
+test "no other order takes less of one item, unless it takes more of another" (seed: u64) {
+  var rng = random.new(seed)
+  for _ in 0..10 { check_order(rival_pack(edit rng), count: 1 + rng.below(4)) }
 }
 
 test "a step that also needs the tool isn't the one to use it up" {
