@@ -5,7 +5,7 @@
 - **Which wiki?** The breakdown is MediaWiki markup, with no links.
 - **Is there an existing file format?** None was given, so README.md defines one.
 - **Does the bill include making the tools?** Here it does, once. To leave out a tool's materials, pick "Gather it" for the tool.
-- **If only one of two tools can be saved, which?** In `Pin = Saw + [File]` and `Rod = File + [Saw]`, one of them has to be replaced. Here the tool that's used nearest the goal is saved, which may not give the cheapest bill.
+- **If only one of two tools can be saved, which?** In `Pin = Saw + [File]` and `Rod = File + [Saw]`, one of them has to be replaced. Here a spare from a batch is used first. Otherwise a tool is saved before one that it's made from, and then the tool that's used nearest the goal is. That may not give the cheapest bill: with `File = Iron` and `Saw = Diamond`, `Set = Pin + Rod` takes 1 Iron and 2 Diamond, but `Set = Rod + Pin` takes 2 Iron and 1 Diamond. To choose the cheaper, the file would have to give prices.
 
 ## Rules that must always hold
 1. If I gather the bill and follow the crafting order, I never run short, and I end with what I asked for and exactly the leftovers that are listed.
@@ -14,7 +14,7 @@
 4. No item ever depends on itself. A choice is refused only for a real loop, which I'm shown, and a refusal changes nothing.
 5. The bill that I see and the breakdown that I print follow the recipes that I picked.
 6. A line of the file that can't be read, or a total that's too large to count, is reported. It never turns into a wrong number.
-7. If a tool is also an ingredient, it does its work first where the order allows, and is then used up. Otherwise one more is needed. No other order of the steps would save that one without costing another tool.
+7. If a tool is also an ingredient, it does its work first where the order allows, and is then used up. Otherwise one more is needed. No other order of the steps would take fewer of one item without taking more of another.
 
 ## Other rules
 - A pick applies to the item wherever it's needed, and lasts for the session.

@@ -2,7 +2,7 @@
 part proofs/order
 
 import graph
-import ./book { ItemId, Recipe }
+import ./book { ItemId, Recipe, Stack }
 import ./choices { Choices }
 import ./tool_order
 
@@ -35,11 +35,11 @@ pub spec fn makes_inputs_first(recipes: [Recipe]) -> Bool {
   }
 }
 
-pub fn crafting_order(choices: Choices, goal: ItemId) -> List<Recipe> {
-  claim are_picked_for(choices, goal, result)
+pub fn crafting_order(choices: Choices, goal: Stack) -> List<Recipe> {
+  claim are_picked_for(choices, goal.item, result)
   claim makes_each_once(result) and makes_inputs_first(result)
 
-  in_order(picked_recipes(choices, goal))
+  in_order(picked_recipes(choices, goal.item), goal)
 }
 
 // The search is breadth first, so those nearest the goal come first.
@@ -68,14 +68,14 @@ fn picked_recipes(choices: Choices, goal: ItemId) -> List<Recipe> {
   recipes
 }
 
-fn in_order(recipes: [Recipe]) -> List<Recipe> {
+fn in_order(recipes: [Recipe], goal: Stack) -> List<Recipe> {
   proved require makes_each_once(recipes)
   claim every recipe in recipes { result.has(recipe) }
   claim every recipe in result { recipes.has(recipe) }
   claim makes_each_once(result) and makes_inputs_first(result)
 
   supplies = supply_waits(recipes)
-  steps = sorted_steps(recipes.size, supplies + tool_order.waits(recipes, supplies))
+  steps = sorted_steps(recipes.size, supplies + tool_order.waits(recipes, goal, supplies))
   steps.map(step => recipes[step])
 }
 

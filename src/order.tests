@@ -7,13 +7,13 @@ import ./recipe_file
 fn check_order(text: Str, count: book.Count = 1) {
   parsed = recipe_file.parse(text)
   choices = defaults.starting_choices(parsed)
-  goal = parsed.recipes[0].output.item
+  goal = Stack { item: parsed.recipes[0].output.item, count }
   order = crafting_order(choices, goal)
-  possible = model.all_orders(model.recipes_for(choices.recipes, goal))
+  possible = model.all_orders(model.recipes_for(choices.recipes, goal.item))
   expect possible.has(order)
   if not model.is_best(order, possible) { panic("another order saves a tool in:\n{text}") }
 
-  job = model.Job { goal: book.Stack { item: goal, count }, order }
+  job = model.Job { goal, order }
   if not job.is_thriftiest(possible) { panic("another order takes less for {count} of:\n{text}") }
 }
 

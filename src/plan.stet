@@ -128,7 +128,7 @@ pub fn Plan.new(goal: Stack, choices: Choices) -> Plan {
     }
   }
 
-  order = crafting_order(choices, goal.item)
+  order = crafting_order(choices, goal)
   var raw = Tally {}
   raw.add(goal.item, goal.count)
   var plan = Plan { goal, raw }

@@ -61,6 +61,15 @@ test "a tool isn't replaced to save one that its batch has to spare" {
     .starts_with("1 Iron, 1 Diamond |")
 }
 
+test "of two rivals, a tool that's made from the other is saved, or else the one nearest the goal" {
+  rivals = "Pin = Saw + [File]\nRod = File + [Saw]"
+  expect planned("Set = {each("Pin + Rod", "Rod + Pin")}\n{rivals}\nSaw = File")
+    .ends_with("| 1 File")
+  expect planned("Set = Pin + Box\nBox = Rod\n{rivals}\nSaw = Ore\nFile = Ore").ends_with("| 1 Saw")
+  expect planned("Set = Box + Rod\nBox = Pin\n{rivals}\nSaw = Ore\nFile = Ore")
+    .ends_with("| 1 File")
+}
+
 test "a tool that's used up while it's still needed is replaced" {
   expect planned("Pie = Kiln + [Oven]\nKiln = Oven") == "2 Oven | Kiln x1, Pie x1 | 1 Oven"
   expect planned("Scrap = Hammer + [Hammer]", 3) == "4 Hammer | Scrap x3 | 1 Hammer"

@@ -1,15 +1,15 @@
 // A furnace that goes into a machine can do all the smelting first, which saves making a second.
 // So a tool is saved if some step that uses it up comes after all those that work with it.
 import graph
-import ./book { ItemId, Recipe }
+import ./book { ItemId, Recipe, Stack }
 
 // Returns pairs of a step and another that it should wait for. Steps are positions in `recipes`,
 // and `supplies` has the pairs that have to hold anyway. The tools are taken in turn, and one is
 // only given up if no order saves it along with those that are saved already.
-pub fn waits(recipes: [Recipe], supplies: [(Int, Int)]) -> List<(Int, Int)> {
+pub fn waits(recipes: [Recipe], goal: Stack, supplies: [(Int, Int)]) -> List<(Int, Int)> {
   var schedule = Schedule { waits_for: List.filled(recipes.size, List<Int>()) }
   for (step, supplier) in supplies { schedule.waits_for[step].push(supplier) }
-  for _, roles in tool_roles(recipes) { schedule.save_if_possible(roles) }
+  schedule.save_tools(recipes, goal)
   if schedule.consumers.is_empty() { return [] }
 
   nodes = List.filled_by(schedule.waits_for.size, node => node)
@@ -42,8 +42,46 @@ fn tool_roles(recipes: [Recipe]) -> Map<ItemId, Roles> {
 // for it. Which one is left open until the end, since choosing early could shut out another tool.
 type Schedule { waits_for: List<List<Int>>, consumers: Map<Int, List<Int>> = Map() }
 
-fn Schedule.save_if_possible(edit self, roles: Roles) {
-  if roles.consumers.is_empty() { return }
+// A tool whose last batch leaves one to spare costs nothing to replace, so it has the last turn.
+// Whether it does depends on the batches above it, so those are counted on the way down. If that
+// overflows, the plan's own count will too, and no order is shown.
+fn Schedule.save_tools(edit self, recipes: [Recipe], goal: Stack) {
+  tools = tool_roles(recipes)
+  makers = Map.of(recipes, recipe => (recipe.output.item, recipe))
+  var used_up = Map.of_pairs([(goal.item, Int(goal.count))]), with_spare = List<Roles>()
+  for item in downward(recipes, tools.keys()) {
+    batch_size = makers.get(item)?.output.count else 1
+    var needed = used_up.get(item) else 0
+    if tools.get(item) is some(roles) {
+      if needed % batch_size != 0 {
+        with_spare.push(roles)
+      } else if not @save_if_possible(roles) {
+        needed = needed.checked_add(1) else return
+      }
+    }
+
+    recipe = makers.get(item) else continue
+    for stack in recipe.ingredients {
+      taken = needed.ceil_div(batch_size).checked_mul(stack.count) else return
+      edit total = used_up.get_or_insert(stack.item, 0)
+      total = total.checked_add(taken) else return
+    }
+  }
+
+  for roles in with_spare { _ = @save_if_possible(roles) }
+}
+
+// Lists the tools in the order given, except that an item comes after all that it goes into.
+fn downward(recipes: [Recipe], tools: [ItemId]) -> List<ItemId> {
+  goes_into =
+    recipes.flat_map(recipe => recipe.ingredients.map(stack => (stack.item, recipe.output.item)))
+  :sorted(items) = graph.dependency_order(tools, goes_into) else panic("no item goes into itself")
+  items
+}
+
+// Returns whether the tool is saved.
+fn Schedule.save_if_possible(edit self, roles: Roles) -> Bool {
+  if roles.consumers.is_empty() { return false }
   earlier = graph.reachable(roles.users, node => @waits_for[node])
   tool = @waits_for.size
   @waits_for.push(roles.users)
@@ -51,12 +89,13 @@ fn Schedule.save_if_possible(edit self, roles: Roles) {
   for consumer in roles.consumers { @waits_for[consumer].push(tool) }
 
   // Only what might come before a user can be in the way, so the other nodes needn't be tried.
-  if roles.consumers.any(consumer => not earlier.has(consumer)) { return }
-  if @last_consumers(earlier.keys() + [tool]) is not none { return }
+  if roles.consumers.any(consumer => not earlier.has(consumer)) { return true }
+  if @last_consumers(earlier.keys() + [tool]) is not none { return true }
 
   _ = @waits_for.pop()
   _ = @consumers.swap_remove(tool)
   for consumer in roles.consumers { _ = @waits_for[consumer].pop() }
+  false
 }
 
 // Returns the consumer that waits for each tool, or none if these nodes can't be put in order.
