@@ -3,6 +3,7 @@
 import fcntl
 import os
 import pty
+import resource
 import signal
 import struct
 import termios
@@ -66,3 +67,29 @@ with open("pack.txt", "w") as pack:
 page = printed_page()
 assert f"\n* {2 * MACHINES:,} Ore\n" in page and page.count("\n* 1 Saw ") == MACHINES
 assert page.endswith("=== Left over ===\nNothing.\n")
+
+
+def timed_page(lines):
+    """Returns the page for these recipes, and the seconds of processor time that it took."""
+    with open("pack.txt", "w") as pack:
+        print("\n".join(lines), file=pack)
+    before = resource.getrusage(resource.RUSAGE_CHILDREN).ru_utime
+    page = printed_page()
+    return page, resource.getrusage(resource.RUSAGE_CHILDREN).ru_utime - before
+
+
+# Machine 1 takes every other machine, and each takes a plate.
+machines = []
+for n in range(1, MACHINES + 1):
+    parts = "".join(f" + Machine {part}" for part in (2 * n, 2 * n + 1) if part <= MACHINES)
+    machines += [f"Machine {n} = Plate {n}{parts}", f"Plate {n} = Ingot {n}", f"Ingot {n} = Ore"]
+
+# Listing these recipes first makes the starting picks check each for a loop. That mustn't be slow.
+for recipe in [
+    "Plate {n} = Ingot {n} + [Machine 1]",
+]:
+    extra = [recipe.format(n=n) for n in range(1, MACHINES + 1)]
+    page, usual = timed_page(machines + extra)
+    same_page, seconds = timed_page(machines[:1] + extra + machines[1:])
+    assert same_page == page and f"=== Raw materials ===\n* {MACHINES:,} Ore\n\n" in page
+    assert seconds < 8 * usual + 1, f"{recipe} took {seconds:.1f} s, against {usual:.1f} s"
