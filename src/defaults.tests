@@ -1,3 +1,4 @@
+import random
 import ./helpers
 import ./recipe_file
 
@@ -36,8 +37,8 @@ test "an item that's marked as raw is gathered" {
   expect chosen("Sand = Stone\nraw: Sand").is_empty()
 }
 
-test "a recipe is only passed over if it would make a loop" (lines: List<helpers.Line>) {
-  generated = helpers.book_of(lines)
+// Checks each recipe that was passed over with the proved search in Choices.
+fn check_passed_over(generated: Book) {
   var starting = starting_choices(generated)
   for id: ItemId, item in generated.items {
     for recipe in item.made_by {
@@ -45,4 +46,17 @@ test "a recipe is only passed over if it would make a loop" (lines: List<helpers
       expect starting.choose(generated.recipes[recipe]) fails choices.Loop { .. }
     }
   }
+}
+
+test "a recipe is only passed over if it would make a loop" (lines: List<helpers.Line>) {
+  check_passed_over(helpers.book_of(lines))
+}
+
+test "that holds for long loops too" (seed: u64) {
+  var rng = random.new(seed), text = ""
+  for _ in 0..120 {
+    text.add("I{rng.below(50)} = I{rng.below(60)} + [I{rng.below(90)}]\n")
+  }
+
+  check_passed_over(recipe_file.parse(text))
 }

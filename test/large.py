@@ -84,12 +84,17 @@ for n in range(1, MACHINES + 1):
     parts = "".join(f" + Machine {part}" for part in (2 * n, 2 * n + 1) if part <= MACHINES)
     machines += [f"Machine {n} = Plate {n}{parts}", f"Plate {n} = Ingot {n}", f"Ingot {n} = Ore"]
 
-# Listing these recipes first makes the starting picks check each for a loop. That mustn't be slow.
-for recipe in [
+page, usual = timed_page(machines)
+assert f"=== Raw materials ===\n* {MACHINES:,} Ore\n\n" in page
+
+# The starting picks check each of these for a loop, with the whole pack above it or below it.
+for recipes in [
     "Plate {n} = Ingot {n} + [Machine 1]",
+    "Ingot {n} = Machine 1",
+    "Ingot 20000 = Scrap {n}\nScrap {n} = Machine 1",
+    "Spare {n} = Gem + [Machine 1]\nSpare {n} = Ore\n9 Gem = Block\nBlock = 9 Gem",
 ]:
-    extra = [recipe.format(n=n) for n in range(1, MACHINES + 1)]
-    page, usual = timed_page(machines + extra)
+    extra = [recipes.format(n=n) for n in range(1, MACHINES + 1)]
     same_page, seconds = timed_page(machines[:1] + extra + machines[1:])
-    assert same_page == page and f"=== Raw materials ===\n* {MACHINES:,} Ore\n\n" in page
-    assert seconds < 8 * usual + 1, f"{recipe} took {seconds:.1f} s, against {usual:.1f} s"
+    assert same_page == page
+    assert seconds < 10 * usual + 1, f"{recipes!r} took {seconds:.1f} s, against {usual:.1f} s"
