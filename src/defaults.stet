@@ -6,26 +6,33 @@
 import graph
 import ./book { Book, Item, ItemId, RecipeId }
 import ./choices { Choices }
+import ./draft { Draft }
 
 pub fn starting_choices(book: Book) -> Choices {
+  var draft = Draft.new(book)
+  for recipe in build_upward(book) { draft.pick(book, recipe) }
+  while prefer_earlier_recipes(book, edit draft) {}
+
   // From the top down, each check for a loop ends at once, since nothing below is chosen yet.
+  layer = layers(book, item => item.made_by.filter(recipe => draft.is_picked(book, recipe)))
+  picked = draft.recipes().map(recipe => book.recipes[recipe])
   var choices = Choices.new()
-  for recipe in reverse build_upward(book) {
-    choices.choose(book.recipes[recipe]) catch _ { panic("a recipe only needs earlier items") }
+  for recipe in reverse picked.sorted_by(recipe => layer[recipe.output.item]) {
+    choices.choose(recipe) catch _ { panic("a draft has no loops") }
   }
 
-  while prefer_earlier_recipes(book, edit choices) {}
   choices
 }
 
 // Moves each item to an earlier recipe if that makes no loop, and returns whether any moved.
-fn prefer_earlier_recipes(book: Book, edit choices: Choices) -> Bool {
+fn prefer_earlier_recipes(book: Book, edit draft: Draft) -> Bool {
   var has_moved = false
-  for id: ItemId, item in book.items {
+  for item in book.items {
     if item.is_marked_raw { continue }
     for recipe in item.made_by {
-      if choices.recipes.get(id) == book.recipes[recipe] { break }
-      choices.choose(book.recipes[recipe]) catch _ { continue }
+      if draft.is_picked(book, recipe) { break }
+      if draft.would_loop(book, recipe) { continue }
+      draft.pick(book, recipe)
       has_moved = true
       break
     }
