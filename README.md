@@ -31,7 +31,8 @@ Type `quarry` and press Enter to see its bill. Then press `w` to preview the bre
 - A count is digits and then a space, and is 1 if it's left out. So `4x Cable` is a name.
 - `[Saw]` is a tool, which survives. `@ Workbench` is a label, which isn't counted.
 - An item with no recipe is a raw material. `raw:` makes an item start as one even if it has recipes.
-- Any other item starts with its first recipe that makes no loop. Picks aren't saved, so to keep one, put that recipe first.
+- Any other item starts with its first recipe that makes no loop. Picks aren't saved, so to keep one, put that recipe first, and do the same or use `raw:` for any item that would make a loop with it.
+- `#` starts a comment anywhere outside quotes, even in the middle of a word.
 - Put a name in double quotes if its first word is a number, or it has any of `= + @ [ ] #`.
 
 ## What's proved
@@ -55,13 +56,14 @@ The session, in src/browser.stet and src/breakdown.stet:
 - Its totals are never out of date. Unless they're too large to count, they're the plan for the current item, amount and picks, with each raw material and leftover listed once and with the plan's count.
 
 ## What's only tested
-- **That a tool which is also an ingredient is saved where it can be.** On drawn packs, the order is compared with every other possible one (src/order.tests). Whichever order is chosen, the proofs above hold.
-- **Reading the file.** Drawn recipes are written out in many spellings, and have to read back the same (src/recipe_file.tests).
+- **That a tool which is also an ingredient is saved where it can be.** On drawn packs, no other order of the steps takes fewer of one item without taking more of another (src/order.tests). That doesn't make it the cheapest bill (NOTES.md). Whichever order is chosen, the proofs above hold.
+- **Reading the file.** Drawn recipes are written out in many spellings, with any line breaks and invisible characters, and have to read back the same (src/recipe_file.tests).
 - **The keys, the bill on the screen and the printed page,** including the nested list, the "(tool)" marks and what a pick changed. Drawn runs of picks, refusals and amounts are compared with a slow model (src/app.tests).
 - **That a total is only called too large when it is.** Those runs check this too.
-- **That the program finishes without a panic.** Packs of 100,000 recipes go through the built program (test/large.py).
+- **That the program finishes without a panic.** Packs of 100,000 recipes go through the built program (test/large.py), which also checks that loops in a pack don't hold up the start. A plan with 20,000 steps and 1,000 tools that are also ingredients takes a few seconds each time it's totaled.
 - The starting picks, search, the other screens, and escaping names for the wiki.
 
 ## What's checked as it runs
 - Totals are checked as they're counted, and one above 9,223,372,036,854,775,807 is reported in place of the bill.
+- The starting picks are worked out by a faster search for loops, and each is then checked by the proved one. If they made a loop, the program would panic.
 - The sort that orders the steps checks that saving tools has left none of them waiting for itself. If a bug broke that, the program would panic rather than show a wrong order.

@@ -52,7 +52,7 @@ type Progress {
 
 // A later recipe is only taken when no first one is ready, and then in the lowest layer, since
 // that's where the loop is that holds the rest up. This leaves few items to move afterward, which
-// matters in a large file, as each move searches all that the recipe depends on.
+// matters in a large file, as each move takes a search for a loop.
 type Candidate { is_later: Bool, layer: u32, recipe: RecipeId }
 
 Candidate is Ordered
