@@ -90,3 +90,36 @@ test "a missing file is reported" {
   io.remove("recipes.txt")
   expect main() == 1 and Log.lines.any(line => line.contains("can't read the recipes"))
 }
+
+// Why the program refuses this file, which it has to do before the screen opens.
+fn refusal_of(text: Str) -> Text {
+  run_as_written()
+  io.save("recipes.txt", text)
+  Stdin.after(1s, "\rq")  // so that the test ends if the screen does open
+  expect main() == 1 and Stdout.out.is_empty()
+  Log.lines.join("\n")
+}
+
+// The raw materials that are printed for the first item that the query finds in this file.
+fn bill_of(text: Str, query: Str) -> List<Text> {
+  run_as_written()
+  io.save("recipes.txt", text)
+  Stdin.after(1s, "{query}\rwp")
+  expect main() == 0
+  printed = Stdout.out.utf8_lossy()
+  rest = printed.cut_last_text("=== Raw materials ===\n").1 else panic("there's no bill")
+  rest.cut_text("\n\n").0.lines().map(line => "{line.trim_prefix("* ")}")
+}
+
+test "a # that touches a word is refused" {
+  line =
+    each("Banner = Wool#14 + 3 Gold", "Banner = Wool #14 + 3 Gold", "Banner = Wool + 3 Gold# note")
+  message = refusal_of(line)
+  expect message.starts_with("craft: line 1: ")
+  expect message.contains("a space on each side") and message.contains("double quotes")
+}
+
+test "a # can begin a line, or be in quotes or in a comment" {
+  expect bill_of("#Banners\nBanner = \"Wool#14\" + 3 Gold # see issue #7", "banner")
+    == ["3 Gold", "1 Wool#14"]
+}
