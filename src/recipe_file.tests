@@ -129,6 +129,9 @@ table Remark | text: Str {
   nothing    | ""
   comment    | " # 5\" = 2 [A] + B @ C"
   blank      | "\n \n# A = B"
+  heading    | "\n\t##Wood#"
+  empty      | "\t#"
+  hashes     | " # see #7 and C#"
 }
 
 table Break           | text: Str {
@@ -276,4 +279,24 @@ test "the first bad line is the one that's reported" (before: WrittenLines, afte
     number,
     problem: :bad_count,
   } and number == good_lines + 1
+}
+
+type Outcome = understood(Meaning) | refused(line: Int)
+
+fn outcome_of(text: Str) -> Outcome {
+  :understood(as_read(parse(text) catch bad { return :refused(bad.number) }))
+}
+
+test "a # drops the rest of its line only if it's set apart" (line: WrittenLine, gap: Gap) {
+  text = line.text(gap.text)
+  for at in 0..=text.size {
+    if not text.is_boundary(at) or text[..at].count("\"") % 2 == 1 { continue }
+    for (before, after) in [("", ""), (" ", ""), ("", "\t"), ("\u{a0}", "\u{3000}")] {
+      head = "{text[..at]}{before}"
+      tail = "{after}{text[at..]}"
+      is_own_word = unicode.words("{head}#{tail}").has("#")
+      is_comment = is_own_word or unicode.trim(head).is_empty()
+      expect outcome_of("{head}#{tail}") == if is_comment { outcome_of(head) } else { :refused(1) }
+    }
+  }
 }
