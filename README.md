@@ -32,7 +32,7 @@ Type `quarry` and press Enter to see its bill. Then press `w` to preview the bre
 - `[Saw]` is a tool, which survives. `@ Workbench` is a label, which isn't counted.
 - An item with no recipe is a raw material. `raw:` makes an item start as one even if it has recipes.
 - Any other item starts with its first recipe that makes no loop. Picks aren't saved, so to keep one, put that recipe first, and do the same or use `raw:` for any item that would make a loop with it.
-- `#` starts a comment anywhere outside quotes, even in the middle of a word.
+- Outside quotes, `#` starts a comment if it's the first thing on its line, or has white space before it and white space or the line's end after it. Any other, as in `Wool#14` or `Wool #14`, makes a bad line.
 - Put a name in double quotes if its first word is a number, or it has any of `= + @ [ ] #`.
 
 ## What's proved

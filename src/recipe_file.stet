@@ -13,6 +13,7 @@ pub table Problem | message: LogLine {
   needless_count  | "a tool or a raw: item takes no count"
   missing_name    | "a name is missing"
   stray_symbol    | "a name with any of = + @ [ ] # goes in double quotes, and can't contain one"
+  stray_hash      | "a comment's # needs a space on each side, and a name with # goes in double quotes"
   unsafe_name     | "a name has a control character in it"
   unclosed_quote  | "a double quote isn't closed"
 }
@@ -57,7 +58,7 @@ fn without_strays(text: Str) -> Text {
 }
 
 fn add_line(edit book: Book, line: Str) {
-  content = unicode.trim(split_outside_quotes(line, '#')[0])
+  content = unicode.trim(without_comment(line))
   if content.is_empty() { return }
   if content.count("\"") % 2 == 1 { fail Problem.unclosed_quote }
 
@@ -69,6 +70,16 @@ fn add_line(edit book: Book, line: Str) {
     item = parse_uncounted(edit book, name)
     book.mark_raw(item)
   }
+}
+
+// A # that touches a word may be part of a name, as in "Wool #14", unless it begins the line.
+fn without_comment(line: Str) -> Str {
+  before = split_outside_quotes(line, '#')[0]
+  after = line[before.size..].strip_prefix("#") else return line
+  touches_word = not unicode.split_suffix_where(before, is_in_word).1.is_empty()
+    or not unicode.split_prefix_where(after, is_in_word).0.is_empty()
+  if touches_word and not unicode.trim(before).is_empty() { fail Problem.stray_hash }
+  before
 }
 
 fn parse_recipe(edit book: Book, made: Str, needed: Str) -> Recipe {
@@ -119,8 +130,10 @@ fn split_count(text: Str) -> (Count?, Str) {
 }
 
 fn split_first_word(text: Str) -> (Str, Str) {
-  unicode.split_prefix_where(unicode.trim(text), char => not char.is_space())
+  unicode.split_prefix_where(unicode.trim(text), is_in_word)
 }
+
+fn is_in_word(char: Char) -> Bool { not char.is_space() }
 
 // A word such as 1.5, ½, -2 or 1,000 is a mistaken count, but one such as 64k begins a name.
 fn is_number(word: Str) -> Bool {
