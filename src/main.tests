@@ -123,3 +123,26 @@ test "a # can begin a line, or be in quotes or in a comment" {
   expect bill_of("#Banners\nBanner = \"Wool#14\" + 3 Gold # see issue #7", "banner")
     == ["3 Gold", "1 Wool#14"]
 }
+
+test "a count that's written with a times sign is refused" {
+  line = each(
+    "Gear = 4x Iron Ingot",
+    "Gear = 4 × Iron Ingot",
+    "Gear = 4 X Iron Ingot",
+    "Gear = Iron Ingot x4",
+    "Gear = Iron Ingot × 4",
+    "4x Gear = Iron Ingot",
+    "Gear = 2 4x Cable",
+    "Gear = 4× Iron Ingot",
+    "Gear = 2 4× Cable",
+  )
+  message = refusal_of("Iron Ingot = Iron Ore\n{line}")
+  expect message.starts_with("craft: line 2: ")
+  expect message.contains("as in 4 Stick") and message.contains("double quotes")
+}
+
+test "other names with an x or digits are read, and so is any label" {
+  line = `Kit = 2 "4x Cable" + 64k Cell + 2x2 Drawer + X-Ray Lens + Box 2 + 3 X @ 2x Press, tier 2`
+  expect bill_of(line, "kit")
+    == ["1 2x2 Drawer", "2 4x Cable", "1 64k Cell", "1 Box 2", "3 X", "1 X-Ray Lens"]
+}
