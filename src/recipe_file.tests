@@ -111,11 +111,12 @@ table Spelling | item: Int | kept: Str        | written: Str {
   quoted       | 0         | "IRON BAR"       | `" IRON  BAR "`
   accented     | 1         | "Épée"           | "Épée"
   capitals     | 1         | "ÉPÉE"           | "ÉPÉE"
-  digits       | 2         | "4x Cable"       | "4x Cable"
+  digits       | 2         | "64k Cell"       | "64k Cell"
   numbered     | 3         | "Tier 2"         | "Tier 2"
   number       | 4         | "7 Up"           | `"7 Up"`
   symbols      | 5         | "[a+b] = #1 @ c" | `"[a+b] = #1 @ c"`
   raw_word     | 6         | "raw Fish"       | "raw Fish"
+  times        | 7         | "4x Cable"       | `"4x Cable"`
 }
 
 table Gap  | text: Str {
@@ -299,4 +300,46 @@ test "a # drops the rest of its line only if it's set apart" (line: WrittenLine,
       expect outcome_of("{head}#{tail}") == if is_comment { outcome_of(head) } else { :refused(1) }
     }
   }
+}
+
+// Each place where a line can have a name.
+table Place          | line: Str {
+  output             | "NAME = Ore"
+  counted_output     | "3 NAME = Ore"
+  ingredient         | "Gear = NAME + Ore"
+  counted_ingredient | "Gear = Ore + 3 NAME @ Anvil"
+  tool               | "Gear = Ore + [NAME]"
+  raw                | "raw: NAME"
+  label              | "Gear = Ore @ NAME"
+}
+
+// In quotes, a name is read in any place. Without them it means the same, or is refused.
+fn check_name(words: [Text], needs_quotes: Bool) {
+  name = words.join(" ")
+  for place in Place.all {
+    file = "Kit = \"{name}\"\n{place.line}"
+    quoted = outcome_of(file.replace("NAME", "\"{name}\""))
+    expect quoted is :understood(meaning) and meaning.items[1].name == as_seen(name)
+    expect outcome_of(file.replace("NAME", words.join("\u{a0}\t")))
+      == if needs_quotes and place != :label { :refused(2) } else { quoted }
+  }
+}
+
+test "an item's name needs quotes if it could be a count with a times sign" {
+  // A * stands for the sign. The first word isn't 12, which would be the count itself.
+  sign = each("x", "X", "×", "×\u{fe0e}")
+  shapes: List<Str> = ["12", "*", "12*", "*12", "2*2", "Bo*", "*Ray"]
+  var words: List<Str> = [shapes[each(1..shapes.size)]]
+  for _ in 0..each(0..3) { words.push(shapes[each(0..shapes.size)]) }
+
+  could_be_count = words is ["*" | "12*", _, ..] | [_, .., "*12"] | [_, .., "*", "12"]
+
+  // × isn't a letter, so a word of it and digits is a number.
+  starts_with_number = sign.starts_with("×") and words[0].has('2')
+  check_name(words.map(word => word.replace("*", sign)), could_be_count or starts_with_number)
+}
+
+test "a times sign goes with the digits of any script" {
+  check_name(["４x", "Stick"], needs_quotes: true)
+  check_name(["Stick", "×４"], needs_quotes: true)
 }
