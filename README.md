@@ -28,12 +28,13 @@ Type `quarry` and press Enter to see its bill. Then press `w` to preview the bre
     "Sword +1" = 2 Iron Ingot + Stick
     raw: Iron Ingot
 
-- A count is digits and then a space, and is 1 if it's left out. So `4x Cable` is a name.
+- A count is digits and then a space, and is 1 if it's left out. So `64k Cell` is a name.
 - `[Saw]` is a tool, which survives. `@ Workbench` is a label, which isn't counted.
 - An item with no recipe is a raw material. `raw:` makes an item start as one even if it has recipes.
 - Any other item starts with its first recipe that makes no loop. Picks aren't saved, so to keep one, put that recipe first, and do the same or use `raw:` for any item that would make a loop with it.
 - Outside quotes, `#` starts a comment if it's the first thing on its line, or has white space before it and white space or the line's end after it. Any other, as in `Wool#14` or `Wool #14`, makes a bad line.
 - Put a name in double quotes if its first word is a number, or it has any of `= + @ [ ] #`.
+- An item's name also needs quotes if it looks like a count with x, X or ×, as `4x Cable`, `× Cable`, `Stick x2` and `Stick × 2` do. `2x2 Drawer`, `X-Ray Lens`, `Box 2` and `X` don't, and nor does a label.
 
 ## What's proved
 The proofs start from the recipes as they were read, and end at the totals that the screen and the page are drawn from. They cover each call that returns.

@@ -4,12 +4,13 @@
 //     Iron Plate = 2 Iron Ingot + [Hammer] @ Anvil
 //     raw: Diamond
 import unicode
-import ./book { Book, Count, ItemId, Recipe, Stack }
+import ./book { Book, Count, ItemId, Recipe, Stack, visible }
 
 pub table Problem | message: LogLine {
   not_a_recipe    | "expected a recipe with one =, such as: 4 Plank = Log"
   several_outputs | "a recipe makes only one kind of item"
   bad_count       | "a count is written in digits, from 1 to 9223372036854775807"
+  times_sign      | "write a count as in 4 Stick, with no x or ×, or put the name in double quotes"
   needless_count  | "a tool or a raw: item takes no count"
   missing_name    | "a name is missing"
   stray_symbol    | "a name with any of = + @ [ ] # goes in double quotes, and can't contain one"
@@ -111,12 +112,12 @@ fn add_ingredient(edit recipe: Recipe, stack: Stack) {
 
 fn parse_stack(edit book: Book, text: Str) -> Stack {
   (count, name) = split_count(text)
-  Stack { item: book.find_or_add(parse_name(name)), count: count else 1 }
+  Stack { item: book.find_or_add(parse_item_name(name)), count: count else 1 }
 }
 
 fn parse_uncounted(edit book: Book, text: Str) -> ItemId {
   (none, name) = split_count(text) else fail Problem.needless_count
-  book.find_or_add(parse_name(name))
+  book.find_or_add(parse_item_name(name))
 }
 
 fn split_count(text: Str) -> (Count?, Str) {
@@ -124,9 +125,14 @@ fn split_count(text: Str) -> (Count?, Str) {
   if not is_number(word) { return (none, text) }
 
   // Otherwise "1 000 Stone" would be one of an item that's named "000 Stone".
-  if is_number(split_first_word(rest).0) { fail Problem.bad_count }
-  count = parse_count(word) else fail Problem.bad_count
+  if is_number(split_first_word(rest).0) { fail count_problem(rest) }
+  count = parse_count(word) else fail count_problem(text)
   (count, rest)
+}
+
+// × isn't a letter, so "4× Stick" begins with a number, but needs the same advice as "4x Stick".
+fn count_problem(text: Str) -> Problem {
+  if has_times_count(text) { :times_sign } else { :bad_count }
 }
 
 fn split_first_word(text: Str) -> (Str, Str) {
@@ -144,6 +150,27 @@ fn is_number(word: Str) -> Bool {
 fn is_numeral(char: Char) -> Bool { unicode.category(char) is :decimal_number | :other_number }
 
 pub fn parse_count(digits: Str) -> Count? { Count.of(try digits.parse_digits(10)) }
+
+// Unlike a station's name, an item's needs quotes if it could be a slip that changes the bill.
+fn parse_item_name(text: Str) -> Text {
+  name = parse_name(text)
+  if text.has('"') { return name }
+  if has_times_count(name) { fail Problem.times_sign }
+  name
+}
+
+// As in "4x Stick", "Stick x4", "Stick × 4", or what follows the 4 in "4 × Stick".
+fn has_times_count(name: Str) -> Bool {
+  seen = visible(name)
+  (first_word, rest) = split_first_word(seen)
+  (_, after_digits) = unicode.split_prefix_where(first_word, unicode.is_digit)
+  if is_times_sign(after_digits) and not rest.is_empty() { return true }
+
+  (front, digits) = unicode.split_suffix_where(seen, unicode.is_digit)
+  not digits.is_empty() and unicode.words(front) is [_, .., word] and is_times_sign(word)
+}
+
+fn is_times_sign(word: Str) -> Bool { word is "x" | "X" | "×" }
 
 fn parse_name(text: Str) -> Text {
   quoted = enclosed(text, "\"", "\"")
