@@ -146,3 +146,13 @@ test "other names with an x or digits are read, and so is any label" {
   expect bill_of(line, "kit")
     == ["1 2x2 Drawer", "2 4x Cable", "1 64k Cell", "1 Box 2", "3 X", "1 X-Ray Lens"]
 }
+
+test "a comma between items is refused" {
+  message = refusal_of(each("Fence = Log, 3 Stick", "Fence = Log + [Saw, Hammer]"))
+  expect message.starts_with("craft: line 1: ")
+  expect message.contains("+") and message.contains("double quotes")
+}
+
+test "a name in quotes can have a comma" {
+  expect bill_of(`Fence = 2 "Log, Oak"`, "fence") == ["2 Log, Oak"]
+}
