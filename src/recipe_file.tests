@@ -117,6 +117,7 @@ table Spelling | item: Int | kept: Str        | written: Str {
   symbols      | 5         | "[a+b] = #1 @ c" | `"[a+b] = #1 @ c"`
   raw_word     | 6         | "raw Fish"       | "raw Fish"
   times        | 7         | "4x Cable"       | `"4x Cable"`
+  comma        | 8         | "Log, Oak"       | `"Log, Oak"`
 }
 
 table Gap  | text: Str {
@@ -314,13 +315,12 @@ table Place          | line: Str {
 }
 
 // In quotes, a name is read in any place. Without them it means the same, or is refused.
-fn check_name(words: [Text], needs_quotes: Bool) {
-  name = words.join(" ")
+fn check_name(name: Str, needs_quotes: Bool) {
   for place in Place.all {
     file = "Kit = \"{name}\"\n{place.line}"
     quoted = outcome_of(file.replace("NAME", "\"{name}\""))
     expect quoted is :understood(meaning) and meaning.items[1].name == as_seen(name)
-    expect outcome_of(file.replace("NAME", words.join("\u{a0}\t")))
+    expect outcome_of(file.replace("NAME", name.replace(" ", "\u{a0}\t")))
       == if needs_quotes and place != :label { :refused(2) } else { quoted }
   }
 }
@@ -336,10 +336,18 @@ test "an item's name needs quotes if it could be a count with a times sign" {
 
   // × isn't a letter, so a word of it and digits is a number.
   starts_with_number = sign.starts_with("×") and words[0].has('2')
-  check_name(words.map(word => word.replace("*", sign)), could_be_count or starts_with_number)
+  check_name(words.join(" ").replace("*", sign), could_be_count or starts_with_number)
 }
 
 test "a times sign goes with the digits of any script" {
-  check_name(["４x", "Stick"], needs_quotes: true)
-  check_name(["Stick", "×４"], needs_quotes: true)
+  check_name("４x Stick", needs_quotes: true)
+  check_name("Stick ×４", needs_quotes: true)
+}
+
+test "an item's name needs quotes for a comma anywhere in it, and not for other punctuation" {
+  for mark in `,!$%&'()*-./:;<>?\^_{|}~`.chars {
+    for shape in ["*Log", "Log*", "Log*Oak", "Log* 3 Oak", "Log * Oak", "Log 1*000"] {
+      check_name(shape.replace("*", "{mark}"), needs_quotes: mark == ',')
+    }
+  }
 }
