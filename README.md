@@ -34,7 +34,7 @@ Type `quarry` and press Enter to see its bill. Then press `w` to preview the bre
 - Any other item starts with its first recipe that makes no loop. Picks aren't saved, so to keep one, put that recipe first, and do the same or use `raw:` for any item that would make a loop with it.
 - Outside quotes, `#` starts a comment if it's the first thing on its line, or has white space before it and white space or the line's end after it. Any other, as in `Wool#14` or `Wool #14`, makes a bad line.
 - Put a name in double quotes if its first word is a number, or it has any of `= + @ [ ] #`.
-- An item's name also needs quotes if it looks like a count with x, X or ×, as `4x Cable`, `× Cable`, `Stick x2` and `Stick × 2` do. `2x2 Drawer`, `X-Ray Lens`, `Box 2` and `X` don't, and nor does a label.
+- An item's name also needs quotes if it has a comma, or looks like a count with x, X or ×, as `4x Cable`, `× Cable`, `Stick x2` and `Stick × 2` do. `2x2 Drawer`, `X-Ray Lens`, `Box 2` and `X` don't, and nor does a label.
 
 ## What's proved
 The proofs start from the recipes as they were read, and end at the totals that the screen and the page are drawn from. They cover each call that returns.

@@ -15,6 +15,7 @@ pub table Problem | message: LogLine {
   missing_name    | "a name is missing"
   stray_symbol    | "a name with any of = + @ [ ] # goes in double quotes, and can't contain one"
   stray_hash      | "a comment's # needs a space on each side, and a name with # goes in double quotes"
+  stray_comma     | "a name with a comma goes in double quotes, and a list uses +: A + [B] + [C]"
   unsafe_name     | "a name has a control character in it"
   unclosed_quote  | "a double quote isn't closed"
 }
@@ -155,6 +156,7 @@ pub fn parse_count(digits: Str) -> Count? { Count.of(try digits.parse_digits(10)
 fn parse_item_name(text: Str) -> Text {
   name = parse_name(text)
   if text.has('"') { return name }
+  if name.has(',') { fail Problem.stray_comma }
   if has_times_count(name) { fail Problem.times_sign }
   name
 }
