@@ -55,3 +55,9 @@ pub const workshop = """
   Iron = Ore
   Iron = Saw
   """
+
+// A book that spells one item with three kinds of apostrophe.
+pub const alloy = """
+  Tinker’s Alloy = Copper + Tin
+  Gear = 3 Tinker's Alloy + "Tinker‘s Alloy"
+  """

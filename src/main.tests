@@ -156,3 +156,7 @@ test "a comma between items is refused" {
 test "a name in quotes can have a comma" {
   expect bill_of(`Fence = 2 "Log, Oak"`, "fence") == ["2 Log, Oak"]
 }
+
+test "a name is one item however its apostrophes curl" {
+  expect bill_of(helpers.alloy, "gear") == ["4 Copper", "4 Tin"]
+}

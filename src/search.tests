@@ -29,3 +29,11 @@ test "a name is found by how it looks" (
   search.set_query(helpers.with_hidden("épée", typed))
   expect search.matches.value.map(item => Int(item)) == [0, 1]
 }
+
+test "a name with several kinds of apostrophe is found once, in its first spelling" {
+  parsed = recipe_file.parse(helpers.alloy)
+  var search = Search.new(parsed)
+  search.set_query("tinker's")
+  expect search.matches.value.map(item => parsed.name(item)) == ["Tinker’s Alloy"]
+  expect parsed.items.size == 4
+}
