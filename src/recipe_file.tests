@@ -118,6 +118,11 @@ table Spelling | item: Int | kept: Str        | written: Str {
   raw_word     | 6         | "raw Fish"       | "raw Fish"
   times        | 7         | "4x Cable"       | `"4x Cable"`
   comma        | 8         | "Log, Oak"       | `"Log, Oak"`
+  straight     | 9         | "Jack 'o' Lamp"  | "Jack 'o' Lamp"
+  curly        | 9         | "Jack ‘o’ Lamp"  | "Jack ‘o’ Lamp"
+  curly_left   | 9         | "jack ‘o‘ lamp"  | `"jack ‘o‘ lamp"`
+  curly_right  | 9         | "Jack ’O’ Lamp"  | "Jack ’O’ Lamp"
+  unmarked     | 10        | "Jack o Lamp"    | "Jack o Lamp"
 }
 
 table Gap  | text: Str {

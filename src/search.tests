@@ -37,3 +37,13 @@ test "a name with several kinds of apostrophe is found once, in its first spelli
   expect search.matches.value.map(item => parsed.name(item)) == ["Tinker’s Alloy"]
   expect parsed.items.size == 4
 }
+
+test "any apostrophe finds any other" {
+  in_file = each("'", "‘", "’")
+  typed = each("'", "‘", "’")
+  parsed =
+    recipe_file.parse("Big Jack *o* Lamp = Jack *o* Lamp + Jack o Lamp".replace("*", in_file))
+  var search = Search.new(parsed)
+  search.set_query("jack {typed}o{typed}")
+  expect search.matches.value.map(item => Int(item)) == [1, 0]
+}
