@@ -24,7 +24,7 @@
 - All the batches of an item are crafted in one step. The order of the steps may change with the amount.
 - In the nested list, an item's inputs are listed where it first appears, for all of its batches. Later it's marked "made above".
 - Where first recipes make a loop, the starting picks prefer a way to reach raw materials. If there's none, as with a gem and its block, the item that's made in the largest batches is gathered.
-- Names match whatever their case and spacing, and whatever characters in them can't be seen, such as a soft hyphen. They keep their first spelling. An ingredient that's listed twice in a recipe is added up.
+- Names match whatever their case and spacing, whichever of ', ‘ and ’ they use, and whatever characters in them can't be seen, such as a soft hyphen. They keep their first spelling. An ingredient that's listed twice in a recipe is added up.
 - A line ends at LF, CR LF, a lone CR or one of Unicode's line breaks.
 - A count that's followed by another number, as in `1 000 Stone` or `1 ½ Ore`, makes a bad line.
 - The digits beside a times sign may be of any script, so `Stick ×４` needs quotes as `Stick ×4` does.

@@ -57,7 +57,9 @@ pub fn visible(name: Str) -> Text {
   text
 }
 
-fn key(name: Str) -> Text { unicode.name_key(visible(name)) }
+fn key(name: Str) -> Text {
+  unicode.name_key(visible(name).replace("‘", "'").replace("’", "'"))
+}
 
 pub fn Book.find(self, name: Str) -> ItemId? { @by_key.get(key(name)) }
 
