@@ -160,3 +160,20 @@ test "a name in quotes can have a comma" {
 test "a name is one item however its apostrophes curl" {
   expect bill_of(helpers.alloy, "gear") == ["4 Copper", "4 Tin"]
 }
+
+const glass = "Glass = Sand\nSand = Cobblestone"
+
+test "a misspelled raw: line is refused, with the name" {
+  name = each("Snad", "Mage’s Épée")
+  message = refusal_of("raw: {name}\n{glass}")
+  expect message.starts_with("craft: line 1: ")
+  expect message.contains(name) and message.contains("spelling")
+}
+
+test "a line that can't be read is reported before a misspelled raw: line" {
+  expect refusal_of("raw: Snad\n{glass}\nPane").starts_with("craft: line 4: ")
+}
+
+test "a raw: line can come before its item's recipes, and gives the spelling" {
+  expect bill_of("raw: sand\n{glass}", "glass") == ["1 sand"]
+}
