@@ -41,7 +41,7 @@ test "a character that can't be seen makes no new item" {
 
 test "a name keeps the joiners that shape it" {
   name = each("تخته\u{200c}سنگ", "❤\u{fe0f} Potion")
-  expect names("raw: {name}") == [name]
+  expect names("{name} = Ore") == [name, "Ore"]
 }
 
 test "a comment ends at a lone CR" {
@@ -271,21 +271,35 @@ fn file_of(lines: WrittenLines) -> Text {
   lines.map(((line, gap, ending)) => "{line.text(gap.text)}{ending.text()}").join("")
 }
 
-test "each line is read as the recipe that it spells out" (lines: WrittenLines) {
+fn line_count(lines: [(WrittenLine, Gap, Ending)]) -> Int {
+  lines.sum(((_, _, ending)) => 1 + ending.remark.text.count("\n"))
+}
+
+// Lines to add to these, so that each raw: item is in a recipe.
+fn recipes_for_raw(lines: [WrittenLine]) -> WrittenLines {
+  lines.filter_map(line => {
+    :raw(name) = line else return none
+    recipe = WrittenLine.recipe(WrittenStack { count: none, name }, [:tool(:plain)], none)
+    (recipe, Gap.space, Ending { remark: :nothing, line_break: :newline })
+  })
+}
+
+test "each line is read as the recipe that it spells out" (drawn: WrittenLines) {
+  lines = drawn + recipes_for_raw(drawn.map(((line, _, _)) => line))
   expect as_read(parse(file_of(lines))) == as_meant(lines.map(((line, _, _)) => line))
 }
 
-test "a file means what it looks like" (lines: WrittenLines, hidden: List<helpers.Hidden>) {
+test "a file means what it looks like" (drawn: WrittenLines, hidden: List<helpers.Hidden>) {
+  lines = drawn + recipes_for_raw(drawn.map(((line, _, _)) => line))
   text = helpers.with_hidden(file_of(lines), hidden)
   expect as_read(parse(text)) == as_meant(lines.map(((line, _, _)) => line))
 }
 
 test "the first bad line is the one that's reported" (before: WrittenLines, after: WrittenLines) {
-  good_lines = before.sum(((_, _, ending)) => 1 + ending.remark.text.count("\n"))
   expect parse("{file_of(before)}A = 0 B\n{file_of(after)}C") fails BadLine {
     number,
     problem: :bad_count,
-  } and number == good_lines + 1
+  } and number == line_count(before) + 1
 }
 
 type Outcome = understood(Meaning) | refused(line: Int)
@@ -296,6 +310,7 @@ fn outcome_of(text: Str) -> Outcome {
 
 test "a # drops the rest of its line only if it's set apart" (line: WrittenLine, gap: Gap) {
   text = line.text(gap.text)
+  rest = file_of(recipes_for_raw([line]))
   for at in 0..=text.size {
     if not text.is_boundary(at) or text[..at].count("\"") % 2 == 1 { continue }
     for (before, after) in [("", ""), (" ", ""), ("", "\t"), ("\u{a0}", "\u{3000}")] {
@@ -303,7 +318,8 @@ test "a # drops the rest of its line only if it's set apart" (line: WrittenLine,
       tail = "{after}{text[at..]}"
       is_own_word = unicode.words("{head}#{tail}").has("#")
       is_comment = is_own_word or unicode.trim(head).is_empty()
-      expect outcome_of("{head}#{tail}") == if is_comment { outcome_of(head) } else { :refused(1) }
+      expect outcome_of("{head}#{tail}\n{rest}")
+        == if is_comment { outcome_of("{head}\n{rest}") } else { :refused(1) }
     }
   }
 }
@@ -355,4 +371,26 @@ test "an item's name needs quotes for a comma anywhere in it, and not for other 
       check_name(shape.replace("*", "{mark}"), needs_quotes: mark == ',')
     }
   }
+}
+
+fn WrittenLine.is_recipe_with(self, name: Spelling) -> Bool {
+  :recipe(output, inputs, _) = self else return false
+  output.name.item == name.item or inputs.any(input => input.spelling().item == name.item)
+}
+
+test "a file is refused at the first raw: line whose item is in no recipe" (drawn: WrittenLines) {
+  lines = drawn.map(((line, _, _)) => line)
+  stray = lines.find_where(
+    line => line is :raw(name) and not lines.any(other => other.is_recipe_with(name))
+  )
+  if stray is some(at) {
+    expect outcome_of(file_of(drawn)) == :refused(line_count(drawn[..at]) + 1)
+  } else {
+    expect outcome_of(file_of(drawn)) == :understood(as_meant(lines))
+  }
+}
+
+test "a raw: item may be made, used up or a tool, but not just a label" {
+  expect parse("raw: Sand\n{each("Sand = A", "A = Sand", "A = [Sand]")}") succeeds
+  expect outcome_of("A = B @ Sand\nraw: Sand\nraw: Clay\nraw: Sand") == :refused(2)
 }

@@ -44,7 +44,7 @@ test "a page has the nested list, the bill, the order and the leftovers" {
 }
 
 test "a raw material has nothing to craft and nothing left over" {
-  text = page_for("raw: Sand", 1200)
+  text = page_for("raw: Sand\nGlass = Sand", 1200)
   expect text.contains("=== Raw materials ===\n* 1,200 Sand\n")
   expect text.ends_with("=== Crafting order ===\nNothing.\n\n=== Left over ===\nNothing.")
 }
