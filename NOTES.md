@@ -28,5 +28,5 @@
 - A line ends at LF, CR LF, a lone CR or one of Unicode's line breaks.
 - A count that's followed by another number, as in `1 000 Stone` or `1 ½ Ore`, makes a bad line.
 - The digits beside a times sign may be of any script, so `Stick ×４` needs quotes as `Stick ×4` does.
-- The first bad line stops the program before the screen opens, with its number and exit code 1. So does a file with no recipes. Ctrl-C exits with 130, and prints nothing.
+- The first bad line stops the program before the screen opens, with its number and exit code 1. A `raw:` line whose item is in no recipe is reported with the name, and only if every line can otherwise be read. A file with no recipes stops the program too. Ctrl-C exits with 130, and prints nothing.
 - Totaling a different item sets the amount back to 1. Closing the first search without choosing shows the file's first item.

@@ -30,7 +30,7 @@ Type `quarry` and press Enter to see its bill. Then press `w` to preview the bre
 
 - A count is digits and then a space, and is 1 if it's left out. So `64k Cell` is a name.
 - `[Saw]` is a tool, which survives. `@ Workbench` is a label, which isn't counted.
-- An item with no recipe is a raw material. `raw:` makes an item start as one even if it has recipes.
+- An item with no recipe is a raw material. `raw:` makes an item start as one even if it has recipes. Some recipe in the file has to make that item, use it up or use it as a tool, or the `raw:` line is bad.
 - Any other item starts with its first recipe that makes no loop. Picks aren't saved, so to keep one, put that recipe first, and do the same or use `raw:` for any item that would make a loop with it.
 - Outside quotes, `#` starts a comment if it's the first thing on its line, or has white space before it and white space or the line's end after it. Any other, as in `Wool#14` or `Wool #14`, makes a bad line.
 - Put a name in double quotes if its first word is a number, or it has any of `= + @ [ ] #`.

@@ -25,9 +25,7 @@ type Failure { message: LogLine }
 
 fn load(path: Path) -> Book {
   text = io.read_text(path) catch e { fail Failure { message: "can't read the recipes: {e}" } }
-  recipe_file.parse(text) catch bad {
-    fail Failure { message: "line {bad.number}: {bad.problem.message}" }
-  }
+  recipe_file.parse(text) catch bad { fail Failure { message: bad.message() } }
 }
 
 // Takes over the terminal, runs the view until it ends, and then puts the terminal back.

@@ -2,7 +2,7 @@
 //
 //     4 Torch = Coal + Stick                           # a comment
 //     Iron Plate = 2 Iron Ingot + [Hammer] @ Anvil
-//     raw: Diamond
+//     raw: Iron Ingot
 import unicode
 import ./book { Book, Count, ItemId, Recipe, Stack, visible }
 
@@ -18,16 +18,31 @@ pub table Problem | message: LogLine {
   stray_comma     | "a name with a comma goes in double quotes, and a list uses +: A + [B] + [C]"
   unsafe_name     | "a name has a control character in it"
   unclosed_quote  | "a double quote isn't closed"
+  unused_raw      | "fix the spelling or remove the line, since no recipe has this raw: item"
 }
 
-pub data BadLine { number: Int, problem: Problem }
+pub data BadLine { number: Int, problem: Problem, name: Text? = none }
+
+pub fn BadLine.message(self) -> LogLine {
+  if @name is some(name) { return "line {@number}: {@problem.message}: {name}" }
+  "line {@number}: {@problem.message}"
+}
 
 const symbols = ascii_set("=+@[]#\"")
 
 pub fn parse(text: Str) -> Book {
   var book = Book.new()
+  var first_lines = List<Int>()  // For each item, the number of the first line that names it.
   for index, line in with_lf_breaks(without_strays(text)).lines() {
     add_line(edit book, line) catch problem { fail BadLine { number: index + 1, problem } }
+    first_lines.grow_to(book.items.size, index + 1)
+  }
+
+  // Only a raw: line can name an item that's in no recipe.
+  for at, item in book.items {
+    if item.made_by.is_empty() and item.used_in.is_empty() {
+      fail BadLine { number: first_lines[at], problem: :unused_raw, name: item.name }
+    }
   }
 
   book

@@ -58,7 +58,7 @@ test "an item can be marked as raw" {
 }
 
 test "a mistake is reported with its line" {
-  expect parse("# Wood\n\nPlank") fails BadLine { number: 3, problem: :not_a_recipe }
+  expect parse("# Wood\n\nPlank") fails BadLine { number: 3, problem: :not_a_recipe, name: none }
   expect problem_in("A = B = C") == :not_a_recipe
   expect problem_in("A + B = C") == :several_outputs
   expect problem_in("A = [2 Saw]") == :needless_count
@@ -299,6 +299,7 @@ test "the first bad line is the one that's reported" (before: WrittenLines, afte
   expect parse("{file_of(before)}A = 0 B\n{file_of(after)}C") fails BadLine {
     number,
     problem: :bad_count,
+    name: none,
   } and number == line_count(before) + 1
 }
 
