@@ -29,6 +29,7 @@ pub fn BadLine.message(self) -> LogLine {
 }
 
 const symbols = ascii_set("=+@[]#\"")
+const times_signs: List<Text> = ["x", "X", "×"]
 
 pub fn parse(text: Str) -> Book {
   var book = Book.new()
@@ -178,16 +179,16 @@ fn parse_item_name(text: Str) -> Text {
 
 // As in "4x Stick", "Stick x4", "Stick × 4", or what follows the 4 in "4 × Stick".
 fn has_times_count(name: Str) -> Bool {
+  if not times_signs.any(sign => name.contains(sign)) { return false }  // saves a copy
+
   seen = visible(name)
   (first_word, rest) = split_first_word(seen)
   (_, after_digits) = unicode.split_prefix_where(first_word, unicode.is_digit)
-  if is_times_sign(after_digits) and not rest.is_empty() { return true }
+  if times_signs.has(after_digits) and not rest.is_empty() { return true }
 
   (front, digits) = unicode.split_suffix_where(seen, unicode.is_digit)
-  not digits.is_empty() and unicode.words(front) is [_, .., word] and is_times_sign(word)
+  not digits.is_empty() and unicode.words(front) is [_, .., word] and times_signs.has(word)
 }
-
-fn is_times_sign(word: Str) -> Bool { word is "x" | "X" | "×" }
 
 fn parse_name(text: Str) -> Text {
   quoted = enclosed(text, "\"", "\"")
