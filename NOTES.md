@@ -1,14 +1,7 @@
 # Notes
 
 ## Open questions
-- **Can a recipe make several different items?** The spec doesn't mention by-products. Here a recipe makes one kind of item, and a line with two is refused. Leftovers are the rest of a batch, and tools.
-- **Which wiki?** The breakdown is MediaWiki markup, with no links.
-- **Is there an existing file format?** None was given, so README.md defines one.
-- **Does the bill include making the tools?** Here it does, once. To leave out a tool's materials, pick "Gather it" for the tool.
-- **If only one of two tools can be saved, which?** In `Pin = Saw + [File]` and `Rod = File + [Saw]`, one of them has to be replaced. Here a spare from a batch is used first. Otherwise a tool is saved before one that it's made from, and then the tool that's used nearest the goal is. That may not give the cheapest bill: with `File = Iron` and `Saw = Diamond`, `Set = Pin + Rod` takes 1 Iron and 2 Diamond, but `Set = Rod + Pin` takes 2 Iron and 1 Diamond. To choose the cheaper, the file would have to give prices.
-- **May an item's batches be split up to save a tool?** Here they're all crafted in one step. With `Feast = Pie + Kiln`, `Pie = Kiln + [Oven]` and `Kiln = Oven`, that takes 3 Ovens. Making one Kiln, then the Pie and then the other Kiln would take 2, but Kiln would be in the crafting order twice.
-- **Which item is gathered when a raw material can be recycled from its product?** Here it's the one that's made in the largest batches, which suits a gem and its block. But with `8 Glass = 8 Sand + Coal` and `Sand = Glass`, the bill starts with Glass as raw, until the file says `raw: Sand`. The program could refuse such a file until it says which.
-- **Should a likely slip in the file be refused?** These are all valid, and give no warning. In `A = Wool#14 + 3 Gold`, all from the # is a comment, so the Gold is dropped. `Sword +1 Blade` is two ingredients. `2x Ore` and `Log, 3 Stick` are each one name, and `Tinker's` and `Tinker’s` are two. A misspelled `raw:` line marks a new item. Refusing them would also refuse some files that mean what they say.
+None.
 
 ## Rules that must always hold
 1. If I gather the bill and follow the crafting order, I never run short, and I end with what I asked for and exactly the leftovers that are listed.
@@ -18,6 +11,8 @@
 5. The bill that I see and the breakdown that I print follow the recipes that I picked.
 6. A line of the file that can't be read, or a total that's too large to count, is reported. It never turns into a wrong number.
 7. If a tool is also an ingredient, it does its work first where the order allows, and is then used up. Otherwise one more is needed. No other order of the steps would take fewer of one item without taking more of another.
+8. A stray #, a count with a times sign, an unquoted comma in an item's name or a misspelled `raw:` line, as README.md defines them, is refused with its line's number and how to put it right. An apostrophe of another kind is read as I meant it. None of them reaches a wrong bill.
+9. A name that's refused for a #, a times sign or a comma can still be written in double quotes.
 
 ## Other rules
 - A pick applies to the item wherever it's needed, and lasts for the session.
