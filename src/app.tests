@@ -40,7 +40,7 @@ fn Editor.new(book: Book) -> Editor {
     session: ui.Session.new((columns, 24)),
     book,
     picks: defaults.starting_choices(book).recipes,
-    goal: Stack { item: book.recipes[0].output.item, count: 1 },
+    goal: Stack { item: book.recipes[0].first_product().item, count: 1 },
   }
 }
 
@@ -71,13 +71,13 @@ fn Editor.item(self, number: u8) -> ItemId { ItemId.at(@book.items, number % @bo
 
 // Opens the item, and moves down past its recipes that are among `after`.
 fn Editor.keys_to_pick(self, item: ItemId, after: [Recipe]) -> Text {
-  passed = after.filter(recipe => recipe.output.item == item)
+  passed = after.filter(recipe => recipe.first_product().item == item)
   "/{@book.name(item)}\t{home}{down.repeat(passed.sum(recipe => 1 + model.inputs(recipe).size))}\r"
 }
 
 fn Editor.pick(edit self, at: Size) {
   recipe = copy @book.recipes[at]
-  item = recipe.output.item
+  item = recipe.first_product().item
   screen = @press(@keys_to_pick(item, after: @book.recipes[..at]))
   is_loop =
     model.inputs(recipe).any(input => input == item or model.depends_on(@picks, input, item))
@@ -98,12 +98,12 @@ fn Editor.check_loop(self, screen: Str, refused: Recipe) {
   for at, word in words {
     if word != "needs" or words[at + 1] == "it." { continue }
     input = @named(words[at + 1])
-    expect @named(words[at - 1]) == recipe.output.item and model.inputs(recipe).has(input)
+    expect @named(words[at - 1]) == recipe.first_product().item and model.inputs(recipe).has(input)
     recipe = @picks.get(input) else refused
     last = input
   }
 
-  expect last == refused.output.item
+  expect last == refused.first_product().item
 }
 
 fn Editor.named(self, name: Str) -> ItemId { @book.find(name) else panic("there's no {name}") }
@@ -252,7 +252,7 @@ fn Editor.step(self, job: Job, recipe: Recipe) -> Text {
   batches = job.batches(recipe)
   taken = recipe.ingredients.map(stack => @counted(batches * stack.count, stack.item))
   tools = recipe.tools.map(tool => "{@book.name(tool)}")
-  "# {@counted(job.obtained(recipe.output.item), recipe.output.item)}"
+  "# {@counted(job.obtained(recipe.first_product().item), recipe.first_product().item)}"
     + (if taken.is_empty() { "" } else { " from {taken.join(" + ")}" })
     + (if tools.is_empty() { "" } else { ", using {tools.join(" + ")}" })
     + " ({Int(batches).with_commas()} {if batches == 1 { "batch" } else { "batches" }})"

@@ -8,14 +8,20 @@ pub type Count = Int where it >= 1
 
 pub data Stack { item: ItemId, count: Count }
 
-// One batch uses up the ingredients and makes the output. The tools survive it.
+pub type Products = List<Stack> where it.size >= 1
+
+// One batch uses up the ingredients and makes all the products. The tools survive it.
 pub data Recipe {
-  output: Stack,
+  products: Products,
   ingredients: List<Stack> = [],
   tools: List<ItemId> = [],
   // Where it's crafted. This is only a label, and is never counted.
   station: Text? = none,
 }
+
+pub fn Recipe.first_product(self) -> Stack { @products[0] }
+
+pub fn Recipe.gives(self, item: ItemId) -> Bool { @products.any(stack => stack.item == item) }
 
 pub spec fn Recipe.needs(self, item: ItemId) -> Bool {
   @tools.has(item) or any stack in @ingredients { stack.item == item }
@@ -77,6 +83,6 @@ pub fn Book.mark_raw(edit self, item: ItemId) { @items[item].is_marked_raw = tru
 pub fn Book.add_recipe(edit self, recipe: Recipe) {
   @recipes.push(recipe)
   id = RecipeId.at(@recipes, @recipes.size - 1)
-  @items[recipe.output.item].made_by.push(id)
+  @items[recipe.first_product().item].made_by.push(id)
   for input in Set.of(recipe.inputs()) { @items[input].used_in.push(id) }
 }

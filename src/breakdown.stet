@@ -59,7 +59,7 @@ pub data Row { depth: Size, entry: Entry, source: Source }
 // several branches, so to list it under each would count its materials more than once.
 pub fn Breakdown.outline(self) -> List<Row> {
   var sources = Map<ItemId, Source>(), rows = List<Row>()
-  for at, step in @steps { sources[step.recipe.output.item] = :crafted(at) }
+  for at, step in @steps { sources[step.recipe.first_product().item] = :crafted(at) }
 
   var pending: List<(Size, Entry)> = [(0, Entry { item: @goal.item, count: @goal.count })]
   while pending.pop() is some((depth, entry)) {

@@ -2,7 +2,7 @@
 // totaled. It knows nothing about the screen.
 import ./book { Book, Count, ItemId, RecipeId, Stack }
 import ./breakdown { Breakdown, Entry }
-import ./choices { Choices, Loop, would_loop }
+import ./choices { Choices, Loop, Pick, would_loop }
 import ./defaults
 import ./plan { TooMany }
 
@@ -84,27 +84,26 @@ fn Browser.set_goal(edit self, goal: Stack) {
   @totals = totals_for(@book.value, @choices.value, @goal)
 }
 
-pub fn Browser.is_picked(self, id: RecipeId) -> Bool {
-  recipe = @book.recipes[id]
-  @choices.recipes.get(recipe.output.item) == recipe
+pub fn Browser.is_picked(self, item: ItemId, recipe: RecipeId) -> Bool {
+  @choices.recipes.get(item) == @book.recipes[recipe]
 }
 
 pub fn Browser.is_gathered(self, item: ItemId) -> Bool { not @choices.recipes.has(item) }
 
-// Fails with the loop, and changes nothing, if the recipe's output would depend on itself.
-pub fn Browser.pick(edit self, recipe: RecipeId) {
+// Fails with the loop, and changes nothing, if the item would depend on itself.
+pub fn Browser.pick(edit self, item: ItemId, recipe: RecipeId) {
   spec picked = (old @book).recipes[recipe]
-  claim if succeeds { @choices.recipes.get(picked.output.item) == picked }
+  claim if succeeds { @choices.recipes.get(item) == picked }
   claim if succeeds {
-    @is_picked(recipe) and changes_only(old self, self, picked.output.item)
+    @is_picked(item, recipe) and changes_only(old self, self, item)
   }
 
   claim if fails Loop { items } {
-    identical(self, old self) and would_loop(@choices.recipes, picked, items)
+    identical(self, old self) and would_loop(@choices.recipes, Pick { item, recipe: picked }, items)
   }
 
   var choices = @choices.value
-  choices.choose(@book.recipes[recipe])
+  choices.choose(Pick { item, recipe: @book.recipes[recipe] })
   @set_choices(choices)
 }
 

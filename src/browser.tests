@@ -5,7 +5,9 @@ fn workshop() -> Browser { Browser.new(recipe_file.parse(helpers.workshop)) }
 
 fn Browser.item(self, name: Str) -> ItemId { @book.find(name) else panic("there's no {name}") }
 
-fn Browser.second_recipe(self, name: Str) -> RecipeId { @book.items[@item(name)].made_by[1] }
+fn Browser.pick_second(edit self, name: Str) {
+  @pick(@item(name), @book.items[@item(name)].made_by[1])
+}
 
 fn Browser.bill(self) -> Text {
   match @totals {
@@ -27,7 +29,7 @@ test "stepping keeps the goal, and stepping back restores the selection" {
 
 test "a pick changes the bill, and lasts when the goal changes" {
   var browser = workshop()
-  browser.pick(browser.second_recipe("Plank"))
+  browser.pick_second("Plank")
   expect browser.bill() == "1 Log, 2 Ore"
   browser.gather(browser.item("Saw"))
   browser.set_amount(3)
@@ -41,7 +43,7 @@ test "a refused pick changes nothing" {
   var browser = workshop()
   browser.start_over_at(browser.item("Saw"))
   before = browser
-  expect browser.pick(browser.second_recipe("Iron")) fails choices.Loop { .. }
+  expect browser.pick_second("Iron") fails choices.Loop { .. }
   expect browser == before
 }
 

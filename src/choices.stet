@@ -4,9 +4,12 @@ part proofs/choices
 import ./book { ItemId, Recipe }
 
 pub type Choices { pub readonly recipes: Map<ItemId, Recipe> = Map() }
-  claim every item, recipe in @recipes { recipe.output.item == item }
+  claim every item, recipe in @recipes { recipe.gives(item) }
   // No item depends on itself, as an ingredient or as a tool, however long the chain.
   claim every items: [ItemId] { not is_loop(@recipes, items) }
+
+// A recipe, and the one of its products that it's chosen for.
+pub data Pick { item: ItemId, recipe: Recipe }
 
 // Each of these items needs the next, and the last is the first again.
 pub data Loop { items: List<ItemId> }
@@ -21,40 +24,36 @@ spec fn is_loop(recipes: Map<ItemId, Recipe>, items: [ItemId]) -> Bool {
     and every at in 1..items.size { needs(recipes, items[at - 1], items[at]) }
 }
 
-// What `needs` would say once `recipe` was chosen.
-spec fn would_need(
-  recipes: Map<ItemId, Recipe>,
-  recipe: Recipe,
-  item: ItemId,
-  input: ItemId,
-) -> Bool {
-  if item == recipe.output.item { recipe.needs(input) } else { needs(recipes, item, input) }
+// What `needs` would say once the pick was made.
+spec fn would_need(recipes: Map<ItemId, Recipe>, pick: Pick, item: ItemId, input: ItemId) -> Bool {
+  if item == pick.item { pick.recipe.needs(input) } else { needs(recipes, item, input) }
 }
 
-pub spec fn would_loop(recipes: Map<ItemId, Recipe>, recipe: Recipe, items: [ItemId]) -> Bool {
+pub spec fn would_loop(recipes: Map<ItemId, Recipe>, pick: Pick, items: [ItemId]) -> Bool {
   items.size >= 2
-    and items[0] == recipe.output.item
-    and items[items.size - 1] == recipe.output.item
-    and every at in 1..items.size { would_need(recipes, recipe, items[at - 1], items[at]) }
+    and items[0] == pick.item
+    and items[items.size - 1] == pick.item
+    and every at in 1..items.size { would_need(recipes, pick, items[at - 1], items[at]) }
 }
 
 pub fn Choices.new() -> Choices { Choices {} }
 
-// Makes this the recipe for its output, unless that would then depend on itself.
-pub fn Choices.choose(edit self, recipe: Recipe) {
-  claim if succeeds { @recipes.get(recipe.output.item) == recipe }
+// Sets the item's recipe, unless the item would then depend on itself.
+pub fn Choices.choose(edit self, pick: Pick) {
+  require pick.recipe.gives(pick.item)
+  claim if succeeds { @recipes.get(pick.item) == pick.recipe }
   claim every other: ItemId {
-    other == recipe.output.item or @recipes.get(other) == (old @recipes).get(other)
+    other == pick.item or @recipes.get(other) == (old @recipes).get(other)
   }
 
   claim if fails Loop { items } {
-    identical(self, old self) and would_loop(@recipes, recipe, items)
+    identical(self, old self) and would_loop(@recipes, pick, items)
   }
 
-  _below = dependencies(@recipes, recipe)
-  @recipes[recipe.output.item] = recipe
+  _below = dependencies(@recipes, pick)
+  @recipes[pick.item] = pick.recipe
   prove every items: [ItemId] { not is_loop(@recipes, items) } by {
-    no_new_loop(old @recipes, @recipes, recipe, _below, items)
+    no_new_loop(old @recipes, @recipes, pick, _below, items)
   }
 }
 
@@ -68,20 +67,20 @@ pub fn Choices.gather(edit self, item: ItemId) {
 }
 
 // Returns everything that the recipe depends on, each with the item that led to it. Fails if the
-// recipe's own output is among them. The search is breadth first, so that it finds a shortest loop.
-fn dependencies(recipes: Map<ItemId, Recipe>, recipe: Recipe) -> Map<ItemId, ItemId> {
-  claim if succeeds { is_complete(recipes, recipe, result) }
-  claim if fails Loop { items } { would_loop(recipes, recipe, items) }
+// pick's own item is among them. The search is breadth first, so that it finds a shortest loop.
+fn dependencies(recipes: Map<ItemId, Recipe>, pick: Pick) -> Map<ItemId, ItemId> {
+  claim if succeeds { is_complete(recipes, pick, result) }
+  claim if fails Loop { items } { would_loop(recipes, pick, items) }
 
-  output = recipe.output.item
+  output = pick.item
   var needed_by = Map<ItemId, ItemId>(), queue: List<ItemId> = [output], next: Size = 0
   while next < queue.size {
-    invariant is_search(recipes, recipe, needed_by, queue, next)
+    invariant is_search(recipes, pick, needed_by, queue, next)
 
     item = queue[next]
-    inputs = if item == output { recipe.inputs() } else { recipes.get(item)?.inputs() else [] }
+    inputs = if item == output { pick.recipe.inputs() } else { recipes.get(item)?.inputs() else [] }
     for at, input in inputs {
-      invariant is_search(recipes, recipe, needed_by, queue, next)
+      invariant is_search(recipes, pick, needed_by, queue, next)
       invariant next < queue.size and queue[next] == item
       invariant every seen in inputs[..at] { needed_by.has(seen) }
 

@@ -1,11 +1,13 @@
 import ./recipe_file
 
+fn first_pick(recipe: Recipe) -> Pick { Pick { item: recipe.first_product().item, recipe } }
+
 // Chooses each recipe in turn, and returns the loops that were refused.
 fn refusals(text: Str) -> List<Text> {
   recipes = recipe_file.parse(text)
   var choices = Choices.new(), loops = List<Text>()
   for recipe in recipes.recipes {
-    choices.choose(recipe) catch refused {
+    choices.choose(first_pick(recipe)) catch refused {
       loops.push(refused.items.map(item => recipes.name(item)).join(" "))
     }
   }
@@ -38,8 +40,8 @@ test "a recipe that was replaced or refused is no longer in the way" {
 test "gathering an item breaks a loop" {
   recipes = recipe_file.parse("Block = 9 Gem\n9 Gem = Block").recipes
   var choices = Choices.new()
-  choices.choose(recipes[0])
-  choices.gather(recipes[0].output.item)
-  choices.choose(recipes[1])
+  choices.choose(first_pick(recipes[0]))
+  choices.gather(recipes[0].first_product().item)
+  choices.choose(first_pick(recipes[1]))
   expect choices.recipes.values() == [recipes[1]]
 }

@@ -5,7 +5,7 @@
 // material. So the choices are first built upward from the raw materials.
 import graph
 import ./book { Book, Item, ItemId, RecipeId }
-import ./choices { Choices }
+import ./choices { Choices, Pick }
 import ./draft { Draft }
 
 pub fn starting_choices(book: Book) -> Choices {
@@ -17,8 +17,9 @@ pub fn starting_choices(book: Book) -> Choices {
   layer = layers(book, item => item.made_by.filter(recipe => draft.is_picked(book, recipe)))
   picked = draft.recipes().map(recipe => book.recipes[recipe])
   var choices = Choices.new()
-  for recipe in reverse picked.sorted_by(recipe => layer[recipe.output.item]) {
-    choices.choose(recipe) catch _ { panic("a draft has no loops") }
+  for recipe in reverse picked.sorted_by(recipe => layer[recipe.first_product().item]) {
+    pick = Pick { item: recipe.first_product().item, recipe }
+    choices.choose(pick) catch _ { panic("a draft has no loops") }
   }
 
   choices
@@ -65,7 +66,7 @@ fn Progress.settle(edit self, book: Book, item: ItemId) {
     @unsettled_inputs[recipe] -= 1
     if @unsettled_inputs[recipe] > 0 { continue }
 
-    output = book.recipes[recipe].output.item
+    output = book.recipes[recipe].first_product().item
     is_later = recipe != book.items[output].made_by[0]
     @ready.push(Candidate { is_later, layer: @layers[output], recipe }, is_preferred)
   }
@@ -85,7 +86,7 @@ fn build_upward(book: Book) -> List<RecipeId> {
 
   for fallback in fallback_order(book) {
     while progress.ready.pop(is_preferred) is some(ready) {
-      output = book.recipes[ready.recipe].output.item
+      output = book.recipes[ready.recipe].first_product().item
       if progress.settled.has(output) { continue }
       recipes.push(ready.recipe)
       progress.settle(book, output)
@@ -108,7 +109,7 @@ fn fallback_order(book: Book) -> List<ItemId> {
 }
 
 fn largest_batch(book: Book, item: Item) -> Int {
-  item.made_by.map(recipe => Int(book.recipes[recipe].output.count)).max() else 0
+  item.made_by.map(recipe => Int(book.recipes[recipe].first_product().count)).max() else 0
 }
 
 // Numbers each item above all that these recipes need for it. The items of a loop share a number.

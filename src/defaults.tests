@@ -43,7 +43,10 @@ fn check_passed_over(generated: Book) {
   for id: ItemId, item in generated.items {
     for recipe in item.made_by {
       if starting.recipes.get(id) == generated.recipes[recipe] { break }
-      expect starting.choose(generated.recipes[recipe]) fails choices.Loop { .. }
+      expect starting.choose(Pick {
+        item: id,
+        recipe: generated.recipes[recipe],
+      }) fails choices.Loop { .. }
     }
   }
 }

@@ -22,11 +22,11 @@ pub fn Draft.new(book: Book) -> Draft {
 pub fn Draft.recipes(self) -> List<RecipeId> { @picks.items.filter_map(pick => pick) }
 
 pub fn Draft.is_picked(self, book: Book, recipe: RecipeId) -> Bool {
-  @picks[book.recipes[recipe].output.item] == recipe
+  @picks[book.recipes[recipe].first_product().item] == recipe
 }
 
 pub fn Draft.pick(edit self, book: Book, recipe: RecipeId) {
-  @picks[book.recipes[recipe].output.item] = recipe
+  @picks[book.recipes[recipe].first_product().item] = recipe
 }
 
 // One end of a search. `work` counts the links that it has looked at.
@@ -43,7 +43,7 @@ fn End.meets_at(edit self, edit sides: SideTable<ItemId, Side>, item: ItemId) ->
 // Searches down from the recipe's inputs and up from its output, until the two meet or one ends.
 pub fn Draft.would_loop(edit self, book: Book, recipe: RecipeId) -> Bool {
   var down = End { side: :below }, up = End { side: :above }
-  _ = up.meets_at(edit @sides, book.recipes[recipe].output.item)
+  _ = up.meets_at(edit @sides, book.recipes[recipe].first_product().item)
   var has_met = @step_down(edit down, recipe)
   while not has_met
       and down.found.get(down.next) is some(lower)
@@ -74,7 +74,8 @@ fn Draft.step_down(edit self, edit down: End, recipe: RecipeId) -> Bool {
 fn Draft.step_up(edit self, edit up: End, book: Book, item: ItemId) -> Bool {
   up.work += book.items[item].used_in.size
   for user in book.items[item].used_in {
-    if @is_picked(book, user) and up.meets_at(edit @sides, book.recipes[user].output.item) {
+    if @is_picked(book, user)
+        and up.meets_at(edit @sides, book.recipes[user].first_product().item) {
       return true
     }
   }

@@ -16,7 +16,7 @@ pub fn depends_on(picks: Picks, item: ItemId, other: ItemId) -> Bool {
 // The recipes that it takes to make the goal, in no particular order.
 pub fn recipes_for(picks: Picks, goal: ItemId) -> List<Recipe> {
   picks.values().filter(recipe => {
-    recipe.output.item == goal or depends_on(picks, goal, recipe.output.item)
+    recipe.first_product().item == goal or depends_on(picks, goal, recipe.first_product().item)
   })
 }
 
@@ -25,7 +25,7 @@ pub fn all_orders(recipes: [Recipe]) -> List<List<Recipe>> {
   if recipes.is_empty() { return [[]] }
   var orders = List<List<Recipe>>()
   for last in recipes {
-    if recipes.any(recipe => inputs(recipe).has(last.output.item)) { continue }
+    if recipes.any(recipe => inputs(recipe).has(last.first_product().item)) { continue }
     for earlier in all_orders(recipes.filter(recipe => recipe != last)) {
       orders.push(earlier + [last])
     }
@@ -58,7 +58,7 @@ pub fn is_best(order: [Recipe], possible: [List<Recipe>]) -> Bool {
 pub data Job { goal: Stack, order: List<Recipe> }
 
 pub fn Job.recipe(self, item: ItemId) -> Recipe? {
-  @order.first_where(recipe => recipe.output.item == item)
+  @order.first_where(recipe => recipe.first_product().item == item)
 }
 
 // How many go into other things, or are what was asked for.
@@ -78,13 +78,14 @@ fn Job.needed(self, item: ItemId) -> i128 {
 }
 
 pub fn Job.batches(self, recipe: Recipe) -> i128 {
-  (@needed(recipe.output.item) + recipe.output.count - 1) / recipe.output.count
+  (@needed(recipe.first_product().item) + recipe.first_product().count - 1)
+    / recipe.first_product().count
 }
 
 // How many are made or gathered.
 pub fn Job.obtained(self, item: ItemId) -> i128 {
   recipe = @recipe(item) else return @needed(item)
-  @batches(recipe) * recipe.output.count
+  @batches(recipe) * recipe.first_product().count
 }
 
 pub fn Job.left_over(self, item: ItemId) -> i128 { @obtained(item) - @used_up(item) }

@@ -7,12 +7,12 @@ import ./choices { Choices }
 import ./tool_order
 
 pub spec fn makes(recipes: [Recipe], item: ItemId) -> Bool {
-  any recipe in recipes { recipe.output.item == item }
+  any recipe in recipes { recipe.first_product().item == item }
 }
 
 // These are the picked recipes for the goal and for all that it depends on, and no others.
 pub spec fn are_picked_for(choices: Choices, goal: ItemId, recipes: [Recipe]) -> Bool {
-  (every recipe in recipes { choices.recipes.get(recipe.output.item) == recipe })
+  (every recipe in recipes { choices.recipes.get(recipe.first_product().item) == recipe })
     and every item: ItemId {
       makes(recipes, item) == (choices.recipes.has(item) and is_wanted(goal, recipes, item))
     }
@@ -24,14 +24,16 @@ pub spec fn is_wanted(goal: ItemId, recipes: [Recipe], item: ItemId) -> Bool {
 
 pub spec fn makes_each_once(recipes: [Recipe]) -> Bool {
   every at, recipe in recipes {
-    every earlier in 0..at { recipes[earlier].output.item != recipe.output.item }
+    every earlier in 0..at {
+      recipes[earlier].first_product().item != recipe.first_product().item
+    }
   }
 }
 
 // No recipe needs what it makes, or what a later one does.
 pub spec fn makes_inputs_first(recipes: [Recipe]) -> Bool {
   every at, recipe in recipes {
-    every later in at..recipes.size { not recipe.needs(recipes[later].output.item) }
+    every later in at..recipes.size { not recipe.needs(recipes[later].first_product().item) }
   }
 }
 
@@ -84,21 +86,21 @@ fn supply_waits(recipes: [Recipe]) -> List<(Int, Int)> {
   proved require makes_each_once(recipes)
   claim every step, recipe in recipes {
     every supplier, other in recipes {
-      if recipe.needs(other.output.item) { result.has((step, supplier)) }
+      if recipe.needs(other.first_product().item) { result.has((step, supplier)) }
     }
   }
 
   var makers = Map<ItemId, Int>(), waits = List<(Int, Int)>()
   for step, recipe in recipes {
-    invariant every at in 0..step { makers.get(recipes[at].output.item) == at }
+    invariant every at in 0..step { makers.get(recipes[at].first_product().item) == at }
 
-    makers[recipe.output.item] = step
+    makers[recipe.first_product().item] = step
   }
 
   for step, recipe in recipes {
     invariant every at in 0..step {
       every supplier, other in recipes {
-        if recipes[at].needs(other.output.item) { waits.has((at, supplier)) }
+        if recipes[at].needs(other.first_product().item) { waits.has((at, supplier)) }
       }
     }
 

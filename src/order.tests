@@ -7,7 +7,7 @@ import ./recipe_file
 fn check_order(text: Str, count: book.Count = 1) {
   parsed = recipe_file.parse(text)
   choices = defaults.starting_choices(parsed)
-  goal = Stack { item: parsed.recipes[0].output.item, count }
+  goal = Stack { item: parsed.recipes[0].first_product().item, count }
   order = crafting_order(choices, goal)
   possible = model.all_orders(model.recipes_for(choices.recipes, goal.item))
   expect possible.has(order)

@@ -30,16 +30,18 @@ pub type Plan {
     takes_exactly(@last_step_first, @goal, item, @raw.count(item), @leftovers.count(item))
   }
 
-  claim every step in @last_step_first { step.made == step.batches * step.recipe.output.count }
+  claim every step in @last_step_first {
+    step.made == step.batches * step.recipe.first_product().count
+  }
 
   // No step is idle, and nothing is both made and gathered.
   claim every step in @last_step_first {
-    step.batches >= 1 and @raw.count(step.recipe.output.item) == 0
+    step.batches >= 1 and @raw.count(step.recipe.first_product().item) == 0
   }
 
   // One batch fewer wouldn't make enough for the steps that follow.
   claim every at, step in @last_step_first {
-    output = step.recipe.output
+    output = step.recipe.first_product()
     left_after(@last_step_first[..at], @goal, output.item, step.made - output.count) is none
   }
 
@@ -52,21 +54,21 @@ pub type Plan {
 
   // Nothing goes to waste. All that's left over is one of a tool, and less than a batch.
   claim every item: ItemId {
-    if every step in @last_step_first { step.recipe.output.item != item } {
+    if every step in @last_step_first { step.recipe.first_product().item != item } {
       @leftovers.count(item) <= min(@raw.count(item), one_if_tool(@last_step_first, item))
     }
   }
 
   claim every step in @last_step_first {
-    output = step.recipe.output
+    output = step.recipe.first_product()
     @leftovers.count(output.item) < output.count + one_if_tool(@last_step_first, output.item)
   }
 
 spec fn batches_of(steps: [Step], item: ItemId) -> Int {
   claim result >= 0
-  claim result == 0 or any step in steps { step.recipe.output.item == item }
+  claim result == 0 or any step in steps { step.recipe.first_product().item == item }
 
-  steps.sum(step => if step.recipe.output.item == item { Int(step.batches) } else { 0 })
+  steps.sum(step => if step.recipe.first_product().item == item { Int(step.batches) } else { 0 })
 }
 
 spec fn one_if_tool(steps: [Step], item: ItemId) -> Int {
@@ -95,7 +97,7 @@ spec fn left_after(last_step_first: [Step], goal: Stack, item: ItemId, held: Int
 
   kept = held - used_up(step, item)
   if kept < 0 or (kept == 0 and step.recipe.tools.has(item)) { return none }
-  made = if step.recipe.output.item == item { step.made } else { 0 }
+  made = if step.recipe.first_product().item == item { step.made } else { 0 }
   left_after(last_step_first[..last_step_first.size - 1], goal, item, kept + made)
 }
 
@@ -161,7 +163,7 @@ fn Plan.starting_with(take self, recipe: Recipe) -> Plan {
   goal = @goal
   var raw = take @raw, leftovers = take @leftovers, last_step_first = take @last_step_first
 
-  output = recipe.output
+  output = recipe.first_product()
   needed = raw.remove(output.item)
   batches = needed.ceil_div(output.count)
   made = times(output, batches)

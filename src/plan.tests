@@ -5,9 +5,10 @@ import ./recipe_file
 // Plans the file's first item, and returns "raw materials | batches in order | leftovers".
 fn planned(text: Str, count: book.Count = 1) -> Text {
   parsed = recipe_file.parse(text)
-  item = parsed.recipes[0].output.item
+  item = parsed.recipes[0].first_product().item
   plan = Plan.new(Stack { item, count }, defaults.starting_choices(parsed))
-  steps = plan.steps().map(step => "{parsed.name(step.recipe.output.item)} x{step.batches}")
+  steps =
+    plan.steps().map(step => "{parsed.name(step.recipe.first_product().item)} x{step.batches}")
   "{listed(parsed, plan.raw)} | {steps.join(", ")} | {listed(parsed, plan.leftovers)}"
 }
 
@@ -96,7 +97,7 @@ test "following a plan works, and wastes nothing" (lines: List<helpers.Line>, co
     // The fewest of each item that could have been spared, at any moment since it was obtained.
     var spare = copy chest
     for step in plan.steps() {
-      output = step.recipe.output
+      output = step.recipe.first_product()
       expect chosen.recipes.get(output.item) == step.recipe and not chest.has(output.item)
       for stack in step.recipe.ingredients {
         chest[stack.item] -= stack.count * step.batches
@@ -113,7 +114,7 @@ test "following a plan works, and wastes nothing" (lines: List<helpers.Line>, co
     expect plan.leftovers.items().all(left => chest.has(left))
     for held, amount in chest {
       expect amount == plan.leftovers.count(held)
-      expect 0 <= spare[held] < (chosen.recipes.get(held)?.output.count else 1)
+      expect 0 <= spare[held] < (chosen.recipes.get(held)?.first_product().count else 1)
     }
   }
 }

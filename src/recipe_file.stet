@@ -102,7 +102,7 @@ fn without_comment(line: Str) -> Str {
 
 fn parse_recipe(edit book: Book, made: Str, needed: Str) -> Recipe {
   if split_outside_quotes(made, '+').size > 1 { fail Problem.several_outputs }
-  var recipe = Recipe { output: parse_stack(edit book, made) }
+  var recipe = Recipe { products: [parse_stack(edit book, made)] }
   parts = split_outside_quotes(needed, '@')
   if parts.size > 2 { fail Problem.stray_symbol }
   if parts is [_, station] { recipe.station = parse_name(station) }

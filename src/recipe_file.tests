@@ -10,7 +10,7 @@ fn problem_in(line: Str) -> Problem? {
 test "a recipe has a batch size, ingredients, tools and a station" {
   book = parse("3 Plate = 2 Ingot + [Hammer] + Flux @ Iron Anvil  # by hand")
   recipe = book.recipes[0]
-  expect book.name(recipe.output.item) == "Plate" and recipe.output.count == 3
+  expect book.name(recipe.first_product().item) == "Plate" and recipe.first_product().count == 3
   expect recipe.ingredients.map(stack => "{stack.count} {book.name(stack.item)}")
     == ["2 Ingot", "1 Flux"]
   expect recipe.tools.map(tool => book.name(tool)) == ["Hammer"]
@@ -206,7 +206,7 @@ fn as_read(book: Book) -> Meaning {
       used_in: item.used_in.map(id => Int(id)),
     }),
     recipes: book.recipes.map(recipe => NamedRecipe {
-      output: named(book, recipe.output),
+      output: named(book, recipe.first_product()),
       ingredients: recipe.ingredients.map(stack => named(book, stack)),
       tools: recipe.tools.map(tool => as_seen(book.name(tool))),
       station: recipe.station.map(as_seen),

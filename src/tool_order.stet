@@ -47,10 +47,10 @@ type Schedule { waits_for: List<List<Int>>, consumers: Map<Int, List<Int>> = Map
 // overflows, the plan's own count will too, and no order is shown.
 fn Schedule.save_tools(edit self, recipes: [Recipe], goal: Stack) {
   tools = tool_roles(recipes)
-  makers = Map.of(recipes, recipe => (recipe.output.item, recipe))
+  makers = Map.of(recipes, recipe => (recipe.first_product().item, recipe))
   var used_up = Map.of_pairs([(goal.item, Int(goal.count))]), with_spare = List<Roles>()
   for item in downward(recipes, tools.keys()) {
-    batch_size = makers.get(item)?.output.count else 1
+    batch_size = makers.get(item)?.first_product().count else 1
     var needed = used_up.get(item) else 0
     if tools.get(item) is some(roles) {
       if needed % batch_size != 0 {
@@ -73,8 +73,9 @@ fn Schedule.save_tools(edit self, recipes: [Recipe], goal: Stack) {
 
 // Lists the tools in the order given, except that an item comes after all that it goes into.
 fn downward(recipes: [Recipe], tools: [ItemId]) -> List<ItemId> {
-  goes_into =
-    recipes.flat_map(recipe => recipe.ingredients.map(stack => (stack.item, recipe.output.item)))
+  goes_into = recipes.flat_map(
+    recipe => recipe.ingredients.map(stack => (stack.item, recipe.first_product().item))
+  )
   :sorted(items) = graph.dependency_order(tools, goes_into) else panic("no item goes into itself")
   items
 }

@@ -41,7 +41,7 @@ fn step_line(book: Book, step: Step) -> Text {
     .filter(input => not input.is_tool)
     .map(input => counted(book, input.item, input.count))
   tools = step.recipe.tools.map(tool => escaped(book.name(tool)))
-  var line = "# {counted(book, step.recipe.output.item, step.made)}"
+  var line = "# {counted(book, step.recipe.first_product().item, step.made)}"
   if not ingredients.is_empty() { line.add(" from {ingredients.join(" + ")}") }
   if not tools.is_empty() { line.add(", using {tools.join(" + ")}") }
   if step.recipe.station is some(station) { line.add(", at {escaped(station)}") }

@@ -1,15 +1,15 @@
-// Why a search that doesn't meet the recipe's own output shows that there's no loop.
+// Why a search that doesn't meet the pick's own item shows that there's no loop.
 part of choices
 
 // A search has visited the first `visited` items of its queue.
 spec fn is_search(
   recipes: Map<ItemId, Recipe>,
-  recipe: Recipe,
+  pick: Pick,
   needed_by: Map<ItemId, ItemId>,
   queue: [ItemId],
   visited: Int,
 ) -> Bool {
-  output = recipe.output.item
+  output = pick.item
   0 <= visited <= queue.size
     and queue.size >= 1
     and queue[0] == output
@@ -17,32 +17,28 @@ spec fn is_search(
     and every item in queue { item == output or needed_by.has(item) }
     and every input, user in needed_by {
       queue.has(input)
-        and would_need(recipes, recipe, user, input)
+        and would_need(recipes, pick, user, input)
         and (user == output or needed_by.has(user))
     }
-    and every at in 0..visited { has_inputs_of(recipes, recipe, needed_by, queue[at]) }
+    and every at in 0..visited { has_inputs_of(recipes, pick, needed_by, queue[at]) }
 }
 
 spec fn has_inputs_of(
   recipes: Map<ItemId, Recipe>,
-  recipe: Recipe,
+  pick: Pick,
   found: Map<ItemId, ItemId>,
   item: ItemId,
 ) -> Bool {
   every input: ItemId {
-    if would_need(recipes, recipe, item, input) { found.has(input) }
+    if would_need(recipes, pick, item, input) { found.has(input) }
   }
 }
 
 // The recipe leads only to items that were found, and so does each of those.
-spec fn is_complete(
-  recipes: Map<ItemId, Recipe>,
-  recipe: Recipe,
-  found: Map<ItemId, ItemId>,
-) -> Bool {
-  not found.has(recipe.output.item)
-    and has_inputs_of(recipes, recipe, found, recipe.output.item)
-    and every item, _ in found { has_inputs_of(recipes, recipe, found, item) }
+spec fn is_complete(recipes: Map<ItemId, Recipe>, pick: Pick, found: Map<ItemId, ItemId>) -> Bool {
+  not found.has(pick.item)
+    and has_inputs_of(recipes, pick, found, pick.item)
+    and every item, _ in found { has_inputs_of(recipes, pick, found, item) }
 }
 
 // A loop that avoids the output was there before. One that passes through it goes on among the
@@ -50,20 +46,20 @@ spec fn is_complete(
 proof fn no_new_loop(
   before: Map<ItemId, Recipe>,
   after: Map<ItemId, Recipe>,
-  recipe: Recipe,
+  pick: Pick,
   found: Map<ItemId, ItemId>,
   items: [ItemId],
 ) {
-  require is_complete(before, recipe, found), not is_loop(before, items)
+  require is_complete(before, pick, found), not is_loop(before, items)
   require every item: ItemId {
     every input: ItemId {
-      needs(after, item, input) == would_need(before, recipe, item, input)
+      needs(after, item, input) == would_need(before, pick, item, input)
     }
   }
 
   claim not is_loop(after, items)
 
-  if is_loop(after, items) and items.find(recipe.output.item) is some(at) {
+  if is_loop(after, items) and items.find(pick.item) is some(at) {
     stays_among(found, items, at + 1, items.size - 1)
     stays_among(found, items, 0, at)
   }

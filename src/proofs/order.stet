@@ -29,7 +29,8 @@ spec fn is_search(
     and makes_each_once(recipes)
     and (every item in made { makes(recipes, item) and is_wanted(goal, recipes, item) })
     and (every recipe in recipes {
-      made.has(recipe.output.item) and choices.recipes.get(recipe.output.item) == recipe
+      made.has(recipe.first_product().item)
+        and choices.recipes.get(recipe.first_product().item) == recipe
     })
     and every at in 0..visited {
       every input: ItemId {

@@ -3,12 +3,17 @@ part of plan
 
 // How many of the item the later steps need from before this one.
 spec fn passed_on(later: Plan, step: Step, item: ItemId) -> Int {
-  if item == step.recipe.output.item { 0 } else { later.raw.count(item) }
+  if item == step.recipe.first_product().item { 0 } else { later.raw.count(item) }
 }
 
 spec fn accounts_for(later: Plan, step: Step, item: ItemId, raw: Int, leftover: Int) -> Bool {
   tool = if step.recipe.tools.has(item) and passed_on(later, step, item) == 0 { 1 } else { 0 }
-  surplus = if item == step.recipe.output.item { step.made - later.raw.count(item) } else { 0 }
+  surplus = if item == step.recipe.first_product().item {
+    step.made - later.raw.count(item)
+  } else {
+    0
+  }
+
   surplus >= 0
     and raw == passed_on(later, step, item) + tool + used_up(step, item)
     and leftover == later.leftovers.count(item) + tool + surplus
@@ -50,7 +55,7 @@ proof fn extra_remains(last_step_first: [Step], goal: Stack, item: ItemId, held:
   }
 
   if last_step_first.last() is some(step) {
-    spec made = if step.recipe.output.item == item { step.made } else { 0 }
+    spec made = if step.recipe.first_product().item == item { step.made } else { 0 }
     spec rest = last_step_first[..last_step_first.size - 1]
     extra_remains(rest, goal, item, held - used_up(step, item) + made, extra)
   }
@@ -58,9 +63,9 @@ proof fn extra_remains(last_step_first: [Step], goal: Stack, item: ItemId, held:
 
 // The output has yet to be made, and the recipe needs nothing that it or a later step makes.
 spec fn can_start_with(later: Plan, recipe: Recipe) -> Bool {
-  later.raw.count(recipe.output.item) > 0
-    and not recipe.needs(recipe.output.item)
-    and every step in later.last_step_first { not recipe.needs(step.recipe.output.item) }
+  later.raw.count(recipe.first_product().item) > 0
+    and not recipe.needs(recipe.first_product().item)
+    and every step in later.last_step_first { not recipe.needs(step.recipe.first_product().item) }
 }
 
 spec fn is_started_with(plan: Plan, later: Plan, recipe: Recipe) -> Bool {
@@ -71,7 +76,8 @@ spec fn is_started_with(plan: Plan, later: Plan, recipe: Recipe) -> Bool {
     and plan.last_step_first[size].recipe == recipe
     and every item: ItemId {
       (plan.raw.count(item) > 0)
-        == (item != recipe.output.item and (later.raw.count(item) > 0 or recipe.needs(item)))
+        == (item != recipe.first_product().item
+          and (later.raw.count(item) > 0 or recipe.needs(item)))
     }
 }
 

@@ -56,7 +56,7 @@ fn made_by_panel(edit app: App) {
 
     match rows[selected] {
       :recipe(id) => if ui.is_pressed(:enter, help: "pick") {
-        app.browser.pick(id) catch refused { app.mode = :refusing(refused) }
+        app.browser.pick(item, id) catch refused { app.mode = :refusing(refused) }
       }
       :gather => if ui.is_pressed(:enter, help: "pick") { app.browser.gather(item) }
       :ingredient(stack) => if is_opening() { app.browser.step_to(stack.item) }
@@ -70,8 +70,11 @@ fn is_opening() -> Bool { ui.is_pressed(:enter, help: "open") or ui.is_pressed(:
 fn made_by_runs(browser: Browser, row: MadeByRow) -> List<Run> {
   match row {
     :recipe(id) => [
-      pick_mark(browser.is_picked(id)),
-      Run { text: "Make {browser.book.recipes[id].output.count.with_commas()}", style: strong },
+      pick_mark(browser.is_picked(browser.here.item, id)),
+      Run {
+        text: "Make {browser.book.recipes[id].first_product().count.with_commas()}",
+        style: strong,
+      },
       station_run(browser.book.recipes[id]),
     ]
     :ingredient(stack) => [
@@ -123,7 +126,7 @@ fn used_in_panel(edit browser: Browser) {
     browser.here.used_in_row = selected
 
     if item.used_in.get(selected) is some(id) and is_opening() {
-      browser.step_to(book.recipes[id].output.item)
+      browser.step_to(book.recipes[id].first_product().item)
     }
   })
 }
@@ -131,8 +134,8 @@ fn used_in_panel(edit browser: Browser) {
 fn used_in_runs(browser: Browser, id: RecipeId) -> List<Run> {
   recipe = browser.book.recipes[id]
   var runs: List<Run> = [
-    pick_mark(browser.is_picked(id)),
-    Run { text: counted(browser, recipe.output) },
+    pick_mark(browser.is_picked(recipe.first_product().item, id)),
+    Run { text: counted(browser, recipe.first_product()) },
   ]
   if recipe.ingredients.first_where(stack => stack.item == browser.here.item) is some(used) {
     runs.push(Run { text: "  takes {used.count.with_commas()}", style: muted })
