@@ -23,6 +23,19 @@ pub fn Recipe.first_product(self) -> Stack { @products[0] }
 
 pub fn Recipe.gives(self, item: ItemId) -> Bool { @products.any(stack => stack.item == item) }
 
+pub fn Recipe.batch_size(self, item: ItemId) -> Int {
+  claim result == count_in(@products, item)
+
+  @products.sum(stack => if stack.item == item { Int(stack.count) } else { 0 })
+}
+
+pub spec fn count_in(stacks: [Stack], item: ItemId) -> Int {
+  claim result >= 0
+  claim (result > 0) == any stack in stacks { stack.item == item }
+
+  stacks.sum(stack => if stack.item == item { Int(stack.count) } else { 0 })
+}
+
 pub spec fn Recipe.needs(self, item: ItemId) -> Bool {
   @tools.has(item) or any stack in @ingredients { stack.item == item }
 }

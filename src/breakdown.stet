@@ -2,7 +2,8 @@
 import unicode
 import ./book { Book, ItemId, Stack }
 import ./choices { Choices }
-import ./plan { Plan, Step, Tally }
+import ./plan { Plan, Tally }
+import ./step { Step }
 
 pub data Entry { item: ItemId, count: Int, is_tool: Bool = false }
 

@@ -9,7 +9,12 @@ test "the outline's numbers add up to the bill" (lines: List<helpers.Line>, coun
     rows = shown.outline()
     var balance = Map<ItemId, Int>()
     for entry in shown.raw { balance[entry.item] = entry.count }
-    for step in shown.steps { balance[step.recipe.first_product().item] = step.made }
+    for step in shown.steps {
+      for stack in step.recipe.products {
+        balance.get_or_insert(stack.item, 0) += step.made(stack.item)
+      }
+    }
+
     for entry in shown.leftovers { balance[entry.item] -= entry.count }
     for row in rows {
       if not row.entry.is_tool { balance[row.entry.item] -= row.entry.count }

@@ -4,107 +4,138 @@ part proofs/order
 import graph
 import ./book { ItemId, Recipe, Stack }
 import ./choices { Choices }
+import ./step { Step }
 import ./tool_order
 
-pub spec fn makes(recipes: [Recipe], item: ItemId) -> Bool {
-  any recipe in recipes { recipe.first_product().item == item }
+pub spec fn makes(steps: [Step], item: ItemId) -> Bool {
+  any step in steps { step.picked_for.has(item) }
+}
+
+pub spec fn follows_picks(choices: Choices, step: Step) -> Bool {
+  every item: ItemId {
+    step.picked_for.has(item) == (choices.recipes.get(item) == step.recipe)
+  }
 }
 
 // These are the picked recipes for the goal and for all that it depends on, and no others.
-pub spec fn are_picked_for(choices: Choices, goal: ItemId, recipes: [Recipe]) -> Bool {
-  (every recipe in recipes { choices.recipes.get(recipe.first_product().item) == recipe })
+pub spec fn are_picked_for(choices: Choices, goal: ItemId, steps: [Step]) -> Bool {
+  (every step in steps {
+    follows_picks(choices, step) and is_useful(goal, steps, step)
+  })
     and every item: ItemId {
-      makes(recipes, item) == (choices.recipes.has(item) and is_wanted(goal, recipes, item))
+      if choices.recipes.has(item) and is_wanted(goal, steps, item) { makes(steps, item) }
     }
 }
 
-pub spec fn is_wanted(goal: ItemId, recipes: [Recipe], item: ItemId) -> Bool {
-  item == goal or any recipe in recipes { recipe.needs(item) }
+pub spec fn is_wanted(goal: ItemId, steps: [Step], item: ItemId) -> Bool {
+  item == goal or any step in steps { step.recipe.needs(item) }
 }
 
-pub spec fn makes_each_once(recipes: [Recipe]) -> Bool {
-  every at, recipe in recipes {
+pub spec fn is_useful(goal: ItemId, steps: [Step], step: Step) -> Bool {
+  any item in step.picked_for { is_wanted(goal, steps, item) }
+}
+
+pub spec fn makes_each_once(steps: [Step]) -> Bool {
+  every at, step in steps {
     every earlier in 0..at {
-      recipes[earlier].first_product().item != recipe.first_product().item
+      every item in step.picked_for { not steps[earlier].picked_for.has(item) }
     }
   }
 }
 
-// No recipe needs what it makes, or what a later one does.
-pub spec fn makes_inputs_first(recipes: [Recipe]) -> Bool {
-  every at, recipe in recipes {
-    every later in at..recipes.size { not recipe.needs(recipes[later].first_product().item) }
+// No step needs what it's picked for, or what a later one is.
+pub spec fn makes_inputs_first(steps: [Step]) -> Bool {
+  every at, step in steps {
+    every later in at..steps.size { not supplies(steps[later], step) }
   }
 }
 
-pub fn crafting_order(choices: Choices, goal: Stack) -> List<Recipe> {
+pub spec fn supplies(supplier: Step, user: Step) -> Bool {
+  any item in supplier.picked_for { user.recipe.needs(item) }
+}
+
+pub fn crafting_order(choices: Choices, goal: Stack) -> List<Step> {
   claim are_picked_for(choices, goal.item, result)
   claim makes_each_once(result) and makes_inputs_first(result)
 
-  in_order(picked_recipes(choices, goal.item), goal)
+  in_order(picked_steps(choices, goal.item), goal)
 }
 
 // The search is breadth first, so those nearest the goal come first.
-fn picked_recipes(choices: Choices, goal: ItemId) -> List<Recipe> {
+fn picked_steps(choices: Choices, goal: ItemId) -> List<Step> {
   claim are_picked_for(choices, goal, result) and makes_each_once(result)
 
-  var recipes: List<Recipe> = [choices.recipes.get(goal) else return []]
-  var made = Set.of([goal]), next: Size = 0
-  while next < recipes.size {
-    // Once every recipe that was found has been followed, this says that none is missing.
-    invariant is_search(choices, goal, recipes, made, next)
+  var steps: List<Step> = [step_for(choices, choices.recipes.get(goal) else return [])]
+  var made = Set.of(steps[0].picked_for), next: Size = 0
+  while next < steps.size {
+    // Once every step that was found has been followed, this says that none is missing.
+    invariant is_search(choices, goal, steps, made, next)
 
-    inputs = recipes[next].inputs()
-    spec user = recipes[next]
+    inputs = steps[next].recipe.inputs()
+    spec user = steps[next]
     for at, input in inputs {
-      invariant is_search(choices, goal, recipes, made, next)
-      invariant next < recipes.size and recipes[next] == user
+      invariant is_search(choices, goal, steps, made, next)
+      invariant next < steps.size and steps[next] == user
       invariant every seen in inputs[..at] { made.has(seen) or not choices.recipes.has(seen) }
 
-      if choices.recipes.get(input) is some(recipe) and made.add(input) { recipes.push(recipe) }
+      if not made.has(input) and choices.recipes.get(input) is some(recipe) {
+        found = step_for(choices, recipe)
+        made.extend(found.picked_for)
+        steps.push(found)
+      }
     }
 
     next += 1
   }
 
-  recipes
+  steps
 }
 
-fn in_order(recipes: [Recipe], goal: Stack) -> List<Recipe> {
-  proved require makes_each_once(recipes)
-  claim every recipe in recipes { result.has(recipe) }
-  claim every recipe in result { recipes.has(recipe) }
+fn step_for(choices: Choices, recipe: Recipe) -> Step {
+  claim result.recipe == recipe and follows_picks(choices, result)
+
+  var picked_for = recipe.products.map(product => product.item)
+  picked_for.retain(item => choices.recipes.get(item) == recipe)
+  Step { recipe, picked_for }
+}
+
+fn in_order(steps: [Step], goal: Stack) -> List<Step> {
+  proved require makes_each_once(steps)
+  claim every step in steps { result.has(step) }
+  claim every step in result { steps.has(step) }
   claim makes_each_once(result) and makes_inputs_first(result)
 
-  supplies = supply_waits(recipes)
-  steps = sorted_steps(recipes.size, supplies + tool_order.waits(recipes, goal, supplies))
-  steps.map(step => recipes[step])
+  waits = supply_waits(steps)
+  positions = sorted_steps(steps.size, waits + tool_order.waits(steps, goal, waits))
+  positions.map(at => steps[at])
 }
 
-// Pairs the position of each recipe with those of the recipes that make its inputs.
-fn supply_waits(recipes: [Recipe]) -> List<(Int, Int)> {
-  proved require makes_each_once(recipes)
-  claim every step, recipe in recipes {
-    every supplier, other in recipes {
-      if recipe.needs(other.first_product().item) { result.has((step, supplier)) }
+// Pairs the position of each step with those of the steps that are picked for its inputs.
+fn supply_waits(steps: [Step]) -> List<(Int, Int)> {
+  proved require makes_each_once(steps)
+  claim every user, step in steps {
+    every supplier, other in steps {
+      if supplies(other, step) { result.has((user, supplier)) }
     }
   }
 
   var makers = Map<ItemId, Int>(), waits = List<(Int, Int)>()
-  for step, recipe in recipes {
-    invariant every at in 0..step { makers.get(recipes[at].first_product().item) == at }
+  for maker, step in steps {
+    invariant every at in 0..maker {
+      every item in steps[at].picked_for { makers.get(item) == at }
+    }
 
-    makers[recipe.first_product().item] = step
+    for item in step.picked_for { makers[item] = maker }
   }
 
-  for step, recipe in recipes {
-    invariant every at in 0..step {
-      every supplier, other in recipes {
-        if recipes[at].needs(other.first_product().item) { waits.has((at, supplier)) }
+  for user, step in steps {
+    invariant every at in 0..user {
+      every supplier, other in steps {
+        if supplies(other, steps[at]) { waits.has((at, supplier)) }
       }
     }
 
-    waits += recipe.inputs().filter_map(input => makers.get(input)).map(maker => (step, maker))
+    waits += step.recipe.inputs().filter_map(input => makers.get(input)).map(maker => (user, maker))
   }
 
   waits

@@ -8,7 +8,7 @@ fn check_order(text: Str, count: book.Count = 1) {
   parsed = recipe_file.parse(text)
   choices = defaults.starting_choices(parsed)
   goal = Stack { item: parsed.recipes[0].first_product().item, count }
-  order = crafting_order(choices, goal)
+  order = crafting_order(choices, goal).map(step => step.recipe)
   possible = model.all_orders(model.recipes_for(choices.recipes, goal.item))
   expect possible.has(order)
   if not model.is_best(order, possible) { panic("another order saves a tool in:\n{text}") }

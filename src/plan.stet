@@ -4,15 +4,12 @@
 // start trades one gathered item for that recipe's inputs. It's a true plan at every stage.
 part proofs/plan
 
-import ./book { ItemId, Recipe, Stack }
+import ./book { ItemId, Stack, count_in }
 import ./choices { Choices }
 import ./order {
   are_picked_for, crafting_order, is_wanted, makes, makes_each_once, makes_inputs_first,
 }
-
-pub type Amount = Int where it >= 0
-
-pub data Step { recipe: Recipe, batches: Amount, made: Amount }
+import ./step { Amount, Step }
 
 // The total for this item doesn't fit in an Int.
 pub data TooMany { item: ItemId }
@@ -30,10 +27,6 @@ pub type Plan {
     takes_exactly(@last_step_first, @goal, item, @raw.count(item), @leftovers.count(item))
   }
 
-  claim every step in @last_step_first {
-    step.made == step.batches * step.recipe.first_product().count
-  }
-
   // No step is idle, and nothing is both made and gathered.
   claim every step in @last_step_first {
     step.batches >= 1 and @raw.count(step.recipe.first_product().item) == 0
@@ -42,7 +35,8 @@ pub type Plan {
   // One batch fewer wouldn't make enough for the steps that follow.
   claim every at, step in @last_step_first {
     output = step.recipe.first_product()
-    left_after(@last_step_first[..at], @goal, output.item, step.made - output.count) is none
+    left_after(@last_step_first[..at], @goal, output.item, step.made(output.item) - output.count)
+      is none
   }
 
   // An item that's only a tool is obtained once in all: one is gathered, or one batch is made.
@@ -97,7 +91,7 @@ spec fn left_after(last_step_first: [Step], goal: Stack, item: ItemId, held: Int
 
   kept = held - used_up(step, item)
   if kept < 0 or (kept == 0 and step.recipe.tools.has(item)) { return none }
-  made = if step.recipe.first_product().item == item { step.made } else { 0 }
+  made = step.made(item)
   left_after(last_step_first[..last_step_first.size - 1], goal, item, kept + made)
 }
 
@@ -107,26 +101,20 @@ spec fn used_up(step: Step, item: ItemId) -> Int {
   step.batches * count_in(step.recipe.ingredients, item)
 }
 
-spec fn count_in(stacks: [Stack], item: ItemId) -> Int {
-  claim result >= 0
-
-  stacks.sum(stack => if stack.item == item { Int(stack.count) } else { 0 })
-}
-
 pub fn Plan.new(goal: Stack, choices: Choices) -> Plan {
   claim if succeeds {
-    result.goal == goal and are_picked_for(choices, goal.item, result.recipes())
+    result.goal == goal and are_picked_for(choices, goal.item, result.steps())
   }
 
   claim if succeeds {
-    makes_each_once(result.recipes()) and makes_inputs_first(result.recipes())
+    makes_each_once(result.steps()) and makes_inputs_first(result.steps())
   }
 
   // The bill has just what's needed and has no picked recipe.
   claim if succeeds {
     every item: ItemId {
       (result.raw.count(item) > 0)
-        == (is_wanted(goal.item, result.recipes(), item) and not choices.recipes.has(item))
+        == (is_wanted(goal.item, result.steps(), item) and not choices.recipes.has(item))
     }
   }
 
@@ -134,18 +122,15 @@ pub fn Plan.new(goal: Stack, choices: Choices) -> Plan {
   var raw = Tally {}
   raw.add(goal.item, goal.count)
   var plan = Plan { goal, raw }
-  for at, recipe in reverse order {
+  for at, step in reverse order {
     invariant plan.goal == goal and has_steps_from(plan, order, at)
 
     proof can_go_first(plan, choices, order, at)
-    plan = plan.starting_with(recipe)
+    plan = plan.starting_with(step)
   }
 
-  prove plan.recipes() == order
   plan
 }
-
-pub spec fn Plan.recipes(self) -> [Recipe] { @last_step_first.reversed().map(step => step.recipe) }
 
 // The crafting order.
 pub fn Plan.steps(self) -> List<Step> {
@@ -156,22 +141,22 @@ pub fn Plan.steps(self) -> List<Step> {
 }
 
 // The batches cover all later uses together, so what one use leaves over goes to the next.
-fn Plan.starting_with(take self, recipe: Recipe) -> Plan {
-  proved require can_start_with(self, recipe)
-  claim if succeeds { is_started_with(result, old self, recipe) }
+fn Plan.starting_with(take self, take step: Step) -> Plan {
+  proved require can_start_with(self, step.recipe)
+  claim if succeeds { is_started_with(result, old self, (old step).recipe) }
 
   goal = @goal
   var raw = take @raw, leftovers = take @leftovers, last_step_first = take @last_step_first
 
-  output = recipe.first_product()
+  output = step.recipe.first_product()
   needed = raw.remove(output.item)
   batches = needed.ceil_div(output.count)
   made = times(output, batches)
   leftovers.add(output.item, made - needed)
 
-  add_tools(edit raw, edit leftovers, recipe.tools)
-  add_ingredients(edit raw, recipe.ingredients, batches)
-  step = Step { recipe, batches, made }
+  add_tools(edit raw, edit leftovers, step.recipe.tools)
+  add_ingredients(edit raw, step.recipe.ingredients, batches)
+  step.batches = batches
   proof step_is_exact(old self, step, raw, leftovers)
   last_step_first.push(step)
   Plan { goal, raw, leftovers, last_step_first }

@@ -1,15 +1,16 @@
 // A furnace that goes into a machine can do all the smelting first, which saves making a second.
 // So a tool is saved if some step that uses it up comes after all those that work with it.
 import graph
-import ./book { ItemId, Recipe, Stack }
+import ./book { ItemId, Stack }
+import ./step { Step }
 
-// Returns pairs of a step and another that it should wait for. Steps are positions in `recipes`,
+// Returns pairs of a step and another that it should wait for. Steps are positions in `steps`,
 // and `supplies` has the pairs that have to hold anyway. The tools are taken in turn, and one is
 // only given up if no order saves it along with those that are saved already.
-pub fn waits(recipes: [Recipe], goal: Stack, supplies: [(Int, Int)]) -> List<(Int, Int)> {
-  var schedule = Schedule { waits_for: List.filled(recipes.size, List<Int>()) }
+pub fn waits(steps: [Step], goal: Stack, supplies: [(Int, Int)]) -> List<(Int, Int)> {
+  var schedule = Schedule { waits_for: List.filled(steps.size, List<Int>()) }
   for (step, supplier) in supplies { schedule.waits_for[step].push(supplier) }
-  schedule.save_tools(recipes, goal)
+  schedule.save_tools(steps, goal)
   if schedule.consumers.is_empty() { return [] }
 
   nodes = List.filled_by(schedule.waits_for.size, node => node)
@@ -21,16 +22,16 @@ pub fn waits(recipes: [Recipe], goal: Stack, supplies: [(Int, Int)]) -> List<(In
 // still needs one to survive, so it's just a user.
 type Roles { users: List<Int> = [], consumers: List<Int> = [] }
 
-fn tool_roles(recipes: [Recipe]) -> Map<ItemId, Roles> {
+fn tool_roles(steps: [Step]) -> Map<ItemId, Roles> {
   var tools = Map<ItemId, Roles>()
-  for step, recipe in recipes {
-    for tool in recipe.tools { tools.get_or_insert(tool, Roles {}).users.push(step) }
+  for at, step in steps {
+    for tool in step.recipe.tools { tools.get_or_insert(tool, Roles {}).users.push(at) }
   }
 
-  for step, recipe in recipes {
-    for stack in recipe.ingredients {
-      if recipe.tools.has(stack.item) { continue }
-      if edit tools.get(stack.item) is some(roles) { roles.consumers.push(step) }
+  for at, step in steps {
+    for stack in step.recipe.ingredients {
+      if step.recipe.tools.has(stack.item) { continue }
+      if edit tools.get(stack.item) is some(roles) { roles.consumers.push(at) }
     }
   }
 
@@ -45,12 +46,16 @@ type Schedule { waits_for: List<List<Int>>, consumers: Map<Int, List<Int>> = Map
 // A tool whose last batch leaves one to spare costs nothing to replace, so it has the last turn.
 // Whether it does depends on the batches above it, so those are counted on the way down. If that
 // overflows, the plan's own count will too, and no order is shown.
-fn Schedule.save_tools(edit self, recipes: [Recipe], goal: Stack) {
-  tools = tool_roles(recipes)
-  makers = Map.of(recipes, recipe => (recipe.first_product().item, recipe))
+fn Schedule.save_tools(edit self, steps: [Step], goal: Stack) {
+  tools = tool_roles(steps)
+  var makers = Map<ItemId, Int>()
+  for at, step in steps {
+    for item in step.picked_for { makers[item] = at }
+  }
+
   var used_up = Map.of_pairs([(goal.item, Int(goal.count))]), with_spare = List<Roles>()
-  for item in downward(recipes, tools.keys()) {
-    batch_size = makers.get(item)?.first_product().count else 1
+  for item in downward(steps, tools.keys()) {
+    batch_size = makers.get(item).map(at => steps[at].recipe.batch_size(item)) else 1
     var needed = used_up.get(item) else 0
     if tools.get(item) is some(roles) {
       if needed % batch_size != 0 {
@@ -60,8 +65,8 @@ fn Schedule.save_tools(edit self, recipes: [Recipe], goal: Stack) {
       }
     }
 
-    recipe = makers.get(item) else continue
-    for stack in recipe.ingredients {
+    maker = makers.get(item) else continue
+    for stack in steps[maker].recipe.ingredients {
       taken = needed.ceil_div(batch_size).checked_mul(stack.count) else return
       edit total = used_up.get_or_insert(stack.item, 0)
       total = total.checked_add(taken) else return
@@ -72,10 +77,14 @@ fn Schedule.save_tools(edit self, recipes: [Recipe], goal: Stack) {
 }
 
 // Lists the tools in the order given, except that an item comes after all that it goes into.
-fn downward(recipes: [Recipe], tools: [ItemId]) -> List<ItemId> {
-  goes_into = recipes.flat_map(
-    recipe => recipe.ingredients.map(stack => (stack.item, recipe.first_product().item))
-  )
+fn downward(steps: [Step], tools: [ItemId]) -> List<ItemId> {
+  var goes_into = List<(ItemId, ItemId)>()
+  for step in steps {
+    for item in step.picked_for {
+      for stack in step.recipe.ingredients { goes_into.push((stack.item, item)) }
+    }
+  }
+
   :sorted(items) = graph.dependency_order(tools, goes_into) else panic("no item goes into itself")
   items
 }

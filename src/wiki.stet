@@ -1,7 +1,7 @@
 // Writes a breakdown in MediaWiki's markup.
 import ./book { Book, ItemId }
 import ./breakdown { Breakdown, Entry, Row, inputs_of }
-import ./plan { Step }
+import ./step { Step }
 
 pub fn page(book: Book, breakdown: Breakdown) -> List<Text> {
   var lines: List<Text> = ["== {counted(book, breakdown.goal.item, breakdown.goal.count)} =="]
@@ -22,8 +22,8 @@ fn outline_line(book: Book, steps: [Step], row: Row) -> Text {
   var notes = List<Text>()
   if row.entry.is_tool { notes.push("tool") }
   match row.source {
-    :crafted(at) if steps[at].made != row.entry.count =>
-      notes.push("{steps[at].made.with_commas()} made in all")
+    :crafted(at) if steps[at].made(row.entry.item) != row.entry.count =>
+      notes.push("{steps[at].made(row.entry.item).with_commas()} made in all")
     :shown_above => notes.push("made above")
     :crafted(_) | :gathered => {}
   }
@@ -41,7 +41,8 @@ fn step_line(book: Book, step: Step) -> Text {
     .filter(input => not input.is_tool)
     .map(input => counted(book, input.item, input.count))
   tools = step.recipe.tools.map(tool => escaped(book.name(tool)))
-  var line = "# {counted(book, step.recipe.first_product().item, step.made)}"
+  products = step.recipe.products.map(stack => counted(book, stack.item, step.made(stack.item)))
+  var line = "# {products.join(" + ")}"
   if not ingredients.is_empty() { line.add(" from {ingredients.join(" + ")}") }
   if not tools.is_empty() { line.add(", using {tools.join(" + ")}") }
   if step.recipe.station is some(station) { line.add(", at {escaped(station)}") }

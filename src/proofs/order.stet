@@ -16,25 +16,24 @@ proof fn no_room_for_repeats(steps: [u32], count: Int) {
   pigeonhole(range_list(0, count), step => step, numbers)
 }
 
-// A search has found these recipes, and has followed the inputs of the first `visited`.
+// A search has found these steps, and has followed the inputs of the first `visited`.
 spec fn is_search(
   choices: Choices,
   goal: ItemId,
-  recipes: [Recipe],
+  steps: [Step],
   made: Set<ItemId>,
   visited: Int,
 ) -> Bool {
-  0 <= visited <= recipes.size
+  0 <= visited <= steps.size
     and made.has(goal)
-    and makes_each_once(recipes)
-    and (every item in made { makes(recipes, item) and is_wanted(goal, recipes, item) })
-    and (every recipe in recipes {
-      made.has(recipe.first_product().item)
-        and choices.recipes.get(recipe.first_product().item) == recipe
+    and makes_each_once(steps)
+    and (every item: ItemId { made.has(item) == makes(steps, item) })
+    and (every step in steps {
+      follows_picks(choices, step) and is_useful(goal, steps, step)
     })
     and every at in 0..visited {
       every input: ItemId {
-        if recipes[at].needs(input) and choices.recipes.has(input) { made.has(input) }
+        if steps[at].recipe.needs(input) and choices.recipes.has(input) { made.has(input) }
       }
     }
 }
