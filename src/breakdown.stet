@@ -16,7 +16,7 @@ pub fn Breakdown.new(book: Book, choices: Choices, goal: Stack) -> Breakdown {
   }
 
   counted = Plan.new(goal, choices)
-  steps = counted.steps()
+  steps = counted.steps
   tools = Set.of(steps.flat_map(step => step.recipe.tools))
   ingredients = Set.of(steps.flat_map(step => step.recipe.ingredients.map(stack => stack.item)))
   Breakdown {
@@ -29,7 +29,7 @@ pub fn Breakdown.new(book: Book, choices: Choices, goal: Stack) -> Breakdown {
 
 pub spec fn presents(breakdown: Breakdown, planned: Plan) -> Bool {
   breakdown.goal == planned.goal
-    and breakdown.steps == planned.steps()
+    and breakdown.steps == planned.steps
     and lists(breakdown.raw, planned.raw)
     and lists(breakdown.leftovers, planned.leftovers)
 }

@@ -1,13 +1,14 @@
-// The counting: what to gather, how many batches to craft, and what's left over.
+// The accounts: what to gather for the steps, and what's left over after them.
 //
-// A plan is built backward. It starts as "gather the goal", and each recipe that's put at its
-// start trades one gathered item for that recipe's inputs. It's a true plan at every stage.
+// They're kept backward. They start as "gather the goal", and each step that's put before the rest
+// trades its products for its inputs. That's exact for any steps, and also checks their batches.
 part proofs/plan
 
 import ./book { ItemId, Stack, count_in }
 import ./choices { Choices }
+import ./ledger { Ledger }
 import ./order {
-  are_picked_for, crafting_order, is_wanted, makes, makes_each_once, makes_inputs_first,
+  crafting_order, follows_picks, is_useful, is_wanted, makes_each_once, makes_inputs_first,
 }
 import ./step { Amount, Step }
 
@@ -17,82 +18,79 @@ pub data TooMany { item: ItemId }
 pub type Plan {
   pub readonly goal: Stack,
   pub readonly raw: Tally,
+  // The crafting order.
+  pub readonly steps: List<Step>,
   // This includes the tools.
-  pub readonly leftovers: Tally = Tally {},
-  last_step_first: List<Step> = [],
+  pub readonly leftovers: Tally,
 }
   // With the raw materials, no step runs short, and exactly the leftovers remain beside the goal.
   // With fewer of any of them, the steps can't be finished.
   claim every item: ItemId {
-    takes_exactly(@last_step_first, @goal, item, @raw.count(item), @leftovers.count(item))
+    takes_exactly(@steps, @goal, item, @raw.count(item), @leftovers.count(item))
   }
 
-  // No step is idle, and nothing is both made and gathered.
-  claim every step in @last_step_first {
-    step.batches >= 1 and @raw.count(step.recipe.first_product().item) == 0
+  // No step is idle, and nothing is both made by its pick and gathered.
+  claim every step in @steps {
+    step.batches >= 1 and every item in step.picked_for { @raw.count(item) == 0 }
   }
 
-  // One batch fewer wouldn't make enough for the steps that follow.
-  claim every at, step in @last_step_first {
-    output = step.recipe.first_product()
-    left_after(@last_step_first[..at], @goal, output.item, step.made(output.item) - output.count)
-      is none
+  // One batch fewer wouldn't make enough of a product that the step is picked for.
+  claim every at, step in @steps {
+    any item in step.picked_for { needs_last_batch(@steps, @goal, at, item) }
   }
 
   // An item that's only a tool is obtained once in all: one is gathered, or one batch is made.
   claim every item: ItemId {
-    if item != @goal.item and every step in @last_step_first { used_up(step, item) == 0 } {
-      @raw.count(item) + batches_of(@last_step_first, item) == one_if_tool(@last_step_first, item)
-    }
+    if is_never_used_up(@steps, @goal, item) { @raw.count(item) <= one_if_tool(@steps, item) }
+  }
+
+  claim every step in @steps {
+    step.batches == 1 or any item in step.picked_for { not is_never_used_up(@steps, @goal, item) }
   }
 
   // Nothing goes to waste. All that's left over is one of a tool, and less than a batch.
   claim every item: ItemId {
-    if every step in @last_step_first { step.recipe.first_product().item != item } {
-      @leftovers.count(item) <= min(@raw.count(item), one_if_tool(@last_step_first, item))
+    @leftovers.count(item)
+      <= min(@raw.count(item), one_if_tool(@steps, item)) + total_made(@steps, item)
+  }
+
+  claim every step in @steps {
+    any item in step.picked_for {
+      @leftovers.count(item) < count_in(step.recipe.products, item) + one_if_tool(@steps, item)
     }
   }
 
-  claim every step in @last_step_first {
-    output = step.recipe.first_product()
-    @leftovers.count(output.item) < output.count + one_if_tool(@last_step_first, output.item)
-  }
-
-spec fn batches_of(steps: [Step], item: ItemId) -> Int {
-  claim result >= 0
-  claim result == 0 or any step in steps { step.recipe.first_product().item == item }
-
-  steps.sum(step => if step.recipe.first_product().item == item { Int(step.batches) } else { 0 })
+spec fn is_never_used_up(steps: [Step], goal: Stack, item: ItemId) -> Bool {
+  item != goal.item and every step in steps { used_up(step, item) == 0 }
 }
 
 spec fn one_if_tool(steps: [Step], item: ItemId) -> Int {
   if any step in steps { step.recipe.tools.has(item) } { 1 } else { 0 }
 }
 
-spec fn takes_exactly(
-  last_step_first: [Step],
-  goal: Stack,
-  item: ItemId,
-  raw: Int,
-  leftover: Int,
-) -> Bool {
-  left_after(last_step_first, goal, item, raw) is some(left)
+spec fn takes_exactly(steps: [Step], goal: Stack, item: ItemId, raw: Int, leftover: Int) -> Bool {
+  left_after(steps, goal, item, raw) is some(left)
     and left == leftover
-    and every fewer in 0..raw { left_after(last_step_first, goal, item, fewer) is none }
+    and every fewer in 0..raw { left_after(steps, goal, item, fewer) is none }
+}
+
+spec fn needs_last_batch(steps: [Step], goal: Stack, at: Int, item: ItemId) -> Bool {
+  step = steps.get(at) else return false
+  held = made(step, item) - count_in(step.recipe.products, item)
+  left_after(steps[at + 1..], goal, item, held) is none
 }
 
 // Plays the steps for one item, starting with `held` of it, and hands over the goal. Returns how
 // many remain, or none if they ran short.
-spec fn left_after(last_step_first: [Step], goal: Stack, item: ItemId, held: Int) -> Int? {
-  step = last_step_first.last() else {
+spec fn left_after(steps: [Step], goal: Stack, item: ItemId, held: Int) -> Int? {
+  step = steps.first() else {
     wanted = if item == goal.item { goal.count } else { 0 }
     return if held < wanted { none } else { held - wanted }
   }
 
   kept = held - used_up(step, item)
   if kept < 0 or (kept == 0 and step.recipe.tools.has(item)) { return none }
-  made = step.made(item)
-  left_after(last_step_first[..last_step_first.size - 1], goal, item, kept + made)
+  left_after(steps[1..], goal, item, kept + made(step, item))
 }
 
 spec fn used_up(step: Step, item: ItemId) -> Int {
@@ -101,65 +99,65 @@ spec fn used_up(step: Step, item: ItemId) -> Int {
   step.batches * count_in(step.recipe.ingredients, item)
 }
 
+spec fn made(step: Step, item: ItemId) -> Int {
+  claim result >= 0
+
+  step.batches * count_in(step.recipe.products, item)
+}
+
+spec fn total_made(steps: [Step], item: ItemId) -> Int { steps.sum(step => made(step, item)) }
+
 pub fn Plan.new(goal: Stack, choices: Choices) -> Plan {
   claim if succeeds {
-    result.goal == goal and are_picked_for(choices, goal.item, result.steps())
-  }
-
-  claim if succeeds {
-    makes_each_once(result.steps()) and makes_inputs_first(result.steps())
-  }
-
-  // The bill has just what's needed and has no picked recipe.
-  claim if succeeds {
-    every item: ItemId {
-      (result.raw.count(item) > 0)
-        == (is_wanted(goal.item, result.steps(), item) and not choices.recipes.has(item))
+    result.goal == goal and every step in result.steps {
+      follows_picks(choices, step) and is_useful(goal.item, result.steps, step)
     }
   }
 
-  order = crafting_order(choices, goal)
-  var raw = Tally {}
-  raw.add(goal.item, goal.count)
-  var plan = Plan { goal, raw }
-  for at, step in reverse order {
-    invariant plan.goal == goal and has_steps_from(plan, order, at)
-
-    proof can_go_first(plan, choices, order, at)
-    plan = plan.starting_with(step)
+  claim if succeeds {
+    makes_each_once(result.steps) and makes_inputs_first(result.steps)
   }
 
-  plan
+  // The bill has only what's needed and has no picked recipe, and all of that which no step gives.
+  claim if succeeds {
+    every item: ItemId {
+      if result.raw.count(item) > 0 {
+        is_wanted(goal.item, result.steps, item) and not choices.recipes.has(item)
+      } else {
+        not is_wanted(goal.item, result.steps, item) or total_made(result.steps, item) > 0
+      }
+    }
+  }
+
+  counted = Ledger.new(crafting_order(choices, goal), goal)
+  steps = counted.steps
+  var raw = Tally {}, leftovers = Tally {}
+  raw.add(goal.item, goal.count)
+  for step in reverse steps {
+    if not has_fewest_batches(step, raw) { panic("a step has a batch too many") }
+    add_products(edit raw, edit leftovers, step.recipe.products, step.batches)
+    add_tools(edit raw, edit leftovers, step.recipe.tools)
+    add_ingredients(edit raw, step.recipe.ingredients, step.batches)
+  }
+
+  if raw.items().any(item => choices.recipes.has(item)) { panic("a step has too few batches") }
+  Plan { goal, raw, steps, leftovers }
 }
 
-// The crafting order.
-pub fn Plan.steps(self) -> List<Step> {
-  claim result.size == @last_step_first.size
-  claim every at, step in result { step == @last_step_first[result.size - 1 - at] }
-
-  @last_step_first.reversed()
+// `needed` is what the later steps need.
+fn has_fewest_batches(step: Step, needed: Tally) -> Bool {
+  step.batches >= 1 and step.picked_for.any(item => {
+    i128(step.batches - 1) * step.recipe.batch_size(item) < needed.count(item)
+  })
 }
 
-// The batches cover all later uses together, so what one use leaves over goes to the next.
-fn Plan.starting_with(take self, take step: Step) -> Plan {
-  proved require can_start_with(self, step.recipe)
-  claim if succeeds { is_started_with(result, old self, (old step).recipe) }
-
-  goal = @goal
-  var raw = take @raw, leftovers = take @leftovers, last_step_first = take @last_step_first
-
-  output = step.recipe.first_product()
-  needed = raw.remove(output.item)
-  batches = needed.ceil_div(output.count)
-  made = times(output, batches)
-  leftovers.add(output.item, made - needed)
-
-  add_tools(edit raw, edit leftovers, step.recipe.tools)
-  add_ingredients(edit raw, step.recipe.ingredients, batches)
-  step.batches = batches
-  proof step_is_exact(old self, step, raw, leftovers)
-  last_step_first.push(step)
-  Plan { goal, raw, leftovers, last_step_first }
+fn add_products(edit raw: Tally, edit leftovers: Tally, products: [Stack], batches: Amount) {
+  for stack in products {
+    given = times(stack, batches)
+    used = min(given, raw.count(stack.item))
+    raw.subtract(stack.item, used)
+    leftovers.add(stack.item, given - used)
+  }
 }
 
 // A tool that a later step needs anyway, as a tool or as an ingredient, serves for this one too.
@@ -225,4 +223,9 @@ fn Tally.add(edit self, item: ItemId, amount: Amount) {
   }
 }
 
-fn Tally.remove(edit self, item: ItemId) -> Amount { @counts.swap_remove(item) else 0 }
+fn Tally.subtract(edit self, item: ItemId, amount: Amount) {
+  require amount <= @count(item)
+
+  rest = @count(item) - amount
+  if rest > 0 { @counts[item] = rest } else { _ = @counts.swap_remove(item) }
+}

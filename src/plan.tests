@@ -7,8 +7,7 @@ fn planned(text: Str, count: book.Count = 1) -> Text {
   parsed = recipe_file.parse(text)
   item = parsed.recipes[0].first_product().item
   plan = Plan.new(Stack { item, count }, defaults.starting_choices(parsed))
-  steps =
-    plan.steps().map(step => "{parsed.name(step.recipe.first_product().item)} x{step.batches}")
+  steps = plan.steps.map(step => "{parsed.name(step.recipe.first_product().item)} x{step.batches}")
   "{listed(parsed, plan.raw)} | {steps.join(", ")} | {listed(parsed, plan.leftovers)}"
 }
 
@@ -96,7 +95,7 @@ test "following a plan works, and wastes nothing" (lines: List<helpers.Line>, co
 
     // The fewest of each item that could have been spared, at any moment since it was obtained.
     var spare = copy chest
-    for step in plan.steps() {
+    for step in plan.steps {
       output = step.recipe.first_product()
       expect chosen.recipes.get(output.item) == step.recipe and not chest.has(output.item)
       for stack in step.recipe.ingredients {
