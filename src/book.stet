@@ -51,9 +51,13 @@ pub data Item {
   name: Text,
   // The file says to gather it, even if it has recipes.
   is_marked_raw: Bool = false,
+  // The recipes that name it as their first product, and those that name it later.
   made_by: List<RecipeId> = [],
+  also_made_by: List<RecipeId> = [],
   used_in: List<RecipeId> = [],
 }
+
+pub fn Item.recipes(self) -> List<RecipeId> { @made_by + @also_made_by }
 
 // Items and recipes are in the order of the file.
 pub type Book {
@@ -97,5 +101,6 @@ pub fn Book.add_recipe(edit self, recipe: Recipe) {
   @recipes.push(recipe)
   id = RecipeId.at(@recipes, @recipes.size - 1)
   @items[recipe.first_product().item].made_by.push(id)
+  for product in recipe.products[1..] { @items[product.item].also_made_by.push(id) }
   for input in Set.of(recipe.inputs()) { @items[input].used_in.push(id) }
 }

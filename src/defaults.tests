@@ -37,6 +37,13 @@ test "an item that's marked as raw is gathered" {
   expect chosen("Sand = Stone\nraw: Sand").is_empty()
 }
 
+test "a recipe is a starting pick only for its first product" {
+  parsed = recipe_file.parse("Steel + Slag + Ash = Iron\nAsh = Log")
+  starting = starting_choices(parsed).recipes
+  expect starting.map((item, recipe) => "{parsed.name(item)} {recipe.products.size}").sorted()
+    == ["Ash 1", "Steel 3"]
+}
+
 // Checks each recipe that was passed over with the proved search in Choices.
 fn check_passed_over(generated: Book) {
   var starting = starting_choices(generated)

@@ -34,7 +34,8 @@ pub type Plan {
     step.batches >= 1 and every item in step.picked_for { @raw.count(item) == 0 }
   }
 
-  // One batch fewer wouldn't make enough of a product that the step is picked for.
+  // One batch fewer wouldn't make enough of a product that the step is picked for, even with all
+  // the by-products that are counted.
   claim every at, step in @steps {
     any item in step.picked_for { needs_last_batch(@steps, @goal, at, item) }
   }
@@ -45,10 +46,13 @@ pub type Plan {
   }
 
   claim every step in @steps {
-    step.batches == 1 or any item in step.picked_for { not is_never_used_up(@steps, @goal, item) }
+    step.batches == 1 or any item in step.picked_for {
+      not is_never_used_up(@steps, @goal, item) or total_uncounted(@steps, item) > 0
+    }
   }
 
-  // Nothing goes to waste. All that's left over is one of a tool, and less than a batch.
+  // Nothing goes to waste. All that's left over is one of a tool, the by-products, and less
+  // than a batch of a product that decides the batches.
   claim every item: ItemId {
     @leftovers.count(item)
       <= min(@raw.count(item), one_if_tool(@steps, item)) + total_made(@steps, item)
@@ -56,7 +60,9 @@ pub type Plan {
 
   claim every step in @steps {
     any item in step.picked_for {
-      @leftovers.count(item) < count_in(step.recipe.products, item) + one_if_tool(@steps, item)
+      extra = total_given(@steps, item) + total_uncounted(@steps, item)
+      @leftovers.count(item) - extra
+        < count_in(step.recipe.products, item) + one_if_tool(@steps, item)
     }
   }
 
@@ -76,7 +82,8 @@ spec fn takes_exactly(steps: [Step], goal: Stack, item: ItemId, raw: Int, leftov
 
 spec fn needs_last_batch(steps: [Step], goal: Stack, at: Int, item: ItemId) -> Bool {
   step = steps.get(at) else return false
-  held = made(step, item) - count_in(step.recipe.products, item)
+  spare = total_given(steps[..at], item) - total_uncounted(steps, item)
+  held = spare + made(step, item) - count_in(step.recipe.products, item)
   left_after(steps[at + 1..], goal, item, held) is none
 }
 
@@ -107,6 +114,18 @@ spec fn made(step: Step, item: ItemId) -> Int {
 
 spec fn total_made(steps: [Step], item: ItemId) -> Int { steps.sum(step => made(step, item)) }
 
+spec fn as_by_product(step: Step, item: ItemId) -> Int {
+  if step.picked_for.has(item) { 0 } else { made(step, item) }
+}
+
+spec fn total_given(steps: [Step], item: ItemId) -> Int {
+  steps.sum(step => as_by_product(step, item))
+}
+
+spec fn total_uncounted(steps: [Step], item: ItemId) -> Int {
+  steps.sum(step => if step.uncounted.has(item) { as_by_product(step, item) } else { 0 })
+}
+
 pub fn Plan.new(goal: Stack, choices: Choices) -> Plan {
   claim if succeeds {
     result.goal == goal and every step in result.steps {
@@ -130,24 +149,49 @@ pub fn Plan.new(goal: Stack, choices: Choices) -> Plan {
   }
 
   counted = Ledger.new(crafting_order(choices, goal), goal)
-  steps = counted.steps
+  steps = counted.steps.filter(step => step.batches > 0)
+  var given = ByProducts.new(steps)
   var raw = Tally {}, leftovers = Tally {}
   raw.add(goal.item, goal.count)
   for step in reverse steps {
-    if not has_fewest_batches(step, raw) { panic("a step has a batch too many") }
+    given.take_back(step)
+    if not has_fewest_batches(step, raw, given) { panic("a step has a batch too many") }
     add_products(edit raw, edit leftovers, step.recipe.products, step.batches)
     add_tools(edit raw, edit leftovers, step.recipe.tools)
-    add_ingredients(edit raw, step.recipe.ingredients, step.batches)
+    add_stacks(edit raw, step.recipe.ingredients, step.batches)
   }
 
   if raw.items().any(item => choices.recipes.has(item)) { panic("a step has too few batches") }
   Plan { goal, raw, steps, leftovers }
 }
 
+// `earlier` has those of the steps that the accounts haven't reached yet.
+type ByProducts { earlier: Tally = Tally {}, uncounted: Tally = Tally {} }
+
+fn ByProducts.new(steps: [Step]) -> ByProducts {
+  var given = ByProducts {}
+  for step in steps {
+    by_products = step.by_products()
+    add_stacks(edit given.earlier, by_products, step.batches)
+    add_stacks(
+      edit given.uncounted,
+      by_products.filter(stack => step.uncounted.has(stack.item)),
+      step.batches,
+    )
+  }
+
+  given
+}
+
+fn ByProducts.take_back(edit self, step: Step) {
+  for stack in step.by_products() { @earlier.subtract(stack.item, times(stack, step.batches)) }
+}
+
 // `needed` is what the later steps need.
-fn has_fewest_batches(step: Step, needed: Tally) -> Bool {
+fn has_fewest_batches(step: Step, needed: Tally, given: ByProducts) -> Bool {
   step.batches >= 1 and step.picked_for.any(item => {
-    i128(step.batches - 1) * step.recipe.batch_size(item) < needed.count(item)
+    spare = given.earlier.count(item) - given.uncounted.count(item)
+    max(i128(step.batches - 1) * step.recipe.batch_size(item) + spare, 0) < needed.count(item)
   })
 }
 
@@ -190,19 +234,19 @@ spec fn has_added_tools(
   }
 }
 
-fn add_ingredients(edit raw: Tally, ingredients: [Stack], batches: Amount) {
+fn add_stacks(edit tally: Tally, stacks: [Stack], batches: Amount) {
   claim if succeeds {
     every item: ItemId {
-      raw.count(item) == (old raw).count(item) + batches * count_in(ingredients, item)
+      tally.count(item) == (old tally).count(item) + batches * count_in(stacks, item)
     }
   }
 
-  for at, stack in ingredients {
+  for at, stack in stacks {
     invariant every item: ItemId {
-      raw.count(item) == (old raw).count(item) + batches * count_in(ingredients[..at], item)
+      tally.count(item) == (old tally).count(item) + batches * count_in(stacks[..at], item)
     }
 
-    raw.add(stack.item, times(stack, batches))
+    tally.add(stack.item, times(stack, batches))
   }
 }
 

@@ -75,6 +75,38 @@ test "a tool that's used up while it's still needed is replaced" {
   expect planned("Scrap = Hammer + [Hammer]", 3) == "4 Hammer | Scrap x3 | 1 Hammer"
 }
 
+test "a by-product serves later steps, and the rest is left over" {
+  expect planned("Steel + Slag + 2 slag = Iron\nraw: Slag") == "1 Iron | Steel x1 | 3 Slag"
+  expect planned("Wall = 4 Steel + 6 Slag\nSteel + Slag = Iron")
+    == "2 Slag, 4 Iron | Steel x4, Wall x1 | "
+  expect planned("Wall = 4 Steel + 5 Slag\nSteel + Slag = Iron\n2 Slag = Rock")
+    == "4 Iron, 1 Rock | Steel x4, Slag x1, Wall x1 | 1 Slag"
+}
+
+test "a by-product can't serve its own step" {
+  expect planned("Wheat + 2 Seed = Seed + Water", 5) == "5 Seed, 5 Water | Wheat x5 | 10 Seed"
+}
+
+test "a step is dropped if by-products cover it" {
+  expect planned("Wall = 4 Steel + 3 Slag\nSteel + Slag = Iron\nSlag = Rock + [Mill]\nMill = Rock")
+    == "4 Iron | Steel x4, Wall x1 | 1 Slag"
+}
+
+const invar =
+  "Invar = 10 Iron + 10 Nickel\n2 Iron + Nickel = Iron Ore\n2 Nickel + Iron = Nickel Ore"
+
+test "two ores may each give the other's metal" {
+  expect planned(invar)
+    == "3 Iron Ore, 5 Nickel Ore | Iron x3, Nickel x5, Invar x1 | 1 Iron, 3 Nickel"
+}
+
+test "a by-product's total that's too large is refused" {
+  recipe = "Dust + {Int.max_value()} Grit = Ore"
+  expect planned(recipe) == "1 Ore | Dust x1 | {Int.max_value()} Grit"
+  expect planned(recipe, 2) fails TooMany { item }
+    and recipe_file.parse(recipe).name(item) == "Grit"
+}
+
 test "a total that's too large is refused" {
   most = Int.max_value()
   expect planned("A = B", most) == "{most} B | A x{most} | "

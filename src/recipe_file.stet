@@ -2,13 +2,13 @@
 //
 //     4 Torch = Coal + Stick                           # a comment
 //     Iron Plate = 2 Iron Ingot + [Hammer] @ Anvil
+//     2 Iron Dust + Gold Dust = Iron Ore
 //     raw: Iron Ingot
 import unicode
 import ./book { Book, Count, ItemId, Recipe, Stack, visible }
 
 pub table Problem | message: LogLine {
   not_a_recipe    | "expected a recipe with one =, such as: 4 Plank = Log"
-  several_outputs | "a recipe makes only one kind of item"
   bad_count       | "a count is written in digits, from 1 to 9223372036854775807"
   times_sign      | "write a count as in 4 Stick, with no x or ×, or put the name in double quotes"
   needless_count  | "a tool or a raw: item takes no count"
@@ -41,7 +41,7 @@ pub fn parse(text: Str) -> Book {
 
   // Only a raw: line can name an item that's in no recipe.
   for at, item in book.items {
-    if item.made_by.is_empty() and item.used_in.is_empty() {
+    if item.used_in.is_empty() and item.recipes().is_empty() {
       fail BadLine { number: first_lines[at], problem: :unused_raw, name: item.name }
     }
   }
@@ -101,8 +101,12 @@ fn without_comment(line: Str) -> Str {
 }
 
 fn parse_recipe(edit book: Book, made: Str, needed: Str) -> Recipe {
-  if split_outside_quotes(made, '+').size > 1 { fail Problem.several_outputs }
-  var recipe = Recipe { products: [parse_stack(edit book, made)] }
+  var products = List<Stack>()
+  for product in split_outside_quotes(made, '+') {
+    add_stack(edit products, parse_stack(edit book, product))
+  }
+
+  var recipe = Recipe { products }
   parts = split_outside_quotes(needed, '@')
   if parts.size > 2 { fail Problem.stray_symbol }
   if parts is [_, station] { recipe.station = parse_name(station) }
@@ -111,19 +115,19 @@ fn parse_recipe(edit book: Book, made: Str, needed: Str) -> Recipe {
     if enclosed(input, "[", "]") is some(tool) {
       recipe.tools.push_unique(parse_uncounted(edit book, tool))
     } else {
-      add_ingredient(edit recipe, parse_stack(edit book, input))
+      add_stack(edit recipe.ingredients, parse_stack(edit book, input))
     }
   }
 
   recipe
 }
 
-// An ingredient may be listed once for each slot of a crafting grid, so repeats are added up.
-fn add_ingredient(edit recipe: Recipe, stack: Stack) {
-  if edit recipe.ingredients.first_where(listed => listed.item == stack.item) is some(earlier) {
+// An item may be listed once for each slot of a crafting grid, so repeats are added up.
+fn add_stack(edit stacks: List<Stack>, stack: Stack) {
+  if edit stacks.first_where(listed => listed.item == stack.item) is some(earlier) {
     earlier.count = earlier.count.checked_add(stack.count) else fail Problem.bad_count
   } else {
-    recipe.ingredients.push(stack)
+    stacks.push(stack)
   }
 }
 

@@ -60,10 +60,17 @@ test "an item can be marked as raw" {
 test "a mistake is reported with its line" {
   expect parse("# Wood\n\nPlank") fails BadLine { number: 3, problem: :not_a_recipe, name: none }
   expect problem_in("A = B = C") == :not_a_recipe
-  expect problem_in("A + B = C") == :several_outputs
   expect problem_in("A = [2 Saw]") == :needless_count
   expect problem_in(each("A = B\x1b", "A = B\u{202e}")) == :unsafe_name
   expect problem_in(`A = "B + C`) == :unclosed_quote
+}
+
+test "each product follows the rules for counts and names" {
+  expect problem_in("Steel + [Slag] = Iron") == :stray_symbol
+  expect problem_in(each("Steel + = Iron", "Sword +1 = Iron")) == :missing_name
+  expect problem_in(each("Steel + 0 Slag = Iron", "Steel + 10% Slag = Iron")) == :bad_count
+  expect problem_in("Slag + 9223372036854775807 Slag = Iron") == :bad_count
+  expect problem_in("Steel + 2x Slag = Iron") == :times_sign
 }
 
 test "a mistaken count never becomes part of a name" {
@@ -329,6 +336,7 @@ test "a # drops the rest of its line only if it's set apart" (line: WrittenLine,
 table Place          | line: Str {
   output             | "NAME = Ore"
   counted_output     | "3 NAME = Ore"
+  later_output       | "Gear + NAME = Ore"
   ingredient         | "Gear = NAME + Ore"
   counted_ingredient | "Gear = Ore + 3 NAME @ Anvil"
   tool               | "Gear = Ore + [NAME]"
