@@ -61,3 +61,17 @@ pub const alloy = """
   Tinker’s Alloy = Copper + Tin
   Gear = 3 Tinker's Alloy + "Tinker‘s Alloy"
   """
+
+pub const steelworks = """
+  Steel + Slag = Iron + 2 Coal
+  Cement = 3 Slag + Clay
+  Wall = 2 Cement + 4 Steel
+  """
+
+pub const bakery = """
+  Cake + 3 Bucket = 3 Milk Bucket + Egg
+  Milk Bucket = Bucket + Milk
+  Bucket = 3 Iron
+  Lava Bucket = Bucket + Lava
+  Party = 2 Lava Bucket + Cake
+  """

@@ -17,6 +17,7 @@ const muted = Style { dim: true }
 const strong = Style { bold: true }
 const alarm = Style { color: :red, bold: true }
 const tool_style = Style { color: :yellow }
+const product_style = Style { color: :cyan }
 
 pub fn show(edit app: App) {
   match copy app.mode {

@@ -6,21 +6,21 @@ const down = "\x1b[B"
 const left = "\x1b[D"
 const escape = "\x1b"
 
-fn workshop() -> App {
-  App { browser: Browser.new(recipe_file.parse(helpers.workshop)), mode: :browsing }
+fn opened(file: Str) -> App {
+  App { browser: Browser.new(recipe_file.parse(file)), mode: :browsing }
 }
 
 fn render(edit session: ui.Session, edit app: App) -> tui.Frame {
   session.render((edit provider) => with ui.View = edit provider { show(edit app) })
 }
 
-fn frame_after(keys: Str) -> tui.Frame {
-  var app = workshop(), session = ui.Session.new((80, 24))
+fn frame_after(keys: Str, file: Str = helpers.workshop) -> tui.Frame {
+  var app = opened(file), session = ui.Session.new((80, 24))
   session.send_keys(keys, uses_alt: false)
   render(edit session, edit app)
 }
 
-fn screen_after(keys: Str) -> Text { frame_after(keys).text() }
+fn screen_after(keys: Str, file: Str = helpers.workshop) -> Text { frame_after(keys, file).text() }
 
 test "Enter steps down into an ingredient, and Left steps back" {
   screen = screen_after("{down}\r")
@@ -50,8 +50,8 @@ test "a pick that makes a loop is refused, with the loop" {
 }
 
 // The text in the bill's panel, with its spacing removed.
-fn bill_after(keys: Str) -> Text {
-  lines = screen_after(keys)
+fn bill_after(keys: Str, file: Str = helpers.workshop) -> Text {
+  lines = screen_after(keys, file)
     .lines()[2..22]
     .map(line => line.char_list()[41..79].map(char => "{char}").join(""))
   unicode.words(lines.join(" ")).join(" ")
@@ -117,10 +117,33 @@ test "the help fits in 80 columns, and lists Tab and Enter" {
   expect screen_after("/").lines()[23].starts_with("enter open and total  tab open")
 }
 
+test "what makes an item begins with the recipes that name it first" {
+  screen = screen_after("/bucket\r", helpers.bakery)
+  rows = screen.lines()[2..9].map(line => line.char_list()[1..39].map(char => "{char}").join(""))
+  expect rows.map(row => unicode.words(row).join(" ")).join(", ")
+    == "● Make 1, 3 Iron raw, ○ Make 3, 3 Milk Bucket, 1 Egg raw, also gives 1 Cake, ○ Gather it"
+  expect screen_after("/bucket\r{down.repeat(5)}\r", helpers.bakery).contains("Bucket › Cake")
+}
+
+test "a returned container can't be made by the recipe that returns it" {
+  keys = "/bucket\t{down}{down}"
+  screen = screen_after("{keys}\r", helpers.bakery)
+  expect screen.contains("Bucket needs Milk Bucket") and screen.contains("Milk Bucket needs Bucket")
+  expect screen_after("{keys}\r{escape}", helpers.bakery) == screen_after(keys, helpers.bakery)
+}
+
+test "what an item makes has every product, and each can be stepped into" {
+  screen = screen_after("/coal\r", helpers.steelworks)
+  expect screen.contains("● 1 Steel  takes 2") and screen.contains("○ 1 Slag  takes 2")
+  expect screen_after("/coal\r\t\r", helpers.steelworks).contains("What makes Steel")
+  expect screen_after("/coal\r\t{down}\r", helpers.steelworks).contains("What makes Slag")
+}
+
 type Side = Int where 1 <= it <= 100
 
 test "no keys make it panic, on a screen of any size" (picks: List<u8>, columns: Side, rows: Side) {
-  var app = workshop(), session = ui.Session.new((columns, rows))
+  var app = opened(each(helpers.workshop, helpers.bakery))
+  var session = ui.Session.new((columns, rows))
   _ = render(edit session, edit app)
   for pick in picks.first_items(40) {
     events = session.active_events()

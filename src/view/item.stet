@@ -30,14 +30,17 @@ fn trail_line(browser: Browser) {
   })
 }
 
-type MadeByRow = recipe(RecipeId) | ingredient(Stack) | tool(ItemId) | gather
+type MadeByRow = recipe(RecipeId) | ingredient(Stack) | tool(ItemId) | other_product(Stack) | gather
 
 fn made_by_rows(browser: Browser) -> List<MadeByRow> {
   var rows = List<MadeByRow>()
-  for id in browser.book.items[browser.here.item].made_by {
+  for id in browser.book.items[browser.here.item].recipes() {
     rows.push(:recipe(id))
     for stack in browser.book.recipes[id].ingredients { rows.push(:ingredient(stack)) }
     for tool in browser.book.recipes[id].tools { rows.push(:tool(tool)) }
+    for stack in browser.book.recipes[id].products {
+      if stack.item != browser.here.item { rows.push(:other_product(stack)) }
+    }
   }
 
   rows.push(:gather)
@@ -59,7 +62,9 @@ fn made_by_panel(edit app: App) {
         app.browser.pick(item, id) catch refused { app.mode = :refusing(refused) }
       }
       :gather => if ui.is_pressed(:enter, help: "pick") { app.browser.gather(item) }
-      :ingredient(stack) => if is_opening() { app.browser.step_to(stack.item) }
+      :ingredient(stack) | :other_product(stack) => if is_opening() {
+        app.browser.step_to(stack.item)
+      }
       :tool(tool) => if is_opening() { app.browser.step_to(tool) }
     }
   })
@@ -69,14 +74,15 @@ fn is_opening() -> Bool { ui.is_pressed(:enter, help: "open") or ui.is_pressed(:
 
 fn made_by_runs(browser: Browser, row: MadeByRow) -> List<Run> {
   match row {
-    :recipe(id) => [
-      pick_mark(browser.is_picked(browser.here.item, id)),
-      Run {
-        text: "Make {browser.book.recipes[id].first_product().count.with_commas()}",
+    :recipe(id) => {
+      recipe = browser.book.recipes[id]
+      title = Run {
+        text: "Make {recipe.batch_size(browser.here.item).with_commas()}",
         style: strong,
-      },
-      station_run(browser.book.recipes[id]),
-    ]
+      }
+
+      [pick_mark(browser.is_picked(browser.here.item, id)), title, station_run(recipe)]
+    }
     :ingredient(stack) => [
       Run { text: "    {counted(browser, stack)}" },
       source_run(browser, stack.item),
@@ -84,6 +90,9 @@ fn made_by_runs(browser: Browser, row: MadeByRow) -> List<Run> {
     :tool(tool) => [
       Run { text: "    {browser.book.name(tool)} (tool)", style: tool_style },
       source_run(browser, tool),
+    ]
+    :other_product(stack) => [
+      Run { text: "    also gives {counted(browser, stack)}", style: product_style },
     ]
     :gather => [
       pick_mark(browser.is_gathered(browser.here.item)),
@@ -102,7 +111,7 @@ fn station_run(recipe: book.Recipe) -> Run {
 
 // Says whether it's worth stepping down into an item.
 fn source_run(browser: Browser, item: ItemId) -> Run {
-  recipes = browser.book.items[item].made_by.size
+  recipes = browser.book.items[item].recipes().size
   text = if browser.is_gathered(item) {
     "  raw"
   } else if recipes > 1 {
@@ -117,25 +126,24 @@ fn source_run(browser: Browser, item: ItemId) -> Run {
 fn used_in_panel(edit browser: Browser) {
   book = copy browser.book
   item = book.items[browser.here.item]
+  rows = item.used_in.flat_map(id => book.recipes[id].products.map(product => (id, product)))
   ui.panel("What {item.name} makes", height: :weighted(2), () => {
     if item.used_in.is_empty() { ui.label("No recipe needs it.", style: muted) }
-    selected = ui.list("used in", item.used_in.size, browser.here.used_in_row, at => {
-      ui.styled_text(used_in_runs(browser, item.used_in[at]), wraps: false)
+    selected = ui.list("used in", rows.size, browser.here.used_in_row, at => {
+      ui.styled_text(used_in_runs(browser, rows[at].0, rows[at].1), wraps: false)
     })
 
     browser.here.used_in_row = selected
 
-    if item.used_in.get(selected) is some(id) and is_opening() {
-      browser.step_to(book.recipes[id].first_product().item)
-    }
+    if rows.get(selected) is some((_, product)) and is_opening() { browser.step_to(product.item) }
   })
 }
 
-fn used_in_runs(browser: Browser, id: RecipeId) -> List<Run> {
+fn used_in_runs(browser: Browser, id: RecipeId, product: Stack) -> List<Run> {
   recipe = browser.book.recipes[id]
   var runs: List<Run> = [
-    pick_mark(browser.is_picked(recipe.first_product().item, id)),
-    Run { text: counted(browser, recipe.first_product()) },
+    pick_mark(browser.is_picked(product.item, id)),
+    Run { text: counted(browser, product) },
   ]
   if recipe.ingredients.first_where(stack => stack.item == browser.here.item) is some(used) {
     runs.push(Run { text: "  takes {used.count.with_commas()}", style: muted })
