@@ -54,3 +54,50 @@ test "a total that's too large replaces the bill until the amount is lowered" {
   browser.set_amount(1)
   expect browser.bill() == "2 Log"
 }
+
+fn totaling(file: Str, name: Str) -> Browser {
+  var browser = Browser.new(recipe_file.parse(file))
+  browser.start_over_at(browser.item(name))
+  browser
+}
+
+// Returns "raw materials | batches in order | leftovers".
+fn Browser.summary(self) -> Text {
+  :counted(totals) = @totals else return @bill()
+  steps = totals.steps.map(step => "{@book.name(step.recipe.first_product().item)} x{step.batches}")
+  leftovers = totals.leftovers.map(entry => "{entry.count} {@book.name(entry.item)}")
+  "{@bill()} | {steps.join(", ")} | {leftovers.join(", ")}"
+}
+
+test "a by-product is given before it's needed, whichever is listed first" {
+  parts = each("2 Cement + 4 Steel", "4 Steel + 2 Cement")
+  var browser = totaling(helpers.steelworks.replace("2 Cement + 4 Steel", parts), "Wall")
+  n = each(1, 1_000_000_000_000)
+  browser.set_amount(n)
+  bill = "{2 * n} Clay, {8 * n} Coal, {4 * n} Iron, {2 * n} Slag"
+  expect browser.summary() == "{bill} | Steel x{4 * n}, Cement x{2 * n}, Wall x{n} | "
+}
+
+test "a recipe is one step, however many products it's picked for" {
+  var browser = totaling(helpers.steelworks, "Wall")
+  furnace = RecipeId.at(browser.book.recipes, 0)
+  expected = "2 Clay, 12 Coal, 6 Iron | Steel x6, Cement x2, Wall x1 | 2 Steel"
+  browser.pick(browser.item("Slag"), furnace)
+  expect browser.summary() == expected and browser.is_picked(browser.item("Steel"), furnace)
+  browser.gather(browser.item("Steel"))
+  expect browser.summary() == expected
+}
+
+test "a returned container has to be obtained first, and then serves again" {
+  expect totaling(helpers.bakery, "Cake").summary()
+    == "1 Egg, 9 Iron, 3 Milk | Bucket x3, Milk Bucket x3, Cake x1 | 3 Bucket"
+  steps = "Bucket x3, Milk Bucket x3, Cake x1, Lava Bucket x2, Party x1"
+  expect totaling(helpers.bakery, "Party").summary()
+    == "1 Egg, 9 Iron, 2 Lava, 3 Milk | {steps} | 1 Bucket"
+}
+
+test "a by-product can be a tool" {
+  file = "Gravel + Flint = Stone\nHide = Cow + [Flint]\nCamp = 4 Hide + Gravel"
+  expect totaling(file, "Camp").summary()
+    == "4 Cow, 1 Stone | Gravel x1, Hide x4, Camp x1 | 1 Flint"
+}

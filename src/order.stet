@@ -3,6 +3,7 @@ part proofs/order
 
 import graph
 import ./book { ItemId, Recipe, Stack }
+import ./by_product_order
 import ./choices { Choices }
 import ./step { Step }
 import ./tool_order
@@ -105,9 +106,13 @@ fn in_order(steps: [Step], goal: Stack) -> List<Step> {
   claim every step in result { steps.has(step) }
   claim makes_each_once(result) and makes_inputs_first(result)
 
-  waits = supply_waits(steps)
-  positions = sorted_steps(steps.size, waits + tool_order.waits(steps, goal, waits))
-  positions.map(at => steps[at])
+  // By-products have their say first, and tools are saved where that leaves room.
+  var waits = supply_waits(steps)
+  for_by_products = by_product_order.waits(steps, waits)
+  node_count = for_by_products.node_count
+  waits += for_by_products.pairs
+  waits += tool_order.waits(steps, goal, node_count, waits)
+  sorted_steps(node_count, waits).filter(node => node < steps.size).map(at => steps[at])
 }
 
 // Pairs the position of each step with those of the steps that are picked for its inputs.

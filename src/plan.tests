@@ -92,6 +92,19 @@ test "a step is dropped if by-products cover it" {
     == "4 Iron | Steel x4, Wall x1 | 1 Slag"
 }
 
+test "of two steps that could use each other's by-products, the one that's listed first does" {
+  rivals = "Soap + Acid = Lye\nDye + Lye = Acid"
+  expect planned("Kit = Soap + Dye\n{rivals}") == "1 Acid | Dye x1, Soap x1, Kit x1 | 1 Acid"
+  expect planned("Kit = Dye + Soap\n{rivals}") == "1 Lye | Soap x1, Dye x1, Kit x1 | 1 Lye"
+}
+
+test "a by-product goes before saving a tool, but only if there's no room for both" {
+  parts = "Kiln + Ash = Oven\nBrick = Ash + [Oven]\nCart = Oven"
+  expect planned("Plant = Brick + Kiln\n{parts}") == "2 Oven | Kiln x1, Brick x1, Plant x1 | 1 Oven"
+  expect planned("Plant = {each("Cart + Brick + Kiln", "Kiln + Brick + Cart")}\n{parts}")
+    == "2 Oven | Kiln x1, Brick x1, Cart x1, Plant x1 | "
+}
+
 const invar =
   "Invar = 10 Iron + 10 Nickel\n2 Iron + Nickel = Iron Ore\n2 Nickel + Iron = Nickel Ore"
 

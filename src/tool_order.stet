@@ -5,10 +5,16 @@ import ./book { ItemId, Stack }
 import ./step { Step }
 
 // Returns pairs of a step and another that it should wait for. Steps are positions in `steps`,
-// and `supplies` has the pairs that have to hold anyway. The tools are taken in turn, and one is
-// only given up if no order saves it along with those that are saved already.
-pub fn waits(steps: [Step], goal: Stack, supplies: [(Int, Int)]) -> List<(Int, Int)> {
-  var schedule = Schedule { waits_for: List.filled(steps.size, List<Int>()) }
+// and `supplies` has the pairs that have to hold anyway, among `node_count` nodes that begin with
+// the steps. The tools are taken in turn, and one is only given up if no order saves it along with
+// those that are saved already.
+pub fn waits(
+  steps: [Step],
+  goal: Stack,
+  node_count: Size,
+  supplies: [(Int, Int)],
+) -> List<(Int, Int)> {
+  var schedule = Schedule { waits_for: List.filled(node_count, List<Int>()) }
   for (step, supplier) in supplies { schedule.waits_for[step].push(supplier) }
   schedule.save_tools(steps, goal)
   if schedule.consumers.is_empty() { return [] }
@@ -38,7 +44,7 @@ fn tool_roles(steps: [Step]) -> Map<ItemId, Roles> {
   tools
 }
 
-// The nodes are the steps, and then one for each saved tool, which stands for the end of its work.
+// After the given nodes there's one for each saved tool, which stands for the end of its work.
 // That waits for the tool's users. It's listed under all its consumers, but only one has to wait
 // for it. Which one is left open until the end, since choosing early could shut out another tool.
 type Schedule { waits_for: List<List<Int>>, consumers: Map<Int, List<Int>> = Map() }

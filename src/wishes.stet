@@ -19,7 +19,10 @@ pub fn sorted<G: Key + Plain>(
   for at, edit node in nodes {
     for need in node.needs { needed_by[need].push(at) }
     node.needs.reverse()
+    node.wishes.reverse()
   }
+
+  for _, edit members in groups { members.reverse() }
 
   states = List.filled(nodes.size, State.free)
   var sort = Sort { nodes, groups, needed_by, states }
@@ -38,7 +41,7 @@ type State = free | held_up(Size) | placed
 // up. They go back once it's placed, so that no other wish tries them in the meantime.
 type Frame<G> { node: Int, holds_up: List<Int>, parked: List<(G, Int)> = [] }
 
-// The lists of needs, wishes and members shrink as they're dealt with.
+// The lists of needs, wishes and members are reversed, and are popped as they're dealt with.
 type Sort<G: Key + Plain> {
   nodes: List<Node<G>>,
   groups: Map<G, List<Int>>,

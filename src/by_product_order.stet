@@ -1,0 +1,43 @@
+// A step that gives a by-product comes before those that could use it, wherever the order allows.
+import ./book { ItemId }
+import ./step { Step }
+import ./wishes
+
+// Each pair is a node and another that it waits for. The first nodes are the steps.
+pub data Waits { node_count: Size, pairs: List<(Int, Int)> = [] }
+
+// Steps are positions in `steps`, and `supplies` has the pairs that have to hold anyway. Where two
+// steps compete, the one that's reached first from the goal gets its by-product.
+//
+// There's a further node for each by-product of each step, which stands for all of that item that's
+// been given so far. That keeps the pairs few when many steps give an item and many use it.
+pub fn waits(steps: [Step], supplies: [(Int, Int)]) -> Waits {
+  claim result.node_count >= steps.size
+
+  var found = Waits { node_count: steps.size }, givers = Map<ItemId, List<Int>>()
+  for at, step in steps {
+    for stack in step.by_products() { givers.get_or_insert(stack.item, []).push(at) }
+  }
+
+  if givers.is_empty() { return found }
+
+  var nodes = steps.map(step => wishes.Node { wishes: step.recipe.inputs() })
+  for (user, supplier) in supplies { nodes[user].needs.push(supplier) }
+
+  var so_far = Map<ItemId, Int>()
+  for at in wishes.sorted(nodes, givers) {
+    for input in steps[at].recipe.inputs() {
+      if so_far.get(input) is some(given) { found.pairs.push((at, given)) }
+    }
+
+    for stack in steps[at].by_products() {
+      given = found.node_count
+      found.node_count += 1
+      if so_far.get(stack.item) is some(before) { found.pairs.push((given, before)) }
+      found.pairs.push((given, at))
+      so_far[stack.item] = given
+    }
+  }
+
+  found
+}
