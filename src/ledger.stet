@@ -1,6 +1,7 @@
 // Works out how many batches each step runs, once the order is known. Plan checks the answer.
 //
 // An amount that's too large to count is held at the largest Int here, and Plan reports it.
+import graph
 import ./book { ItemId, Stack }
 import ./step { Amount, Step }
 import ./wishes
@@ -78,16 +79,49 @@ fn Ledger.count(edit self) {
     wishes: step.picked_for.filter(item => givers.has(item)),
   })
 
-  var counted = Set<Int>()
-  for at in wishes.sorted(nodes, givers) {
-    for item in nodes[at].wishes {
-      for giver in givers[item] {
-        if not counted.has(giver) { @steps[giver].uncounted.push(item) }
+  hangs_on =
+    graph.Graph.of_lists(nodes.map(node => node.needs + node.wishes.flat_map(item => givers[item])))
+  circles = hangs_on.strongly_connected_components().labels
+  order = wishes.sorted(nodes, givers).sorted_by(at => circles[at])
+  for circle in order.chunks_by(at => circles[at]) { @settle(circle) }
+}
+
+// An error that halves with each recount is gone by then, however large the amount. Some circles
+// never settle, and swing between a batch too many and a batch too few.
+const recounts_to_settle = 100
+
+// Recounts the steps until they agree with each other. If that takes too long, it stops counting
+// the by-products that close the circle and still keep changing.
+fn Ledger.settle(edit self, circle: [Int]) {
+  var recounts = 0
+  loop {
+    changed = @recount(circle)
+    if changed.is_empty() { return }
+    recounts += 1
+    if recounts >= recounts_to_settle { @stop_counting(circle, Set.of(changed)) }
+  }
+}
+
+// Returns the steps whose batches changed.
+fn Ledger.recount(edit self, steps: [Int]) -> List<Int> {
+  var changed = List<Int>()
+  for at in steps {
+    batches = @fewest_batches(at)
+    if batches != @steps[at].batches { changed.push(at) }
+    @steps[at].batches = batches
+  }
+
+  changed
+}
+
+fn Ledger.stop_counting(edit self, circle: [Int], take changed_later: Set<Int>) {
+  for at in circle {
+    _ = changed_later.swap_remove(at)
+    for item in copy @steps[at].picked_for {
+      for giver in @givers(item) {
+        if changed_later.has(giver) { @steps[giver].uncounted.push_unique(item) }
       }
     }
-
-    @steps[at].batches = @fewest_batches(at)
-    _ = counted.add(at)
   }
 }
 

@@ -109,8 +109,25 @@ const invar =
   "Invar = 10 Iron + 10 Nickel\n2 Iron + Nickel = Iron Ore\n2 Nickel + Iron = Nickel Ore"
 
 test "two ores may each give the other's metal" {
-  expect planned(invar)
-    == "3 Iron Ore, 5 Nickel Ore | Iron x3, Nickel x5, Invar x1 | 1 Iron, 3 Nickel"
+  expect planned(invar) == "3 Iron Ore, 4 Nickel Ore | Iron x3, Nickel x4, Invar x1 | 1 Nickel"
+  n = 100_000_000_000_000_000
+  expect planned(invar, 3 * n + 1).starts_with("{10 * n + 3} Iron Ore, {10 * n + 4} Nickel Ore |")
+}
+
+const sawmill = "4 Plank + Sawdust = Log\nSawdust = Plank"
+
+test "a circle's by-product is counted if the batches settle, and is otherwise left over" {
+  expect planned("Board = 4 Plank + Sawdust\n{sawmill}") == "1 Log | Plank x1, Board x1 | "
+  expect planned("Board = 7 Plank + 3 Sawdust\n{sawmill}")
+    == "2 Log | Plank x2, Sawdust x1, Board x1 | "
+  expect planned("Board = 4 Plank + 2 Sawdust\n{sawmill}")
+    == "2 Log | Plank x2, Sawdust x2, Board x1 | 2 Plank, 2 Sawdust"
+}
+
+test "a by-product still counts if its step makes a tool for the item's own recipe" {
+  expect planned(
+    "Alloy = 9 Gold + 2 Iron\n2 Iron + Gold = Ore\nGold = Sand + [Mill]\nMill = 4 Iron"
+  ) == "3 Ore, 6 Sand | Iron x3, Mill x1, Gold x6, Alloy x1 | 1 Mill"
 }
 
 test "a by-product's total that's too large is refused" {
