@@ -41,6 +41,18 @@ pub fn Ledger.new(take steps: List<Step>, goal: Stack) -> Ledger {
   ledger
 }
 
+// The items that a running step uses, but whose own steps needn't run.
+pub fn Ledger.covered_items(self) -> List<ItemId> {
+  idle = @steps.filter(step => step.batches == 0).flat_map(step => step.picked_for)
+  idle.filter(item => @users(item).any(user => @steps[user].batches > 0))
+}
+
+pub fn Ledger.running_steps(take self) -> List<Step> {
+  var steps = take @steps
+  steps.retain(step => step.batches > 0)
+  steps
+}
+
 fn Ledger.entries_of(self, item: ItemId) -> [Entry] { @entries.get(item) else [] }
 
 fn Ledger.users(self, item: ItemId) -> List<Int> {
@@ -136,7 +148,7 @@ fn Ledger.fewest_batches(self, at: Size) -> Amount {
 }
 
 // How many of the item have to be made by its pick, or gathered.
-fn Ledger.shortfall(self, item: ItemId) -> i128 {
+pub fn Ledger.shortfall(self, item: ItemId) -> i128 {
   var needed: i128 = if item == @goal.item { @goal.count } else { 0 }
   for entry in reverse @entries_of(item) {
     step = @steps[entry.step]

@@ -18,13 +18,21 @@ pub spec fn follows_picks(choices: Choices, step: Step) -> Bool {
   }
 }
 
-// These are the picked recipes for the goal and for all that it depends on, and no others.
-pub spec fn are_picked_for(choices: Choices, goal: ItemId, steps: [Step]) -> Bool {
+// These are the picked recipes for the goal and for all that it depends on, and no others. An item
+// that's covered by by-products doesn't need one.
+pub spec fn are_picked_for(
+  choices: Choices,
+  goal: ItemId,
+  covered: Set<ItemId>,
+  steps: [Step],
+) -> Bool {
   (every step in steps {
     follows_picks(choices, step) and is_useful(goal, steps, step)
   })
     and every item: ItemId {
-      if choices.recipes.has(item) and is_wanted(goal, steps, item) { makes(steps, item) }
+      if choices.recipes.has(item) and is_wanted(goal, steps, item) {
+        makes(steps, item) or covered.has(item)
+      }
     }
 }
 
@@ -55,31 +63,34 @@ pub spec fn supplies(supplier: Step, user: Step) -> Bool {
   any item in supplier.picked_for { user.recipe.needs(item) }
 }
 
-pub fn crafting_order(choices: Choices, goal: Stack) -> List<Step> {
-  claim are_picked_for(choices, goal.item, result)
+pub fn crafting_order(choices: Choices, goal: Stack, covered: Set<ItemId>) -> List<Step> {
+  claim are_picked_for(choices, goal.item, covered, result)
   claim makes_each_once(result) and makes_inputs_first(result)
 
-  in_order(picked_steps(choices, goal.item), goal)
+  in_order(picked_steps(choices, goal.item, covered), goal)
 }
 
 // The search is breadth first, so those nearest the goal come first.
-fn picked_steps(choices: Choices, goal: ItemId) -> List<Step> {
-  claim are_picked_for(choices, goal, result) and makes_each_once(result)
+fn picked_steps(choices: Choices, goal: ItemId, covered: Set<ItemId>) -> List<Step> {
+  claim are_picked_for(choices, goal, covered, result) and makes_each_once(result)
 
   var steps: List<Step> = [step_for(choices, choices.recipes.get(goal) else return [])]
   var made = Set.of(steps[0].picked_for), next: Size = 0
   while next < steps.size {
     // Once every step that was found has been followed, this says that none is missing.
-    invariant is_search(choices, goal, steps, made, next)
+    invariant is_search(choices, goal, covered, steps, made, next)
 
     inputs = steps[next].recipe.inputs()
     spec user = steps[next]
     for at, input in inputs {
-      invariant is_search(choices, goal, steps, made, next)
+      invariant is_search(choices, goal, covered, steps, made, next)
       invariant next < steps.size and steps[next] == user
-      invariant every seen in inputs[..at] { made.has(seen) or not choices.recipes.has(seen) }
+      invariant every seen in inputs[..at] {
+        made.has(seen) or covered.has(seen) or not choices.recipes.has(seen)
+      }
 
-      if not made.has(input) and choices.recipes.get(input) is some(recipe) {
+      if made.has(input) or covered.has(input) { continue }
+      if choices.recipes.get(input) is some(recipe) {
         found = step_for(choices, recipe)
         made.extend(found.picked_for)
         steps.push(found)

@@ -6,10 +6,8 @@ part proofs/plan
 
 import ./book { ItemId, Stack, count_in }
 import ./choices { Choices }
-import ./ledger { Ledger }
-import ./order {
-  crafting_order, follows_picks, is_useful, is_wanted, makes_each_once, makes_inputs_first,
-}
+import ./order { follows_picks, is_useful, is_wanted, makes_each_once, makes_inputs_first }
+import ./schedule
 import ./step { Amount, Step }
 
 // The total for this item doesn't fit in an Int.
@@ -148,8 +146,7 @@ pub fn Plan.new(goal: Stack, choices: Choices) -> Plan {
     }
   }
 
-  counted = Ledger.new(crafting_order(choices, goal), goal)
-  steps = counted.steps.filter(step => step.batches > 0)
+  steps = schedule.steps_for(choices, goal)
   var given = ByProducts.new(steps)
   var raw = Tally {}, leftovers = Tally {}
   raw.add(goal.item, goal.count)

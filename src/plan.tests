@@ -105,6 +105,24 @@ test "a by-product goes before saving a tool, but only if there's no room for bo
     == "2 Oven | Kiln x1, Brick x1, Cart x1, Plant x1 | "
 }
 
+test "a step that's dropped doesn't cost a tool" {
+  parts = "Kiln = Oven\nBrick = Clay + [Oven]\nSteel + Slag = Iron\nSlag = Kiln + [Oven]"
+  expect planned("Plant = Kiln + Brick + Steel + Slag\n{parts}")
+    .starts_with("1 Oven, 1 Clay, 1 Iron |")
+}
+
+test "a step that's dropped doesn't hold up a by-product" {
+  parts = "Soap = Ash\nBrick + Ash = Slag\nSteel + Slag = Iron\nSlag = Soap"
+  expect planned("Kit = Soap + Brick + Steel\n{parts}")
+    == "1 Iron | Steel x1, Brick x1, Soap x1, Kit x1 | "
+}
+
+test "a step comes back if dropping it leaves its item short" {
+  parts = "Soap = Ash\nBrick + Ash = Slag\nAsh + Slag = Log\nSlag = Soap"
+  expect planned("Kit = Soap + Brick\n{parts}")
+    == "1 Log | Ash x1, Soap x1, Brick x1, Kit x1 | 1 Ash"
+}
+
 const invar =
   "Invar = 10 Iron + 10 Nickel\n2 Iron + Nickel = Iron Ore\n2 Nickel + Iron = Nickel Ore"
 

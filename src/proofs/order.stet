@@ -20,6 +20,7 @@ proof fn no_room_for_repeats(steps: [u32], count: Int) {
 spec fn is_search(
   choices: Choices,
   goal: ItemId,
+  covered: Set<ItemId>,
   steps: [Step],
   made: Set<ItemId>,
   visited: Int,
@@ -33,7 +34,9 @@ spec fn is_search(
     })
     and every at in 0..visited {
       every input: ItemId {
-        if steps[at].recipe.needs(input) and choices.recipes.has(input) { made.has(input) }
+        if steps[at].recipe.needs(input) and choices.recipes.has(input) {
+          made.has(input) or covered.has(input)
+        }
       }
     }
 }
