@@ -50,29 +50,61 @@ fn entries(book: Book, tally: Tally, tools: Set<ItemId>) -> List<Entry> {
   named.map(((_, item)) => Entry { item, count: tally.count(item), is_tool: tools.has(item) })
 }
 
-// Where the items in a row of the outline come from. `crafted` holds a position in `steps`.
-pub type Source = gathered | crafted(Size) | shown_above
+// Where the items in a row of the outline come from.
+pub type Source =
+  | no_step                  // they're gathered, or are by-products
+  | crafted(Size)            // by the step at this position, whose inputs follow
+  | made_with(Size, ItemId)  // by that step, whose inputs are listed under this other product
+  | shown_above
+  | by_products_above
 
-// The entry's count is what all the batches of the row's parent take.
-pub data Row { depth: Size, entry: Entry, source: Source }
+// This many of an item are by-products of making those others.
+pub data Credit { count: Int, making: List<ItemId> }
 
-// An item's inputs are listed only where it first appears, for all its batches. A batch may serve
+// The entry's count is what all the batches of the row's parent take. An item's first row has the
+// credits for all of its rows.
+pub data Row { depth: Size, entry: Entry, source: Source, credits: List<Credit> }
+
+// A step's inputs are listed only where it first appears, for all its batches. A batch may serve
 // several branches, so to list it under each would count its materials more than once.
 pub fn Breakdown.outline(self) -> List<Row> {
-  var sources = Map<ItemId, Source>(), rows = List<Row>()
-  for at, step in @steps { sources[step.recipe.first_product().item] = :crafted(at) }
+  var sources = Map<ItemId, Source>(), unlisted = @credits(), rows = List<Row>()
+  for at, step in @steps {
+    for item in step.picked_for { sources[item] = :crafted(at) }
+  }
 
   var pending: List<(Size, Entry)> = [(0, Entry { item: @goal.item, count: @goal.count })]
   while pending.pop() is some((depth, entry)) {
-    source = sources.get(entry.item) else :gathered
-    rows.push(Row { depth, entry, source })
-    if source is :crafted(at) {
-      sources[entry.item] = :shown_above
-      for input in reverse inputs_of(@steps[at]) { pending.push((depth + 1, input)) }
+    source = sources.get(entry.item) else :no_step
+    credits = unlisted.swap_remove(entry.item) else []
+    rows.push(Row { depth, entry, source, credits })
+    match source {
+      :crafted(at) => {
+        for item in @steps[at].picked_for { sources[item] = :made_with(at, entry.item) }
+        sources[entry.item] = :shown_above
+        for input in reverse inputs_of(@steps[at]) { pending.push((depth + 1, input)) }
+      }
+      :made_with(_, _) => sources[entry.item] = :shown_above
+      :no_step => if not credits.is_empty() { sources[entry.item] = :by_products_above }
+      :shown_above | :by_products_above => {}
     }
   }
 
   rows
+}
+
+// A step is named by the products that it's picked for, leaving out any that nothing here uses.
+fn Breakdown.credits(self) -> Map<ItemId, List<Credit>> {
+  var wanted = Set.of([@goal.item]), credits = Map<ItemId, List<Credit>>()
+  for step in @steps { wanted.extend(step.recipe.inputs()) }
+  for step in @steps {
+    for stack in step.taken {
+      making = step.picked_for.filter(item => wanted.has(item))
+      credits.get_or_insert(stack.item, []).push(Credit { count: stack.count, making })
+    }
+  }
+
+  credits
 }
 
 // What all of a step's batches take together.

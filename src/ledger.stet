@@ -7,11 +7,11 @@ import ./step { Amount, Step }
 import ./wishes
 
 // What one batch does with an item.
-type Role = ingredient(Amount) | tool | by_product(Amount)
+type Role = ingredient(Amount) | tool | by_product
 
 type Entry { step: Size, role: Role }
 
-fn Entry.is_use(self) -> Bool { @role is not :by_product(_) }
+fn Entry.is_use(self) -> Bool { @role is not :by_product }
 
 pub type Ledger {
   pub readonly steps: List<Step>,
@@ -32,7 +32,7 @@ pub fn Ledger.new(take steps: List<Step>, goal: Stack) -> Ledger {
     }
 
     for stack in step.by_products() {
-      entries.get_or_insert(stack.item, []).push(Entry { step: at, role: :by_product(stack.count) })
+      entries.get_or_insert(stack.item, []).push(Entry { step: at, role: :by_product })
     }
   }
 
@@ -96,6 +96,7 @@ fn Ledger.count(edit self) {
   circles = hangs_on.strongly_connected_components().labels
   order = wishes.sorted(nodes, givers).sorted_by(at => circles[at])
   for circle in order.chunks_by(at => circles[at]) { @settle(circle) }
+  for item, _ in givers { @share_out(item) }
 }
 
 // An error that halves with each recount is gone by then, however large the amount. Some circles
@@ -148,7 +149,7 @@ fn Ledger.fewest_batches(self, at: Size) -> Amount {
 }
 
 // How many of the item have to be made by its pick, or gathered.
-pub fn Ledger.shortfall(self, item: ItemId) -> i128 {
+pub fn Ledger.shortfall(self, item: ItemId, counts_by_products: Bool = true) -> i128 {
   var needed: i128 = if item == @goal.item { @goal.count } else { 0 }
   for entry in reverse @entries_of(item) {
     step = @steps[entry.step]
@@ -156,10 +157,27 @@ pub fn Ledger.shortfall(self, item: ItemId) -> i128 {
     match entry.role {
       :ingredient(count) => needed += count.saturating_mul(step.batches)
       :tool => needed = max(needed, 1)
-      :by_product(_) if step.uncounted.has(item) => {}
-      :by_product(count) => needed = max(needed - count.saturating_mul(step.batches), 0)
+      :by_product => if counts_by_products { needed = max(needed - offered(step, item), 0) }
     }
   }
 
   needed
+}
+
+fn offered(giver: Step, item: ItemId) -> Amount {
+  if giver.uncounted.has(item) {
+    0
+  } else {
+    giver.recipe.batch_size(item).saturating_mul(giver.batches)
+  }
+}
+
+// What the item's by-products save is taken from the earliest steps that give it.
+fn Ledger.share_out(edit self, item: ItemId) {
+  var saved = @shortfall(item, counts_by_products: false) - @shortfall(item)
+  for giver in @givers(item) {
+    count = Int(min(saved, offered(@steps[giver], item)))
+    if count > 0 { @steps[giver].taken.push(Stack { item, count }) }
+    saved -= count
+  }
 }

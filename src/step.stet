@@ -8,6 +8,8 @@ pub data Step {
   // The products whose pick this recipe is. Any others are its by-products.
   picked_for: List<ItemId>,
   batches: Amount = 0,
+  // How many of its by-products are used, in all.
+  taken: List<Stack> = [],
   // The by-products that are left over rather than used, since they're in a circle.
   uncounted: List<ItemId> = [],
 }

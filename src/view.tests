@@ -139,6 +139,15 @@ test "what an item makes has every product, and each can be stepped into" {
   expect screen_after("/coal\r\t{down}\r", helpers.steelworks).contains("What makes Slag")
 }
 
+test "a step that's picked for two products has its inputs listed once" {
+  keys = "/wall\r/slag\t\r"
+  screen = screen_after("{keys}w", helpers.steelworks)
+  expect screen.contains("** 4 Steel (6 made in all, made above with Slag)")
+  expect screen.count("** 12 Coal") == 1
+  expect screen_after("{keys}/steel\t{down.repeat(4)}\rw", helpers.steelworks)
+    .contains("** 4 Steel (4 from making Slag)")
+}
+
 type Side = Int where 1 <= it <= 100
 
 test "no keys make it panic, on a screen of any size" (picks: List<u8>, columns: Side, rows: Side) {

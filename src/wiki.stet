@@ -21,11 +21,23 @@ fn section(title: Str, lines: [Text]) -> List<Text> {
 fn outline_line(book: Book, steps: [Step], row: Row) -> Text {
   var notes = List<Text>()
   if row.entry.is_tool { notes.push("tool") }
+  if row.source is :crafted(at) | :made_with(at, _) {
+    made = steps[at].made(row.entry.item)
+    if made != row.entry.count or not row.credits.is_empty() {
+      notes.push("{made.with_commas()} made in all")
+    }
+  }
+
   match row.source {
-    :crafted(at) if steps[at].made(row.entry.item) != row.entry.count =>
-      notes.push("{steps[at].made(row.entry.item).with_commas()} made in all")
+    :made_with(_, other) => notes.push("made above with {escaped(book.name(other))}")
     :shown_above => notes.push("made above")
-    :crafted(_) | :gathered => {}
+    :by_products_above => notes.push("see above")
+    :crafted(_) | :no_step => {}
+  }
+
+  for credit in row.credits {
+    making = credit.making.map(item => escaped(book.name(item)))
+    notes.push("{credit.count.with_commas()} from making {making.join(" + ")}")
   }
 
   line = "{"*".repeat(row.depth + 1)} {counted(book, row.entry.item, row.entry.count)}"

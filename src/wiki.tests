@@ -58,3 +58,68 @@ test "names aren't read as markup" {
   expect escaped(`{a|b} ''c'' ~~~`) == "&#123;a&#124;b&#125; '&#39;c'&#39; ~&#126;&#126;"
   expect not page_for("<a> = <b> + [<i>] @ <u>", 1).has('<')
 }
+
+const dusts = "2 Iron Dust + Gold Dust = Iron Ore\n2 Gold Dust = Gold Ore + [Mill]\nMill = 8 Stone"
+
+test "a page names every product, and says what's taken from by-products" {
+  expect page_for("Alloy = 5 Gold Dust + 3 Iron Dust\n{dusts}", 1) == """
+    == 1 Alloy ==
+    * 1 Alloy
+    ** 5 Gold Dust (4 made in all, 2 from making Iron Dust)
+    *** 2 Gold Ore
+    *** 1 Mill (tool)
+    **** 8 Stone
+    ** 3 Iron Dust (4 made in all)
+    *** 2 Iron Ore
+
+    === Raw materials ===
+    * 2 Gold Ore
+    * 2 Iron Ore
+    * 8 Stone
+
+    === Crafting order ===
+    # 1 Mill from 8 Stone (1 batch)
+    # 4 Gold Dust from 2 Gold Ore, using Mill (2 batches)
+    # 4 Iron Dust + 2 Gold Dust from 2 Iron Ore (2 batches)
+    # 1 Alloy from 5 Gold Dust + 3 Iron Dust (1 batch)
+
+    === Left over ===
+    * 1 Gold Dust
+    * 1 Iron Dust
+    * 1 Mill (tool)
+    """
+}
+
+test "a step that's dropped leaves nothing on the page" {
+  expect page_for("Alloy = 2 Gold Dust + 3 Iron Dust\n{dusts}", 1) == """
+    == 1 Alloy ==
+    * 1 Alloy
+    ** 2 Gold Dust (2 from making Iron Dust)
+    ** 3 Iron Dust (4 made in all)
+    *** 2 Iron Ore
+
+    === Raw materials ===
+    * 2 Iron Ore
+
+    === Crafting order ===
+    # 4 Iron Dust + 2 Gold Dust from 2 Iron Ore (2 batches)
+    # 1 Alloy from 2 Gold Dust + 3 Iron Dust (1 batch)
+
+    === Left over ===
+    * 1 Iron Dust
+    """
+}
+
+test "an item's first line has the by-products for all of its uses" {
+  recipes =
+    "Wall = Slag + Cement + 2 Steel + 5 <b>\nCement = 3 Slag\nSteel + Slag = Iron\n<b> + Slag = Tin"
+  text = page_for(recipes, 1)
+  expect text.contains("** 1 Slag (2 from making Steel, 2 from making &#60;b&#62;)\n")
+  expect text.contains("*** 3 Slag (see above)\n")
+}
+
+test "a by-product isn't said to be a tool that had to be gathered anyway" {
+  camp = "Camp = Gravel + [Flint]\nGravel + Flint = Stone"
+  expect page_for(camp, 1).contains("1 Flint (tool, 1 from making Gravel)")
+  expect not page_for("{camp} + [Flint]", 1).contains("from making")
+}
