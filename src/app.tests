@@ -15,7 +15,7 @@ const escape = "\x1b"
 
 // A number chooses one of the book's recipes or items.
 type Action =
-  | pick(u8)
+  | pick(u8, product: u8)
   | gather(u8)
   | find_and_total(u8)
   | open_and_total(u8)
@@ -52,10 +52,10 @@ fn Editor.press(edit self, keys: Str) -> Text {
 
 fn Editor.act(edit self, action: Action) {
   match action {
-    :pick(number) => @pick(number % @book.recipes.size)
+    :pick(number, product) => @pick(number % @book.recipes.size, product)
     :gather(number) => {
       item = @item(number)
-      _ = @press(@keys_to_pick(item, after: @book.recipes))
+      _ = @press(@keys_to_pick(item, none))
       _ = @picks.swap_remove(item)
       @earlier = @job
     }
@@ -69,21 +69,30 @@ fn Editor.act(edit self, action: Action) {
 
 fn Editor.item(self, number: u8) -> ItemId { ItemId.at(@book.items, number % @book.items.size) }
 
-// Opens the item, and moves down past its recipes that are among `after`.
-fn Editor.keys_to_pick(self, item: ItemId, after: [Recipe]) -> Text {
-  passed = after.filter(recipe => recipe.first_product().item == item)
-  "/{@book.name(item)}\t{home}{down.repeat(passed.sum(recipe => 1 + model.inputs(recipe).size))}\r"
+// Opens the item, and moves down to the book's recipe at this position, or past them all.
+fn Editor.keys_to_pick(self, item: ItemId, wanted: Size?) -> Text {
+  listed = List
+    .filled_by(@book.recipes.size, at => at)
+    .filter(at => model.count_of(@book.recipes[at].products, item) > 0)
+    .sorted_by(at => @book.recipes[at].products[0].item != item)
+  var rows = 0
+  for at in listed {
+    if wanted == at { break }
+    rows += @book.recipes[at].products.size + model.inputs(@book.recipes[at]).size
+  }
+
+  "/{@book.name(item)}\t{home}{down.repeat(rows)}\r"
 }
 
-fn Editor.pick(edit self, at: Size) {
+fn Editor.pick(edit self, at: Size, product: u8) {
   recipe = copy @book.recipes[at]
-  item = recipe.first_product().item
-  screen = @press(@keys_to_pick(item, after: @book.recipes[..at]))
+  item = recipe.products[product % recipe.products.size].item
+  screen = @press(@keys_to_pick(item, at))
   is_loop =
     model.inputs(recipe).any(input => input == item or model.depends_on(@picks, input, item))
   expect screen.contains("That recipe is refused") == is_loop
   if is_loop {
-    @check_loop(screen, recipe)
+    @check_loop(screen, item, recipe)
     _ = @press(escape)
   } else {
     @picks[item] = recipe
@@ -91,19 +100,19 @@ fn Editor.pick(edit self, at: Size) {
   }
 }
 
-// The links that are shown lead from the recipe's output back to it, and each of them is real.
-fn Editor.check_loop(self, screen: Str, refused: Recipe) {
+// The links that are shown lead from the item back to it, and each of them is real.
+fn Editor.check_loop(self, screen: Str, item: ItemId, refused: Recipe) {
   words = unicode.words(screen)
   var recipe = copy refused, last: ItemId? = none
   for at, word in words {
     if word != "needs" or words[at + 1] == "it." { continue }
     input = @named(words[at + 1])
-    expect @named(words[at - 1]) == recipe.first_product().item and model.inputs(recipe).has(input)
+    expect @named(words[at - 1]) == (last else item) and model.inputs(recipe).has(input)
     recipe = @picks.get(input) else refused
     last = input
   }
 
-  expect last == refused.first_product().item
+  expect last == item
 }
 
 fn Editor.named(self, name: Str) -> ItemId { @book.find(name) else panic("there's no {name}") }
@@ -131,23 +140,30 @@ fn Editor.counted(self, count: i128, item: ItemId) -> Text {
   "{Int(count).with_commas()} {@book.name(item)}"
 }
 
-// The order is the only thing that's taken from the program, and it's checked against all others.
+// Only the order and the by-products that it counts on are taken from the program, and both are
+// checked. With by-products, how good the order is gets checked in schedule.tests.
 fn Editor.check_bill(edit self) {
   screen = @press("")
   expect screen.contains("Bill for {@counted(@goal.count, @goal.item)} ")
   shown = bill_text(screen)
-  possible = model.all_orders(model.recipes_for(@picks, @goal.item))
   @job = none
   :counted(totals) = @app.browser.totals else {
     item = @named(shown.trim_prefix("That takes more ").cut(' ').0)
-    expect possible.any(order => Job { goal: @goal, order }.obtained(item) > Int.max_value())
+    orders = model.all_orders(@picks, model.recipes_for(@picks, @goal.item))
+    expect orders.any(
+      order => Job { goal: @goal, picks: @picks, order }.obtained(item) > Int.max_value()
+    )
     return
   }
 
-  job = Job { goal: @goal, order: totals.steps.map(step => step.recipe) }
+  job = Job.following(@goal, @picks, totals.steps)
+  expect job.has_the_right_steps() and job.counts_its_by_products()
+  possible = job.other_orders()
   expect possible.has(job.order)
-    and model.is_best(job.order, possible)
-    and job.is_thriftiest(possible)
+  if @book.recipes.all(recipe => recipe.products.size == 1) {
+    expect model.is_best(job.order, possible) and job.is_thriftiest(possible)
+  }
+
   expect shown == @bill(job)
   @job = job
 }
@@ -205,7 +221,7 @@ fn Editor.check_page(edit self) {
 
 fn Editor.page(self, job: Job) -> List<Text> {
   var lines: List<Text> = ["== {@counted(job.goal.count, job.goal.item)} =="]
-  var listed = Set<ItemId>()
+  var listed = List<ItemId>()
   lines += @nested_list(job, edit listed, "*", job.goal.item, job.goal.count, is_tool: false)
   raw = @gathered(job).map(item => "* {@raw_entry(job, item, job.gathered(item))}")
   lines += section("Raw materials", raw)
@@ -220,17 +236,31 @@ fn section(title: Str, lines: List<Text>) -> List<Text> {
 fn Editor.nested_list(
   self,
   job: Job,
-  edit listed: Set<ItemId>,
+  edit listed: List<ItemId>,
   stars: Str,
   item: ItemId,
   count: i128,
   is_tool: Bool,
 ) -> List<Text> {
   var notes: List<Text> = if is_tool { ["tool"] } else { [] }, below = List<Text>()
-  if job.recipe(item) is some(recipe) {
-    if listed.add(item) {
-      made = job.obtained(item)
-      if made != count { notes.push("{Int(made).with_commas()} made in all") }
+  is_first = not listed.has(item)
+  credits = job.taken(item).map(((taken, giver)) => @credit(job, taken, giver))
+  listed.push_unique(item)
+  if not is_first {
+    if job.recipe(item) is not none {
+      notes.push("made above")
+    } else if not credits.is_empty() {
+      notes.push("see above")
+    }
+  } else if job.recipe(item) is some(recipe) {
+    made = job.made(recipe, item)
+    if made != count or not credits.is_empty() {
+      notes.push("{Int(made).with_commas()} made in all")
+    }
+
+    if listed.first_where(other => job.recipe(other) == recipe) is some(other) and other != item {
+      notes.push("made above with {@book.name(other)}")
+    } else {
       for stack in recipe.ingredients {
         taken = job.batches(recipe) * stack.count
         below += @nested_list(job, edit listed, "{stars}*", stack.item, taken, is_tool: false)
@@ -239,30 +269,44 @@ fn Editor.nested_list(
       for tool in recipe.tools {
         below += @nested_list(job, edit listed, "{stars}*", tool, 1, is_tool: true)
       }
-    } else {
-      notes.push("made above")
     }
   }
 
+  if is_first { notes += credits }
   note = if notes.is_empty() { "" } else { " ({notes.join(", ")})" }
   ["{stars} {@counted(count, item)}{note}"] + below
+}
+
+fn Editor.credit(self, job: Job, taken: i128, giver: Recipe) -> Text {
+  making = job.picked_products(giver).filter(stack => job.is_wanted(stack.item))
+  "{Int(taken).with_commas()} from making {making.map(stack => @book.name(stack.item)).join(" + ")}"
 }
 
 fn Editor.step(self, job: Job, recipe: Recipe) -> Text {
   batches = job.batches(recipe)
   taken = recipe.ingredients.map(stack => @counted(batches * stack.count, stack.item))
   tools = recipe.tools.map(tool => "{@book.name(tool)}")
-  "# {@counted(job.obtained(recipe.first_product().item), recipe.first_product().item)}"
+  products = recipe.products.map(stack => @counted(batches * stack.count, stack.item))
+  "# {products.join(" + ")}"
     + (if taken.is_empty() { "" } else { " from {taken.join(" + ")}" })
     + (if tools.is_empty() { "" } else { ", using {tools.join(" + ")}" })
     + " ({Int(batches).with_commas()} {if batches == 1 { "batch" } else { "batches" }})"
 }
 
 type Lines = List<helpers.Line> where 1 <= it.size <= 12
+type LinesWithExtras = List<(helpers.Line, helpers.Extras)> where 1 <= it.size <= 12
 type Actions = List<Action> where it.size <= 12
 
 test "the bill and the page follow any run of actions" (lines: Lines, actions: Actions) {
-  var editor = Editor.new(helpers.book_of(lines))
+  check_session(helpers.book_of(lines), actions)
+}
+
+test "so they do with several products" (lines: LinesWithExtras, actions: Actions) {
+  check_session(helpers.book_with_extras(lines), actions)
+}
+
+fn check_session(book: Book, actions: Actions) {
+  var editor = Editor.new(book)
   _ = editor.press(escape)
   editor.check_bill()
   for action in actions {

@@ -10,15 +10,21 @@ pub type Input = ingredient(Few, Name) | tool(Name)
 pub type Inputs = List<Input> where 1 <= it.size <= 3
 pub data Line { count: Few, output: Name, inputs: Inputs }
 
-pub fn book_of(lines: [Line]) -> Book {
+pub type Extras = List<(Few, Name)> where it.size <= 2
+
+pub fn book_of(lines: [Line]) -> Book { book_with_extras(lines.map(line => (line, Extras([])))) }
+
+// Each line has some more products after its first.
+pub fn book_with_extras(lines: [(Line, Extras)]) -> Book {
   var text = ""
-  for line in lines {
+  for (line, extras) in lines {
+    others = extras.map(((count, item)) => " + {count} {item.name}").join("")
     inputs = line.inputs.map(input => match input {
       :ingredient(count, item) => "{count} {item.name}"
       :tool(item) => "[{item.name}]"
     })
 
-    text.add("{line.count} {line.output.name} = {inputs.join(" + ")}\n")
+    text.add("{line.count} {line.output.name}{others} = {inputs.join(" + ")}\n")
   }
 
   recipe_file.parse(text)

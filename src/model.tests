@@ -1,10 +1,16 @@
 // A slow and plain account of crafting, to judge the program by. It shares none of its code.
+import graph
 import ./book { ItemId, Recipe, Stack }
+import ./step { Step }
 
 pub type Picks = Map<ItemId, Recipe>
 
 pub fn inputs(recipe: Recipe) -> List<ItemId> {
   recipe.ingredients.map(stack => stack.item) + recipe.tools
+}
+
+pub fn count_of(stacks: [Stack], item: ItemId) -> Int {
+  stacks.first_where(stack => stack.item == item)?.count else 0
 }
 
 // Whether it takes `other` to make `item`, however far down.
@@ -13,20 +19,27 @@ pub fn depends_on(picks: Picks, item: ItemId, other: ItemId) -> Bool {
   inputs(recipe).any(input => input == other or depends_on(picks, input, other))
 }
 
-// The recipes that it takes to make the goal, in no particular order.
+// The recipes that it may take to make the goal, in no particular order.
 pub fn recipes_for(picks: Picks, goal: ItemId) -> List<Recipe> {
-  picks.values().filter(recipe => {
-    recipe.first_product().item == goal or depends_on(picks, goal, recipe.first_product().item)
-  })
+  var recipes = List<Recipe>()
+  for item, recipe in picks {
+    if item == goal or depends_on(picks, goal, item) { recipes.push_unique(recipe) }
+  }
+
+  recipes
 }
 
-// Each order of these recipes in which nothing is needed before it's made.
-pub fn all_orders(recipes: [Recipe]) -> List<List<Recipe>> {
+fn supplies(picks: Picks, maker: Recipe, user: Recipe) -> Bool {
+  inputs(user).any(input => picks.get(input) == maker)
+}
+
+// Each order of these recipes in which nothing is needed before its pick has made it.
+pub fn all_orders(picks: Picks, recipes: [Recipe]) -> List<List<Recipe>> {
   if recipes.is_empty() { return [[]] }
   var orders = List<List<Recipe>>()
   for last in recipes {
-    if recipes.any(recipe => inputs(recipe).has(last.first_product().item)) { continue }
-    for earlier in all_orders(recipes.filter(recipe => recipe != last)) {
+    if recipes.any(recipe => supplies(picks, last, recipe)) { continue }
+    for earlier in all_orders(picks, recipes.filter(recipe => recipe != last)) {
       orders.push(earlier + [last])
     }
   }
@@ -55,10 +68,41 @@ pub fn is_best(order: [Recipe], possible: [List<Recipe>]) -> Bool {
 }
 
 // A goal, and the order that it's crafted in. Its totals are wider than the program's.
-pub data Job { goal: Stack, order: List<Recipe> }
+pub data Job {
+  goal: Stack,
+  picks: Picks,
+  order: List<Recipe>,
+  // How many of each by-product are counted on, from the step at each position. A circle has no
+  // one answer, so these are taken from the program, and `counts_its_by_products` checks them.
+  counted: Map<(Int, ItemId), i128> = Map(),
+}
+
+pub fn Job.following(goal: Stack, picks: Picks, steps: [Step]) -> Job {
+  var job = Job { goal, picks, order: steps.map(step => step.recipe) }
+  for at, step in steps {
+    for stack in job.by_products(step.recipe) {
+      if step.uncounted.has(stack.item) { continue }
+      job.counted[(at, stack.item)] = i128(step.batches) * stack.count
+    }
+  }
+
+  job
+}
 
 pub fn Job.recipe(self, item: ItemId) -> Recipe? {
-  @order.first_where(recipe => recipe.first_product().item == item)
+  @order.first_where(recipe => @picks.get(item) == recipe)
+}
+
+pub fn Job.picked_products(self, recipe: Recipe) -> List<Stack> {
+  recipe.products.filter(stack => @picks.get(stack.item) == recipe)
+}
+
+fn Job.by_products(self, recipe: Recipe) -> List<Stack> {
+  recipe.products.filter(stack => @picks.get(stack.item) != recipe)
+}
+
+pub fn Job.is_wanted(self, item: ItemId) -> Bool {
+  item == @goal.item or @order.flat_map(inputs).has(item)
 }
 
 // How many go into other things, or are what was asked for.
@@ -73,25 +117,108 @@ fn Job.used_up(self, item: ItemId) -> i128 {
   total
 }
 
+// How far short a player would fall who had only the by-products.
 fn Job.needed(self, item: ItemId) -> i128 {
-  @used_up(item) + if surviving_tools(@order).has(item) { 1 } else { 0 }
+  var held: i128 = 0, short: i128 = 0
+  for at, recipe in @order {
+    if inputs(recipe).has(item) {
+      held -= @batches(recipe) * count_of(recipe.ingredients, item)
+      short = max(short, if recipe.tools.has(item) { 1 - held } else { -held })
+    }
+
+    held += @counted.get((at, item)) else 0
+  }
+
+  if item == @goal.item { max(short, @goal.count - held) } else { short }
 }
 
 pub fn Job.batches(self, recipe: Recipe) -> i128 {
-  (@needed(recipe.first_product().item) + recipe.first_product().count - 1)
-    / recipe.first_product().count
+  each_needs =
+    @picked_products(recipe).map(stack => (@needed(stack.item) + stack.count - 1) / stack.count)
+  each_needs.max() else panic("it's picked for nothing")
+}
+
+pub fn Job.made(self, recipe: Recipe, item: ItemId) -> i128 {
+  count = count_of(recipe.products, item)
+  if count == 0 { 0 } else { @batches(recipe) * count }
 }
 
 // How many are made or gathered.
 pub fn Job.obtained(self, item: ItemId) -> i128 {
-  recipe = @recipe(item) else return @needed(item)
-  @batches(recipe) * recipe.first_product().count
+  var total = @gathered(item)
+  for recipe in @order { total += @made(recipe, item) }
+  total
 }
 
 pub fn Job.left_over(self, item: ItemId) -> i128 { @obtained(item) - @used_up(item) }
 
 pub fn Job.gathered(self, item: ItemId) -> i128 {
-  if @recipe(item) is none { @needed(item) } else { 0 }
+  if @picks.has(item) { 0 } else { @needed(item) }
+}
+
+// How many of the item are taken from each step's by-products, the earliest first.
+pub fn Job.taken(self, item: ItemId) -> List<(i128, Recipe)> {
+  survivor = if surviving_tools(@order).has(item) { 1 } else { 0 }
+  var rest = @used_up(item) + survivor - @needed(item), shares = List<(i128, Recipe)>()
+  for at, recipe in @order {
+    share = min(rest, @counted.get((at, item)) else 0)
+    if share > 0 { shares.push((share, recipe)) }
+    rest -= share
+  }
+
+  shares
+}
+
+// Whether each step has to run, and no other picked recipe does.
+pub fn Job.has_the_right_steps(self) -> Bool {
+  @order.all(recipe => @batches(recipe) > 0 and @order.count(other => other == recipe) == 1)
+    and @picks.all((item, recipe) => @order.has(recipe) or @needed(item) == 0)
+}
+
+// Whether each by-product is counted in full, or else could change its own step's batches.
+pub fn Job.counts_its_by_products(self) -> Bool {
+  @positions().all(at => @by_products(@order[at]).all(stack => {
+    if @counted.get((at, stack.item)) is some(count) {
+      return count == @made(@order[at], stack.item)
+    }
+
+    maker = @picks.get(stack.item) else return false
+    graph.reachable([maker], recipe => @affected_by(recipe)).has(@order[at])
+  }))
+}
+
+fn Job.positions(self) -> List<Int> { List.filled_by(@order.size, at => at) }
+
+// The recipes whose batches could change with this one's. One that's dropped could be needed again.
+fn Job.affected_by(self, recipe: Recipe) -> List<Recipe> {
+  items = inputs(recipe) + @by_products(recipe).map(stack => stack.item)
+  items.filter_map(item => @picks.get(item))
+}
+
+// Whether one step gives a by-product that another could use.
+fn Job.could_serve(self, giver: Recipe, user: Recipe) -> Bool {
+  giver != user and @by_products(giver).any(stack => inputs(user).has(stack.item))
+}
+
+// Whether a by-product only comes too late for a step that has to be before it, for the sake of an
+// input or of another by-product.
+pub fn Job.gives_by_products_early(self) -> Bool {
+  @positions().all(giver => {
+    waited_for = graph.reachable([giver], at => @positions()[..at].filter(earlier => {
+      supplies(@picks, @order[earlier], @order[at]) or @could_serve(@order[earlier], @order[at])
+    }))
+
+    @positions()[..giver]
+      .all(user => waited_for.has(user) or not @could_serve(@order[giver], @order[user]))
+  })
+}
+
+// The possible orders of these steps that give each by-product in time for all that it is now.
+pub fn Job.other_orders(self) -> List<List<Recipe>> {
+  all_orders(@picks, @order).filter(order => @positions().all(at => {
+    before = order[..order.find(@order[at]) else panic("it has every step")]
+    @order[..at].all(giver => before.has(giver) or not @could_serve(giver, @order[at]))
+  }))
 }
 
 // Whether no other order takes fewer of some item, and no more of any.
@@ -99,7 +226,19 @@ pub fn Job.is_thriftiest(self, possible: [List<Recipe>]) -> Bool {
   items = @order.flat_map(inputs)
   taken = items.map(item => @obtained(item))
   not possible.any(order => {
-    other = items.map(item => Job { goal: @goal, order }.obtained(item))
-    other != taken and List.filled_by(items.size, at => at).all(at => other[at] <= taken[at])
+    job = @reordered(order)
+    other = items.map(item => job.obtained(item))
+    other != taken
+      and List.filled_by(items.size, at => at).all(at => other[at] <= taken[at])
+      and job.counts_its_by_products()
   })
+}
+
+fn Job.reordered(self, order: [Recipe]) -> Job {
+  var job = Job { goal: @goal, picks: @picks, order }
+  for (at, item), count in @counted {
+    job.counted[(order.find(@order[at]) else panic("it has every step"), item)] = count
+  }
+
+  job
 }

@@ -10,11 +10,11 @@ fn check_order(text: Str, count: book.Count = 1) {
   choices = defaults.starting_choices(parsed)
   goal = Stack { item: parsed.recipes[0].first_product().item, count }
   order = schedule.steps_for(choices, goal).map(step => step.recipe)
-  possible = model.all_orders(model.recipes_for(choices.recipes, goal.item))
+  possible = model.all_orders(choices.recipes, model.recipes_for(choices.recipes, goal.item))
   expect possible.has(order)
   if not model.is_best(order, possible) { panic("another order saves a tool in:\n{text}") }
 
-  job = model.Job { goal, order }
+  job = model.Job { goal, picks: choices.recipes, order }
   if not job.is_thriftiest(possible) { panic("another order takes less for {count} of:\n{text}") }
 }
 
