@@ -188,7 +188,7 @@ fn ByProducts.take_back(edit self, step: Step) {
 fn has_fewest_batches(step: Step, needed: Tally, given: ByProducts) -> Bool {
   step.batches >= 1 and step.picked_for.any(item => {
     spare = given.earlier.count(item) - given.uncounted.count(item)
-    max(i128(step.batches - 1) * step.recipe.batch_size(item) + spare, 0) < needed.count(item)
+    i128(step.batches - 1) * step.recipe.batch_size(item) + spare < needed.count(item)
   })
 }
 

@@ -142,6 +142,22 @@ test "a circle's by-product is counted if the batches settle, and is otherwise l
     == "2 Log | Plank x2, Sawdust x2, Board x1 | 2 Plank, 2 Sawdust"
 }
 
+test "in a ring where each step covers the next, one by-product is left over" {
+  ring = "Red + Green = Rose\nGreen + Blue = Fern\nBlue + Red = Iris"
+  parts = each("Red + Green + Blue", "Blue + Green + Red")
+  expect planned("Kit = {parts}\n{ring}").count(" x1") == 3
+}
+
+test "a step may run though a later step's uncounted by-product would cover it" {
+  recipes = """
+    2 Kit = Green + 3 Red + [Green]
+    Red + 2 Kit + 4 Green = Rose
+    2 Green + 4 Red = Pot
+    Rose = [Pot]
+    """
+  expect planned(recipes, 5) == "2 Pot | Rose x1, Green x2, Red x1, Kit x3 | 3 Kit, 5 Green"
+}
+
 test "a by-product still counts if its step makes a tool for the item's own recipe" {
   expect planned(
     "Alloy = 9 Gold + 2 Iron\n2 Iron + Gold = Ore\nGold = Sand + [Mill]\nMill = 4 Iron"
