@@ -4,17 +4,23 @@ import ./step { Step }
 import ./wishes
 
 // Each pair is a node and another that it waits for. The first nodes are the steps.
-pub data Waits { node_count: Size, pairs: List<(Int, Int)> = [] }
+pub data Waits {
+  node_count: Size,
+  pairs: List<(Int, Int)>,
+  // For a step and one of its inputs, the node for the by-products that it waits for, if any.
+  given: Map<(Int, ItemId), Int> = Map(),
+}
 
-// Steps are positions in `steps`, and `supplies` has the pairs that have to hold anyway. Where two
+// Adds to `supplies`, the pairs that have to hold anyway. Steps are positions in `steps`. Where two
 // steps compete, the one that's reached first from the goal gets its by-product.
 //
 // There's a further node for each by-product of each step, which stands for all of that item that's
 // been given so far. That keeps the pairs few when many steps give an item and many use it.
 pub fn waits(steps: [Step], supplies: [(Int, Int)]) -> Waits {
   claim result.node_count >= steps.size
+  claim every pair in supplies { result.pairs.has(pair) }
 
-  var found = Waits { node_count: steps.size }, givers = Map<ItemId, List<Int>>()
+  var found = Waits { node_count: steps.size, pairs: supplies }, givers = Map<ItemId, List<Int>>()
   for at, step in steps {
     for stack in step.by_products() { givers.get_or_insert(stack.item, []).push(at) }
   }
@@ -27,7 +33,10 @@ pub fn waits(steps: [Step], supplies: [(Int, Int)]) -> Waits {
   var so_far = Map<ItemId, Int>()
   for at in wishes.sorted(nodes, givers) {
     for input in steps[at].recipe.inputs() {
-      if so_far.get(input) is some(given) { found.pairs.push((at, given)) }
+      if so_far.get(input) is some(given) {
+        found.pairs.push((at, given))
+        found.given[(at, input)] = given
+      }
     }
 
     for stack in steps[at].by_products() {

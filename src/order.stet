@@ -118,12 +118,9 @@ fn in_order(steps: [Step], goal: Stack) -> List<Step> {
   claim makes_each_once(result) and makes_inputs_first(result)
 
   // By-products have their say first, and tools are saved where that leaves room.
-  var waits = supply_waits(steps)
-  for_by_products = by_product_order.waits(steps, waits)
-  node_count = for_by_products.node_count
-  waits += for_by_products.pairs
-  waits += tool_order.waits(steps, goal, node_count, waits)
-  sorted_steps(node_count, waits).filter(node => node < steps.size).map(at => steps[at])
+  earlier = by_product_order.waits(steps, supply_waits(steps))
+  waits = earlier.pairs + tool_order.waits(steps, goal, earlier)
+  sorted_steps(earlier.node_count, waits).filter(node => node < steps.size).map(at => steps[at])
 }
 
 // Pairs the position of each step with those of the steps that are picked for its inputs.

@@ -105,6 +105,13 @@ test "a by-product goes before saving a tool, but only if there's no room for bo
     == "2 Oven | Kiln x1, Brick x1, Cart x1, Plant x1 | "
 }
 
+test "a container does its work as a tool before it's filled, though it comes back later" {
+  parts = each("Milk + Water", "Water + Milk")
+  uses = "Milk = Bucket\nWater = [Bucket]\nLava = Bucket"
+  expect planned("Party = Lava + Cake\nCake + Bucket = {parts}\n{uses}")
+    == "1 Bucket | Water x1, Milk x1, Cake x1, Lava x1, Party x1 | "
+}
+
 test "a step that's dropped doesn't cost a tool" {
   parts = "Kiln = Oven\nBrick = Clay + [Oven]\nSteel + Slag = Iron\nSlag = Kiln + [Oven]"
   expect planned("Plant = Kiln + Brick + Steel + Slag\n{parts}")

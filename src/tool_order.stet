@@ -2,21 +2,16 @@
 // So a tool is saved if some step that uses it up comes after all those that work with it.
 import graph
 import ./book { ItemId, Stack }
+import ./by_product_order { Waits }
 import ./step { Step }
 
 // Returns pairs of a step and another that it should wait for. Steps are positions in `steps`,
-// and `supplies` has the pairs that have to hold anyway, among `node_count` nodes that begin with
-// the steps. The tools are taken in turn, and one is only given up if no order saves it along with
-// those that are saved already.
-pub fn waits(
-  steps: [Step],
-  goal: Stack,
-  node_count: Size,
-  supplies: [(Int, Int)],
-) -> List<(Int, Int)> {
-  var schedule = Schedule { waits_for: List.filled(node_count, List<Int>()) }
-  for (step, supplier) in supplies { schedule.waits_for[step].push(supplier) }
-  schedule.save_tools(steps, goal)
+// and `earlier` has the pairs that have to hold anyway. The tools are taken in turn, and one is
+// only given up if no order saves it along with those that are saved already.
+pub fn waits(steps: [Step], goal: Stack, earlier: Waits) -> List<(Int, Int)> {
+  var schedule = Schedule { waits_for: List.filled(earlier.node_count, List<Int>()) }
+  for (node, other) in earlier.pairs { schedule.waits_for[node].push(other) }
+  schedule.save_tools(steps, goal, tool_roles(steps, earlier))
   if schedule.consumers.is_empty() { return [] }
 
   nodes = List.filled_by(schedule.waits_for.size, node => node)
@@ -28,16 +23,24 @@ pub fn waits(
 // still needs one to survive, so it's just a user.
 type Roles { users: List<Int> = [], consumers: List<Int> = [] }
 
-fn tool_roles(steps: [Step]) -> Map<ItemId, Roles> {
-  var tools = Map<ItemId, Roles>()
+// A tool that comes back as a by-product has to be saved each time, so its steps are grouped by the
+// by-products that they wait for.
+type Shifts = Map<Int?, Roles>
+
+fn tool_roles(steps: [Step], earlier: Waits) -> Map<ItemId, Shifts> {
+  var tools = Map<ItemId, Shifts>()
   for at, step in steps {
-    for tool in step.recipe.tools { tools.get_or_insert(tool, Roles {}).users.push(at) }
+    for tool in step.recipe.tools {
+      edit shifts = tools.get_or_insert(tool, Map())
+      shifts.get_or_insert(earlier.given.get((at, tool)), Roles {}).users.push(at)
+    }
   }
 
   for at, step in steps {
     for stack in step.recipe.ingredients {
       if step.recipe.tools.has(stack.item) { continue }
-      if edit tools.get(stack.item) is some(roles) { roles.consumers.push(at) }
+      edit shifts = tools.get(stack.item) else continue
+      shifts.get_or_insert(earlier.given.get((at, stack.item)), Roles {}).consumers.push(at)
     }
   }
 
@@ -52,21 +55,20 @@ type Schedule { waits_for: List<List<Int>>, consumers: Map<Int, List<Int>> = Map
 // A tool whose last batch leaves one to spare costs nothing to replace, so it has the last turn.
 // Whether it does depends on the batches above it, so those are counted on the way down. If that
 // overflows, the plan's own count will too, and no order is shown.
-fn Schedule.save_tools(edit self, steps: [Step], goal: Stack) {
-  tools = tool_roles(steps)
+fn Schedule.save_tools(edit self, steps: [Step], goal: Stack, tools: Map<ItemId, Shifts>) {
   var makers = Map<ItemId, Int>()
   for at, step in steps {
     for item in step.picked_for { makers[item] = at }
   }
 
-  var used_up = Map.of_pairs([(goal.item, Int(goal.count))]), with_spare = List<Roles>()
+  var used_up = Map.of_pairs([(goal.item, Int(goal.count))]), with_spare = List<Shifts>()
   for item in downward(steps, tools.keys()) {
     batch_size = makers.get(item).map(at => steps[at].recipe.batch_size(item)) else 1
     var needed = used_up.get(item) else 0
-    if tools.get(item) is some(roles) {
+    if tools.get(item) is some(shifts) {
       if needed % batch_size != 0 {
-        with_spare.push(roles)
-      } else if not @save_if_possible(roles) {
+        with_spare.push(shifts)
+      } else if not @save_each(shifts) {
         needed = needed.checked_add(1) else return
       }
     }
@@ -79,7 +81,7 @@ fn Schedule.save_tools(edit self, steps: [Step], goal: Stack) {
     }
   }
 
-  for roles in with_spare { _ = @save_if_possible(roles) }
+  for shifts in with_spare { _ = @save_each(shifts) }
 }
 
 // Lists the tools in the order given, except that an item comes after all that it goes into.
@@ -93,6 +95,16 @@ fn downward(steps: [Step], tools: [ItemId]) -> List<ItemId> {
 
   :sorted(items) = graph.dependency_order(tools, goes_into) else panic("no item goes into itself")
   items
+}
+
+// Returns whether the tool is saved every time.
+fn Schedule.save_each(edit self, shifts: Shifts) -> Bool {
+  var is_saved = true
+  for _, roles in shifts {
+    if not @save_if_possible(roles) { is_saved = false }
+  }
+
+  is_saved
 }
 
 // Returns whether the tool is saved.
