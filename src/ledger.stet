@@ -47,6 +47,22 @@ pub fn Ledger.covered_items(self) -> List<ItemId> {
   idle.filter(item => @users(item).any(user => @steps[user].batches > 0))
 }
 
+// The tools that are also ingredients, and of which more are obtained so that one can survive.
+pub fn Ledger.costly_tools(self) -> Set<ItemId> {
+  var costly = Set<ItemId>()
+  for item, entries in @entries {
+    is_used_up = entries.any(entry => entry.role is :ingredient(_))
+    if is_used_up and @shortfall(item) > @shortfall(item, ignoring: :tool) { _ = costly.add(item) }
+  }
+
+  for at, step in @steps {
+    if step.batches > @fewest_batches(at, ignoring: :tool) { continue }
+    for item in step.picked_for { _ = costly.swap_remove(item) }
+  }
+
+  costly
+}
+
 pub fn Ledger.running_steps(take self) -> List<Step> {
   var steps = take @steps
   steps.retain(step => step.batches > 0)
@@ -138,10 +154,10 @@ fn Ledger.stop_counting(edit self, circle: [Int], take changed_later: Set<Int>) 
   }
 }
 
-fn Ledger.fewest_batches(self, at: Size) -> Amount {
+fn Ledger.fewest_batches(self, at: Size, ignoring: Role? = none) -> Amount {
   var batches: Amount = 0
   for item in @steps[at].picked_for {
-    needed = Int(min(@shortfall(item), Int.max_value()))
+    needed = Int(min(@shortfall(item, ignoring), Int.max_value()))
     batches = max(batches, needed.ceil_div(@steps[at].recipe.batch_size(item)))
   }
 
@@ -149,15 +165,15 @@ fn Ledger.fewest_batches(self, at: Size) -> Amount {
 }
 
 // How many of the item have to be made by its pick, or gathered.
-pub fn Ledger.shortfall(self, item: ItemId, counts_by_products: Bool = true) -> i128 {
+pub fn Ledger.shortfall(self, item: ItemId, ignoring: Role? = none) -> i128 {
   var needed: i128 = if item == @goal.item { @goal.count } else { 0 }
   for entry in reverse @entries_of(item) {
     step = @steps[entry.step]
-    if step.batches == 0 { continue }
+    if step.batches == 0 or entry.role == ignoring { continue }
     match entry.role {
       :ingredient(count) => needed += count.saturating_mul(step.batches)
       :tool => needed = max(needed, 1)
-      :by_product => if counts_by_products { needed = max(needed - offered(step, item), 0) }
+      :by_product => needed = max(needed - offered(step, item), 0)
     }
   }
 
@@ -174,7 +190,7 @@ fn offered(giver: Step, item: ItemId) -> Amount {
 
 // What the item's by-products save is taken from the earliest steps that give it.
 fn Ledger.share_out(edit self, item: ItemId) {
-  var saved = @shortfall(item, counts_by_products: false) - @shortfall(item)
+  var saved = @shortfall(item, ignoring: :by_product) - @shortfall(item)
   for giver in @givers(item) {
     count = Int(min(saved, offered(@steps[giver], item)))
     if count > 0 { @steps[giver].taken.push(Stack { item, count }) }

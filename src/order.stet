@@ -63,11 +63,16 @@ pub spec fn supplies(supplier: Step, user: Step) -> Bool {
   any item in supplier.picked_for { user.recipe.needs(item) }
 }
 
-pub fn crafting_order(choices: Choices, goal: Stack, covered: Set<ItemId>) -> List<Step> {
+pub fn crafting_order(
+  choices: Choices,
+  goal: Stack,
+  covered: Set<ItemId>,
+  costly_tools: Set<ItemId>,
+) -> List<Step> {
   claim are_picked_for(choices, goal.item, covered, result)
   claim makes_each_once(result) and makes_inputs_first(result)
 
-  in_order(picked_steps(choices, goal.item, covered), goal)
+  in_order(picked_steps(choices, goal.item, covered), goal, costly_tools)
 }
 
 // The search is breadth first, so those nearest the goal come first.
@@ -111,7 +116,7 @@ fn step_for(choices: Choices, recipe: Recipe) -> Step {
   Step { recipe, picked_for }
 }
 
-fn in_order(steps: [Step], goal: Stack) -> List<Step> {
+fn in_order(steps: [Step], goal: Stack, costly_tools: Set<ItemId>) -> List<Step> {
   proved require makes_each_once(steps)
   claim every step in steps { result.has(step) }
   claim every step in result { steps.has(step) }
@@ -119,7 +124,7 @@ fn in_order(steps: [Step], goal: Stack) -> List<Step> {
 
   // By-products have their say first, and tools are saved where that leaves room.
   earlier = by_product_order.waits(steps, supply_waits(steps))
-  waits = earlier.pairs + tool_order.waits(steps, goal, earlier)
+  waits = earlier.pairs + tool_order.waits(steps, goal, earlier, costly_tools)
   sorted_steps(earlier.node_count, waits).filter(node => node < steps.size).map(at => steps[at])
 }
 

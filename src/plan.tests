@@ -105,6 +105,12 @@ test "a by-product goes before saving a tool, but only if there's no room for bo
     == "2 Oven | Kiln x1, Brick x1, Cart x1, Plant x1 | "
 }
 
+test "a tool isn't replaced to save one that a by-product has to spare" {
+  rivals = "Pin = Saw + [File]\nRod = File + [Saw]\nNail + 2 File = Scrap"
+  expect planned("Set = {each("Pin + Rod", "Rod + Pin")} + Nail\n{rivals}")
+    .starts_with("1 Saw, 1 Scrap |")
+}
+
 test "a container does its work as a tool before it's filled, though it comes back later" {
   parts = each("Milk + Water", "Water + Milk")
   uses = "Milk = Bucket\nWater = [Bucket]\nLava = Bucket"

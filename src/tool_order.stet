@@ -7,11 +7,20 @@ import ./step { Step }
 
 // Returns pairs of a step and another that it should wait for. Steps are positions in `steps`,
 // and `earlier` has the pairs that have to hold anyway. The tools are taken in turn, and one is
-// only given up if no order saves it along with those that are saved already.
-pub fn waits(steps: [Step], goal: Stack, earlier: Waits) -> List<(Int, Int)> {
+// only given up if no order saves it along with those that are saved already. The `costly` ones go
+// first.
+pub fn waits(steps: [Step], goal: Stack, earlier: Waits, costly: Set<ItemId>) -> List<(Int, Int)> {
   var schedule = Schedule { waits_for: List.filled(earlier.node_count, List<Int>()) }
   for (node, other) in earlier.pairs { schedule.waits_for[node].push(other) }
-  schedule.save_tools(steps, goal, tool_roles(steps, earlier))
+  var tools = tool_roles(steps, earlier)
+  items = downward(steps, tools.keys())
+  for item in items {
+    if costly.has(item) and tools.swap_remove(item) is some(shifts) {
+      _ = schedule.save_each(shifts)
+    }
+  }
+
+  schedule.save_tools(steps, goal, items, tools)
   if schedule.consumers.is_empty() { return [] }
 
   nodes = List.filled_by(schedule.waits_for.size, node => node)
@@ -54,15 +63,22 @@ type Schedule { waits_for: List<List<Int>>, consumers: Map<Int, List<Int>> = Map
 
 // A tool whose last batch leaves one to spare costs nothing to replace, so it has the last turn.
 // Whether it does depends on the batches above it, so those are counted on the way down. If that
-// overflows, the plan's own count will too, and no order is shown.
-fn Schedule.save_tools(edit self, steps: [Step], goal: Stack, tools: Map<ItemId, Shifts>) {
+// overflows, the plan's own count will too, and no order is shown. With several products it's only
+// an estimate, and a tool that it misjudges comes back as a costly one.
+fn Schedule.save_tools(
+  edit self,
+  steps: [Step],
+  goal: Stack,
+  items: [ItemId],
+  tools: Map<ItemId, Shifts>,
+) {
   var makers = Map<ItemId, Int>()
   for at, step in steps {
     for item in step.picked_for { makers[item] = at }
   }
 
   var used_up = Map.of_pairs([(goal.item, Int(goal.count))]), with_spare = List<Shifts>()
-  for item in downward(steps, tools.keys()) {
+  for item in items {
     batch_size = makers.get(item).map(at => steps[at].recipe.batch_size(item)) else 1
     var needed = used_up.get(item) else 0
     if tools.get(item) is some(shifts) {
