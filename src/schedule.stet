@@ -5,13 +5,17 @@ import ./ledger { Ledger }
 import ./order { crafting_order, follows_picks, makes_each_once, makes_inputs_first }
 import ./step { Step }
 
-// A step that's dropped mustn't stand in the way of a by-product or a tool, so the rest are put in
-// order again without it. If that leaves its item short, it comes back for good, so the loop ends.
-// Likewise, with several products only the count shows which tools are worth saving.
 pub fn steps_for(choices: Choices, goal: Stack) -> List<Step> {
   claim every step in result { follows_picks(choices, step) }
   claim makes_each_once(result) and makes_inputs_first(result)
 
+  final_count(choices, goal).running_steps()
+}
+
+// A step that's dropped mustn't stand in the way of a by-product or a tool, so the rest are put in
+// order again without it. If that leaves its item short, it comes back for good, so the loop ends.
+// Likewise, with several products only the count shows which tools are worth saving.
+fn final_count(choices: Choices, goal: Stack) -> Ledger {
   var covered = Set<ItemId>(), tried = Set<ItemId>(), costly = Set<ItemId>()
   loop {
     counted = Ledger.new(crafting_order(choices, goal, covered, costly), goal)
@@ -24,7 +28,7 @@ pub fn steps_for(choices: Choices, goal: Stack) -> List<Step> {
     untried = counted.covered_items().filter(item => not tried.has(item))
     is_estimate = counted.steps.any(step => step.recipe.products.size > 1)
     tools = if is_estimate { counted.costly_tools() } else { Set() }
-    if untried.is_empty() and costly.has_all(tools) { return counted.running_steps() }
+    if untried.is_empty() and costly.has_all(tools) { return counted }
     costly.add_all(tools)
     covered.extend(untried)
     tried.extend(untried)

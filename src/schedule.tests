@@ -1,0 +1,93 @@
+import random
+import ./book { Book }
+import ./choices { Loop, Pick }
+import ./defaults
+import ./model { Job }
+import ./plan { Plan }
+import ./recipe_file
+
+// Items are numbered, and each is made from later ones, so that plans are long. The last three have
+// no recipe of their own. Any item may be a by-product.
+fn tangled_pack(edit rng: random.Rng, size: Int) -> Text {
+  var text = ""
+  for made in 0..size {
+    var products: List<Text> = ["{1 + rng.below(3)} I{made}"], inputs = List<Text>()
+    for _ in 0..rng.below(3) { products.push("{1 + rng.below(4)} I{rng.below(size + 3)}") }
+    for _ in 0..if made == 0 { 4 } else { 1 + rng.below(3) } {
+      input = "I{made + 1 + rng.below(size + 2 - made)}"
+      inputs.push(if rng.below(3) == 0 { "[{input}]" } else { "{1 + rng.below(3)} {input}" })
+    }
+
+    text.add("{products.join(" + ")} = {inputs.join(" + ")}\n")
+  }
+
+  text
+}
+
+// Some recipes are picked for their later products too.
+fn with_some_picks(edit rng: random.Rng, parsed: Book) -> Choices {
+  var choices = defaults.starting_choices(parsed)
+  for recipe in parsed.recipes {
+    for product in recipe.products[1..] {
+      if rng.below(8) == 0 {
+        choices.choose(Pick { item: product.item, recipe }) catch Loop { .. } {}
+      }
+    }
+  }
+
+  choices
+}
+
+fn for_tangled_plans(seed: u64, check: fn(Choices, Plan)) {
+  var rng = random.new(seed)
+  for _ in 0..20 {
+    size = 3 + rng.below(5)
+    parsed = recipe_file.parse(tangled_pack(edit rng, size))
+    choices = with_some_picks(edit rng, parsed)
+    most = if rng.below(4) == 0 { 1_000_000_000 } else { 5 }
+    check(
+      choices,
+      Plan.new(Stack { item: ItemId.at(parsed.items, 0), count: 1 + rng.below(most) }, choices),
+    )
+  }
+}
+
+test "a player never runs short, and ends with exactly the leftovers" (seed: u64) {
+  for_tangled_plans(seed, (_, plan) => {
+    var chest = Map.of(plan.raw.items(), item => (item, Int(plan.raw.count(item))))
+    for step in plan.steps {
+      for stack in step.recipe.ingredients { chest[stack.item] -= stack.count * step.batches }
+      expect chest.all((_, held) => held >= 0) and step.recipe.tools.all(tool => chest[tool] >= 1)
+      for stack in step.recipe.products {
+        chest.get_or_insert(stack.item, 0) += stack.count * step.batches
+      }
+    }
+
+    chest[plan.goal.item] -= plan.goal.count
+    chest.retain((_, held) => held != 0)
+    expect chest == Map.of(plan.leftovers.items(), item => (item, Int(plan.leftovers.count(item))))
+  })
+}
+
+test "nothing is obtained that a by-product could cover, except in a circle" (seed: u64) {
+  for_tangled_plans(seed, (choices, plan) => {
+    job = Job.following(plan.goal, choices.recipes, plan.steps)
+    expect job.has_the_right_steps() and job.counts_its_by_products()
+    expect plan.steps.all(step => step.batches == job.batches(step.recipe))
+    expect plan.raw.items().all(item => plan.raw.count(item) == job.gathered(item))
+  })
+}
+
+test "by-products come early and tools are saved, wherever the order allows" (seed: u64) {
+  for_tangled_plans(seed, (choices, plan) => {
+    job = Job.following(plan.goal, choices.recipes, plan.steps)
+    possible = job.other_orders()
+    expect possible.has(job.order)
+
+    // A step that came back may be idle again, and still has its place in the order.
+    if final_count(choices, plan.goal).steps.size == plan.steps.size {
+      expect job.gives_by_products_early()
+      expect model.is_best(job.order, possible) and job.is_thriftiest(possible)
+    }
+  })
+}
