@@ -10,9 +10,11 @@ import ./step { Step }
 // only given up if no order saves it along with those that are saved already. The `costly` ones go
 // first.
 pub fn waits(steps: [Step], goal: Stack, earlier: Waits, costly: Set<ItemId>) -> List<(Int, Int)> {
+  var tools = tool_roles(steps, earlier)
+  if tools.all((_, shifts) => shifts.all((_, roles) => roles.consumers.is_empty())) { return [] }
+
   var schedule = Schedule { waits_for: List.filled(earlier.node_count, List<Int>()) }
   for (node, other) in earlier.pairs { schedule.waits_for[node].push(other) }
-  var tools = tool_roles(steps, earlier)
   items = downward(steps, tools.keys())
   for item in items {
     if costly.has(item) and tools.swap_remove(item) is some(shifts) {
@@ -61,6 +63,8 @@ fn tool_roles(steps: [Step], earlier: Waits) -> Map<ItemId, Shifts> {
 // for it. Which one is left open until the end, since choosing early could shut out another tool.
 type Schedule { waits_for: List<List<Int>>, consumers: Map<Int, List<Int>> = Map() }
 
+type Maker { step: Int, batch_size: Int }
+
 // A tool whose last batch leaves one to spare costs nothing to replace, so it has the last turn.
 // Whether it does depends on the batches above it, so those are counted on the way down. If that
 // overflows, the plan's own count will too, and no order is shown. With several products it's only
@@ -72,14 +76,16 @@ fn Schedule.save_tools(
   items: [ItemId],
   tools: Map<ItemId, Shifts>,
 ) {
-  var makers = Map<ItemId, Int>()
+  var makers = Map<ItemId, Maker>()
   for at, step in steps {
-    for item in step.picked_for { makers[item] = at }
+    for item in step.picked_for {
+      makers[item] = Maker { step: at, batch_size: step.recipe.batch_size(item) }
+    }
   }
 
   var used_up = Map.of_pairs([(goal.item, Int(goal.count))]), with_spare = List<Shifts>()
   for item in items {
-    batch_size = makers.get(item).map(at => steps[at].recipe.batch_size(item)) else 1
+    batch_size = makers.get(item)?.batch_size else 1
     var needed = used_up.get(item) else 0
     if tools.get(item) is some(shifts) {
       if needed % batch_size != 0 {
@@ -90,7 +96,7 @@ fn Schedule.save_tools(
     }
 
     maker = makers.get(item) else continue
-    for stack in steps[maker].recipe.ingredients {
+    for stack in steps[maker.step].recipe.ingredients {
       taken = needed.ceil_div(batch_size).checked_mul(stack.count) else return
       edit total = used_up.get_or_insert(stack.item, 0)
       total = total.checked_add(taken) else return
