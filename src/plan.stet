@@ -6,7 +6,7 @@ part proofs/plan
 
 import ./book { ItemId, Stack, count_in }
 import ./choices { Choices }
-import ./order { follows_picks, is_useful, is_wanted, makes_each_once, makes_inputs_first }
+import ./order { follows_picks, is_wanted, makes_each_once, makes_inputs_first }
 import ./schedule
 import ./step { Amount, Step }
 
@@ -36,6 +36,13 @@ pub type Plan {
   // the by-products that are counted.
   claim every at, step in @steps {
     any item in step.picked_for { needs_last_batch(@steps, @goal, at, item) }
+  }
+
+  // Each step is there for a product that it's picked for, and not for a by-product's sake.
+  claim every step in @steps {
+    any item in step.picked_for {
+      is_wanted(@goal.item, @steps, item) or total_uncounted(@steps, item) > 0
+    }
   }
 
   // An item that's only a tool is obtained once in all: one is gathered, or one batch is made.
@@ -126,9 +133,7 @@ spec fn total_uncounted(steps: [Step], item: ItemId) -> Int {
 
 pub fn Plan.new(goal: Stack, choices: Choices) -> Plan {
   claim if succeeds {
-    result.goal == goal and every step in result.steps {
-      follows_picks(choices, step) and is_useful(goal.item, result.steps, step)
-    }
+    result.goal == goal and every step in result.steps { follows_picks(choices, step) }
   }
 
   claim if succeeds {
@@ -147,41 +152,80 @@ pub fn Plan.new(goal: Stack, choices: Choices) -> Plan {
   }
 
   steps = schedule.steps_for(choices, goal)
-  var given = ByProducts.new(steps)
-  var raw = Tally {}, leftovers = Tally {}
+  (raw, leftovers) = accounts(steps, goal)
+  if raw.items().any(item => choices.recipes.has(item)) { panic("a step has too few batches") }
+  prove every item: ItemId {
+    is_thrifty(steps, goal, item, raw.count(item), leftovers.count(item))
+  } by {
+    exact_is_thrifty(steps, goal, item, raw.count(item), leftovers.count(item))
+  }
+
+  prove every step in steps {
+    every item in step.picked_for { raw.count(item) == 0 and step.recipe.gives(item) }
+  }
+
+  prove every at, step in steps {
+    any item in step.picked_for {
+      decides_batches(steps, goal, step, item, leftovers.count(item))
+    }
+  } by {
+    some_product_decides(steps, goal, at, raw, leftovers)
+  }
+
+  Plan { goal, raw, steps, leftovers }
+}
+
+// Returns what to gather, and what's left over.
+fn accounts(steps: [Step], goal: Stack) -> (Tally, Tally) {
+  claim if succeeds { are_exact(steps, goal, result.0, result.1) }
+  claim if succeeds {
+    every at in 0..steps.size { runs_fewest(steps, goal, at) }
+  }
+
+  var given = ByProducts.new(steps), raw = Tally {}, leftovers = Tally {}
   raw.add(goal.item, goal.count)
-  for step in reverse steps {
-    given.take_back(step)
+  for at, step in reverse steps {
+    invariant are_exact(steps[at..], goal, raw, leftovers) and given.is_before(steps, at)
+    invariant every later in at..steps.size { runs_fewest(steps, goal, later) }
+
+    spec needed = raw
+    spec left = leftovers
+    subtract_stacks(edit given.earlier, step.by_products(), step.batches)
+    prove given.is_before(steps, at)
     if not has_fewest_batches(step, raw, given) { panic("a step has a batch too many") }
+    proof check_is_enough(steps, goal, at, raw, leftovers, given)
+
     add_products(edit raw, edit leftovers, step.recipe.products, step.batches)
     add_tools(edit raw, edit leftovers, step.recipe.tools)
     add_stacks(edit raw, step.recipe.ingredients, step.batches)
+    proof step_is_exact(steps, goal, at, needed, left, raw, leftovers)
   }
 
-  if raw.items().any(item => choices.recipes.has(item)) { panic("a step has too few batches") }
-  Plan { goal, raw, steps, leftovers }
+  (raw, leftovers)
 }
 
 // `earlier` has those of the steps that the accounts haven't reached yet.
 type ByProducts { earlier: Tally = Tally {}, uncounted: Tally = Tally {} }
 
+spec fn ByProducts.is_before(self, steps: [Step], at: Int) -> Bool {
+  0 <= at <= steps.size and every item: ItemId {
+    @earlier.count(item) == total_given(steps[..at], item)
+      and @uncounted.count(item) == total_uncounted(steps, item)
+  }
+}
+
 fn ByProducts.new(steps: [Step]) -> ByProducts {
+  claim if succeeds { result.is_before(steps, steps.size) }
+
   var given = ByProducts {}
-  for step in steps {
-    by_products = step.by_products()
-    add_stacks(edit given.earlier, by_products, step.batches)
-    add_stacks(
-      edit given.uncounted,
-      by_products.filter(stack => step.uncounted.has(stack.item)),
-      step.batches,
-    )
+  for at, step in steps {
+    invariant given.is_before(steps[..at], at)
+
+    add_stacks(edit given.earlier, step.by_products(), step.batches)
+    add_stacks(edit given.uncounted, step.uncounted_by_products(), step.batches)
   }
 
   given
-}
-
-fn ByProducts.take_back(edit self, step: Step) {
-  for stack in step.by_products() { @earlier.subtract(stack.item, times(stack, step.batches)) }
 }
 
 // `needed` is what the later steps need.
@@ -193,11 +237,32 @@ fn has_fewest_batches(step: Step, needed: Tally, given: ByProducts) -> Bool {
 }
 
 fn add_products(edit raw: Tally, edit leftovers: Tally, products: [Stack], batches: Amount) {
-  for stack in products {
+  claim if succeeds {
+    has_added_products(old raw, old leftovers, raw, leftovers, products, batches)
+  }
+
+  for at, stack in products {
+    invariant has_added_products(old raw, old leftovers, raw, leftovers, products[..at], batches)
+
     given = times(stack, batches)
     used = min(given, raw.count(stack.item))
     raw.subtract(stack.item, used)
     leftovers.add(stack.item, given - used)
+  }
+}
+
+spec fn has_added_products(
+  old_raw: Tally,
+  old_leftovers: Tally,
+  raw: Tally,
+  leftovers: Tally,
+  products: [Stack],
+  batches: Int,
+) -> Bool {
+  every item: ItemId {
+    surplus = batches * count_in(products, item) - old_raw.count(item)
+    raw.count(item) == max(-surplus, 0)
+      and leftovers.count(item) == old_leftovers.count(item) + max(surplus, 0)
   }
 }
 
@@ -244,6 +309,22 @@ fn add_stacks(edit tally: Tally, stacks: [Stack], batches: Amount) {
     }
 
     tally.add(stack.item, times(stack, batches))
+  }
+}
+
+fn subtract_stacks(edit tally: Tally, stacks: [Stack], batches: Amount) {
+  claim if succeeds {
+    every item: ItemId {
+      tally.count(item) == (old tally).count(item) - batches * count_in(stacks, item)
+    }
+  }
+
+  for at, stack in stacks {
+    invariant every item: ItemId {
+      tally.count(item) == (old tally).count(item) - batches * count_in(stacks[..at], item)
+    }
+
+    tally.subtract(stack.item, times(stack, batches))
   }
 }
 

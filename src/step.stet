@@ -1,5 +1,5 @@
 // One line of the crafting order: all the batches of a recipe.
-import ./book { ItemId, Recipe, Stack }
+import ./book { ItemId, Recipe, Stack, count_in }
 
 pub type Amount = Int where it >= 0
 
@@ -19,5 +19,19 @@ pub fn Step.made(self, item: ItemId) -> Amount { @batches * @recipe.batch_size(i
 
 // The counts are for one batch.
 pub fn Step.by_products(self) -> List<Stack> {
+  claim every item: ItemId {
+    count_in(result, item)
+      == if @picked_for.has(item) { 0 } else { count_in(@recipe.products, item) }
+  }
+
   @recipe.products.filter(stack => not @picked_for.has(stack.item))
+}
+
+pub fn Step.uncounted_by_products(self) -> List<Stack> {
+  claim every item: ItemId {
+    is_listed = @uncounted.has(item) and not @picked_for.has(item)
+    count_in(result, item) == if is_listed { count_in(@recipe.products, item) } else { 0 }
+  }
+
+  @by_products().filter(stack => @uncounted.has(stack.item))
 }
