@@ -319,13 +319,7 @@ fn subtract_stacks(edit tally: Tally, stacks: [Stack], batches: Amount) {
     }
   }
 
-  for at, stack in stacks {
-    invariant every item: ItemId {
-      tally.count(item) == (old tally).count(item) - batches * count_in(stacks[..at], item)
-    }
-
-    tally.subtract(stack.item, times(stack, batches))
-  }
+  for stack in stacks { tally.subtract(stack.item, times(stack, batches)) }
 }
 
 fn times(stack: Stack, batches: Amount) -> Amount {

@@ -144,7 +144,6 @@ proof fn exact_is_thrifty(steps: [Step], goal: Stack, item: ItemId, raw: Int, le
 
   totals_decide(steps, goal, item, raw)
   totals_decide(steps, goal, item, raw - 1)
-  unwanted_is_unused(steps, goal, item)
 }
 
 spec fn decides_batches(
