@@ -166,7 +166,8 @@ type Digits = Int where 1 <= it <= 1_000_000_000_000_000_000
 data WrittenStack { count: Digits?, name: Spelling }
 type WrittenInput = ingredient(WrittenStack) | tool(Spelling)
 type WrittenInputs = List<WrittenInput> where 1 <= it.size <= 9
-type WrittenLine = recipe(WrittenStack, WrittenInputs, station: Spelling?) | raw(Spelling)
+type WrittenProducts = List<WrittenStack> where 1 <= it.size <= 4
+type WrittenLine = recipe(WrittenProducts, WrittenInputs, station: Spelling?) | raw(Spelling)
 
 fn WrittenStack.text(self, gap: Str) -> Text {
   if @count is some(count) { "{count}{gap} {@name.written}" } else { @name.written }
@@ -175,14 +176,15 @@ fn WrittenStack.text(self, gap: Str) -> Text {
 fn WrittenLine.text(self, gap: Str) -> Text {
   match self {
     :raw(name) => "{gap}raw:{gap}{name.written}{gap}"
-    :recipe(output, inputs, station) => {
+    :recipe(products, inputs, station) => {
       parts = inputs.map(input => match input {
         :ingredient(stack) => stack.text(gap)
         :tool(name) => "[{gap}{name.written}{gap}]"
       })
 
       place = if station is some(name) { "@{gap}{name.written}{gap}" } else { "" }
-      "{gap}{output.text(gap)}{gap}={gap}{parts.join("{gap}+{gap}")}{gap}{place}"
+      made = products.map(stack => stack.text(gap)).join("{gap}+{gap}")
+      "{gap}{made}{gap}={gap}{parts.join("{gap}+{gap}")}{gap}{place}"
     }
   }
 }
@@ -194,11 +196,12 @@ data NamedItem {
   name: Text,
   is_raw: Bool = false,
   made_by: List<Int> = [],
+  also_made_by: List<Int> = [],
   used_in: List<Int> = [],
 }
 
 data NamedRecipe {
-  output: (Text, Int),
+  products: List<(Text, Int)>,
   ingredients: List<(Text, Int)>,
   tools: List<Text>,
   station: Text?,
@@ -210,10 +213,11 @@ fn as_read(book: Book) -> Meaning {
       name: as_seen(item.name),
       is_raw: item.is_marked_raw,
       made_by: item.made_by.map(id => Int(id)),
+      also_made_by: item.also_made_by.map(id => Int(id)),
       used_in: item.used_in.map(id => Int(id)),
     }),
     recipes: book.recipes.map(recipe => NamedRecipe {
-      output: named(book, recipe.first_product()),
+      products: recipe.products.map(stack => named(book, stack)),
       ingredients: recipe.ingredients.map(stack => named(book, stack)),
       tools: recipe.tools.map(tool => as_seen(book.name(tool))),
       station: recipe.station.map(as_seen),
@@ -236,8 +240,16 @@ fn as_meant(lines: [WrittenLine]) -> Meaning {
   for line in lines {
     match line {
       :raw(name) => item_for(edit items, name).is_raw = true
-      :recipe(output, inputs, station) => {
-        item_for(edit items, output.name).made_by.push(recipes.size)
+      :recipe(products, inputs, station) => {
+        var made = Map<Text, Int>()
+        for stack in products {
+          edit item = item_for(edit items, stack.name)
+          is_first = stack.name.item == products[0].name.item
+          edit listed = if is_first { item.made_by } else { item.also_made_by }
+          listed.push_unique(recipes.size)
+          made.get_or_insert(item.name, 0) += stack.count else 1
+        }
+
         var counts = Map<Text, Int>(), tools = Set<Text>()
         for input in inputs {
           edit item = item_for(edit items, input.spelling())
@@ -249,7 +261,7 @@ fn as_meant(lines: [WrittenLine]) -> Meaning {
         }
 
         recipes.push(NamedRecipe {
-          output: (items[output.name.item].name, output.count else 1),
+          products: made.map((name, count) => (name, count)),
           ingredients: counts.map((name, count) => (name, count)),
           tools: tools.keys(),
           station: station.map(name => "{name.kept}"),
@@ -286,7 +298,7 @@ fn line_count(lines: [(WrittenLine, Gap, Ending)]) -> Int {
 fn recipes_for_raw(lines: [WrittenLine]) -> WrittenLines {
   lines.filter_map(line => {
     :raw(name) = line else return none
-    recipe = WrittenLine.recipe(WrittenStack { count: none, name }, [:tool(:plain)], none)
+    recipe = WrittenLine.recipe([WrittenStack { count: none, name }], [:tool(:plain)], none)
     (recipe, Gap.space, Ending { remark: :nothing, line_break: :newline })
   })
 }
@@ -383,8 +395,9 @@ test "an item's name needs quotes for a comma anywhere in it, and not for other 
 }
 
 fn WrittenLine.is_recipe_with(self, name: Spelling) -> Bool {
-  :recipe(output, inputs, _) = self else return false
-  output.name.item == name.item or inputs.any(input => input.spelling().item == name.item)
+  :recipe(products, inputs, _) = self else return false
+  products.any(stack => stack.name.item == name.item)
+    or inputs.any(input => input.spelling().item == name.item)
 }
 
 test "a file is refused at the first raw: line whose item is in no recipe" (drawn: WrittenLines) {
