@@ -98,3 +98,15 @@ for recipes in [
     same_page, seconds = timed_page(machines[:1] + extra + machines[1:])
     assert same_page == page
     assert seconds < 10 * usual + 1, f"{recipes!r} took {seconds:.1f} s, against {usual:.1f} s"
+
+# By-products that thousands of steps share, containers that go round, and thousands of circles.
+for recipes, bill in [
+    ("Plate {n} = Tar {n} + Bar {n}\nTar {n} = 2 Slag\nBar {n} + Slag = Ore", "20,000 Ore\n* 20,000 Slag"),
+    ("Plate {n} + Bucket = Milk {n}\nMilk {n} = Bucket", "1 Bucket"),
+    ("Plate {n} = 4 Bar {n} + 2 Dust {n}\n4 Bar {n} + Dust {n} = Ore\nDust {n} = Bar {n}", "40,000 Ore"),
+    ("Plate {n} = 9 Bar {n}\n2 Bar {n} + Bar {next} = Ore", "60,000 Ore"),
+]:
+    extra = [recipes.format(n=n, next=n % MACHINES + 1) for n in range(1, MACHINES + 1)]
+    page, seconds = timed_page(machines[::3] + extra)
+    assert f"=== Raw materials ===\n* {bill}\n\n" in page
+    assert seconds < 10 * usual + 1, f"{recipes!r} took {seconds:.1f} s, against {usual:.1f} s"
