@@ -17,11 +17,11 @@ raw: Sand
 8 Iron Ingot = 8 Iron Dust + Coal + [Furnace]  # A loop, unless you already have a Macerator.
 9 Iron Ingot = Iron Block
 Iron Block = 9 Iron Ingot @ Workbench
-2 Iron Dust = Iron Ore + [Macerator]
+2 Iron Dust + Copper Dust = Iron Ore + [Macerator]
 8 Copper Ingot = 8 Copper Ore + Coal + [Furnace]
 8 Copper Ingot = 8 Copper Dust + Coal + [Furnace]
 2 Copper Dust = Copper Ore + [Macerator]
-Steel Ingot = Iron Ingot + 2 Coal + [Blast Furnace]
+Steel Ingot + Slag = Iron Ingot + 2 Coal + [Blast Furnace]
 Diamond Block = 9 Diamond @ Workbench
 9 Diamond = Diamond Block
 
@@ -43,9 +43,16 @@ Machine Casing = 8 Iron Plate @ Workbench
 Wooden Gear = 4 Stick @ Workbench
 Steel Gear = 4 Steel Ingot + Wooden Gear @ Workbench
 
+# Liquids. The buckets come back empty.
+Bucket = 3 Iron Ingot @ Workbench
+Water Bucket = Bucket + Water
+Oil Bucket = Bucket + Oil
+4 Concrete + Bucket = 6 Slag + 2 Sand + Water Bucket
+2 Grease + Bucket = Oil Bucket + Resin
+
 # Machines
 Blast Furnace = Furnace + 5 Iron Plate @ Workbench
 Macerator = Machine Casing + Circuit + 3 Flint + 2 Cobblestone @ Workbench
 Metal Press = Machine Casing + Iron Block + 2 Redstone @ Workbench
 Mining Drill = 3 Diamond + 5 Steel Ingot + Circuit @ Workbench
-Quarry = Mining Drill + Machine Casing + 4 Steel Gear + 2 Circuit + Chest + 2 Glass @ Workbench
+Quarry = Mining Drill + Machine Casing + 4 Steel Gear + 2 Circuit + Chest + 2 Glass + 8 Concrete + 4 Grease @ Workbench
