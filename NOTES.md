@@ -10,7 +10,7 @@ None.
 4. No item ever depends on itself. A choice is refused only for a real loop, which I'm shown, and a refusal changes nothing. Getting a by-product is never a loop.
 5. The bill that I see and the breakdown that I print follow the recipes that I picked.
 6. A line of the file that can't be read, or a total that's too large to count, is reported. It never turns into a wrong number.
-7. If a tool is also an ingredient, it does its work first where the order allows, and is then used up. Otherwise one more is needed. Unless by-products have a say in the order, no other order of the steps would take fewer of one item without taking more of another.
+7. If a tool is also an ingredient, it does its work first where the order allows, and is then used up. Otherwise one more is needed. By-products have their say first (README.md has the limits). Within that, no other order of the steps would take fewer of one item without taking more of another.
 8. A stray #, a count with a times sign, an unquoted comma in an item's name or a misspelled `raw:` line, as README.md defines them, is refused with its line's number and how to put it right. An apostrophe of another kind is read as I meant it. None of them reaches a wrong bill.
 9. A name that's refused for a #, a times sign or a comma can still be written in double quotes.
 10. Nothing is made or gathered that a spare by-product of an earlier step could have covered, except for one by-product in each circle, as README.md defines it.
@@ -21,7 +21,7 @@ None.
 - All the batches of a recipe are crafted in one step, however many products it's picked for. Two lines that spell out the same recipe are one recipe. The order of the steps may change with the amount.
 - In the nested list, an item's inputs are listed where it first appears, for all of its batches. Later it's marked "made above". If its step is listed under another product, it's marked "made above with" that one.
 - An item's first line in that list gives what's taken from by-products for all of its uses, from the earliest steps first. If it has no step of its own, its later lines say "see above".
-- Where first recipes make a loop, the starting picks prefer a way to reach raw materials. If there's none, as with a gem and its block, the item that's made in the largest batches is gathered.
+- Where first recipes make a loop, the starting picks prefer a way to reach raw materials. If there's none, as with a gem and its block, the item that's made in the largest batches is gathered. Only first products have a say in this.
 - Names match whatever their case and spacing, whichever of ', ‘ and ’ they use, and whatever characters in them can't be seen, such as a soft hyphen. They keep their first spelling. An ingredient that's listed twice in a recipe is added up.
 - A line ends at LF, CR LF, a lone CR or one of Unicode's line breaks.
 - A count that's followed by another number, as in `1 000 Stone` or `1 ½ Ore`, makes a bad line.
