@@ -103,6 +103,8 @@ pub fn Browser.pick(edit self, item: ItemId, recipe: RecipeId) {
   }
 
   var choices = @choices.value
+
+  // allow(slow-guard): it only looks through one recipe's products, once for each pick.
   choices.choose(Pick { item, recipe: @book.recipes[recipe] })
   @set_choices(choices)
 }

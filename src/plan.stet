@@ -45,7 +45,7 @@ pub type Plan {
     }
   }
 
-  // An item that's only a tool is obtained once in all: one is gathered, or one batch is made.
+  // An item that's only a tool is obtained at most once: one is gathered, or one batch is made.
   claim every item: ItemId {
     if is_never_used_up(@steps, @goal, item) { @raw.count(item) <= one_if_tool(@steps, item) }
   }
