@@ -6,19 +6,23 @@ None.
 ## Rules that must always hold
 1. If I gather the bill and follow the crafting order, I never run short, and I end with what I asked for and exactly the leftovers that are listed, by-products included.
 2. Recipes run in whole batches, and no batch is made that leftovers could have covered, or for a by-product's sake.
-3. A tool that survives is needed only once, however many recipes and batches use it.
+3. A tool that survives is needed only once, however many recipes and batches use it. A recipe needs its whole count of the tool at hand together, so the largest count serves them all.
 4. No item ever depends on itself. A choice is refused only for a real loop, which I'm shown, and a refusal changes nothing. Getting a by-product is never a loop.
 5. The bill that I see and the breakdown that I print follow the recipes that I picked.
 6. A line of the file that can't be read, or a total that's too large to count, is reported. It never turns into a wrong number.
-7. If a tool is also an ingredient, it does its work first where the order allows, and is then used up. Otherwise one more is needed. By-products have their say first (README.md has the limits). Within that, no other order of the steps would take fewer of one item without taking more of another.
+7. If a tool is also an ingredient, it does its work first where the order allows, and is then used up. Otherwise more are needed, to make up its count. By-products have their say first (README.md has the limits). Within that, no other order of the steps would take fewer of one item without taking more of another.
 8. A stray #, a count with a times sign, an unquoted comma in an item's name or a misspelled `raw:` line, as README.md defines them, is refused with its line's number and how to put it right. An apostrophe of another kind is read as I meant it. None of them reaches a wrong bill.
 9. A name that's refused for a #, a times sign or a comma can still be written in double quotes.
 10. Nothing is made or gathered that a spare by-product of an earlier step could have covered, except for one by-product in each circle, as README.md defines it.
 11. A file whose recipes each have one product gets the same bill and page as it did before there were by-products, about as fast.
+12. A file with no tool counts gets the same bill and page as it did before tools had counts, about as fast.
+13. A tool's count is either read as I wrote it, or refused with its line's number.
+14. In a plan without by-products, no miscount of the batches can stop the program and lose my picks.
 
 ## Other rules
 - A pick applies to the item wherever it's needed, and lasts for the session.
 - All the batches of a recipe are crafted in one step, however many products it's picked for. Two lines that spell out the same recipe are one recipe. The order of the steps may change with the amount.
+- A recipe that both uses an item up and has it as a tool needs the tool's count on top of what its batches use up.
 - In the nested list, an item's inputs are listed where it first appears, for all of its batches. Later it's marked "made above". If its step is listed under another product, it's marked "made above with" that one.
 - An item's first line in that list gives what's taken from by-products for all of its uses, from the earliest steps first. If it has no step of its own, its later lines say "see above".
 - Where first recipes make a loop, the starting picks prefer a way to reach raw materials. If there's none, as with a gem and its block, the item that's made in the largest batches is gathered. Only first products have a say in this.
