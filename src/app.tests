@@ -186,7 +186,12 @@ fn Editor.raw_entry(self, job: Job, item: ItemId, count: i128) -> Text {
 
 fn Editor.leftover_entries(self, job: Job) -> List<Text> {
   @items_by_name().filter(item => job.left_over(item) > 0).map(item => {
-    note = if job.order.any(recipe => recipe.tools.has(item)) { " (tool)" } else { "" }
+    note = if job.order.any(recipe => model.count_of(recipe.tools, item) > 0) {
+      " (tool)"
+    } else {
+      ""
+    }
+
     "{@counted(job.left_over(item), item)}{note}"
   })
 }
@@ -267,7 +272,7 @@ fn Editor.nested_list(
       }
 
       for tool in recipe.tools {
-        below += @nested_list(job, edit listed, "{stars}*", tool, 1, is_tool: true)
+        below += @nested_list(job, edit listed, "{stars}*", tool.item, tool.count, is_tool: true)
       }
     }
   }
@@ -285,7 +290,7 @@ fn Editor.credit(self, job: Job, taken: i128, giver: Recipe) -> Text {
 fn Editor.step(self, job: Job, recipe: Recipe) -> Text {
   batches = job.batches(recipe)
   taken = recipe.ingredients.map(stack => @counted(batches * stack.count, stack.item))
-  tools = recipe.tools.map(tool => "{@book.name(tool)}")
+  tools = recipe.tools.map(tool => "{@book.name(tool.item)}")
   products = recipe.products.map(stack => @counted(batches * stack.count, stack.item))
   "# {products.join(" + ")}"
     + (if taken.is_empty() { "" } else { " from {taken.join(" + ")}" })

@@ -14,7 +14,8 @@ pub type Products = List<Stack> where it.size >= 1
 pub data Recipe {
   products: Products,
   ingredients: List<Stack> = [],
-  tools: List<ItemId> = [],
+  // Each count is how many have to be at hand together, however many batches are run.
+  tools: List<Stack> = [],
   // Where it's crafted. This is only a label, and is never counted.
   station: Text? = none,
 }
@@ -36,15 +37,24 @@ pub spec fn count_in(stacks: [Stack], item: ItemId) -> Int {
   stacks.sum(stack => if stack.item == item { Int(stack.count) } else { 0 })
 }
 
+pub spec fn largest_count(stacks: [Stack], item: ItemId) -> Int {
+  claim result >= 0 and every stack in stacks { stack.item != item or stack.count <= result }
+  claim result == 0 or any stack in stacks { stack.item == item and stack.count == result }
+
+  last = stacks.last() else return 0
+  count = if last.item == item { Int(last.count) } else { 0 }
+  max(largest_count(stacks[..stacks.size - 1], item), count)
+}
+
 pub spec fn Recipe.needs(self, item: ItemId) -> Bool {
-  @tools.has(item) or any stack in @ingredients { stack.item == item }
+  (any tool in @tools { tool.item == item }) or any stack in @ingredients { stack.item == item }
 }
 
 // Everything that has to be at hand: the ingredients, and then the tools.
 pub fn Recipe.inputs(self) -> List<ItemId> {
   claim every item: ItemId { result.has(item) == @needs(item) }
 
-  @ingredients.map(stack => stack.item) + @tools
+  @ingredients.map(stack => stack.item) + @tools.map(tool => tool.item)
 }
 
 pub data Item {

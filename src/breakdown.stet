@@ -17,7 +17,7 @@ pub fn Breakdown.new(book: Book, choices: Choices, goal: Stack) -> Breakdown {
 
   counted = Plan.new(goal, choices)
   steps = counted.steps
-  tools = Set.of(steps.flat_map(step => step.recipe.tools))
+  tools = Set.of(steps.flat_map(step => step.recipe.tools.map(tool => tool.item)))
   ingredients = Set.of(steps.flat_map(step => step.recipe.ingredients.map(stack => stack.item)))
   Breakdown {
     goal,
@@ -112,5 +112,5 @@ pub fn inputs_of(step: Step) -> List<Entry> {
   step.recipe.ingredients.map(stack => Entry {
     item: stack.item,
     count: stack.count * step.batches,
-  }) + step.recipe.tools.map(item => Entry { item, count: 1, is_tool: true })
+  }) + step.recipe.tools.map(tool => Entry { item: tool.item, count: tool.count, is_tool: true })
 }

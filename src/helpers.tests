@@ -81,3 +81,9 @@ pub const bakery = """
   Lava Bucket = Bucket + Lava
   Party = 2 Lava Bucket + Cake
   """
+
+pub const library = """
+  Tome = Book + 3 Lapis + [15 Bookshelf] + [Table]
+  Bookshelf = 6 Plank + 3 Book
+  4 Plank = Log
+  """

@@ -6,10 +6,10 @@ import ./book { ItemId, Stack }
 import ./step { Amount, Step }
 import ./wishes
 
-// What one batch does with an item.
-type Role = ingredient(Amount) | tool | by_product
+type Role = ingredient | tool | by_product
 
-type Entry { step: Size, role: Role }
+// What one batch of a step does with an item.
+type Entry { step: Size, role: Role, count: Amount }
 
 fn Entry.is_use(self) -> Bool { @role is not :by_product }
 
@@ -24,15 +24,17 @@ pub fn Ledger.new(take steps: List<Step>, goal: Stack) -> Ledger {
   var entries = Map<ItemId, List<Entry>>()
   for at, step in steps {
     for stack in step.recipe.ingredients {
-      entries.get_or_insert(stack.item, []).push(Entry { step: at, role: :ingredient(stack.count) })
+      entries.get_or_insert(stack.item, [])
+        .push(Entry { step: at, role: :ingredient, count: stack.count })
     }
 
     for tool in step.recipe.tools {
-      entries.get_or_insert(tool, []).push(Entry { step: at, role: :tool })
+      entries.get_or_insert(tool.item, []).push(Entry { step: at, role: :tool, count: tool.count })
     }
 
     for stack in step.by_products() {
-      entries.get_or_insert(stack.item, []).push(Entry { step: at, role: :by_product })
+      entries.get_or_insert(stack.item, [])
+        .push(Entry { step: at, role: :by_product, count: stack.count })
     }
   }
 
@@ -47,11 +49,11 @@ pub fn Ledger.covered_items(self) -> List<ItemId> {
   idle.filter(item => @users(item).any(user => @steps[user].batches > 0))
 }
 
-// The tools that are also ingredients, and of which more are obtained so that one can survive.
+// The tools that are also ingredients, and of which more are obtained so that some can survive.
 pub fn Ledger.costly_tools(self) -> Set<ItemId> {
   var costly = Set<ItemId>()
   for item, entries in @entries {
-    is_used_up = entries.any(entry => entry.role is :ingredient(_))
+    is_used_up = entries.any(entry => entry.role is :ingredient)
     if is_used_up and @shortfall(item) > @shortfall(item, ignoring: :tool) { _ = costly.add(item) }
   }
 
@@ -171,8 +173,8 @@ pub fn Ledger.shortfall(self, item: ItemId, ignoring: Role? = none) -> i128 {
     step = @steps[entry.step]
     if step.batches == 0 or entry.role == ignoring { continue }
     match entry.role {
-      :ingredient(count) => needed += count.saturating_mul(step.batches)
-      :tool => needed = max(needed, 1)
+      :ingredient => needed += entry.count.saturating_mul(step.batches)
+      :tool => needed = max(needed, entry.count)
       :by_product => needed = max(needed - offered(step, item), 0)
     }
   }

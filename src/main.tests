@@ -177,3 +177,30 @@ test "a line that can't be read is reported before a misspelled raw: line" {
 test "a raw: line can come before its item's recipes, and gives the spelling" {
   expect bill_of("raw: sand\n{glass}", "glass") == ["1 sand"]
 }
+
+test "a tool's count reaches the bill" {
+  expect bill_of(`Pump = Iron + [2 "3 Way Valve"] + [64k Cell]`, "pump")
+    == ["2 3 Way Valve (tool)", "1 64k Cell (tool)", "1 Iron"]
+}
+
+test "a tool's count that can't be read is refused with its line" {
+  tools = each(
+    "[0 Saw]",
+    "[2x Saw]",
+    "[1 000 Saw]",
+    "[2]",
+    "[9223372036854775808 Saw]",
+    "[2 Saw] + [3 Saw]",
+    "[Saw] + [2 Saw]",
+  )
+  expect refusal_of("# Wood\nPlank = Log + {tools}").starts_with("craft: line 2: ")
+}
+
+test "a count before a tool is told to go inside the brackets" {
+  expect refusal_of("Plank = Log + 2 [Saw]")
+    .starts_with("craft: line 1: a tool's count goes inside the brackets")
+}
+
+test "a raw: line takes no count" {
+  expect refusal_of("Plank = Log\nraw: 2 Log") == "craft: line 2: a raw: item takes no count"
+}

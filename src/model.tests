@@ -6,7 +6,7 @@ import ./step { Step }
 pub type Picks = Map<ItemId, Recipe>
 
 pub fn inputs(recipe: Recipe) -> List<ItemId> {
-  recipe.ingredients.map(stack => stack.item) + recipe.tools
+  recipe.ingredients.map(stack => stack.item) + recipe.tools.map(tool => tool.item)
 }
 
 pub fn count_of(stacks: [Stack], item: ItemId) -> Int {
@@ -52,7 +52,7 @@ pub fn surviving_tools(order: [Recipe]) -> Set<ItemId> {
   var tools = Set<ItemId>()
   for recipe in order {
     for stack in recipe.ingredients { _ = tools.swap_remove(stack.item) }
-    tools.extend(recipe.tools)
+    tools.extend(recipe.tools.map(tool => tool.item))
   }
 
   tools
@@ -123,7 +123,7 @@ fn Job.needed(self, item: ItemId) -> i128 {
   for at, recipe in @order {
     if inputs(recipe).has(item) {
       held -= @batches(recipe) * count_of(recipe.ingredients, item)
-      short = max(short, if recipe.tools.has(item) { 1 - held } else { -held })
+      short = max(short, count_of(recipe.tools, item) - held)
     }
 
     held += @counted.get((at, item)) else 0

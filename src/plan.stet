@@ -4,7 +4,7 @@
 // trades its products for its inputs. That's exact for any steps, and also checks their batches.
 part proofs/plan
 
-import ./book { ItemId, Stack, count_in }
+import ./book { ItemId, Stack, count_in, largest_count }
 import ./choices { Choices }
 import ./order { follows_picks, is_wanted, makes_each_once, makes_inputs_first }
 import ./schedule
@@ -45,29 +45,32 @@ pub type Plan {
     }
   }
 
-  // An item that's only a tool is obtained at most once: one is gathered, or one batch is made.
+  // An item that's only a tool is obtained at most once: its largest count is gathered, or the
+  // batches that it takes to reach that count are made.
   claim every item: ItemId {
-    if is_never_used_up(@steps, @goal, item) { @raw.count(item) <= one_if_tool(@steps, item) }
+    if is_never_used_up(@steps, @goal, item) { @raw.count(item) <= most_as_tool(@steps, item) }
   }
 
   claim every step in @steps {
-    step.batches == 1 or any item in step.picked_for {
-      not is_never_used_up(@steps, @goal, item) or total_uncounted(@steps, item) > 0
+    any item in step.picked_for {
+      made(step, item) - count_in(step.recipe.products, item) < most_as_tool(@steps, item)
+        or not is_never_used_up(@steps, @goal, item)
+        or total_uncounted(@steps, item) > 0
     }
   }
 
-  // Nothing goes to waste. All that's left over is one of a tool, the by-products, and less
+  // Nothing goes to waste. All that's left over is a tool's count, the by-products, and less
   // than a batch of a product that decides the batches.
   claim every item: ItemId {
     @leftovers.count(item)
-      <= min(@raw.count(item), one_if_tool(@steps, item)) + total_made(@steps, item)
+      <= min(@raw.count(item), most_as_tool(@steps, item)) + total_made(@steps, item)
   }
 
   claim every step in @steps {
     any item in step.picked_for {
       extra = total_given(@steps, item) + total_uncounted(@steps, item)
       @leftovers.count(item) - extra
-        < count_in(step.recipe.products, item) + one_if_tool(@steps, item)
+        < count_in(step.recipe.products, item) + most_as_tool(@steps, item)
     }
   }
 
@@ -75,8 +78,14 @@ spec fn is_never_used_up(steps: [Step], goal: Stack, item: ItemId) -> Bool {
   item != goal.item and every step in steps { used_up(step, item) == 0 }
 }
 
-spec fn one_if_tool(steps: [Step], item: ItemId) -> Int {
-  if any step in steps { step.recipe.tools.has(item) } { 1 } else { 0 }
+spec fn as_tool(step: Step, item: ItemId) -> Int { largest_count(step.recipe.tools, item) }
+
+spec fn most_as_tool(steps: [Step], item: ItemId) -> Int {
+  claim result >= 0 and every step in steps { as_tool(step, item) <= result }
+  claim result == 0 or any step in steps { as_tool(step, item) == result }
+
+  first = steps.first() else return 0
+  max(as_tool(first, item), most_as_tool(steps[1..], item))
 }
 
 spec fn takes_exactly(steps: [Step], goal: Stack, item: ItemId, raw: Int, leftover: Int) -> Bool {
@@ -101,7 +110,7 @@ spec fn left_after(steps: [Step], goal: Stack, item: ItemId, held: Int) -> Int? 
   }
 
   kept = held - used_up(step, item)
-  if kept < 0 or (kept == 0 and step.recipe.tools.has(item)) { return none }
+  if kept < as_tool(step, item) { return none }
   left_after(steps[1..], goal, item, kept + made(step, item))
 }
 
@@ -267,7 +276,7 @@ spec fn has_added_products(
 }
 
 // A tool that a later step needs anyway, as a tool or as an ingredient, serves for this one too.
-fn add_tools(edit raw: Tally, edit leftovers: Tally, tools: [ItemId]) {
+fn add_tools(edit raw: Tally, edit leftovers: Tally, tools: [Stack]) {
   claim if succeeds {
     has_added_tools(old raw, old leftovers, raw, leftovers, tools)
   }
@@ -275,10 +284,9 @@ fn add_tools(edit raw: Tally, edit leftovers: Tally, tools: [ItemId]) {
   for at, tool in tools {
     invariant has_added_tools(old raw, old leftovers, raw, leftovers, tools[..at])
 
-    if raw.count(tool) == 0 {
-      raw.add(tool, 1)
-      leftovers.add(tool, 1)
-    }
+    missing = max(tool.count - raw.count(tool.item), 0)
+    raw.add(tool.item, missing)
+    leftovers.add(tool.item, missing)
   }
 }
 
@@ -287,10 +295,10 @@ spec fn has_added_tools(
   old_leftovers: Tally,
   raw: Tally,
   leftovers: Tally,
-  tools: [ItemId],
+  tools: [Stack],
 ) -> Bool {
   every item: ItemId {
-    added = if tools.has(item) and old_raw.count(item) == 0 { 1 } else { 0 }
+    added = max(largest_count(tools, item) - old_raw.count(item), 0)
     raw.count(item) == old_raw.count(item) + added
       and leftovers.count(item) == old_leftovers.count(item) + added
   }

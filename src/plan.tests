@@ -32,6 +32,38 @@ test "a tool is needed once, for every batch and every recipe" {
     == "13 Iron | Hammer x1, Plate x8, Gear x2 | 1 Hammer"
 }
 
+test "a tool's whole count is made, and is left over" {
+  expect planned(helpers.library)
+    == "46 Book, 3 Lapis, 1 Table, 23 Log | Plank x23, Bookshelf x15, Tome x1 | 15 Bookshelf, 1 Table, 2 Plank"
+  expect planned("Wand = Stick + [8 Pedestal]\n3 Pedestal = 5 Marble")
+    == "1 Stick, 15 Marble | Pedestal x3, Wand x1 | 9 Pedestal"
+}
+
+test "a tool's largest count serves every batch and every recipe" {
+  (first, second) = each((2, 5), (5, 2), (5, 5))
+  expect planned("Gear = Plate + [{second} Vise]\nPlate = Iron + [{first} Vise]", 9)
+    == "5 Vise, 9 Iron | Plate x9, Gear x9 | 5 Vise"
+}
+
+test "a tool's count is on top of what its own step uses up, but not what later ones do" {
+  expect planned("Scrap = Vise + [5 Vise]", 3) == "8 Vise | Scrap x3 | 5 Vise"
+  expect planned("Rig = Plate + 3 Vise\nPlate = [5 Vise]") == "5 Vise | Plate x1, Rig x1 | 2 Vise"
+}
+
+test "by-products make up part of a tool's count" {
+  expect planned("Camp = 2 Gravel + [5 Flint]\nGravel + Flint = Stone")
+    == "3 Flint, 2 Stone | Gravel x2, Camp x1 | 5 Flint"
+}
+
+test "a tool's count may be huge, and a total that it makes too large is refused" {
+  recipes = "Beam = Lens + [COUNT Mirror]\nMirror = 2 Glass"
+  expect planned(recipes.replace("COUNT", "1000000000000"))
+    .starts_with("1 Lens, 2000000000000 Glass |")
+  largest = recipes.replace("COUNT", "9223372036854775807")
+  expect planned(largest) fails TooMany { item }
+    and recipe_file.parse(largest).name(item) == "Glass"
+}
+
 test "a tool can be used up once its work is done" {
   expect planned("Kiln = Oven + 5 Brick\nBrick = Clay + [Oven]\nOven = 8 Stone")
     == "5 Clay, 8 Stone | Oven x1, Brick x5, Kiln x1 | "
@@ -212,7 +244,10 @@ test "following a plan works, and wastes nothing" (lines: List<helpers.Line>, co
         spare[stack.item] = min(spare[stack.item], chest[stack.item])
       }
 
-      for tool in step.recipe.tools { spare[tool] = min(spare[tool], chest[tool] - 1) }
+      for tool in step.recipe.tools {
+        spare[tool.item] = min(spare[tool.item], chest[tool.item] - tool.count)
+      }
+
       chest[output.item] = output.count * step.batches
       spare[output.item] = chest[output.item]
     }

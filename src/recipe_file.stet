@@ -2,6 +2,7 @@
 //
 //     4 Torch = Coal + Stick                           # a comment
 //     Iron Plate = 2 Iron Ingot + [Hammer] @ Anvil
+//     Tome = Book + [15 Bookshelf]
 //     2 Iron Dust + Gold Dust = Iron Ore
 //     raw: Iron Ingot
 import unicode
@@ -11,7 +12,9 @@ pub table Problem | message: LogLine {
   not_a_recipe    | "expected a recipe with one =, such as: 4 Plank = Log"
   bad_count       | "a count is written in digits, from 1 to 9223372036854775807"
   times_sign      | "write a count as in 4 Stick, with no x or ×, or put the name in double quotes"
-  needless_count  | "a tool or a raw: item takes no count"
+  needless_count  | "a raw: item takes no count"
+  count_outside   | "a tool's count goes inside the brackets, as in [15 Bookshelf]"
+  counts_differ   | "a tool is listed twice with different counts, so keep just one"
   missing_name    | "a name is missing"
   stray_symbol    | "a name with any of = + @ [ ] # goes in double quotes, and can't contain one"
   stray_hash      | "a comment's # needs a space on each side, and a name with # goes in double quotes"
@@ -113,7 +116,9 @@ fn parse_recipe(edit book: Book, made: Str, needed: Str) -> Recipe {
 
   for input in split_outside_quotes(parts[0], '+') {
     if enclosed(input, "[", "]") is some(tool) {
-      recipe.tools.push_unique(parse_uncounted(edit book, tool))
+      add_tool(edit recipe.tools, parse_stack(edit book, tool))
+    } else if has_count_outside(input) {
+      fail Problem.count_outside
     } else {
       add_stack(edit recipe.ingredients, parse_stack(edit book, input))
     }
@@ -129,6 +134,18 @@ fn add_stack(edit stacks: List<Stack>, stack: Stack) {
   } else {
     stacks.push(stack)
   }
+}
+
+fn add_tool(edit tools: List<Stack>, tool: Stack) {
+  earlier = tools.first_where(listed => listed.item == tool.item) else return tools.push(tool)
+  if earlier.count != tool.count { fail Problem.counts_differ }
+}
+
+// As in "15 [Bookshelf]".
+fn has_count_outside(input: Str) -> Bool {
+  input.has('[')
+    and split_outside_quotes(input, '[') is [before, _]
+    and is_number(unicode.trim(before))
 }
 
 fn parse_stack(edit book: Book, text: Str) -> Stack {

@@ -13,7 +13,7 @@ test "a recipe has a batch size, ingredients, tools and a station" {
   expect book.name(recipe.first_product().item) == "Plate" and recipe.first_product().count == 3
   expect recipe.ingredients.map(stack => "{stack.count} {book.name(stack.item)}")
     == ["2 Ingot", "1 Flux"]
-  expect recipe.tools.map(tool => book.name(tool)) == ["Hammer"]
+  expect recipe.tools.map(tool => "{tool.count} {book.name(tool.item)}") == ["1 Hammer"]
   expect recipe.station == "Iron Anvil"
 }
 
@@ -27,6 +27,30 @@ test "repeated ingredients add up, and repeated tools don't" {
   book = parse("Stick = Plank + 2 plank + [Saw] + [saw]")
   expect book.recipes[0].ingredients.map(stack => stack.count) == [3]
   expect book.recipes[0].tools.size == 1
+}
+
+test "a tool's count is written like an ingredient's" {
+  book = parse(`Pump = Iron + [2 "3 Way Valve"] + [64k Cell]`)
+  expect book.recipes[0].tools.map(tool => named(book, tool))
+    == [("3 Way Valve", 2), ("64k Cell", 1)]
+  expect problem_in("A = [{each("0", "1 000", "1.5", "-2", "9223372036854775808")} Saw]")
+    == :bad_count
+  expect problem_in("A = [2x Saw]") == :times_sign
+  expect problem_in("A = [2]") == :missing_name
+}
+
+test "a tool that's listed twice has to have the same count" {
+  counts: List<(Str, Int)> = [("", 1), ("1 ", 1), ("2 ", 2), ("02 ", 2), ("3 ", 3)]
+  first = counts[each(0..counts.size)]
+  second = counts[each(0..counts.size)]
+  expect problem_in("A = [{first.0}Saw] + 4 Saw + [5 File] + [{second.0}saw]")
+    == if first.1 == second.1 { none } else { Problem.counts_differ }
+}
+
+test "a count before a tool's brackets is refused" {
+  expect problem_in("A = B + {each("15 [Saw]", "15[Saw]", "1 [Saw]", "2 [2 Saw]", `2 ["[C]"]`)}")
+    == :count_outside
+  expect names(`A = 2 "[Saw]"`) == ["A", "[Saw]"]
 }
 
 test "case, spacing, a byte-order mark and CR LF make no new items" {
@@ -60,7 +84,7 @@ test "an item can be marked as raw" {
 test "a mistake is reported with its line" {
   expect parse("# Wood\n\nPlank") fails BadLine { number: 3, problem: :not_a_recipe, name: none }
   expect problem_in("A = B = C") == :not_a_recipe
-  expect problem_in("A = [2 Saw]") == :needless_count
+  expect problem_in("Plank = Log\nraw: 2 Log") == :needless_count
   expect problem_in(each("A = B\x1b", "A = B\u{202e}")) == :unsafe_name
   expect problem_in(`A = "B + C`) == :unclosed_quote
 }
@@ -102,7 +126,15 @@ test "every part needs a name" {
 }
 
 test "a symbol in the wrong place is refused" {
-  line = each("A = [Saw", "A = 2 [Saw]", "[A] = B", "A = B @ C + D", "A = B @ C @ D", `A = "B" "C"`)
+  line = each(
+    "A = [Saw",
+    "A = B [Saw]",
+    "[A] = B",
+    "2 [A] = B",
+    "A = B @ C + D",
+    "A = B @ C @ D",
+    `A = "B" "C"`,
+  )
   expect problem_in(line) == :stray_symbol
 }
 
@@ -219,7 +251,7 @@ fn as_read(book: Book) -> Meaning {
     recipes: book.recipes.map(recipe => NamedRecipe {
       products: recipe.products.map(stack => named(book, stack)),
       ingredients: recipe.ingredients.map(stack => named(book, stack)),
-      tools: recipe.tools.map(tool => as_seen(book.name(tool))),
+      tools: recipe.tools.map(tool => as_seen(book.name(tool.item))),
       station: recipe.station.map(as_seen),
     }),
   }
@@ -352,6 +384,7 @@ table Place          | line: Str {
   ingredient         | "Gear = NAME + Ore"
   counted_ingredient | "Gear = Ore + 3 NAME @ Anvil"
   tool               | "Gear = Ore + [NAME]"
+  counted_tool       | "Gear = Ore + [3 NAME]"
   raw                | "raw: NAME"
   label              | "Gear = Ore @ NAME"
 }

@@ -57,7 +57,8 @@ test "a player never runs short, and ends with exactly the leftovers" (seed: u64
     var chest = Map.of(plan.raw.items(), item => (item, Int(plan.raw.count(item))))
     for step in plan.steps {
       for stack in step.recipe.ingredients { chest[stack.item] -= stack.count * step.batches }
-      expect chest.all((_, held) => held >= 0) and step.recipe.tools.all(tool => chest[tool] >= 1)
+      expect chest.all((_, held) => held >= 0)
+        and step.recipe.tools.all(tool => chest[tool.item] >= tool.count)
       for stack in step.recipe.products {
         chest.get_or_insert(stack.item, 0) += stack.count * step.batches
       }

@@ -42,14 +42,14 @@ fn tool_roles(steps: [Step], earlier: Waits) -> Map<ItemId, Shifts> {
   var tools = Map<ItemId, Shifts>()
   for at, step in steps {
     for tool in step.recipe.tools {
-      edit shifts = tools.get_or_insert(tool, Map())
-      shifts.get_or_insert(earlier.given.get((at, tool)), Roles {}).users.push(at)
+      edit shifts = tools.get_or_insert(tool.item, Map())
+      shifts.get_or_insert(earlier.given.get((at, tool.item)), Roles {}).users.push(at)
     }
   }
 
   for at, step in steps {
     for stack in step.recipe.ingredients {
-      if step.recipe.tools.has(stack.item) { continue }
+      if step.recipe.tools.any(tool => tool.item == stack.item) { continue }
       edit shifts = tools.get(stack.item) else continue
       shifts.get_or_insert(earlier.given.get((at, stack.item)), Roles {}).consumers.push(at)
     }

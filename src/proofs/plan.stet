@@ -17,7 +17,7 @@ spec fn accounts_for(
   leftover: Int,
 ) -> Bool {
   passed_on = max(needed - made(step, item), 0)
-  tool = if step.recipe.tools.has(item) and passed_on == 0 { 1 } else { 0 }
+  tool = max(as_tool(step, item) - passed_on, 0)
   raw == passed_on + tool + used_up(step, item)
     and leftover == left + tool + max(made(step, item) - needed, 0)
 }
@@ -109,14 +109,14 @@ spec fn total_used(steps: [Step], goal: Stack, item: ItemId) -> Int {
   steps.sum(step => used_up(step, item)) + if item == goal.item { Int(goal.count) } else { 0 }
 }
 
-// What remains follows from the totals, and all that's used up, with one for a tool, is enough.
+// What remains follows from the totals, and all that's used up, with a tool's count, is enough.
 proof fn totals_decide(steps: [Step], goal: Stack, item: ItemId, held: Int) {
   require every step in steps { step.batches >= 1 }
   claim if left_after(steps, goal, item, held) is some(left) {
     left == held + total_made(steps, item) - total_used(steps, goal, item)
       and (held + total_made(steps, item) > 0 or not is_wanted(goal.item, steps, item))
   } else {
-    held < total_used(steps, goal, item) + one_if_tool(steps, item)
+    held < total_used(steps, goal, item) + most_as_tool(steps, item)
   }
 
   if steps.first() is some(step) {
@@ -127,13 +127,13 @@ proof fn totals_decide(steps: [Step], goal: Stack, item: ItemId, held: Int) {
 proof fn unwanted_is_unused(steps: [Step], goal: Stack, item: ItemId) {
   claim if is_never_used_up(steps, goal, item) { total_used(steps, goal, item) == 0 }
   claim if not is_wanted(goal.item, steps, item) {
-    is_never_used_up(steps, goal, item) and one_if_tool(steps, item) == 0
+    is_never_used_up(steps, goal, item) and most_as_tool(steps, item) == 0
   }
 }
 
 spec fn is_thrifty(steps: [Step], goal: Stack, item: ItemId, raw: Int, leftover: Int) -> Bool {
-  leftover <= min(raw, one_if_tool(steps, item)) + total_made(steps, item)
-    and (raw <= one_if_tool(steps, item) or not is_never_used_up(steps, goal, item))
+  leftover <= min(raw, most_as_tool(steps, item)) + total_made(steps, item)
+    and (raw <= most_as_tool(steps, item) or not is_never_used_up(steps, goal, item))
     and if is_wanted(goal.item, steps, item) { raw + total_made(steps, item) > 0 } else { raw == 0 }
 }
 
@@ -155,9 +155,11 @@ spec fn decides_batches(
 ) -> Bool {
   uncounted = total_uncounted(steps, item)
   own_leftover = leftover - total_given(steps, item) - uncounted
-  own_leftover < count_in(step.recipe.products, item) + one_if_tool(steps, item)
+  own_leftover < count_in(step.recipe.products, item) + most_as_tool(steps, item)
     and (uncounted > 0 or is_wanted(goal.item, steps, item))
-    and (uncounted > 0 or step.batches == 1 or not is_never_used_up(steps, goal, item))
+    and (uncounted > 0
+      or made(step, item) - count_in(step.recipe.products, item) < most_as_tool(steps, item)
+      or not is_never_used_up(steps, goal, item))
 }
 
 proof fn some_product_decides(steps: [Step], goal: Stack, at: Int, raw: Tally, leftovers: Tally) {
@@ -199,6 +201,6 @@ proof fn product_decides(steps: [Step], goal: Stack, at: Int, item: ItemId, left
   unwanted_is_unused(steps, goal, item)
   prove total_given(steps[..at], item) >= 0
   prove total_used(steps[at + 1..], goal, item) <= total_used(steps, goal, item)
-  prove one_if_tool(steps[at + 1..], item) <= one_if_tool(steps, item)
+  prove most_as_tool(steps[at + 1..], item) <= most_as_tool(steps, item)
   prove total_made(steps, item) == total_given(steps, item) + own
 }

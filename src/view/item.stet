@@ -30,7 +30,7 @@ fn trail_line(browser: Browser) {
   })
 }
 
-type MadeByRow = recipe(RecipeId) | ingredient(Stack) | tool(ItemId) | other_product(Stack) | gather
+type MadeByRow = recipe(RecipeId) | ingredient(Stack) | tool(Stack) | other_product(Stack) | gather
 
 fn made_by_rows(browser: Browser) -> List<MadeByRow> {
   var rows = List<MadeByRow>()
@@ -62,10 +62,9 @@ fn made_by_panel(edit app: App) {
         app.browser.pick(item, id) catch refused { app.mode = :refusing(refused) }
       }
       :gather => if ui.is_pressed(:enter, help: "pick") { app.browser.gather(item) }
-      :ingredient(stack) | :other_product(stack) => if is_opening() {
+      :ingredient(stack) | :tool(stack) | :other_product(stack) => if is_opening() {
         app.browser.step_to(stack.item)
       }
-      :tool(tool) => if is_opening() { app.browser.step_to(tool) }
     }
   })
 }
@@ -88,8 +87,8 @@ fn made_by_runs(browser: Browser, row: MadeByRow) -> List<Run> {
       source_run(browser, stack.item),
     ]
     :tool(tool) => [
-      Run { text: "    {browser.book.name(tool)} (tool)", style: tool_style },
-      source_run(browser, tool),
+      Run { text: "    {browser.book.name(tool.item)} (tool)", style: tool_style },
+      source_run(browser, tool.item),
     ]
     :other_product(stack) => [
       Run { text: "    also gives {counted(browser, stack)}", style: product_style },
@@ -149,7 +148,7 @@ fn used_in_runs(browser: Browser, id: RecipeId, product: Stack) -> List<Run> {
     runs.push(Run { text: "  takes {used.count.with_commas()}", style: muted })
   }
 
-  if recipe.tools.has(browser.here.item) {
+  if recipe.tools.any(tool => tool.item == browser.here.item) {
     runs.push(Run { text: "  as a tool", style: tool_style })
   }
 
