@@ -8,6 +8,11 @@ pub type Count = Int where it >= 1
 
 pub data Stack { item: ItemId, count: Count }
 
+// What goes before a tool's name.
+pub fn Stack.count_if_several(self) -> Text {
+  if @count > 1 { "{@count.with_commas()} " } else { "" }
+}
+
 pub type Products = List<Stack> where it.size >= 1
 
 // One batch uses up the ingredients and makes all the products. The tools survive it.

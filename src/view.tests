@@ -66,6 +66,19 @@ test "the bill shows what a pick further down has changed" {
     == "Raw materials 5 Plank +5 0 Log -1 0 Ore -2 Left over 2 Stick"
 }
 
+test "a tool's count is in both lists if it's above 1" {
+  screen = screen_after("", helpers.library)
+  expect screen.contains("    15 Bookshelf (tool)") and screen.contains("    Table (tool)")
+  expect screen_after("{down.repeat(3)}\r", helpers.library).contains("● 1 Tome  15 as a tool")
+  expect screen_after("{down.repeat(4)}\r", helpers.library).contains("● 1 Tome  as a tool")
+}
+
+test "a tool that's gathered has its count on the bill" {
+  expect bill_after("/bookshelf\t{down.repeat(3)}\r", helpers.library).starts_with(
+    "Raw materials 1 Book -45 15 Bookshelf (tool) +15 3 Lapis 1 Table (tool) 0 Log -23 Left"
+  )
+}
+
 test "an item on the bill can be opened, and t totals it" {
   keys = "\t\t{down.repeat(3)}\r"
   expect ui.highlighted_text(frame_after(keys)).contains("Make 4")

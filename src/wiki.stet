@@ -52,7 +52,7 @@ fn step_line(book: Book, step: Step) -> Text {
   ingredients = inputs_of(step)
     .filter(input => not input.is_tool)
     .map(input => counted(book, input.item, input.count))
-  tools = step.recipe.tools.map(tool => escaped(book.name(tool.item)))
+  tools = step.recipe.tools.map(tool => "{tool.count_if_several()}{escaped(book.name(tool.item))}")
   products = step.recipe.products.map(stack => counted(book, stack.item, step.made(stack.item)))
   var line = "# {products.join(" + ")}"
   if not ingredients.is_empty() { line.add(" from {ingredients.join(" + ")}") }

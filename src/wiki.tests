@@ -1,4 +1,5 @@
 import ./defaults
+import ./helpers
 import ./recipe_file
 
 // The page for the file's first item.
@@ -51,6 +52,44 @@ test "a raw material has nothing to craft and nothing left over" {
 
 test "a recipe may need only a tool" {
   expect page_for("Water = [Well]", 1000).contains("# 1,000 Water, using Well (1,000 batches)")
+}
+
+test "a tool's count is in the nested list and the order" {
+  expect page_for(helpers.library, 1) == """
+    == 1 Tome ==
+    * 1 Tome
+    ** 1 Book
+    ** 3 Lapis
+    ** 15 Bookshelf (tool)
+    *** 90 Plank (92 made in all)
+    **** 23 Log
+    *** 45 Book
+    ** 1 Table (tool)
+
+    === Raw materials ===
+    * 46 Book
+    * 3 Lapis
+    * 23 Log
+    * 1 Table (tool)
+
+    === Crafting order ===
+    # 92 Plank from 23 Log (23 batches)
+    # 15 Bookshelf from 90 Plank + 45 Book (15 batches)
+    # 1 Tome from 1 Book + 3 Lapis, using 15 Bookshelf + Table (1 batch)
+
+    === Left over ===
+    * 15 Bookshelf (tool)
+    * 2 Plank
+    * 1 Table (tool)
+    """
+  expect page_for("Beam = [1000 Mirror]", 2).contains("# 2 Beam, using 1,000 Mirror (2 batches)")
+}
+
+test "a count of 1 or a repeated tool changes nothing on the page" {
+  expect page_for("Plank = Log + {each("[1 Saw]", "[Saw] + [1 Saw]")}", 1)
+    == page_for("Plank = Log + [Saw]", 1)
+  expect page_for("Wand = Stick + [8 Pedestal] + [8 pedestal]\n3 Pedestal = 5 Marble", 1)
+    == page_for("Wand = Stick + [8 Pedestal]\n3 Pedestal = 5 Marble", 1)
 }
 
 test "names aren't read as markup" {

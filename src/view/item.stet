@@ -87,7 +87,10 @@ fn made_by_runs(browser: Browser, row: MadeByRow) -> List<Run> {
       source_run(browser, stack.item),
     ]
     :tool(tool) => [
-      Run { text: "    {browser.book.name(tool.item)} (tool)", style: tool_style },
+      Run {
+        text: "    {tool.count_if_several()}{browser.book.name(tool.item)} (tool)",
+        style: tool_style,
+      },
       source_run(browser, tool.item),
     ]
     :other_product(stack) => [
@@ -148,8 +151,8 @@ fn used_in_runs(browser: Browser, id: RecipeId, product: Stack) -> List<Run> {
     runs.push(Run { text: "  takes {used.count.with_commas()}", style: muted })
   }
 
-  if recipe.tools.any(tool => tool.item == browser.here.item) {
-    runs.push(Run { text: "  as a tool", style: tool_style })
+  if recipe.tools.first_where(stack => stack.item == browser.here.item) is some(tool) {
+    runs.push(Run { text: "  {tool.count_if_several()}as a tool", style: tool_style })
   }
 
   runs.push(Run { ..station_run(recipe), style: muted })
