@@ -161,7 +161,7 @@ fn Editor.check_bill(edit self) {
   possible = job.other_orders()
   expect possible.has(job.order)
   if @book.recipes.all(recipe => recipe.products.size == 1) {
-    expect model.is_best(job.order, possible) and job.is_thriftiest(possible)
+    expect job.is_best(possible) and job.is_thriftiest(possible)
   }
 
   expect shown == @bill(job)
@@ -290,7 +290,7 @@ fn Editor.credit(self, job: Job, taken: i128, giver: Recipe) -> Text {
 fn Editor.step(self, job: Job, recipe: Recipe) -> Text {
   batches = job.batches(recipe)
   taken = recipe.ingredients.map(stack => @counted(batches * stack.count, stack.item))
-  tools = recipe.tools.map(tool => "{@book.name(tool.item)}")
+  tools = recipe.tools.map(tool => "{@counted(tool.count, tool.item).trim_prefix("1 ")}")
   products = recipe.products.map(stack => @counted(batches * stack.count, stack.item))
   "# {products.join(" + ")}"
     + (if taken.is_empty() { "" } else { " from {taken.join(" + ")}" })

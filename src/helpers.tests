@@ -1,4 +1,5 @@
 // Books for tests.
+import random
 import unicode
 import ./book { Book }
 import ./recipe_file
@@ -6,7 +7,7 @@ import ./recipe_file
 // With so few items, loops, shared ingredients and tools that are also ingredients are all common.
 pub type Name = a | b | c | d | e | f | g
 pub type Few = Int where 1 <= it <= 4
-pub type Input = ingredient(Few, Name) | tool(Name)
+pub type Input = ingredient(Few, Name) | tool(Name) | tools(Few, Name)
 pub type Inputs = List<Input> where 1 <= it.size <= 3
 pub data Line { count: Few, output: Name, inputs: Inputs }
 
@@ -19,15 +20,36 @@ pub fn book_with_extras(lines: [(Line, Extras)]) -> Book {
   var text = ""
   for (line, extras) in lines {
     others = extras.map(((count, item)) => " + {count} {item.name}").join("")
+    var tool_counts = Map<Name, Few>()  // A tool that's repeated has to keep its count.
     inputs = line.inputs.map(input => match input {
       :ingredient(count, item) => "{count} {item.name}"
-      :tool(item) => "[{item.name}]"
+      :tool(item) => "[{tool_counts.get_or_insert(item, 1)} {item.name}]"
+      :tools(count, item) => "[{tool_counts.get_or_insert(item, count)} {item.name}]"
     })
 
     text.add("{line.count} {line.output.name}{others} = {inputs.join(" + ")}\n")
   }
 
   recipe_file.parse(text)
+}
+
+// Gives each tool in the text a count, which is the same wherever one line repeats that tool.
+pub fn with_tool_counts(edit rng: random.Rng, text: Str) -> Text {
+  var counted = ""
+  for line in text.lines() {
+    var counts = Map<Text, Int>()
+    for piece in line.split('[') {
+      if piece.cut(']') is (tool, some(_)) {
+        counted.add("[{counts.get_or_insert(tool, 1 + rng.below(6))} ")
+      }
+
+      counted.add(piece)
+    }
+
+    counted.add("\n")
+  }
+
+  counted
 }
 
 // The first and last character of each range that has this Unicode property or category.

@@ -47,26 +47,6 @@ pub fn all_orders(picks: Picks, recipes: [Recipe]) -> List<List<Recipe>> {
   orders
 }
 
-// The tools that no step uses up after their last job. One of each is needed just to be a tool.
-pub fn surviving_tools(order: [Recipe]) -> Set<ItemId> {
-  var tools = Set<ItemId>()
-  for recipe in order {
-    for stack in recipe.ingredients { _ = tools.swap_remove(stack.item) }
-    tools.extend(recipe.tools.map(tool => tool.item))
-  }
-
-  tools
-}
-
-// Whether no other order saves all the tools that this one does, and more.
-pub fn is_best(order: [Recipe], possible: [List<Recipe>]) -> Bool {
-  surviving = surviving_tools(order)
-  not possible.any(other => {
-    fewer = surviving_tools(other)
-    fewer != surviving and surviving.has_all(fewer)
-  })
-}
-
 // A goal, and the order that it's crafted in. Its totals are wider than the program's.
 pub data Job {
   goal: Stack,
@@ -117,6 +97,18 @@ fn Job.used_up(self, item: ItemId) -> i128 {
   total
 }
 
+// How many of a tool no step uses up after their last job, if these batches are run in that order.
+fn Job.survivors(self, order: [Recipe], item: ItemId) -> i128 {
+  var idle: i128 = 0
+  for recipe in order {
+    count = count_of(recipe.ingredients, item)
+    if idle > 0 and count > 0 { idle -= @batches(recipe) * count }
+    idle = max(idle, count_of(recipe.tools, item))
+  }
+
+  idle
+}
+
 // How far short a player would fall who had only the by-products.
 fn Job.needed(self, item: ItemId) -> i128 {
   var held: i128 = 0, short: i128 = 0
@@ -158,8 +150,8 @@ pub fn Job.gathered(self, item: ItemId) -> i128 {
 
 // How many of the item are taken from each step's by-products, the earliest first.
 pub fn Job.taken(self, item: ItemId) -> List<(i128, Recipe)> {
-  survivor = if surviving_tools(@order).has(item) { 1 } else { 0 }
-  var rest = @used_up(item) + survivor - @needed(item), shares = List<(i128, Recipe)>()
+  var rest = @used_up(item) + @survivors(@order, item) - @needed(item)
+  var shares = List<(i128, Recipe)>()
   for at, recipe in @order {
     share = min(rest, @counted.get((at, item)) else 0)
     if share > 0 { shares.push((share, recipe)) }
@@ -221,16 +213,25 @@ pub fn Job.other_orders(self) -> List<List<Recipe>> {
   }))
 }
 
+// Whether no other order saves all the tools that this one does, and more.
+pub fn Job.is_best(self, possible: [List<Recipe>]) -> Bool {
+  tools = Set.of(@order.flat_map(recipe => recipe.tools.map(tool => tool.item))).keys()
+  surviving = tools.map(tool => @survivors(@order, tool))
+  not possible.any(order => is_less(tools.map(tool => @survivors(order, tool)), surviving))
+}
+
+// Whether some count is lower, and none is higher.
+fn is_less(counts: [i128], others: [i128]) -> Bool {
+  counts != others and List.filled_by(counts.size, at => at).all(at => counts[at] <= others[at])
+}
+
 // Whether no other order takes fewer of some item, and no more of any.
 pub fn Job.is_thriftiest(self, possible: [List<Recipe>]) -> Bool {
   items = @order.flat_map(inputs)
   taken = items.map(item => @obtained(item))
   not possible.any(order => {
     job = @reordered(order)
-    other = items.map(item => job.obtained(item))
-    other != taken
-      and List.filled_by(items.size, at => at).all(at => other[at] <= taken[at])
-      and job.counts_its_by_products()
+    is_less(items.map(item => job.obtained(item)), taken) and job.counts_its_by_products()
   })
 }
 

@@ -1,5 +1,6 @@
 import random
 import ./defaults
+import ./helpers
 import ./model
 import ./recipe_file
 import ./schedule
@@ -12,9 +13,9 @@ fn check_order(text: Str, count: book.Count = 1) {
   order = schedule.steps_for(choices, goal).map(step => step.recipe)
   possible = model.all_orders(choices.recipes, model.recipes_for(choices.recipes, goal.item))
   expect possible.has(order)
-  if not model.is_best(order, possible) { panic("another order saves a tool in:\n{text}") }
 
   job = model.Job { goal, picks: choices.recipes, order }
+  if not job.is_best(possible) { panic("another order saves a tool for {count} of:\n{text}") }
   if not job.is_thriftiest(possible) { panic("another order takes less for {count} of:\n{text}") }
 }
 
@@ -79,6 +80,14 @@ fn rival_pack(edit rng: random.Rng) -> Text {
 test "no other order takes less of one item, unless it takes more of another" (seed: u64) {
   var rng = random.new(seed)
   for _ in 0..10 { check_order(rival_pack(edit rng), count: 1 + rng.below(4)) }
+}
+
+test "nor does any other order do better when tools have counts" (seed: u64) {
+  var rng = random.new(seed)
+  for _ in 0..10 {
+    pack = if rng.below(2) == 0 { tangled_pack(edit rng) } else { rival_pack(edit rng) }
+    check_order(helpers.with_tool_counts(edit rng, pack), count: 1 + rng.below(3))
+  }
 }
 
 test "a step that also needs the tool isn't the one to use it up" {

@@ -107,6 +107,23 @@ test "a tool that's used up while it's still needed is replaced" {
   expect planned("Scrap = Hammer + [Hammer]", 3) == "4 Hammer | Scrap x3 | 1 Hammer"
 }
 
+test "as many steps wait for a tool as it takes to use up its count" {
+  parts = each("Tome + Desk + Shop", "Desk + Tome + Shop", "Desk + Shop + Tome")
+  shown = planned("Hall = {parts}\nTome = [15 Shelf]\nDesk = 2 Shelf\nShop = 3 Shelf", 3)
+  expect shown.starts_with("15 Shelf | Tome x3,") and shown.ends_with("| ")
+}
+
+test "a step that uses up a tool and needs a few can wait for one that needs more" {
+  parts = each("Tome + Desk", "Desk + Tome")
+  expect planned("Hall = {parts}\nTome = [15 Shelf]\nDesk = 10 Shelf + [2 Shelf]")
+    == "15 Shelf | Tome x1, Desk x1, Hall x1 | 5 Shelf"
+}
+
+test "a tool isn't replaced to save part of a batch of another" {
+  rivals = "Pin = Saw + [8 File]\nRod = File + [Saw]\n3 File = Iron"
+  expect planned("Set = {each("Pin + Rod", "Rod + Pin")}\n{rivals}").starts_with("1 Saw, 3 Iron |")
+}
+
 test "a by-product serves later steps, and the rest is left over" {
   expect planned("Steel + Slag + 2 slag = Iron\nraw: Slag") == "1 Iron | Steel x1 | 3 Slag"
   expect planned("Wall = 4 Steel + 6 Slag\nSteel + Slag = Iron")

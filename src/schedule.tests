@@ -88,7 +88,7 @@ test "by-products come early and tools are saved, wherever the order allows" (se
     // A step that came back may be idle again, and still has its place in the order.
     if final_count(choices, plan.goal).steps.size == plan.steps.size {
       expect job.gives_by_products_early()
-      expect model.is_best(job.order, possible) and job.is_thriftiest(possible)
+      expect job.is_best(possible) and job.is_thriftiest(possible)
     }
   })
 }

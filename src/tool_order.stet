@@ -1,9 +1,12 @@
 // A furnace that goes into a machine can do all the smelting first, which saves making a second.
-// So a tool is saved if some step that uses it up comes after all those that work with it.
+// So a tool is saved if it's used up after the steps that work with it. A step may work with
+// several, and those that no later step uses up are the survivors.
+part tool_order/placing
+
 import graph
 import ./book { ItemId, Stack }
 import ./by_product_order { Waits }
-import ./step { Step }
+import ./step { Amount, Step }
 
 // Returns pairs of a step and another that it should wait for. Steps are positions in `steps`,
 // and `earlier` has the pairs that have to hold anyway. The tools are taken in turn, and one is
@@ -13,26 +16,39 @@ pub fn waits(steps: [Step], goal: Stack, earlier: Waits, costly: Set<ItemId>) ->
   var tools = tool_roles(steps, earlier)
   if tools.all((_, shifts) => shifts.all((_, roles) => roles.consumers.is_empty())) { return [] }
 
-  var schedule = Schedule { waits_for: List.filled(earlier.node_count, List<Int>()) }
+  var schedule = Schedule {
+    waits_for: List.filled(earlier.node_count, List<Int>()),
+    batches: List.filled(steps.size, Amount(1)),
+  }
+
   for (node, other) in earlier.pairs { schedule.waits_for[node].push(other) }
   items = downward(steps, tools.keys())
   for item in items {
     if costly.has(item) and tools.swap_remove(item) is some(shifts) {
-      _ = schedule.save_each(shifts)
+      _ = schedule.save_each(shifts, batch_size: 1, _ => 0)
     }
   }
 
   schedule.save_tools(steps, goal, items, tools)
-  if schedule.consumers.is_empty() { return [] }
+  if schedule.saved.is_empty() { return [] }
 
-  nodes = List.filled_by(schedule.waits_for.size, node => node)
-  last = schedule.last_consumers(nodes) else panic("a tool is only kept if there's an order")
-  last.entry_list().flat_map(tool => schedule.waits_for[tool.key].map(user => (tool.value, user)))
+  var placing = Placing.new(schedule, List.filled_by(schedule.waits_for.size, node => node))
+  placing.advance(schedule)
+  if placing.held_by.any((_, count) => count > 0) {
+    panic("a tool is only kept if there's an order")
+  }
+
+  placing.pairs
 }
 
-// The steps that need an item as a tool, and those that only use it up. A step that does both
-// still needs one to survive, so it's just a user.
-type Roles { users: List<Int> = [], consumers: List<Int> = [] }
+// How many of an item a step's recipe lists.
+type Use { step: Int, count: Amount }
+
+// The steps that need an item as a tool, from the smallest count, and those that use it up. A step
+// that does both is only a consumer too if another needs more of the tool than it does.
+type Roles { users: List<Use> = [], consumers: List<Use> = [] }
+
+fn Roles.most_needed(self) -> Amount { @users.last()?.count else 0 }
 
 // A tool that comes back as a by-product has to be saved each time, so its steps are grouped by the
 // by-products that they wait for.
@@ -43,32 +59,50 @@ fn tool_roles(steps: [Step], earlier: Waits) -> Map<ItemId, Shifts> {
   for at, step in steps {
     for tool in step.recipe.tools {
       edit shifts = tools.get_or_insert(tool.item, Map())
-      shifts.get_or_insert(earlier.given.get((at, tool.item)), Roles {}).users.push(at)
+      edit roles = shifts.get_or_insert(earlier.given.get((at, tool.item)), Roles {})
+      roles.users.push(Use { step: at, count: tool.count })
     }
+  }
+
+  for _, edit shifts in tools {
+    for _, edit roles in shifts { roles.users.sort_by(user => user.count) }
   }
 
   for at, step in steps {
     for stack in step.recipe.ingredients {
-      if step.recipe.tools.any(tool => tool.item == stack.item) { continue }
       edit shifts = tools.get(stack.item) else continue
-      shifts.get_or_insert(earlier.given.get((at, stack.item)), Roles {}).consumers.push(at)
+      edit roles = shifts.get_or_insert(earlier.given.get((at, stack.item)), Roles {})
+      as_tool = step.recipe.tools.first_where(tool => tool.item == stack.item)
+      if as_tool is some(tool) and tool.count == roles.most_needed() { continue }
+      roles.consumers.push(Use { step: at, count: stack.count })
     }
   }
 
   tools
 }
 
-// After the given nodes there's one for each saved tool, which stands for the end of its work.
-// That waits for the tool's users. It's listed under all its consumers, but only one has to wait
-// for it. Which one is left open until the end, since choosing early could shut out another tool.
-type Schedule { waits_for: List<List<Int>>, consumers: Map<Int, List<Int>> = Map() }
+// After the given nodes there's one for each saved tool, which stands for its work. That waits for
+// the tool's users. It's listed under all its consumers, but only enough of them have to wait for
+// each user. Which ones is left open until the end, since choosing early could shut out another
+// tool.
+type Schedule {
+  waits_for: List<List<Int>>,
+  // For each step, as far as they're known.
+  batches: List<Amount>,
+  saved: Map<Int, Saved> = Map(),
+  // The tools that are allowed some survivors since those cost nothing. They get a last turn.
+  with_spare: List<Roles> = [],
+}
+
+// `used_up` has the amount for each consumer, and `total` is their sum.
+type Saved { users: List<Use>, used_up: Map<Int, Amount>, total: i128, survivors: i128 = 0 }
 
 type Maker { step: Int, batch_size: Int }
 
-// A tool whose last batch leaves one to spare costs nothing to replace, so it has the last turn.
-// Whether it does depends on the batches above it, so those are counted on the way down. If that
-// overflows, the plan's own count will too, and no order is shown. With several products it's only
-// an estimate, and a tool that it misjudges comes back as a costly one.
+// How many of a tool are used up, and how many its last batch leaves to spare, depend on the
+// batches above it, so those are counted on the way down. If that overflows, the plan's own count
+// will too, and no order is shown. With several products it's only an estimate, and a tool that it
+// misjudges comes back as a costly one.
 fn Schedule.save_tools(
   edit self,
   steps: [Step],
@@ -83,27 +117,26 @@ fn Schedule.save_tools(
     }
   }
 
-  var used_up = Map.of_pairs([(goal.item, Int(goal.count))]), with_spare = List<Shifts>()
+  var used_up = Map.of_pairs([(goal.item, Int(goal.count))])
   for item in items {
     batch_size = makers.get(item)?.batch_size else 1
     var needed = used_up.get(item) else 0
     if tools.get(item) is some(shifts) {
-      if needed % batch_size != 0 {
-        with_spare.push(shifts)
-      } else if not @save_each(shifts) {
-        needed = needed.checked_add(1) else return
-      }
+      survivors = @save_each(shifts, batch_size, _ => (-needed).floor_mod(batch_size))
+      needed = needed.checked_add(survivors) else return
     }
 
     maker = makers.get(item) else continue
+    batches = needed.ceil_div(batch_size)
+    @batches[maker.step] = max(@batches[maker.step], batches)
     for stack in steps[maker.step].recipe.ingredients {
-      taken = needed.ceil_div(batch_size).checked_mul(stack.count) else return
+      taken = batches.checked_mul(stack.count) else return
       edit total = used_up.get_or_insert(stack.item, 0)
       total = total.checked_add(taken) else return
     }
   }
 
-  for shifts in with_spare { _ = @save_each(shifts) }
+  for roles in replace(edit @with_spare, []) { _ = @save(roles) }
 }
 
 // Lists the tools in the order given, except that an item comes after all that it goes into.
@@ -119,61 +152,81 @@ fn downward(steps: [Step], tools: [ItemId]) -> List<ItemId> {
   items
 }
 
-// Returns whether the tool is saved every time.
-fn Schedule.save_each(edit self, shifts: Shifts) -> Bool {
-  var is_saved = true
-  for _, roles in shifts {
-    if not @save_if_possible(roles) { is_saved = false }
-  }
-
-  is_saved
-}
-
-// Returns whether the tool is saved.
-fn Schedule.save_if_possible(edit self, roles: Roles) -> Bool {
-  if roles.consumers.is_empty() { return false }
-  earlier = graph.reachable(roles.users, node => @waits_for[node])
-  tool = @waits_for.size
-  @waits_for.push(roles.users)
-  @consumers[tool] = roles.consumers
-  for consumer in roles.consumers { @waits_for[consumer].push(tool) }
-
-  // Only what might come before a user can be in the way, so the other nodes needn't be tried.
-  if roles.consumers.any(consumer => not earlier.has(consumer)) { return true }
-  if @last_consumers(earlier.keys() + [tool]) is not none { return true }
-
-  _ = @waits_for.pop()
-  _ = @consumers.swap_remove(tool)
-  for consumer in roles.consumers { _ = @waits_for[consumer].pop() }
-  false
-}
-
-// Returns the consumer that waits for each tool, or none if these nodes can't be put in order.
-// They have to include all that they wait for, and any other nodes are taken to come after them.
-//
-// It places the nodes from last to first. Placing one never holds up another, so if it gets stuck
-// there's no order at all.
-fn Schedule.last_consumers(self, nodes: [Int]) -> Map<Int, Int>? {
-  var held_by = Map.of(nodes, node => (node, 0))
-  for node in nodes {
-    for earlier in @waits_for[node] { held_by[earlier] += 1 }
-  }
-
-  for node in nodes {
-    consumers = @consumers.get(node) else continue
-    held_by[node] = if held_by[node] == consumers.size { 1 } else { 0 }
-  }
-
-  var placed = nodes.filter(node => held_by[node] == 0), next = 0, last = Map<Int, Int>()
-  while placed.get(next) is some(node) {
-    next += 1
-    for earlier in @waits_for[node] {
-      held_by[earlier] -= 1
-      if held_by[earlier] != 0 { continue }
-      placed.push(earlier)
-      if @consumers.has(earlier) { last[earlier] = node }
+// Saves enough of a tool that it takes the fewest batches, since saving more could cost another
+// tool. `spare` says how many can survive a shift for nothing. Returns the most that have to
+// survive any shift where that isn't plenty.
+fn Schedule.save_each(edit self, shifts: Shifts, batch_size: Int, spare: fn(Roles) -> Int) -> Int {
+  var most = 0, extra_batches = 0, kept = List<(Int, Int?)>()
+  for shift, roles in shifts {
+    if spare(roles) >= roles.most_needed() {
+      @with_spare.push(roles)
+      continue
     }
+
+    tool = @waits_for.size
+    survivors = @save(roles)
+    if @saved.has(tool) { kept.push((tool, shift)) }
+    most = max(most, survivors)
+    extra_batches = max(extra_batches, (survivors - spare(roles)).ceil_div(batch_size))
   }
 
-  if placed.size == nodes.size { last } else { none }
+  // A tool with no count stays saved in each shift where it can be, so that its bills don't change.
+  if shifts.all((_, roles) => roles.most_needed() <= 1) { return most }
+
+  for (tool, shift) in kept {
+    allowed = i128(extra_batches) * batch_size + spare(shifts[shift])
+    if allowed > @saved[tool].survivors { @with_spare.push(shifts[shift]) }
+    @saved[tool].survivors = allowed
+  }
+
+  most
+}
+
+// Saves as many as any order can, and returns how many survive.
+fn Schedule.save(edit self, roles: Roles) -> Int {
+  if roles.consumers.is_empty() or roles.users.is_empty() { return roles.most_needed() }
+
+  // No count is above the largest Int, so using up more than that would save no more.
+  var saved = Saved { users: roles.users, used_up: Map(), total: 0 }
+  tool = @waits_for.size
+  for consumer in roles.consumers {
+    amount = consumer.count.saturating_mul(@batches[consumer.step])
+    saved.used_up[consumer.step] = amount
+    saved.total += amount
+    @waits_for[consumer.step].push(tool)
+  }
+
+  @waits_for.push(roles.users.map(user => user.step))
+  @saved[tool] = saved
+  survivors = @fewest_survivors(tool)
+  @saved[tool].survivors = survivors
+  if survivors == roles.most_needed() {
+    _ = @waits_for.pop()
+    _ = @saved.swap_remove(tool)
+    for consumer in roles.consumers { _ = @waits_for[consumer.step].pop() }
+  }
+
+  survivors
+}
+
+fn Schedule.fewest_survivors(self, tool: Int) -> Int {
+  // Only what might come before a user can be in the way, so the other nodes needn't be tried.
+  earlier = graph.reachable([tool], node => @waits_for[node])
+  saved = @saved[tool]
+  var used_later: i128 = 0
+  for consumer, amount in saved.used_up {
+    if not earlier.has(consumer) { used_later += amount }
+  }
+
+  if saved.users.all(user => user.count <= used_later) { return 0 }
+
+  var placing = Placing.new(self, earlier.keys()), survivors = 0
+  for user in saved.users {
+    placing.advance(self)
+    missing = Int(max(user.count - placing.stocks[tool].at_hand, 0))
+    placing.supply(tool, missing)
+    survivors += missing
+  }
+
+  survivors
 }
