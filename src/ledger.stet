@@ -52,8 +52,8 @@ pub fn Ledger.covered_items(self) -> List<ItemId> {
 // The tools that are also ingredients, and of which more are obtained so that some can survive.
 pub fn Ledger.costly_tools(self) -> Set<ItemId> {
   var costly = Set<ItemId>()
-  for item, entries in @entries {
-    is_used_up = entries.any(entry => entry.role is :ingredient)
+  for item, _ in @entries {
+    is_used_up = @has_role(item, :ingredient)
     if is_used_up and @shortfall(item) > @shortfall(item, ignoring: :tool) { _ = costly.add(item) }
   }
 
@@ -65,6 +65,45 @@ pub fn Ledger.costly_tools(self) -> Set<ItemId> {
   costly
 }
 
+// What it takes to weigh saving one tool against another. Steps are named by their keys.
+pub data ToolUse {
+  // For each step that uses up a tool.
+  batches: Map<ItemId, Amount> = Map(),
+  // For each tool and each of its users, how many could survive at no cost. That's how many would
+  // be at hand before more are given, if none were obtained just to be tools.
+  spare: Map<ItemId, Map<ItemId, Amount>> = Map(),
+}
+
+pub fn Ledger.tool_use(self) -> ToolUse {
+  var found = ToolUse {}, made = Map<ItemId, i128>()
+  for at, step in @steps {
+    batches = @fewest_batches(at, ignoring: :tool)
+    for item in step.picked_for { made[item] = i128(batches) * step.recipe.batch_size(item) }
+  }
+
+  for item, entries in @entries {
+    if not @has_role(item, :tool) { continue }
+    var held = made.get(item) else @shortfall(item, ignoring: :tool)
+    for run in entries.chunks_by(entry => entry.is_use()) {
+      for entry in run {
+        step = @steps[entry.step]
+        if entry.role is :by_product { held += offered(step, item) }
+        if entry.role is :ingredient {
+          held -= entry.count.saturating_mul(step.batches)
+          found.batches[step.key()] = step.batches
+        }
+      }
+
+      edit spare = found.spare.get_or_insert(item, Map())
+      for user in run.filter(entry => entry.role is :tool) {
+        spare[@steps[user.step].key()] = Int(min(held, Int.max_value()))
+      }
+    }
+  }
+
+  found
+}
+
 pub fn Ledger.running_steps(take self) -> List<Step> {
   var steps = take @steps
   steps.retain(step => step.batches > 0)
@@ -72,6 +111,10 @@ pub fn Ledger.running_steps(take self) -> List<Step> {
 }
 
 fn Ledger.entries_of(self, item: ItemId) -> [Entry] { @entries.get(item) else [] }
+
+fn Ledger.has_role(self, item: ItemId, role: Role) -> Bool {
+  @entries_of(item).any(entry => entry.role == role)
+}
 
 fn Ledger.users(self, item: ItemId) -> List<Int> {
   @entries_of(item).filter(entry => entry.is_use()).map(entry => Int(entry.step))

@@ -164,7 +164,11 @@ pub fn Job.taken(self, item: ItemId) -> List<(i128, Recipe)> {
 // Whether each step has to run, and no other picked recipe does.
 pub fn Job.has_the_right_steps(self) -> Bool {
   @order.all(recipe => @batches(recipe) > 0 and @order.count(other => other == recipe) == 1)
-    and @picks.all((item, recipe) => @order.has(recipe) or @needed(item) == 0)
+    and @has_enough_steps()
+}
+
+fn Job.has_enough_steps(self) -> Bool {
+  @picks.all((item, recipe) => @order.has(recipe) or @needed(item) == 0)
 }
 
 // Whether each by-product is counted in full, or else could change its own step's batches.
@@ -231,7 +235,9 @@ pub fn Job.is_thriftiest(self, possible: [List<Recipe>]) -> Bool {
   taken = items.map(item => @obtained(item))
   not possible.any(order => {
     job = @reordered(order)
-    is_less(items.map(item => job.obtained(item)), taken) and job.counts_its_by_products()
+    is_less(items.map(item => job.obtained(item)), taken)
+      and job.has_enough_steps()
+      and job.counts_its_by_products()
   })
 }
 

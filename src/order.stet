@@ -5,6 +5,7 @@ import graph
 import ./book { ItemId, Recipe, Stack }
 import ./by_product_order
 import ./choices { Choices }
+import ./hindsight { Hindsight }
 import ./step { Step }
 import ./tool_order
 
@@ -67,12 +68,12 @@ pub fn crafting_order(
   choices: Choices,
   goal: Stack,
   covered: Set<ItemId>,
-  costly_tools: Set<ItemId>,
+  learned: Hindsight,
 ) -> List<Step> {
   claim are_picked_for(choices, goal.item, covered, result)
   claim makes_each_once(result) and makes_inputs_first(result)
 
-  in_order(picked_steps(choices, goal.item, covered), goal, costly_tools)
+  in_order(picked_steps(choices, goal.item, covered), goal, learned)
 }
 
 // The search is breadth first, so those nearest the goal come first.
@@ -116,7 +117,7 @@ fn step_for(choices: Choices, recipe: Recipe) -> Step {
   Step { recipe, picked_for }
 }
 
-fn in_order(steps: [Step], goal: Stack, costly_tools: Set<ItemId>) -> List<Step> {
+fn in_order(steps: [Step], goal: Stack, learned: Hindsight) -> List<Step> {
   proved require makes_each_once(steps)
   claim every step in steps { result.has(step) }
   claim every step in result { steps.has(step) }
@@ -124,7 +125,7 @@ fn in_order(steps: [Step], goal: Stack, costly_tools: Set<ItemId>) -> List<Step>
 
   // By-products have their say first, and tools are saved where that leaves room.
   earlier = by_product_order.waits(steps, supply_waits(steps))
-  waits = earlier.pairs + tool_order.waits(steps, goal, earlier, costly_tools)
+  waits = earlier.pairs + tool_order.waits(steps, goal, earlier, learned)
   sorted_steps(earlier.node_count, waits).filter(node => node < steps.size).map(at => steps[at])
 }
 

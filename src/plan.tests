@@ -160,6 +160,18 @@ test "a tool isn't replaced to save one that a by-product has to spare" {
     .starts_with("1 Saw, 1 Scrap |")
 }
 
+test "a step that by-products have shrunk isn't trusted to use up a tool's count" {
+  parts = each("Tome + 4 Desk + Shop", "4 Desk + Shop + Tome", "Shop + Tome + 4 Desk")
+  recipes = "Tome = [4 Shelf]\nDesk = Shelf\nShop = 3 Shelf\nLamp + 3 Desk = Oil"
+  expect planned("Hall = {parts} + Lamp\n{recipes}").starts_with("4 Shelf, 1 Oil |")
+}
+
+test "a tool isn't replaced to save a count that by-products make up" {
+  rivals = "Pin = Saw + [3 File]\nRod = File + [2 Saw]\nNail + 4 File = Scrap"
+  expect planned("Set = {each("Pin + Rod", "Rod + Pin")} + Nail\n{rivals}")
+    .starts_with("2 Saw, 1 Scrap |")
+}
+
 test "a container does its work as a tool before it's filled, though it comes back later" {
   parts = each("Milk + Water", "Water + Milk")
   uses = "Milk = Bucket\nWater = [Bucket]\nLava = Bucket"

@@ -1,6 +1,7 @@
 // Which steps run, in what order, and for how many batches.
 import ./book { ItemId, Stack }
 import ./choices { Choices }
+import ./hindsight { Hindsight }
 import ./ledger { Ledger }
 import ./order { crafting_order, follows_picks, makes_each_once, makes_inputs_first }
 import ./step { Step }
@@ -16,9 +17,9 @@ pub fn steps_for(choices: Choices, goal: Stack) -> List<Step> {
 // order again without it. If that leaves its item short, it comes back for good, so the loop ends.
 // Likewise, with several products only the count shows which tools are worth saving.
 fn final_count(choices: Choices, goal: Stack) -> Ledger {
-  var covered = Set<ItemId>(), tried = Set<ItemId>(), costly = Set<ItemId>()
+  var covered = Set<ItemId>(), tried = Set<ItemId>(), learned = Hindsight.new()
   loop {
-    counted = Ledger.new(crafting_order(choices, goal, covered, costly), goal)
+    counted = Ledger.new(crafting_order(choices, goal, covered, learned), goal)
     short = covered.filter(item => counted.shortfall(item) > 0)
     if not short.is_empty() {
       for item in short { _ = covered.swap_remove(item) }
@@ -26,10 +27,8 @@ fn final_count(choices: Choices, goal: Stack) -> Ledger {
     }
 
     untried = counted.covered_items().filter(item => not tried.has(item))
-    is_estimate = counted.steps.any(step => step.recipe.products.size > 1)
-    tools = if is_estimate { counted.costly_tools() } else { Set() }
-    if untried.is_empty() and costly.has_all(tools) { return counted }
-    costly.add_all(tools)
+    has_learned = learned.learn(counted)
+    if untried.is_empty() and not has_learned { return counted }
     covered.extend(untried)
     tried.extend(untried)
   }

@@ -2,6 +2,7 @@ import random
 import ./book { Book }
 import ./choices { Loop, Pick }
 import ./defaults
+import ./helpers
 import ./model { Job }
 import ./plan { Plan }
 import ./recipe_file
@@ -38,11 +39,14 @@ fn with_some_picks(edit rng: random.Rng, parsed: Book) -> Choices {
   choices
 }
 
+// Half of the packs have tool counts.
 fn for_tangled_plans(seed: u64, check: fn(Choices, Plan)) {
   var rng = random.new(seed)
-  for _ in 0..20 {
+  for round in 0..40 {
     size = 3 + rng.below(5)
-    parsed = recipe_file.parse(tangled_pack(edit rng, size))
+    pack = tangled_pack(edit rng, size)
+    parsed =
+      recipe_file.parse(if round < 20 { pack } else { helpers.with_tool_counts(edit rng, pack) })
     choices = with_some_picks(edit rng, parsed)
     most = if rng.below(4) == 0 { 1_000_000_000 } else { 5 }
     check(
@@ -91,4 +95,13 @@ test "by-products come early and tools are saved, wherever the order allows" (se
       expect job.is_best(possible) and job.is_thriftiest(possible)
     }
   })
+}
+
+test "two tools that one step makes are saved so that it runs the fewest batches" {
+  parts = each("6 Pin + 3 Rod", "3 Rod + 6 Pin")
+  parsed =
+    recipe_file.parse("Set = {parts}\nPin = Saw + [4 File]\nRod = File + [2 Saw]\nSaw + File = Ore")
+  var choices = defaults.starting_choices(parsed)
+  choices.choose(Pick { item: parsed.recipes[3].products[1].item, recipe: parsed.recipes[3] })
+  expect Plan.new(parsed.recipes[0].first_product(), choices).steps[0].batches == 7
 }

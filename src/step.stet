@@ -14,6 +14,11 @@ pub data Step {
   uncounted: List<ItemId> = [],
 }
 
+// Names the step whatever its position, since no other is picked for the same product.
+pub fn Step.key(self) -> ItemId { @picked_for[0] }
+
+pub fn Step.has_tool_count(self) -> Bool { @recipe.tools.any(tool => tool.count > 1) }
+
 // How many of the item all the batches give.
 pub fn Step.made(self, item: ItemId) -> Amount { @batches * @recipe.batch_size(item) }
 

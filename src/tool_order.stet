@@ -6,29 +6,26 @@ part tool_order/placing
 import graph
 import ./book { ItemId, Stack }
 import ./by_product_order { Waits }
+import ./hindsight { Hindsight }
 import ./step { Amount, Step }
 
 // Returns pairs of a step and another that it should wait for. Steps are positions in `steps`,
 // and `earlier` has the pairs that have to hold anyway. The tools are taken in turn, and one is
-// only given up if no order saves it along with those that are saved already. The `costly` ones go
-// first.
-pub fn waits(steps: [Step], goal: Stack, earlier: Waits, costly: Set<ItemId>) -> List<(Int, Int)> {
+// only given up if no order saves it along with those that are saved already.
+pub fn waits(steps: [Step], goal: Stack, earlier: Waits, learned: Hindsight) -> List<(Int, Int)> {
   var tools = tool_roles(steps, earlier)
   if tools.all((_, shifts) => shifts.all((_, roles) => roles.consumers.is_empty())) { return [] }
 
   var schedule = Schedule {
     waits_for: List.filled(earlier.node_count, List<Int>()),
-    batches: List.filled(steps.size, Amount(1)),
+    batches: steps.map(step => max(learned.tool_use.batches.get(step.key()) else 1, 1)),
+    makers: makers(steps),
+    has_counts: steps.any(step => step.has_tool_count()),
   }
 
   for (node, other) in earlier.pairs { schedule.waits_for[node].push(other) }
   items = downward(steps, tools.keys())
-  for item in items {
-    if costly.has(item) and tools.swap_remove(item) is some(shifts) {
-      _ = schedule.save_each(shifts, batch_size: 1, _ => 0)
-    }
-  }
-
+  schedule.save_as_learned(steps, items, edit tools, learned)
   schedule.save_tools(steps, goal, items, tools)
   if schedule.saved.is_empty() { return [] }
 
@@ -53,6 +50,9 @@ fn Roles.most_needed(self) -> Amount { @users.last()?.count else 0 }
 // A tool that comes back as a by-product has to be saved each time, so its steps are grouped by the
 // by-products that they wait for.
 type Shifts = Map<Int?, Roles>
+
+// `spare` is how many can survive the shift at no cost. Any more take whole batches.
+type Shift { roles: Roles, spare: Int = 0, batch_size: Int = 1 }
 
 fn tool_roles(steps: [Step], earlier: Waits) -> Map<ItemId, Shifts> {
   var tools = Map<ItemId, Shifts>()
@@ -89,15 +89,68 @@ type Schedule {
   waits_for: List<List<Int>>,
   // For each step, as far as they're known.
   batches: List<Amount>,
+  makers: Map<ItemId, Maker>,
+  has_counts: Bool,
   saved: Map<Int, Saved> = Map(),
   // The tools that are allowed some survivors since those cost nothing. They get a last turn.
   with_spare: List<Roles> = [],
 }
 
-// `used_up` has the amount for each consumer, and `total` is their sum.
-type Saved { users: List<Use>, used_up: Map<Int, Amount>, total: i128, survivors: i128 = 0 }
+// `used_up` has the amount for each consumer. `total` is their sum, and the survivors.
+type Saved { users: List<Use>, batch_size: Int, used_up: Map<Int, Amount>, total: i128 }
 
 type Maker { step: Int, batch_size: Int }
+
+fn makers(steps: [Step]) -> Map<ItemId, Maker> {
+  var found = Map<ItemId, Maker>()
+  for at, step in steps {
+    for item in step.picked_for {
+      found[item] = Maker { step: at, batch_size: step.recipe.batch_size(item) }
+    }
+  }
+
+  found
+}
+
+// An item that's gathered comes one at a time.
+fn Schedule.batch_size(self, item: ItemId) -> Int { @makers.get(item)?.batch_size else 1 }
+
+// Saves the tools that an earlier count has shown something about, and takes them out of `tools`.
+// Those that one step makes share its batches, so they wait for the last of them.
+fn Schedule.save_as_learned(
+  edit self,
+  steps: [Step],
+  items: [ItemId],
+  edit tools: Map<ItemId, Shifts>,
+  learned: Hindsight,
+) {
+  var waiting = Map<ItemId, List<Shift>>()
+  for item in items {
+    spares = learned.tool_use.spare.get(item) else {
+      if learned.costly.has(item) and tools.swap_remove(item) is some(shifts) {
+        _ = @save_enough(shifts.map((_, roles) => Shift { roles }))
+      }
+
+      continue
+    }
+
+    shifts = tools.swap_remove(item) else continue
+    waiting[item] = shifts.map((_, roles) => {
+      // A step that has only just come back wasn't in the count.
+      spare = roles.users.filter_map(user => spares.get(steps[user.step].key())).min() else 0
+      Shift { roles, spare, batch_size: @batch_size(item) }
+    })
+
+    together: List<ItemId> = if @makers.get(item) is some(maker) {
+      steps[maker.step].picked_for
+    } else {
+      [item]
+    }
+
+    if together.any(other => tools.has(other) and learned.tool_use.spare.has(other)) { continue }
+    _ = @save_enough(together.flat_map(tool => waiting.swap_remove(tool) else []))
+  }
+}
 
 // How many of a tool are used up, and how many its last batch leaves to spare, depend on the
 // batches above it, so those are counted on the way down. If that overflows, the plan's own count
@@ -110,24 +163,19 @@ fn Schedule.save_tools(
   items: [ItemId],
   tools: Map<ItemId, Shifts>,
 ) {
-  var makers = Map<ItemId, Maker>()
-  for at, step in steps {
-    for item in step.picked_for {
-      makers[item] = Maker { step: at, batch_size: step.recipe.batch_size(item) }
-    }
-  }
-
   var used_up = Map.of_pairs([(goal.item, Int(goal.count))])
   for item in items {
-    batch_size = makers.get(item)?.batch_size else 1
-    var needed = used_up.get(item) else 0
+    batch_size = @batch_size(item)
+    needed = used_up.get(item) else 0
+    var batches = needed.ceil_div(batch_size)
     if tools.get(item) is some(shifts) {
-      survivors = @save_each(shifts, batch_size, _ => (-needed).floor_mod(batch_size))
-      needed = needed.checked_add(survivors) else return
+      spare = (-needed).floor_mod(batch_size)
+      more = @save_enough(shifts.map((_, roles) => Shift { roles, spare, batch_size }))
+      if more > Int.max_value() - needed { return }
+      batches += more
     }
 
-    maker = makers.get(item) else continue
-    batches = needed.ceil_div(batch_size)
+    maker = @makers.get(item) else continue
     @batches[maker.step] = max(@batches[maker.step], batches)
     for stack in steps[maker.step].recipe.ingredients {
       taken = batches.checked_mul(stack.count) else return
@@ -136,7 +184,7 @@ fn Schedule.save_tools(
     }
   }
 
-  for roles in replace(edit @with_spare, []) { _ = @save(roles) }
+  for roles in replace(edit @with_spare, []) { _ = @save([Shift { roles }]) }
 }
 
 // Lists the tools in the order given, except that an item comes after all that it goes into.
@@ -152,81 +200,104 @@ fn downward(steps: [Step], tools: [ItemId]) -> List<ItemId> {
   items
 }
 
-// Saves enough of a tool that it takes the fewest batches, since saving more could cost another
-// tool. `spare` says how many can survive a shift for nothing. Returns the most that have to
-// survive any shift where that isn't plenty.
-fn Schedule.save_each(edit self, shifts: Shifts, batch_size: Int, spare: fn(Roles) -> Int) -> Int {
-  var most = 0, extra_batches = 0, kept = List<(Int, Int?)>()
-  for shift, roles in shifts {
-    if spare(roles) >= roles.most_needed() {
-      @with_spare.push(roles)
-      continue
-    }
+// Takes the shifts of what one step makes, and saves enough that it runs the fewest batches, since
+// saving more could cost another tool. Returns how many more batches it runs for the survivors.
+fn Schedule.save_enough(edit self, shifts: [Shift]) -> Int {
+  var batches = 0
+  if @has_counts {
+    batches = @save(shifts)
+  } else {
+    // Files with no counts keep their bills, so there a shift is saved even if another can't be.
+    for at in 0..shifts.size { batches = max(batches, @save(shifts[at..at + 1])) }
+  }
+
+  for shift in shifts {
+    if shift.spare > 0 or (@has_counts and batches > 0) { @with_spare.push(shift.roles) }
+  }
+
+  batches
+}
+
+// Returns the fewest further batches that any order takes, and keeps to the orders that do.
+fn Schedule.save(edit self, shifts: [Shift]) -> Int {
+  var least = 0
+  for shift in shifts {
+    missing = max(shift.roles.most_needed() - @most_used_up(shift) - shift.spare, 0)
+    least = max(least, Int(missing).ceil_div(shift.batch_size))
+  }
+
+  tools = @add_tools(shifts, least)
+  more = @batches_to_finish(tools)
+  if more > 0 {
+    for tool in reverse tools { @remove_tool(tool) }
+    _ = @add_tools(shifts, least + more)
+  }
+
+  least + more
+}
+
+// No count is above the largest Int, so using up more than that would save no more.
+fn Schedule.used_up(self, consumer: Use) -> Amount {
+  consumer.count.saturating_mul(@batches[consumer.step])
+}
+
+fn Schedule.most_used_up(self, shift: Shift) -> i128 {
+  var total: i128 = 0
+  for consumer in shift.roles.consumers { total += @used_up(consumer) }
+  total
+}
+
+// Returns the new nodes. A shift has none if these further batches are plenty in any order.
+fn Schedule.add_tools(edit self, shifts: [Shift], batches: Int) -> List<Int> {
+  var tools = List<Int>()
+  for shift in shifts {
+    survivors = shift.spare + i128(batches) * shift.batch_size
+    if survivors >= shift.roles.most_needed() { continue }
 
     tool = @waits_for.size
-    survivors = @save(roles)
-    if @saved.has(tool) { kept.push((tool, shift)) }
-    most = max(most, survivors)
-    extra_batches = max(extra_batches, (survivors - spare(roles)).ceil_div(batch_size))
+    @waits_for.push(shift.roles.users.map(user => user.step))
+    for consumer in shift.roles.consumers { @waits_for[consumer.step].push(tool) }
+    @saved[tool] = Saved {
+      users: shift.roles.users,
+      batch_size: shift.batch_size,
+      used_up: Map.of(shift.roles.consumers, consumer => (consumer.step, @used_up(consumer))),
+      total: survivors + @most_used_up(shift),
+    }
+
+    tools.push(tool)
   }
 
-  // A tool with no count stays saved in each shift where it can be, so that its bills don't change.
-  if shifts.all((_, roles) => roles.most_needed() <= 1) { return most }
-
-  for (tool, shift) in kept {
-    allowed = i128(extra_batches) * batch_size + spare(shifts[shift])
-    if allowed > @saved[tool].survivors { @with_spare.push(shifts[shift]) }
-    @saved[tool].survivors = allowed
-  }
-
-  most
+  tools
 }
 
-// Saves as many as any order can, and returns how many survive.
-fn Schedule.save(edit self, roles: Roles) -> Int {
-  if roles.consumers.is_empty() or roles.users.is_empty() { return roles.most_needed() }
-
-  // No count is above the largest Int, so using up more than that would save no more.
-  var saved = Saved { users: roles.users, used_up: Map(), total: 0 }
-  tool = @waits_for.size
-  for consumer in roles.consumers {
-    amount = consumer.count.saturating_mul(@batches[consumer.step])
-    saved.used_up[consumer.step] = amount
-    saved.total += amount
-    @waits_for[consumer.step].push(tool)
-  }
-
-  @waits_for.push(roles.users.map(user => user.step))
-  @saved[tool] = saved
-  survivors = @fewest_survivors(tool)
-  @saved[tool].survivors = survivors
-  if survivors == roles.most_needed() {
-    _ = @waits_for.pop()
-    _ = @saved.swap_remove(tool)
-    for consumer in roles.consumers { _ = @waits_for[consumer.step].pop() }
-  }
-
-  survivors
+// It has to be the last node.
+fn Schedule.remove_tool(edit self, tool: Int) {
+  saved = @saved.swap_remove(tool) else panic("the tool was added")
+  _ = @waits_for.pop()
+  for consumer, _ in saved.used_up { _ = @waits_for[consumer].pop() }
 }
 
-fn Schedule.fewest_survivors(self, tool: Int) -> Int {
+// How many more batches of these tools it takes for there to be an order.
+fn Schedule.batches_to_finish(self, tools: [Int]) -> Int {
   // Only what might come before a user can be in the way, so the other nodes needn't be tried.
-  earlier = graph.reachable([tool], node => @waits_for[node])
-  saved = @saved[tool]
-  var used_later: i128 = 0
-  for consumer, amount in saved.used_up {
-    if not earlier.has(consumer) { used_later += amount }
-  }
+  earlier = graph.reachable(tools, node => @waits_for[node])
+  if tools.all(tool => @saved[tool].is_enough_after(earlier)) { return 0 }
 
-  if saved.users.all(user => user.count <= used_later) { return 0 }
-
-  var placing = Placing.new(self, earlier.keys()), survivors = 0
-  for user in saved.users {
+  var placing = Placing.new(self, earlier.keys()), batches = 0
+  loop {
     placing.advance(self)
-    missing = Int(max(user.count - placing.stocks[tool].at_hand, 0))
-    placing.supply(tool, missing)
-    survivors += missing
+    wanted = tools.filter_map(tool => placing.batches_for_next_user(tool, @saved[tool]))
+    more = wanted.min() else return batches
+    for tool in tools { placing.supply(tool, i128(more) * @saved[tool].batch_size) }
+    batches += more
+  }
+}
+
+fn Saved.is_enough_after(self, steps: Set<Int>) -> Bool {
+  var left = @total
+  for consumer, amount in @used_up {
+    if steps.has(consumer) { left -= amount }
   }
 
-  survivors
+  @users.all(user => user.count <= left)
 }

@@ -20,7 +20,7 @@ fn Placing.new(schedule: Schedule, nodes: [Int]) -> Placing {
   var placing = Placing {}
   for node in nodes {
     if schedule.saved.get(node) is some(saved) {
-      placing.stocks[node] = Stock { at_hand: saved.survivors + saved.total }
+      placing.stocks[node] = Stock { at_hand: saved.total }
     } else {
       placing.held_by[node] = 0
     }
@@ -74,7 +74,7 @@ fn Placing.use_up(edit self, tool: Int, saved: Saved, consumer: Int) {
   @supply(tool, saved.used_up[consumer])
 }
 
-fn Placing.supply(edit self, tool: Int, amount: Int) {
+fn Placing.supply(edit self, tool: Int, amount: i128) {
   @stocks[tool].at_hand += amount
   @ready.push_back(tool)
 }
@@ -85,6 +85,11 @@ fn Placing.serve(edit self, tool: Int, users: [Use]) {
     if @stocks[tool].consumer is some(consumer) { @pairs.push((consumer, user.step)) }
     @release(user.step)
   }
+}
+
+fn Placing.batches_for_next_user(self, tool: Int, saved: Saved) -> Int? {
+  user = try saved.users.get(@stocks[tool].served)
+  Int(user.count - @stocks[tool].at_hand).ceil_div(saved.batch_size)
 }
 
 fn Placing.release(edit self, node: Int) {
