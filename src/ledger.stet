@@ -1,4 +1,5 @@
-// Works out how many batches each step runs, once the order is known. Plan checks the answer.
+// Works out how many batches each step runs when there are by-products, once the order is known.
+// Plan checks the answer.
 //
 // An amount that's too large to count is held at the largest Int here, and Plan reports it.
 import graph

@@ -64,20 +64,8 @@ pub spec fn supplies(supplier: Step, user: Step) -> Bool {
   any item in supplier.picked_for { user.recipe.needs(item) }
 }
 
-pub fn crafting_order(
-  choices: Choices,
-  goal: Stack,
-  covered: Set<ItemId>,
-  learned: Hindsight,
-) -> List<Step> {
-  claim are_picked_for(choices, goal.item, covered, result)
-  claim makes_each_once(result) and makes_inputs_first(result)
-
-  in_order(picked_steps(choices, goal.item, covered), goal, learned)
-}
-
 // The search is breadth first, so those nearest the goal come first.
-fn picked_steps(choices: Choices, goal: ItemId, covered: Set<ItemId>) -> List<Step> {
+pub fn picked_steps(choices: Choices, goal: ItemId, covered: Set<ItemId>) -> List<Step> {
   claim are_picked_for(choices, goal, covered, result) and makes_each_once(result)
 
   var steps: List<Step> = [step_for(choices, choices.recipes.get(goal) else return [])]
@@ -117,7 +105,7 @@ fn step_for(choices: Choices, recipe: Recipe) -> Step {
   Step { recipe, picked_for }
 }
 
-fn in_order(steps: [Step], goal: Stack, learned: Hindsight) -> List<Step> {
+pub fn in_order(steps: [Step], goal: Stack, learned: Hindsight) -> List<Step> {
   proved require makes_each_once(steps)
   claim every step in steps { result.has(step) }
   claim every step in result { steps.has(step) }

@@ -2,15 +2,15 @@ import random
 import ./defaults
 import ./helpers
 import ./model
+import ./plan { Plan }
 import ./recipe_file
-import ./schedule
 
 // Compares the order for the file's first item with all the others that are possible.
 fn check_order(text: Str, count: book.Count = 1) {
   parsed = recipe_file.parse(text)
   choices = defaults.starting_choices(parsed)
   goal = Stack { item: parsed.recipes[0].first_product().item, count }
-  order = schedule.steps_for(choices, goal).map(step => step.recipe)
+  order = Plan.new(goal, choices).steps.map(step => step.recipe)
   possible = model.all_orders(choices.recipes, model.recipes_for(choices.recipes, goal.item))
   expect possible.has(order)
 

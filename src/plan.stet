@@ -1,12 +1,15 @@
 // The accounts: what to gather for the steps, and what's left over after them.
 //
 // They're kept backward. They start as "gather the goal", and each step that's put before the rest
-// trades its products for its inputs. That's exact for any steps, and also checks their batches.
-part proofs/plan
+// trades its products for its inputs. That's exact for any steps. Without by-products it also
+// gives their batches, and with them it checks the batches that a ledger has counted.
+part proofs/plan, proofs/batches
 
 import ./book { ItemId, Stack, count_in, largest_count }
 import ./choices { Choices }
-import ./order { follows_picks, is_wanted, makes_each_once, makes_inputs_first }
+import ./order {
+  are_picked_for, follows_picks, is_useful, is_wanted, makes, makes_each_once, makes_inputs_first,
+}
 import ./schedule
 import ./step { Amount, Step }
 
@@ -140,6 +143,19 @@ spec fn total_uncounted(steps: [Step], item: ItemId) -> Int {
   steps.sum(step => if step.uncounted.has(item) { as_by_product(step, item) } else { 0 })
 }
 
+spec fn gives_nothing(steps: [Step]) -> Bool {
+  every item: ItemId {
+    total_given(steps, item) == 0 and total_uncounted(steps, item) == 0
+  }
+}
+
+// Whether any of the picked recipes that the goal depends on gives a by-product.
+spec fn involves_by_products(choices: Choices, goal: ItemId) -> Bool {
+  any steps: [Step] {
+    are_picked_for(choices, goal, Set(), steps) and any step in steps { step.has_by_products() }
+  }
+}
+
 pub fn Plan.new(goal: Stack, choices: Choices) -> Plan {
   claim if succeeds {
     result.goal == goal and every step in result.steps { follows_picks(choices, step) }
@@ -160,9 +176,20 @@ pub fn Plan.new(goal: Stack, choices: Choices) -> Plan {
     }
   }
 
-  steps = schedule.steps_for(choices, goal)
-  (raw, leftovers) = accounts(steps, goal)
-  if raw.items().any(item => choices.recipes.has(item)) { panic("a step has too few batches") }
+  // Without by-products no step is dropped, and the claims' allowances for them come to nothing.
+  claim if succeeds and not involves_by_products(choices, goal.item) {
+    are_picked_for(choices, goal.item, Set(), result.steps) and gives_nothing(result.steps)
+  }
+
+  picked = order.picked_steps(choices, goal.item, Set())
+  Accounts { steps, raw, leftovers } = if picked.any(step => step.has_by_products()) {
+    checked_accounts(goal, choices)
+  } else {
+    counted_accounts(goal, schedule.order_for(picked, goal))
+  }
+
+  prove every step in steps { follows_picks(choices, step) }
+  prove every item: ItemId { raw.count(item) == 0 or not choices.recipes.has(item) }
   prove every item: ItemId {
     is_thrifty(steps, goal, item, raw.count(item), leftovers.count(item))
   } by {
@@ -184,13 +211,62 @@ pub fn Plan.new(goal: Stack, choices: Choices) -> Plan {
   Plan { goal, raw, steps, leftovers }
 }
 
-// Returns what to gather, and what's left over.
-fn accounts(steps: [Step], goal: Stack) -> (Tally, Tally) {
-  claim if succeeds { are_exact(steps, goal, result.0, result.1) }
+type Accounts { steps: List<Step>, raw: Tally, leftovers: Tally }
+
+// Gives each step the batches that the later ones call for. Nothing here is checked as it runs.
+fn counted_accounts(goal: Stack, take steps: List<Step>) -> Accounts {
+  proved require can_be_counted(steps, goal)
   claim if succeeds {
-    every at in 0..steps.size { runs_fewest(steps, goal, at) }
+    result.are_right(goal) and differ_in_batches(old steps, result.steps)
   }
 
+  claim if succeeds {
+    gathers_the_rest(result.steps, goal, result.raw) and gives_nothing(result.steps)
+  }
+
+  var raw = Tally {}, leftovers = Tally {}
+  raw.add(goal.item, goal.count)
+  for at in reverse 0..steps.size {
+    invariant differ_in_batches(old steps, steps) and is_counted(steps[at..], goal, raw, leftovers)
+
+    spec needed = raw
+    spec left = leftovers
+    spec later = steps[at + 1..]
+    steps[at].batches = fewest_batches(steps[at], raw)
+    put_first(edit raw, edit leftovers, steps[at])
+    prove steps[at + 1..] == later
+    proof batches_do_not_matter(old steps, steps, goal)
+    proof step_is_counted(steps, goal, at, needed, left, raw, leftovers)
+  }
+
+  proof batches_do_not_matter(old steps, steps, goal)
+  proof counted_runs_fewest(steps, goal, raw, leftovers)
+  Accounts { steps, raw, leftovers }
+}
+
+fn fewest_batches(step: Step, needed: Tally) -> Amount {
+  claim are_fewest(step, result, needed)
+
+  var batches: Amount = 0
+  for item in step.picked_for {
+    batches = max(batches, needed.count(item).ceil_div(step.recipe.batch_size(item)))
+  }
+
+  batches
+}
+
+// Panics if the ledger has miscounted, so it's only for the plans that need one.
+fn checked_accounts(goal: Stack, choices: Choices) -> Accounts {
+  proved require involves_by_products(choices, goal.item)
+  claim if succeeds {
+    result.are_right(goal) and every step in result.steps { follows_picks(choices, step) }
+  }
+
+  claim if succeeds {
+    every item: ItemId { result.raw.count(item) == 0 or not choices.recipes.has(item) }
+  }
+
+  steps = schedule.steps_for(choices, goal)
   var given = ByProducts.new(steps), raw = Tally {}, leftovers = Tally {}
   raw.add(goal.item, goal.count)
   for at, step in reverse steps {
@@ -204,13 +280,20 @@ fn accounts(steps: [Step], goal: Stack) -> (Tally, Tally) {
     if not has_fewest_batches(step, raw, given) { panic("a step has a batch too many") }
     proof check_is_enough(steps, goal, at, raw, leftovers, given)
 
-    add_products(edit raw, edit leftovers, step.recipe.products, step.batches)
-    add_tools(edit raw, edit leftovers, step.recipe.tools)
-    add_stacks(edit raw, step.recipe.ingredients, step.batches)
+    put_first(edit raw, edit leftovers, step)
     proof step_is_exact(steps, goal, at, needed, left, raw, leftovers)
   }
 
-  (raw, leftovers)
+  if raw.items().any(item => choices.recipes.has(item)) { panic("a step has too few batches") }
+  Accounts { steps, raw, leftovers }
+}
+
+fn put_first(edit raw: Tally, edit leftovers: Tally, step: Step) {
+  claim if succeeds { has_put_first(step, old raw, old leftovers, raw, leftovers) }
+
+  add_products(edit raw, edit leftovers, step.recipe.products, step.batches)
+  add_tools(edit raw, edit leftovers, step.recipe.tools)
+  add_stacks(edit raw, step.recipe.ingredients, step.batches)
 }
 
 // `earlier` has those of the steps that the accounts haven't reached yet.

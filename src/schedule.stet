@@ -3,8 +3,23 @@ import ./book { ItemId, Stack }
 import ./choices { Choices }
 import ./hindsight { Hindsight }
 import ./ledger { Ledger }
-import ./order { crafting_order, follows_picks, makes_each_once, makes_inputs_first }
+import ./order { follows_picks, in_order, makes_each_once, makes_inputs_first, picked_steps }
 import ./step { Step }
+
+// Without by-products every step runs, so a ledger only helps to choose their order. The batches
+// are left for the plan to count.
+pub fn order_for(picked: [Step], goal: Stack) -> List<Step> {
+  proved require makes_each_once(picked)
+  claim every step in picked { result.has(step) }
+  claim every step in result { picked.has(step) }
+  claim makes_each_once(result) and makes_inputs_first(result)
+
+  var learned = Hindsight.new()
+  loop {
+    steps = in_order(picked, goal, learned)
+    if not hindsight.is_needed(steps) or not learned.learn(Ledger.new(steps, goal)) { return steps }
+  }
+}
 
 pub fn steps_for(choices: Choices, goal: Stack) -> List<Step> {
   claim every step in result { follows_picks(choices, step) }
@@ -19,7 +34,7 @@ pub fn steps_for(choices: Choices, goal: Stack) -> List<Step> {
 fn final_count(choices: Choices, goal: Stack) -> Ledger {
   var covered = Set<ItemId>(), tried = Set<ItemId>(), learned = Hindsight.new()
   loop {
-    counted = Ledger.new(crafting_order(choices, goal, covered, learned), goal)
+    counted = Ledger.new(in_order(picked_steps(choices, goal.item, covered), goal, learned), goal)
     short = covered.filter(item => counted.shortfall(item) > 0)
     if not short.is_empty() {
       for item in short { _ = covered.swap_remove(item) }

@@ -32,6 +32,10 @@ pub fn Step.by_products(self) -> List<Stack> {
   @recipe.products.filter(stack => not @picked_for.has(stack.item))
 }
 
+pub fn Step.has_by_products(self) -> Bool {
+  @recipe.products.any(stack => not @picked_for.has(stack.item))
+}
+
 pub fn Step.uncounted_by_products(self) -> List<Stack> {
   claim every item: ItemId {
     is_listed = @uncounted.has(item) and not @picked_for.has(item)

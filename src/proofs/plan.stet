@@ -1,6 +1,13 @@
 // Why the accounts stay exact when a step is put before the rest, and why nothing is wasted.
 part of plan
 
+spec fn Accounts.are_right(self, goal: Stack) -> Bool {
+  makes_each_once(@steps)
+    and makes_inputs_first(@steps)
+    and are_exact(@steps, goal, @raw, @leftovers)
+    and every at in 0..@steps.size { runs_fewest(@steps, goal, at) }
+}
+
 spec fn are_exact(steps: [Step], goal: Stack, raw: Tally, leftovers: Tally) -> Bool {
   every item: ItemId {
     takes_exactly(steps, goal, item, raw.count(item), leftovers.count(item))
@@ -22,6 +29,25 @@ spec fn accounts_for(
     and leftover == left + tool + max(made(step, item) - needed, 0)
 }
 
+spec fn has_put_first(
+  step: Step,
+  needed: Tally,
+  left: Tally,
+  raw: Tally,
+  leftovers: Tally,
+) -> Bool {
+  every item: ItemId {
+    accounts_for(
+      step,
+      item,
+      needed.count(item),
+      left.count(item),
+      raw.count(item),
+      leftovers.count(item),
+    )
+  }
+}
+
 proof fn step_is_exact(
   steps: [Step],
   goal: Stack,
@@ -32,17 +58,7 @@ proof fn step_is_exact(
   leftovers: Tally,
 ) {
   require 0 <= at < steps.size, are_exact(steps[at + 1..], goal, needed, left)
-  require every item: ItemId {
-    accounts_for(
-      steps[at],
-      item,
-      needed.count(item),
-      left.count(item),
-      raw.count(item),
-      leftovers.count(item),
-    )
-  }
-
+  require has_put_first(steps[at], needed, left, raw, leftovers)
   claim every item: ItemId {
     takes_exactly(steps[at..], goal, item, raw.count(item), leftovers.count(item))
   } by {
