@@ -224,6 +224,9 @@ fn counted_accounts(goal: Stack, take steps: List<Step>) -> Accounts {
     gathers_the_rest(result.steps, goal, result.raw) and gives_nothing(result.steps)
   }
 
+  // The one sum is a batch's size, which the reader has already refused if it's too large.
+  claim never panics except [prelude.Slice.sum]
+
   var raw = Tally {}, leftovers = Tally {}
   raw.add(goal.item, goal.count)
   for at in reverse 0..steps.size {
@@ -245,6 +248,7 @@ fn counted_accounts(goal: Stack, take steps: List<Step>) -> Accounts {
 }
 
 fn fewest_batches(step: Step, needed: Tally) -> Amount {
+  proved require every item in step.picked_for { count_in(step.recipe.products, item) > 0 }
   claim are_fewest(step, result, needed)
 
   var batches: Amount = 0

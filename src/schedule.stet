@@ -32,6 +32,9 @@ pub fn steps_for(choices: Choices, goal: Stack) -> List<Step> {
 // order again without it. If that leaves its item short, it comes back for good, so the loop ends.
 // Likewise, with several products only the count shows which tools are worth saving.
 fn final_count(choices: Choices, goal: Stack) -> Ledger {
+  claim every step in result.steps { follows_picks(choices, step) }
+  claim makes_each_once(result.steps) and makes_inputs_first(result.steps)
+
   var covered = Set<ItemId>(), tried = Set<ItemId>(), learned = Hindsight.new()
   loop {
     counted = Ledger.new(in_order(picked_steps(choices, goal.item, covered), goal, learned), goal)
