@@ -196,7 +196,7 @@ fn Ending.text(self) -> Text { "{@remark.text}\n".replace("\n", @line_break.text
 // Small enough that adding up one line's repeats can't overflow.
 type Digits = Int where 1 <= it <= 1_000_000_000_000_000_000
 data WrittenStack { count: Digits?, name: Spelling }
-type WrittenInput = ingredient(WrittenStack) | tool(Spelling)
+type WrittenInput = ingredient(WrittenStack) | tool(WrittenStack)
 type WrittenInputs = List<WrittenInput> where 1 <= it.size <= 9
 type WrittenProducts = List<WrittenStack> where 1 <= it.size <= 4
 type WrittenLine = recipe(WrittenProducts, WrittenInputs, station: Spelling?) | raw(Spelling)
@@ -205,13 +205,24 @@ fn WrittenStack.text(self, gap: Str) -> Text {
   if @count is some(count) { "{count}{gap} {@name.written}" } else { @name.written }
 }
 
+// A line has to give a tool the same count each time, so a repeat takes the first one's.
+fn with_first_count(tool: WrittenStack, inputs: WrittenInputs) -> WrittenStack {
+  for input in inputs {
+    if input is :tool(first) and first.name.item == tool.name.item {
+      return WrittenStack { ..tool, count: first.count }
+    }
+  }
+
+  panic("the tool is one of the inputs")
+}
+
 fn WrittenLine.text(self, gap: Str) -> Text {
   match self {
     :raw(name) => "{gap}raw:{gap}{name.written}{gap}"
     :recipe(products, inputs, station) => {
       parts = inputs.map(input => match input {
         :ingredient(stack) => stack.text(gap)
-        :tool(name) => "[{gap}{name.written}{gap}]"
+        :tool(stack) => "[{gap}{with_first_count(stack, inputs).text(gap)}{gap}]"
       })
 
       place = if station is some(name) { "@{gap}{name.written}{gap}" } else { "" }
@@ -235,7 +246,7 @@ data NamedItem {
 data NamedRecipe {
   products: List<(Text, Int)>,
   ingredients: List<(Text, Int)>,
-  tools: List<Text>,
+  tools: List<(Text, Int)>,
   station: Text?,
 }
 
@@ -251,7 +262,7 @@ fn as_read(book: Book) -> Meaning {
     recipes: book.recipes.map(recipe => NamedRecipe {
       products: recipe.products.map(stack => named(book, stack)),
       ingredients: recipe.ingredients.map(stack => named(book, stack)),
-      tools: recipe.tools.map(tool => as_seen(book.name(tool.item))),
+      tools: recipe.tools.map(tool => named(book, tool)),
       station: recipe.station.map(as_seen),
     }),
   }
@@ -282,20 +293,20 @@ fn as_meant(lines: [WrittenLine]) -> Meaning {
           made.get_or_insert(item.name, 0) += stack.count else 1
         }
 
-        var counts = Map<Text, Int>(), tools = Set<Text>()
+        var counts = Map<Text, Int>(), tools = Map<Text, Int>()
         for input in inputs {
           edit item = item_for(edit items, input.spelling())
           item.used_in.push_unique(recipes.size)
           match input {
             :ingredient(stack) => counts.get_or_insert(item.name, 0) += stack.count else 1
-            :tool(_) => _ = tools.add(item.name)
+            :tool(stack) => _ = tools.get_or_insert(item.name, stack.count else 1)
           }
         }
 
         recipes.push(NamedRecipe {
           products: made.map((name, count) => (name, count)),
           ingredients: counts.map((name, count) => (name, count)),
-          tools: tools.keys(),
+          tools: tools.map((name, count) => (name, count)),
           station: station.map(name => "{name.kept}"),
         })
       }
@@ -311,8 +322,7 @@ fn item_for(edit items: Map<Int, NamedItem>, name: Spelling) -> edit NamedItem {
 
 fn WrittenInput.spelling(self) -> Spelling {
   match self {
-    :ingredient(stack) => stack.name
-    :tool(name) => name
+    :ingredient(stack) | :tool(stack) => stack.name
   }
 }
 
@@ -330,7 +340,8 @@ fn line_count(lines: [(WrittenLine, Gap, Ending)]) -> Int {
 fn recipes_for_raw(lines: [WrittenLine]) -> WrittenLines {
   lines.filter_map(line => {
     :raw(name) = line else return none
-    recipe = WrittenLine.recipe([WrittenStack { count: none, name }], [:tool(:plain)], none)
+    tool = WrittenStack { count: none, name: :plain }
+    recipe = WrittenLine.recipe([WrittenStack { count: none, name }], [:tool(tool)], none)
     (recipe, Gap.space, Ending { remark: :nothing, line_break: :newline })
   })
 }
