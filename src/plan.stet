@@ -183,7 +183,7 @@ pub fn Plan.new(goal: Stack, choices: Choices) -> Plan {
 
   picked = order.picked_steps(choices, goal.item, Set())
   Accounts { steps, raw, leftovers } = if picked.any(step => step.has_by_products()) {
-    checked_accounts(goal, choices)
+    checked_accounts(goal, choices, picked)
   } else {
     counted_accounts(goal, schedule.order_for(picked, goal))
   }
@@ -260,8 +260,9 @@ fn fewest_batches(step: Step, needed: Tally) -> Amount {
 }
 
 // Panics if the ledger has miscounted, so it's only for the plans that need one.
-fn checked_accounts(goal: Stack, choices: Choices) -> Accounts {
+fn checked_accounts(goal: Stack, choices: Choices, take picked: List<Step>) -> Accounts {
   proved require involves_by_products(choices, goal.item)
+  proved require are_picked_for(choices, goal.item, Set(), picked) and makes_each_once(picked)
   claim if succeeds {
     result.are_right(goal) and every step in result.steps { follows_picks(choices, step) }
   }
@@ -270,7 +271,7 @@ fn checked_accounts(goal: Stack, choices: Choices) -> Accounts {
     every item: ItemId { result.raw.count(item) == 0 or not choices.recipes.has(item) }
   }
 
-  steps = schedule.steps_for(choices, goal)
+  steps = schedule.steps_for(picked, choices, goal)
   var given = ByProducts.new(steps), raw = Tally {}, leftovers = Tally {}
   raw.add(goal.item, goal.count)
   for at, step in reverse steps {

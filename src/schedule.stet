@@ -21,33 +21,37 @@ pub fn order_for(picked: [Step], goal: Stack) -> List<Step> {
   }
 }
 
-pub fn steps_for(choices: Choices, goal: Stack) -> List<Step> {
+pub fn steps_for(take picked: List<Step>, choices: Choices, goal: Stack) -> List<Step> {
+  proved require makes_each_once(picked) and every step in picked { follows_picks(choices, step) }
   claim every step in result { follows_picks(choices, step) }
   claim makes_each_once(result) and makes_inputs_first(result)
 
-  final_count(choices, goal).running_steps()
+  final_count(picked, choices, goal).running_steps()
 }
 
 // A step that's dropped mustn't stand in the way of a by-product or a tool, so the rest are put in
 // order again without it. If that leaves its item short, it comes back for good, so the loop ends.
 // Likewise, with several products only the count shows which tools are worth saving.
-fn final_count(choices: Choices, goal: Stack) -> Ledger {
+fn final_count(take picked: List<Step>, choices: Choices, goal: Stack) -> Ledger {
+  proved require makes_each_once(picked) and every step in picked { follows_picks(choices, step) }
   claim every step in result.steps { follows_picks(choices, step) }
   claim makes_each_once(result.steps) and makes_inputs_first(result.steps)
 
   var covered = Set<ItemId>(), tried = Set<ItemId>(), learned = Hindsight.new()
   loop {
-    counted = Ledger.new(in_order(picked_steps(choices, goal.item, covered), goal, learned), goal)
+    invariant makes_each_once(picked) and every step in picked { follows_picks(choices, step) }
+
+    counted = Ledger.new(in_order(picked, goal, learned), goal)
     short = covered.filter(item => counted.shortfall(item) > 0)
-    if not short.is_empty() {
-      for item in short { _ = covered.swap_remove(item) }
-      continue
+    for item in short { _ = covered.swap_remove(item) }
+    if short.is_empty() {
+      untried = counted.covered_items().filter(item => not tried.has(item))
+      has_learned = learned.learn(counted)
+      if untried.is_empty() and not has_learned { return counted }
+      covered.extend(untried)
+      tried.extend(untried)
     }
 
-    untried = counted.covered_items().filter(item => not tried.has(item))
-    has_learned = learned.learn(counted)
-    if untried.is_empty() and not has_learned { return counted }
-    covered.extend(untried)
-    tried.extend(untried)
+    picked = picked_steps(choices, goal.item, covered)
   }
 }

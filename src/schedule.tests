@@ -90,7 +90,8 @@ test "by-products come early and tools are saved, wherever the order allows" (se
     expect possible.has(job.order)
 
     // A step that came back may be idle again, and still has its place in the order.
-    if final_count(choices, plan.goal).steps.size == plan.steps.size {
+    picked = picked_steps(choices, plan.goal.item, Set())
+    if final_count(picked, choices, plan.goal).steps.size == plan.steps.size {
       expect job.gives_by_products_early()
       expect job.is_best(possible) and job.is_thriftiest(possible)
     }
