@@ -98,11 +98,23 @@ test "by-products come early and tools are saved, wherever the order allows" (se
   })
 }
 
-test "two tools that one step makes are saved so that it runs the fewest batches" {
-  parts = each("6 Pin + 3 Rod", "3 Rod + 6 Pin")
-  parsed =
-    recipe_file.parse("Set = {parts}\nPin = Saw + [4 File]\nRod = File + [2 Saw]\nSaw + File = Ore")
+// The batches for the file's first item, with its last recipe picked for both of its products.
+fn batches_with_both_picked(text: Str) -> List<Int> {
+  parsed = recipe_file.parse(text)
+  recipe = parsed.recipes[parsed.recipes.size - 1]
   var choices = defaults.starting_choices(parsed)
-  choices.choose(Pick { item: parsed.recipes[3].products[1].item, recipe: parsed.recipes[3] })
-  expect Plan.new(parsed.recipes[0].first_product(), choices).steps[0].batches == 7
+  choices.choose(Pick { item: recipe.products[1].item, recipe })
+  Plan.new(parsed.recipes[0].first_product(), choices).steps.map(step => Int(step.batches))
+}
+
+test "two tools that one step makes are saved so that it runs the fewest batches" {
+  rivals = "Pin = Saw + [4 File]\nRod = File + [2 Saw]\nSaw + File = Ore"
+  expect batches_with_both_picked("Set = {each("6 Pin + 3 Rod", "3 Rod + 6 Pin")}\n{rivals}")
+    == [7, 3, 6, 1]
+}
+
+test "a tool isn't saved if that makes its step run as often for another product" {
+  rivals = "Pin = 2 File + [4 Oven]\nRod = Oven + [File]\n2 File = Iron\nIron + 2 Oven = Ore"
+  expect batches_with_both_picked("Set = {each("3 Pin + 3 Rod", "3 Rod + 3 Pin")}\n{rivals}")
+    == [4, 3, 3, 3, 1]
 }

@@ -24,7 +24,12 @@ pub fn waits(steps: [Step], goal: Stack, earlier: Waits, learned: Hindsight) -> 
   }
 
   for (node, other) in earlier.pairs { schedule.waits_for[node].push(other) }
-  items = downward(steps, tools.keys())
+  var wanted = tools.keys()
+  if schedule.has_counts {
+    wanted = wanted.flat_map(tool => schedule.made_with(steps, tool))
+  }
+
+  items = downward(steps, wanted)
   schedule.save_as_learned(steps, items, edit tools, learned)
   schedule.save_tools(steps, goal, items, tools)
   if schedule.saved.is_empty() { return [] }
@@ -115,8 +120,13 @@ fn makers(steps: [Step]) -> Map<ItemId, Maker> {
 // An item that's gathered comes one at a time.
 fn Schedule.batch_size(self, item: ItemId) -> Int { @makers.get(item)?.batch_size else 1 }
 
+// The item, and any others that its step is picked for.
+fn Schedule.made_with(self, steps: [Step], item: ItemId) -> List<ItemId> {
+  steps[@makers.get(item)?.step else return [item]].picked_for
+}
+
 // Saves the tools that an earlier count has shown something about, and takes them out of `tools`.
-// Those that one step makes share its batches, so they wait for the last of them.
+// A step's products share its batches, so its tools wait for the last of those.
 fn Schedule.save_as_learned(
   edit self,
   steps: [Step],
@@ -124,9 +134,9 @@ fn Schedule.save_as_learned(
   edit tools: Map<ItemId, Shifts>,
   learned: Hindsight,
 ) {
-  var waiting = Map<ItemId, List<Shift>>()
+  var reached = Set<ItemId>()
   for item in items {
-    spares = learned.tool_use.spare.get(item) else {
+    if learned.tool_use.spare.is_empty() {
       if learned.costly.has(item) and tools.swap_remove(item) is some(shifts) {
         _ = @save_enough(shifts.map((_, roles) => Shift { roles }))
       }
@@ -134,21 +144,22 @@ fn Schedule.save_as_learned(
       continue
     }
 
-    shifts = tools.swap_remove(item) else continue
-    waiting[item] = shifts.map((_, roles) => {
-      // A step that has only just come back wasn't in the count.
-      spare = roles.users.filter_map(user => spares.get(steps[user.step].key())).min() else 0
-      Shift { roles, spare, batch_size: @batch_size(item) }
-    })
+    _ = reached.add(item)
+    together = @made_with(steps, item)
+    if not together.all(product => reached.has(product)) { continue }
 
-    together: List<ItemId> = if @makers.get(item) is some(maker) {
-      steps[maker.step].picked_for
-    } else {
-      [item]
+    var found = List<Shift>()
+    for tool in together {
+      spares = learned.tool_use.spare.get(tool) else continue
+      shifts = tools.swap_remove(tool) else continue
+      for _, roles in shifts {
+        // A step that has only just come back wasn't in the count.
+        spare = roles.users.filter_map(user => spares.get(steps[user.step].key())).min() else 0
+        found.push(Shift { roles, spare, batch_size: @batch_size(tool) })
+      }
     }
 
-    if together.any(other => tools.has(other) and learned.tool_use.spare.has(other)) { continue }
-    _ = @save_enough(together.flat_map(tool => waiting.swap_remove(tool) else []))
+    _ = @save_enough(found)
   }
 }
 
