@@ -96,13 +96,19 @@ type Schedule {
   batches: List<Amount>,
   makers: Map<ItemId, Maker>,
   has_counts: Bool,
-  saved: Map<Int, Saved> = Map(),
+  saved: List<Saved> = [],
   // The tools that are allowed some survivors since those cost nothing. They get a last turn.
   with_spare: List<Roles> = [],
 }
 
 // `used_up` has the amount for each consumer. `total` is their sum, and the survivors.
 type Saved { users: List<Use>, batch_size: Int, used_up: Map<Int, Amount>, total: i128 }
+
+fn Schedule.first_tool(self) -> Int { @waits_for.size - @saved.size }
+
+fn Schedule.is_tool(self, node: Int) -> Bool { node >= @first_tool() }
+
+fn Schedule.tool_at(self, node: Int) -> read Saved { @saved[node - @first_tool()] }
 
 type Maker { step: Int, batch_size: Int }
 
@@ -240,7 +246,7 @@ fn Schedule.save(edit self, shifts: [Shift]) -> Int {
   tools = @add_tools(shifts, least)
   more = @batches_to_finish(tools)
   if more > 0 {
-    for tool in reverse tools { @remove_tool(tool) }
+    for _ in tools { @remove_last_tool() }
     _ = @add_tools(shifts, least + more)
   }
 
@@ -268,12 +274,12 @@ fn Schedule.add_tools(edit self, shifts: [Shift], batches: Int) -> List<Int> {
     tool = @waits_for.size
     @waits_for.push(shift.roles.users.map(user => user.step))
     for consumer in shift.roles.consumers { @waits_for[consumer.step].push(tool) }
-    @saved[tool] = Saved {
+    @saved.push(Saved {
       users: shift.roles.users,
       batch_size: shift.batch_size,
       used_up: Map.of(shift.roles.consumers, consumer => (consumer.step, @used_up(consumer))),
       total: survivors + @most_used_up(shift),
-    }
+    })
 
     tools.push(tool)
   }
@@ -281,9 +287,8 @@ fn Schedule.add_tools(edit self, shifts: [Shift], batches: Int) -> List<Int> {
   tools
 }
 
-// It has to be the last node.
-fn Schedule.remove_tool(edit self, tool: Int) {
-  saved = @saved.swap_remove(tool) else panic("the tool was added")
+fn Schedule.remove_last_tool(edit self) {
+  saved = @saved.pop() else panic("the tool was added")
   _ = @waits_for.pop()
   for consumer, _ in saved.used_up { _ = @waits_for[consumer].pop() }
 }
@@ -292,14 +297,14 @@ fn Schedule.remove_tool(edit self, tool: Int) {
 fn Schedule.batches_to_finish(self, tools: [Int]) -> Int {
   // Only what might come before a user can be in the way, so the other nodes needn't be tried.
   earlier = graph.reachable(tools, node => @waits_for[node])
-  if tools.all(tool => @saved[tool].is_enough_after(earlier)) { return 0 }
+  if tools.all(tool => @tool_at(tool).is_enough_after(earlier)) { return 0 }
 
   var placing = Placing.new(self, earlier.keys()), batches = 0
   loop {
     placing.advance(self)
-    wanted = tools.filter_map(tool => placing.batches_for_next_user(tool, @saved[tool]))
+    wanted = tools.filter_map(tool => placing.batches_for_next_user(tool, @tool_at(tool)))
     more = wanted.min() else return batches
-    for tool in tools { placing.supply(tool, i128(more) * @saved[tool].batch_size) }
+    for tool in tools { placing.supply(tool, i128(more) * @tool_at(tool).batch_size) }
     batches += more
   }
 }

@@ -19,8 +19,8 @@ type Stock { at_hand: i128, served: Size = 0, consumer: Int? = none }
 fn Placing.new(schedule: Schedule, nodes: [Int]) -> Placing {
   var placing = Placing {}
   for node in nodes {
-    if schedule.saved.get(node) is some(saved) {
-      placing.stocks[node] = Stock { at_hand: saved.total }
+    if schedule.is_tool(node) {
+      placing.stocks[node] = Stock { at_hand: schedule.tool_at(node).total }
     } else {
       placing.held_by[node] = 0
     }
@@ -31,7 +31,7 @@ fn Placing.new(schedule: Schedule, nodes: [Int]) -> Placing {
       if edit placing.held_by.get(earlier) is some(count) {
         count += 1
       } else {
-        placing.stocks[earlier].at_hand -= schedule.saved[earlier].used_up[node]
+        placing.stocks[earlier].at_hand -= schedule.tool_at(earlier).used_up[node]
       }
     }
   }
@@ -40,7 +40,7 @@ fn Placing.new(schedule: Schedule, nodes: [Int]) -> Placing {
     is_ready = if placing.held_by.get(node) is some(count) {
       count == 0
     } else {
-      schedule.saved[node].users[0].count <= placing.stocks[node].at_hand
+      schedule.tool_at(node).users[0].count <= placing.stocks[node].at_hand
     }
 
     if is_ready { placing.ready.push_back(node) }
@@ -51,14 +51,14 @@ fn Placing.new(schedule: Schedule, nodes: [Int]) -> Placing {
 
 fn Placing.advance(edit self, schedule: Schedule) {
   while @ready.pop_front() is some(node) {
-    if schedule.saved.get(node) is some(saved) {
-      @serve(node, saved.users)
+    if schedule.is_tool(node) {
+      @serve(node, schedule.tool_at(node).users)
       continue
     }
 
     for earlier in schedule.waits_for[node] {
-      if schedule.saved.get(earlier) is some(saved) {
-        @use_up(earlier, saved, node)
+      if schedule.is_tool(earlier) {
+        @use_up(earlier, schedule.tool_at(earlier), node)
       } else {
         @release(earlier)
       }
