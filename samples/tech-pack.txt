@@ -56,3 +56,9 @@ Macerator = Machine Casing + Circuit + 3 Flint + 2 Cobblestone @ Workbench
 Metal Press = Machine Casing + Iron Block + 2 Redstone @ Workbench
 Mining Drill = 3 Diamond + 5 Steel Ingot + Circuit @ Workbench
 Quarry = Mining Drill + Machine Casing + 4 Steel Gear + 2 Circuit + Chest + 2 Glass + 8 Concrete + 4 Grease @ Workbench
+
+# Enchanting. The bookshelves stand around the table, and aren't used up.
+Book = 3 Paper + Leather
+Bookshelf = 6 Plank + 3 Book @ Workbench
+Enchanting Table = Book + 2 Diamond + 4 Obsidian @ Workbench
+Enchanted Book = Book + 3 Lapis + [15 Bookshelf] + [Enchanting Table]
