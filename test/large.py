@@ -110,3 +110,18 @@ for recipes, bill in [
     page, seconds = timed_page(machines[::3] + extra)
     assert f"=== Raw materials ===\n* {bill}\n\n" in page
     assert seconds < 10 * usual + 1, f"{recipes!r} took {seconds:.1f} s, against {usual:.1f} s"
+
+# Thousands of different counts of one tool, huge counts, and rival tools beside a by-product.
+for recipes, bill in [
+    ("Plate {n} = Pin {n} + Rod {n}\nPin {n} = Saw\nRod {n} = [{n} Saw]", "20,000 Saw"),
+    ("Plate {n} = [{n}000000000000 Mirror]", "20,000,000,000,000,000 Mirror (tool)"),
+    (
+        "Plate {n} = Pin {n} + Rod {n}\nPin {n} + Slag = 2 Saw {n} + [3 File {n}]\n"
+        "Rod {n} = File {n} + [3 Saw {n}]\n3 File {n} = Ore\nSaw {n} = Ore",
+        "120,000 Ore",  # The files are saved, so each plate takes one batch of them and 5 saws.
+    ),
+]:
+    extra = [recipes.format(n=n) for n in range(1, MACHINES + 1)]
+    page, seconds = timed_page(machines[::3] + extra)
+    assert f"=== Raw materials ===\n* {bill}\n\n" in page
+    assert seconds < 20 * usual + 2, f"{recipes!r} took {seconds:.1f} s, against {usual:.1f} s"
