@@ -1,7 +1,8 @@
 # Notes
 
 ## Open questions
-None.
+- Should rule 7 or rule 12 win where the program already broke rule 7? With `Set = Pin + Rod + Nail`, `Pin = Saw + [File]`, `Rod = File + [Saw]` and `Nail + 2 File = Scrap + [File]`, it takes 2 Saws, though another order takes one and nothing more. Mending that would change the bill of a file that already loads, so only plans with a tool count weigh their tools exactly.
+- Is it acceptable that a plan with tool counts can still miss rule 7 when its by-products make a circle? That happened in about 1 of 20,000 packs that were drawn to have rival tools. The bill is exact for the order that's shown.
 
 ## Rules that must always hold
 1. If I gather the bill and follow the crafting order, I never run short, and I end with what I asked for and exactly the leftovers that are listed, by-products included.

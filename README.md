@@ -26,12 +26,14 @@ Type `quarry` and press Enter to see its bill. Then press `w` to preview the bre
     4 Plank = Log
     6 Plank = Log + [Saw] @ Workbench
     "Sword +1" = 2 Iron Ingot + Stick
+    Tome = Book + 3 Lapis + [15 Bookshelf]
     2 Iron Dust + Gold Dust = Iron Ore
     raw: Iron Ingot
 
 - A recipe may have several products, joined by `+`. One that's repeated is added up, and none can be in square brackets.
 - A count is digits and then a space, and is 1 if it's left out. So `64k Cell` is a name.
 - `[Saw]` is a tool, which survives. `@ Workbench` is a label, which isn't counted.
+- `[15 Bookshelf]` needs 15 at hand together, and uses none of them up. The count goes inside the brackets, so `15 [Bookshelf]` makes a bad line. So does a tool that's listed twice with different counts, or a count after `raw:`.
 - An item with no recipe is a raw material. `raw:` makes an item start as one even if it has recipes. Some recipe in the file has to make that item, use it up or use it as a tool, or the `raw:` line is bad.
 - Any other item starts with the first recipe that has it as the first product and makes no loop. Picks aren't saved, so to keep one, put that recipe first, with the item as its first product, and do the same or use `raw:` for any item that would make a loop with it.
 - Outside quotes, `#` starts a comment if it's the first thing on its line, or has white space before it and white space or the line's end after it. Any other, as in `Wool#14` or `Wool #14`, makes a bad line.
@@ -64,9 +66,10 @@ With `4 Plank + Sawdust = Log` and `Sawdust = Plank`, 4 Planks and 2 Sawdust gri
 **These aren't supported,** and `10% Gold Dust` makes a bad line. Write the average as a larger batch: if an ore gives 2 Iron Dust and a 10% chance of Gold Dust, write `20 Iron Dust + Gold Dust = 10 Iron Ore`. The bill then rounds up to 10 ores at a time, and a player may have worse luck than it shows.
 
 ### Tools
-- **The bill includes making each tool, once.** To leave out a tool's materials, pick "Gather it" for the tool, or give it a `raw:` line.
+- **The bill includes making each tool, once,** in the largest count that any step needs. To leave out a tool's materials, pick "Gather it" for the tool, or give it a `raw:` line.
 - **An item is crafted in one step, even if that costs a tool.** With `Feast = Pie + Kiln`, `Pie = Kiln + [Oven]` and `Kiln = Oven`, a Feast takes 3 Ovens, though making the second Kiln after the Pie would take 2. To split the batches, give the later one its own name: `Feast = Pie + Second Kiln` and `Second Kiln = Oven`.
 - **If only one of two tools can be saved, it may be the cheaper one,** since there are no prices. A spare from a batch or a by-product is used first. Otherwise a tool is saved before one that it's made from, and then the tool that's used nearest the goal is. With `Pin = Saw + [File]` and `Rod = File + [Saw]`, `Set = Pin + Rod` takes 2 Saws and a File, but `Set = Rod + Pin` takes 2 Files and a Saw. So try the ingredients in another order, and compare the bills.
+- **With by-products, a tool is sometimes saved for nothing, at the cost of another.** In a plan with no tool counts, that can happen if the tool is a by-product too. With the Pin and Rod above and `Nail + 2 File = Scrap + [File]`, `Set = Pin + Rod + Nail` takes 2 Saws, where `Set = Rod + Pin + Nail` takes one and nothing more. With counts it's far rarer, and has only been seen in circles. The remedy is the same.
 
 ### Recycling
 **Where a material can be recycled from its product, the item that's made in the largest batches is gathered,** unless another recipe reaches raw materials. That suits a gem and its block. But with `8 Glass = 8 Sand + Coal` and `Sand = Glass`, it makes Glass the raw material. Add `raw: Sand` to the file, or for one session pick "Gather it" for Sand and then the recipe for Glass.
@@ -87,6 +90,14 @@ The steps, in src/order.stet, src/schedule.stet and src/plan.stet:
 The counts, in src/plan.stet:
 - With the raw materials, no step runs short of an ingredient or a tool, and exactly the leftovers remain beside what you asked for, by-products included. With fewer of any raw material, those steps can't be finished in that order. So nothing is gathered that an earlier step's by-product could have covered.
 
+The batches of a plan without by-products, in src/plan.stet. That's any plan whose recipes are picked for all of their products:
+- The steps are the picked recipes for your item and for all that it depends on, and no others.
+- The bill has just the items that are needed and have no picked recipe.
+- Each step makes one or more whole batches, for something that's needed and that it's picked for. One batch fewer wouldn't make enough of that.
+- Of an item that's only used as a tool, no more than its largest count is gathered. A step that's picked only for such items runs the fewest batches that reach their counts.
+- What's left over of the product that decides a step's batches is less than a batch, and nothing is left of a raw material. If it's a tool, up to its largest count may be left as well.
+- None of this rests on a check as the program runs, so no miscount can stop it. Counting these batches can't panic, unless a recipe's repeats of one product add up to too many, which the reader refuses (only tested).
+
 The picks, in src/choices.stet and src/browser.stet:
 - No item ever depends on itself, through ingredients or tools.
 - A pick is only refused with a loop that it would really make, and then nothing changes. Otherwise it sets that item's recipe, and no other's. So does "Gather it". Stepping around and changing the amount leave the picks alone.
@@ -96,8 +107,8 @@ The session, in src/browser.stet and src/breakdown.stet:
 
 ## What's only tested
 - **That a by-product only goes uncounted in a circle, and that its step comes as early as the limits above allow.** Drawn packs of tangled by-products are compared with a slow model (src/schedule.tests), which also checks their batches and their tools.
-- **That a tool which is also an ingredient is saved where it can be.** On drawn packs, no other order of the steps takes fewer of one item without taking more of another (src/order.tests). That doesn't make it the cheapest bill (see Limits). Whichever order is chosen, the proofs above hold.
-- **Reading the file.** Drawn recipes are written out in many spellings, with any line breaks and invisible characters, and have to read back the same (src/recipe_file.tests).
+- **That a tool which is also an ingredient is saved where it can be.** On drawn packs, with and without tool counts, no other order of the steps takes fewer of one item without taking more of another (src/order.tests). That doesn't make it the cheapest bill (see Limits). Whichever order is chosen, the proofs above hold.
+- **Reading the file.** Drawn recipes, with and without tool counts, are written out in many spellings, with any line breaks and invisible characters, and have to read back the same (src/recipe_file.tests).
 - **Refusing slips.** A # is put at every place outside quotes in drawn lines, names with times signs and commas are tried in every part of a line, with and without quotes, and drawn files have `raw:` lines that no recipe matches (src/recipe_file.tests).
 - **The keys, the bill on the screen and the printed page,** including the nested list with what's taken from by-products, the "(tool)" marks and what a pick changed. Drawn runs of picks, refusals and amounts are compared with a slow model (src/app.tests).
 - **That a total is only called too large when it is.** Those runs check this too. With by-products, they only check that it would be too large if none were counted.
@@ -105,11 +116,9 @@ The session, in src/browser.stet and src/breakdown.stet:
 - The starting picks, search, the other screens, and escaping names for the wiki.
 
 ## What's checked as it runs
-- The batches are worked out by code that's only tested (src/ledger.stet). src/plan.stet checks them on every call, and would panic rather than show a batch too many or too few. It's proved that in a plan which passes:
+- In a plan with by-products, the batches are worked out by code that's only tested (src/ledger.stet). src/plan.stet checks them on every call, and would panic rather than show a batch too many or too few. It's proved that no other plan reaches that check, and that in one which passes:
   - The bill has only items that are needed and have no picked recipe.
-  - Each step makes one or more whole batches, for something that's needed and that it's picked for. One batch fewer wouldn't make enough of that, even with the by-products.
-  - Of an item that's only used as a tool, at most one is gathered. A step that's picked only for such items runs one batch.
-  - By-products aside, what's left over of the product that decides a step's batches is less than a batch, and nothing is left of a raw material. There may be one more if it's a tool.
+  - The limits above on batches and tools hold, even counting the by-products. So does the one on what's left over, by-products aside.
   - Where a by-product goes uncounted, these limits don't fully cover the step that's picked for that item.
 - Totals are checked as they're counted, and one above 9,223,372,036,854,775,807 is reported in place of the bill.
 - The starting picks are worked out by a faster search for loops, and each is then checked by the proved one. If they made a loop, the program would panic.
