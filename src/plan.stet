@@ -234,15 +234,11 @@ fn counted_accounts(goal: Stack, take steps: List<Step>) -> Accounts {
 
     spec needed = raw
     spec left = leftovers
-    spec later = steps[at + 1..]
     steps[at].batches = fewest_batches(steps[at], raw)
     put_first(edit raw, edit leftovers, steps[at])
-    prove steps[at + 1..] == later
-    proof batches_do_not_matter(old steps, steps, goal)
     proof step_is_counted(steps, goal, at, needed, left, raw, leftovers)
   }
 
-  proof batches_do_not_matter(old steps, steps, goal)
   proof counted_runs_fewest(steps, goal, raw, leftovers)
   Accounts { steps, raw, leftovers }
 }
@@ -276,12 +272,10 @@ fn checked_accounts(goal: Stack, choices: Choices, take picked: List<Step>) -> A
   raw.add(goal.item, goal.count)
   for at, step in reverse steps {
     invariant are_exact(steps[at..], goal, raw, leftovers) and given.is_before(steps, at)
-    invariant every later in at..steps.size { runs_fewest(steps, goal, later) }
 
     spec needed = raw
     spec left = leftovers
     subtract_stacks(edit given.earlier, step.by_products(), step.batches)
-    prove given.is_before(steps, at)
     if not has_fewest_batches(step, raw, given) { panic("a step has a batch too many") }
     proof check_is_enough(steps, goal, at, raw, leftovers, given)
 

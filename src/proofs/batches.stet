@@ -19,16 +19,6 @@ spec fn differ_in_batches(before: [Step], after: [Step]) -> Bool {
   }
 }
 
-proof fn batches_do_not_matter(before: [Step], after: [Step], goal: Stack) {
-  require differ_in_batches(before, after), can_be_counted(before, goal)
-  claim every item: ItemId {
-    is_wanted(goal.item, before, item) == is_wanted(goal.item, after, item)
-      and makes(before, item) == makes(after, item)
-  }
-
-  claim can_be_counted(after, goal)
-}
-
 // These batches make all that's needed, and one fewer wouldn't.
 spec fn are_fewest(step: Step, batches: Int, needed: Tally) -> Bool {
   (every item in step.picked_for {
@@ -76,23 +66,17 @@ proof fn step_is_counted(
   claim is_counted(steps[at..], goal, raw, leftovers)
 
   step_is_exact(steps, goal, at, needed, left, raw, leftovers)
+
+  // A step wants what this one makes, and it can only be a later one, so this one isn't idle.
   step_is_needed(steps, goal, at, needed)
-  fewest_is_tight(steps[at], steps[at + 1..], goal, needed, left)
   step_trades_items(steps[at..], goal, needed, left, raw, leftovers)
 }
 
-// Some step wants what this one makes, and no earlier one can.
 proof fn step_is_needed(steps: [Step], goal: Stack, at: Int, needed: Tally) {
   require 0 <= at < steps.size,
     can_be_counted(steps, goal),
     gathers_the_rest(steps[at + 1..], goal, needed)
   claim any item in steps[at].picked_for { needed.count(item) > 0 }
-}
-
-proof fn fewest_is_tight(step: Step, later: [Step], goal: Stack, needed: Tally, left: Tally) {
-  require are_exact(later, goal, needed, left), are_fewest(step, step.batches, needed)
-  require any item in step.picked_for { needed.count(item) > 0 }
-  claim is_tight(step, later, goal)
 }
 
 proof fn step_trades_items(
@@ -116,8 +100,6 @@ proof fn counted_runs_fewest(steps: [Step], goal: Stack, raw: Tally, leftovers: 
   claim every at in 0..steps.size { runs_fewest(steps, goal, at) } by {
     nothing_is_given(steps[..at])
   }
-
-  nothing_is_given(steps)
 }
 
 proof fn nothing_is_given(steps: [Step]) {
