@@ -97,7 +97,8 @@ pub fn Ledger.tool_use(self) -> ToolUse {
 
       edit spare = found.spare.get_or_insert(item, Map())
       for user in run.filter(entry => entry.role is :tool) {
-        spare[@steps[user.step].key()] = Int(min(held, Int.max_value()))
+        // It's only out of this range if a total is too large to count, which Plan reports.
+        spare[@steps[user.step].key()] = Int(held.clamp(0, Int.max_value()))
       }
     }
   }

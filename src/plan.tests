@@ -245,6 +245,11 @@ test "a by-product's total that's too large is refused" {
     and recipe_file.parse(recipe).name(item) == "Grit"
 }
 
+test "a counted tool's total that's too large is refused beside a by-product" {
+  recipes = "Dust + Grit = {Int.max_value()} Ore + Sand + [2 Ore]\nSand = Ore\nOre = Rock"
+  expect planned(recipes) fails TooMany { item } and recipe_file.parse(recipes).name(item) == "Ore"
+}
+
 test "a total that's too large is refused" {
   most = Int.max_value()
   expect planned("A = B", most) == "{most} B | A x{most} | "
