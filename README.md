@@ -82,32 +82,32 @@ Only the slips under "The recipe file" are refused. These give no warning:
 - **Nothing after `@` is counted,** as in `Fence = Log @ Bench, 3 Stick`. Put the label last.
 
 ## What's proved
-The proofs start from the recipes as they were read, and end at the totals that the screen and the page are drawn from. They cover each call that returns.
+The proofs start from the recipes as they were read, and end at the totals that the screen and the page are drawn from. They say that any totals you get are right for the crafting order that comes with them. They don't say that this order is the best one, or that the program never stops on an internal error (a panic).
 
 The steps, in src/order.stet, src/schedule.stet and src/plan.stet:
-- Each is a picked recipe. It comes once, after any steps that are picked for its inputs.
+- Each step is a picked recipe. It comes once, after any steps that are picked for its ingredients and tools.
 
 The counts, in src/plan.stet:
 - With the raw materials, no step runs short of an ingredient or a tool, and exactly the leftovers remain beside what you asked for, by-products included. With fewer of any raw material, those steps can't be finished in that order. So nothing is gathered that an earlier step's by-product could have covered.
 
-The batches of a plan without by-products, in src/plan.stet. That's any plan whose recipes are picked for all of their products:
+The batches of a plan without by-products, in src/plan.stet. A recipe with several products has no by-products if it's picked for them all:
 - The steps are the picked recipes for your item and for all that it depends on, and no others.
 - The bill has just the items that are needed and have no picked recipe.
 - Each step makes one or more whole batches, for something that's needed and that it's picked for. One batch fewer wouldn't make enough of that.
-- Of an item that's only used as a tool, no more than its largest count is gathered. A step that's picked only for such items runs the fewest batches that reach their counts.
-- What's left over of the product that decides a step's batches is less than a batch, and nothing is left of a raw material. If it's a tool, up to its largest count may be left as well.
-- None of this rests on a check as the program runs, so no miscount can stop it. Counting these batches can't panic, unless a recipe's repeats of one product add up to too many, which the reader refuses (only tested).
+- An item that's only used as a tool is obtained once, for the step that needs the most of it. No more than that count is gathered, and a step that's picked only for such tools runs the fewest batches that reach their counts.
+- Nothing is left over of a raw material, and less than a batch of a step's product (of at least one, if it has several). For a tool, up to its largest count may be left as well.
+- Once the order is chosen, counting these batches needs no check as the program runs, and can't panic. Two things before that are only tested: that choosing the order, which makes trial counts of its own, doesn't panic, and that a recipe whose batch is too large to count is refused when it's read.
 
 The picks, in src/choices.stet and src/browser.stet:
 - No item ever depends on itself, through ingredients or tools.
-- A pick is only refused with a loop that it would really make, and then nothing changes. Otherwise it sets that item's recipe, and no other's. So does "Gather it". Stepping around and changing the amount leave the picks alone.
+- A pick is only refused with a loop that it would really make, and then nothing changes. Otherwise it sets that item's recipe, and no other's. "Gather it" also changes just that item. Stepping around and changing the amount leave the picks alone.
 
 The session, in src/browser.stet and src/breakdown.stet:
 - Its totals are never out of date. Unless they're too large to count, they're the plan for the current item, amount and picks, with each raw material and leftover listed once and with the plan's count.
 
 ## What's only tested
 - **That a by-product only goes uncounted in a circle, and that its step comes as early as the limits above allow.** Drawn packs of tangled by-products are compared with a slow model (src/schedule.tests), which also checks their batches and their tools.
-- **That a tool which is also an ingredient is saved where it can be.** On drawn packs, with and without tool counts, no other order of the steps takes fewer of one item without taking more of another (src/order.tests). That doesn't make it the cheapest bill (see Limits). Whichever order is chosen, the proofs above hold.
+- **That a tool which is also an ingredient is saved where it can be.** On drawn packs, with and without tool counts, no other order of the steps takes fewer of one item without taking more of another (src/order.tests). Where recipes have several products, a better order is sometimes missed (see Limits and REVIEWS.md). Whichever order is chosen, the proofs above hold.
 - **Reading the file.** Drawn recipes, with and without tool counts, are written out in many spellings, with any line breaks and invisible characters, and have to read back the same (src/recipe_file.tests).
 - **Refusing slips.** A # is put at every place outside quotes in drawn lines, names with times signs and commas are tried in every part of a line, with and without quotes, and drawn files have `raw:` lines that no recipe matches (src/recipe_file.tests).
 - **The keys, the bill on the screen and the printed page,** including the nested list with what's taken from by-products, the "(tool)" marks and what a pick changed. Drawn runs of picks, refusals and amounts are compared with a slow model (src/app.tests).
@@ -116,10 +116,10 @@ The session, in src/browser.stet and src/breakdown.stet:
 - The starting picks, search, the other screens, and escaping names for the wiki.
 
 ## What's checked as it runs
-- In a plan with by-products, the batches are worked out by code that's only tested (src/ledger.stet). src/plan.stet checks them on every call, and would panic rather than show a batch too many or too few. It's proved that no other plan reaches that check, and that in one which passes:
+- In a plan with by-products, the batches are worked out by code that's only tested (src/ledger.stet). src/plan.stet checks them on every call, and would panic rather than show a batch too few, or one too many for the by-products that are counted. It's proved that no other plan reaches that check, and that in one which passes:
   - The bill has only items that are needed and have no picked recipe.
-  - The limits above on batches and tools hold, even counting the by-products. So does the one on what's left over, by-products aside.
-  - Where a by-product goes uncounted, these limits don't fully cover the step that's picked for that item.
+  - Each step runs the fewest batches, a tool is obtained once, and little but by-products is left over, as under "What's proved".
+- That check takes on trust which by-products go uncounted (see Circles). Such an item may be crafted in full, however much of it is to spare.
 - Totals are checked as they're counted, and one above 9,223,372,036,854,775,807 is reported in place of the bill.
 - The starting picks are worked out by a faster search for loops, and each is then checked by the proved one. If they made a loop, the program would panic.
 - The sort that orders the steps checks that saving tools has left none of them waiting for itself. If a bug broke that, the program would panic rather than show a wrong order.
