@@ -157,6 +157,42 @@ test "a name in quotes can have a comma" {
   expect bill_of(`Fence = 2 "Log, Oak"`, "fence") == ["2 Log, Oak"]
 }
 
+test "a pasted bullet, arrow or curly quote is refused" {
+  line = each(
+    "* 4 Plank = Log",
+    "** 4 Plank = Log",
+    "*Plank = Log",
+    "*4 Plank = Log",
+    `* "Oak Plank" = Log`,
+    "- 4 Plank = Log",
+    "• 4 Plank = Log",
+    ": 4 Plank = Log",
+    "| 4 Plank = Log",
+    "4 Plank => Log",
+    "4 Plank <= Log",
+    "4 Plank := Log",
+    "4 Plank = 2 * Log",
+    "4 Plank = Log + [> Saw]",
+    "4 “Plank” = Log",
+    "4 Plank = “Sword +1 Blade”",
+    "4 Plank = “7 Up”",
+    "4 Plank = “Log, Oak”",
+  )
+  message = refusal_of("Chest = 8 Plank\n{line}")
+  expect message.starts_with("craft: line 2: ")
+  expect message.contains("remove the mark") and message.contains("straight quotes")
+}
+
+test "a mark can be in straight quotes, inside a name, or in a label or a comment" {
+  line = `Kit = "* Log" + "“Old” Log" + A* Chip + X-Ray Lens + AC>DC Box + mod:gear @ “Bench” ->`
+  expect bill_of("{line} # * “new” ->", "kit")
+    == ["1 * Log", "1 A* Chip", "1 AC&#62;DC Box", "1 mod:gear", "1 X-Ray Lens", "1 “Old” Log"]
+}
+
+test "a line from a wiki's numbered list is a comment" {
+  expect bill_of("Chest = 8 Plank\n# 4 Plank = Log", "chest") == ["8 Plank"]
+}
+
 test "a name is one item however its apostrophes curl" {
   expect bill_of(helpers.alloy, "gear") == ["4 Copper", "4 Tin"]
 }
