@@ -430,10 +430,28 @@ test "a times sign goes with the digits of any script" {
   check_name("Stick ×４", needs_quotes: true)
 }
 
-test "an item's name needs quotes for a comma anywhere in it, and not for other punctuation" {
-  for mark in `,!$%&'()*-./:;<>?\^_{|}~`.chars {
-    for shape in ["*Log", "Log*", "Log*Oak", "Log* 3 Oak", "Log * Oak", "Log 1*000"] {
-      check_name(shape.replace("*", "{mark}"), needs_quotes: mark == ',')
+test "an item's name needs quotes for some punctuation anywhere, and for some at either end" {
+  for mark in `,!$%&'()*-./:;<>?\^_{|}~•“”‘’„«»–—·→◦`.chars {
+    for shape in ["*", "*Log", "* Log", "Log*", "Log *"] {
+      check_name(shape.replace("*", "{mark}"), needs_quotes: ",“”*-•:|<>".contains("{mark}"))
+    }
+
+    for shape in ["Log*Oak", "Log* 3 Oak", "Log * Oak", "Log 1*000"] {
+      check_name(shape.replace("*", "{mark}"), needs_quotes: ",“”".contains("{mark}"))
+    }
+  }
+}
+
+test "no mark reaches a name, wherever it's put" (place: Place, hidden: List<helpers.Hidden>) {
+  line = place.line.replace("NAME", "Oak Log")
+  for mark in "*-•:|<>“”".char_list().map(char => "{char}") {
+    for at in 0..=line.size {
+      marked = helpers.with_hidden("{line[..at]}{mark}\u{fe0f}{line[at..]}", hidden)
+      :understood(meaning) = outcome_of("Kit = Oak Log\n{marked}") else continue
+      for item in meaning.items {
+        expect not item.name.starts_with(mark) and not item.name.ends_with(mark)
+        expect not item.name.contains("“") and not item.name.contains("”")
+      }
     }
   }
 }
