@@ -12,8 +12,8 @@
 5. The bill that I see and the breakdown that I print follow the recipes that I picked.
 6. A line of the file that can't be read, or a total that's too large to count, is reported. It never turns into a wrong number.
 7. If a tool is also an ingredient, it does its work first where the order allows, and is then used up. Otherwise more are needed, to make up its count. By-products have their say first (README.md has the limits). Within that, no other order of the steps would take fewer of one item without taking more of another.
-8. A stray #, a count with a times sign, an unquoted comma in an item's name or a misspelled `raw:` line, as README.md defines them, is refused with its line's number and how to put it right. An apostrophe of another kind is read as I meant it. None of them reaches a wrong bill.
-9. A name that's refused for a #, a times sign or a comma can still be written in double quotes.
+8. A stray #, a count with a times sign, an unquoted comma, bullet, arrow or curly quote in an item's name or a misspelled `raw:` line, as README.md defines them, is refused with its line's number and how to put it right. An apostrophe of another kind is read as I meant it. None of them reaches a wrong bill.
+9. A name that's refused for a #, a times sign, a comma, a bullet, an arrow or a curly quote can still be written in straight double quotes.
 10. Nothing is made or gathered that a spare by-product of an earlier step could have covered, except for one by-product in each circle, as README.md defines it.
 11. A file whose recipes each have one product gets the same bill and page as it did before there were by-products, about as fast.
 12. A file with no tool counts gets the same bill and page as it did before tools had counts, about as fast.

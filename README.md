@@ -39,6 +39,7 @@ Type `quarry` and press Enter to see its bill. Then press `w` to preview the bre
 - Outside quotes, `#` starts a comment if it's the first thing on its line, or has white space before it and white space or the line's end after it. Any other, as in `Wool#14` or `Wool #14`, makes a bad line.
 - Put a name in double quotes if its first word is a number, or it has any of `= + @ [ ] #`.
 - An item's name also needs quotes if it has a comma, or looks like a count with x, X or ×, as `4x Cable`, `× Cable`, `Stick x2` and `Stick × 2` do. `2x2 Drawer`, `X-Ray Lens`, `Box 2` and `X` don't, and nor does a label.
+- An item's name needs straight double quotes if it begins or ends with any of `* - • : | < >`, or has “ or ” anywhere. So a pasted `* 4 Plank = Log`, `4 Plank => Log` or `“Oak Log”` makes a bad line. `A* Chip` and `mod:gear` need no quotes, and nor does a label or a comment.
 
 A bad line stops the program before the screen opens, with its number and what's wrong.
 
@@ -77,6 +78,8 @@ With `4 Plank + Sawdust = Log` and `Sawdust = Plank`, 4 Planks and 2 Sawdust gri
 ### Slips
 Only the slips under "The recipe file" are refused. These give no warning:
 - **A misspelled ingredient or tool is a new raw material.** So is a count in another form, such as `x4 Stick`, `Stick 4x` or `Stick (4)`. Before you publish a bill, read it for odd names and for items that should have been crafted, and correct them in the file.
+- **Any other bullet, arrow or quote is part of a name,** as in `– 4 Plank`, `→ Log` or `«Log»`. Remove it from a line that you paste.
+- **A line from a wiki's numbered list, such as `# 4 Plank = Log`, is a comment.** Remove the `#`.
 - **`Sword +1 Blade` is two ingredients, or two products.** Write `"Sword +1 Blade"`.
 - **`Wool # 14 + 3 Gold` is one Wool and a comment.** Write `"Wool # 14" + 3 Gold`.
 - **Nothing after `@` is counted,** as in `Fence = Log @ Bench, 3 Stick`. Put the label last.

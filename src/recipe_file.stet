@@ -19,6 +19,7 @@ pub table Problem | message: LogLine {
   stray_symbol    | "a name with any of = + @ [ ] # goes in double quotes, and can't contain one"
   stray_hash      | "a comment's # needs a space on each side, and a name with # goes in double quotes"
   stray_comma     | "a name with a comma goes in double quotes, and a list uses +: A + [B] + [C]"
+  stray_mark      | "remove the mark (* - • : | < > “ ”), or put the name in straight quotes"
   unsafe_name     | "a name has a control character in it"
   unclosed_quote  | "a double quote isn't closed"
   unused_raw      | "fix the spelling or remove the line, since no recipe has this raw: item"
@@ -33,6 +34,7 @@ pub fn BadLine.message(self) -> LogLine {
 
 const symbols = ascii_set("=+@[]#\"")
 const times_signs: List<Text> = ["x", "X", "×"]
+const bullets_and_arrows: List<Text> = ["*", "-", "•", ":", "|", "<", ">"]
 
 pub fn parse(text: Str) -> Book {
   var book = Book.new()
@@ -169,8 +171,10 @@ fn split_count(text: Str) -> (Count?, Str) {
 }
 
 // × isn't a letter, so "4× Stick" begins with a number, but needs the same advice as "4x Stick".
+// Likewise "*4 Stick" has a bullet, though "-4 Stick" has a count that's too small.
 fn count_problem(text: Str) -> Problem {
-  if has_times_count(text) { :times_sign } else { :bad_count }
+  if has_times_count(text) { return :times_sign }
+  if has_stray_mark(split_first_word(text).0.trim_prefix("-")) { :stray_mark } else { :bad_count }
 }
 
 fn split_first_word(text: Str) -> (Str, Str) {
@@ -191,11 +195,22 @@ pub fn parse_count(digits: Str) -> Count? { Count.of(try digits.parse_digits(10)
 
 // Unlike a station's name, an item's needs quotes if it could be a slip that changes the bill.
 fn parse_item_name(text: Str) -> Text {
+  if enclosed(text, "\"", "\"") is not none { return parse_name(text) }
+  if has_stray_mark(text) { fail Problem.stray_mark }
+
   name = parse_name(text)
-  if text.has('"') { return name }
   if name.has(',') { fail Problem.stray_comma }
   if has_times_count(name) { fail Problem.times_sign }
   name
+}
+
+// As in a pasted "* 4 Plank" or "“Oak Log”", or what's left of the arrow in "Plank => Log".
+fn has_stray_mark(text: Str) -> Bool {
+  seen = visible(text)
+  name = unicode.trim(seen)
+  bullets_and_arrows.any(mark => name.starts_with(mark) or name.ends_with(mark))
+    or name.contains("“")
+    or name.contains("”")
 }
 
 // As in "4x Stick", "Stick x4", "Stick × 4", or what follows the 4 in "4 × Stick".

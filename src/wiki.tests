@@ -95,7 +95,7 @@ test "a count of 1 or a repeated tool changes nothing on the page" {
 test "names aren't read as markup" {
   expect escaped("Tinker's iron_bar") == "Tinker's iron_bar"
   expect escaped(`{a|b} ''c'' ~~~`) == "&#123;a&#124;b&#125; '&#39;c'&#39; ~&#126;&#126;"
-  expect not page_for("<a> = <b> + [<i>] @ <u>", 1).has('<')
+  expect not page_for(`"<a>" = "<b>" + ["<i>"] @ <u>`, 1).has('<')
 }
 
 const dusts = "2 Iron Dust + Gold Dust = Iron Ore\n2 Gold Dust = Gold Ore + [Mill]\nMill = 8 Stone"
@@ -150,8 +150,7 @@ test "a step that's dropped leaves nothing on the page" {
 }
 
 test "an item's first line has the by-products for all of its uses" {
-  recipes =
-    "Wall = Slag + Cement + 2 Steel + 5 <b>\nCement = 3 Slag\nSteel + Slag = Iron\n<b> + Slag = Tin"
+  recipes = "Wall = Slag + Cement + 2 Steel + 5 \"<b>\"\nCement = 3 Slag\nSteel + Slag = Iron\n\"<b>\" + Slag = Tin"
   text = page_for(recipes, 1)
   expect text.contains("** 1 Slag (2 from making Steel, 2 from making &#60;b&#62;)\n")
   expect text.contains("*** 3 Slag (see above)\n")
