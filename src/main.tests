@@ -124,6 +124,15 @@ test "a # can begin a line, or be in quotes or in a comment" {
     == ["3 Gold", "1 Wool#14"]
 }
 
+test "a comment ends at a vertical tab or a form feed" {
+  expect bill_of("Chest = 8 Plank\n# Wood{each("\x0b", "\x0c")}4 Plank = Log", "chest") == ["2 Log"]
+}
+
+test "a vertical tab or a form feed counts toward line numbers" {
+  expect refusal_of("Chest = 8 Plank\n# Wood{each("\x0b", "\x0c")}oops")
+    .starts_with("craft: line 3: ")
+}
+
 test "a count that's written with a times sign is refused" {
   line = each(
     "Gear = 4x Iron Ingot",
