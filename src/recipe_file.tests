@@ -72,6 +72,15 @@ test "a comment ends at a lone CR" {
   expect parse("Cart = Chest  # by hand\rChest = 8 Plank\r").recipes.size == 2
 }
 
+test "all white space ends a line, except a tab or a space of some width" {
+  for code in 0..=0x10ffff {
+    char = Char.of(u32(code)) else continue
+    if not char.is_space() { continue }
+    is_gap = char == '\t' or unicode.category(char) is :space_separator
+    expect outcome_of("# Wood{char}oops") == if is_gap { outcome_of("") } else { :refused(2) }
+  }
+}
+
 test "a name can have digits, or symbols if it's quoted" {
   expect names(`64k Cell = 2 "Sword +1 [#=@]" + "7 Up" # it's 5" long`)
     == ["64k Cell", "Sword +1 [#=@]", "7 Up"]
@@ -184,6 +193,8 @@ table Break           | text: Str {
   newline             | "\n"
   windows             | "\r\n"
   old_mac             | "\r"
+  vertical_tab        | "\x0b"
+  form_feed           | "\x0c"
   next_line           | "\u{85}"
   line_separator      | "\u{2028}"
   paragraph_separator | "\u{2029}"
