@@ -28,7 +28,7 @@
 - An item's first line in that list gives what's taken from by-products for all of its uses, from the earliest steps first. If it has no step of its own, its later lines say "see above".
 - Where first recipes make a loop, the starting picks prefer a way to reach raw materials. If there's none, as with a gem and its block, the item that's made in the largest batches is gathered. Only first products have a say in this.
 - Names match whatever their case and spacing, whichever of ', ‘ and ’ they use, and whatever characters in them can't be seen, such as a soft hyphen. They keep their first spelling. An ingredient that's listed twice in a recipe is added up.
-- A line ends at LF, CR LF, a lone CR or one of Unicode's line breaks.
+- A line ends at LF, CR LF, a lone CR, a vertical tab, a form feed or any other of Unicode's line breaks.
 - A count that's followed by another number, as in `1 000 Stone` or `1 ½ Ore`, makes a bad line.
 - The digits beside a times sign may be of any script, so `Stick ×４` needs quotes as `Stick ×4` does.
 - The first bad line stops the program before the screen opens, with its number and exit code 1. A `raw:` line whose item is in no recipe is reported with the name, and only if every line can otherwise be read. A file with no recipes stops the program too. Ctrl-C exits with 130, and prints nothing.

@@ -56,7 +56,7 @@ pub fn parse(text: Str) -> Book {
 
 // `Str.lines` only knows LF and CR LF, so a comment would run on through any other line break.
 fn with_lf_breaks(take text: Text) -> Text {
-  for line_break in ["\r\n", "\r", "\u{85}", "\u{2028}", "\u{2029}"] {
+  for line_break in ["\r\n", "\r", "\x0b", "\x0c", "\u{85}", "\u{2028}", "\u{2029}"] {
     text = text.replace(line_break, "\n")
   }
 
