@@ -88,6 +88,25 @@ test "a recipe is one step, however many products it's picked for" {
   expect browser.summary() == expected
 }
 
+test "a pick is kept by repeating its line with another product first" {
+  (first, again, bill) =
+    each(("5 Oil", "5 Oil", "5 Shale"), ("Coal + 5 Oil", "5 Oil + Coal", "1 Coal, 5 Shale"))
+  file = "Tar + Fuel = {first}\nRoad = 3 Tar + Fuel\nFuel + Tar = {again}\nOil + 3 Tar = Shale"
+  expect totaling(file, "Road").summary() == "{bill} | Oil x5, Tar x1, Road x1 | 13 Tar"
+  expect totaling(file, "Fuel").bill() == bill
+}
+
+test "lines that differ in a count, a role or a label are two recipes" {
+  other = each(
+    "2 Fuel + Tar = Oil",
+    "Fuel + Tar = 2 Oil",
+    "Fuel + Tar = [Oil]",
+    "Fuel + Tar = Oil @ Still",
+  )
+  browser = totaling("Tar + Fuel = Oil\n{other}", "Tar")
+  expect not browser.is_picked(browser.item("Tar"), RecipeId.at(browser.book.recipes, 1))
+}
+
 test "a returned container has to be obtained first, and then serves again" {
   expect totaling(helpers.bakery, "Cake").summary()
     == "1 Egg, 9 Iron, 3 Milk | Bucket x3, Milk Bucket x3, Cake x1 | 3 Bucket"

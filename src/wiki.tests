@@ -161,3 +161,9 @@ test "a by-product isn't said to be a tool that had to be gathered anyway" {
   expect page_for(camp, 1).contains("1 Flint (tool, 1 from making Gravel)")
   expect not page_for("{camp} + [Flint]", 1).contains("from making")
 }
+
+test "a recipe with several products is shown as its earliest line has it" {
+  lines = "Tar + Fuel = Coal + 5 Oil + [Vat] + [Pump]\nFuel + Tar = 5 Oil + Coal + [Pump] + [Vat]"
+  expect page_for("Trip = Fuel\n{lines}", 1)
+    .contains("\n# 1 Tar + 1 Fuel from 1 Coal + 5 Oil, using Vat + Pump (1 batch)\n")
+}
