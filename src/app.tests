@@ -1,5 +1,6 @@
 // Whole sessions. An editor types drawn runs of keys and keeps their own record of what they asked
 // for, and the screen and the printed page have to agree with that record.
+import random
 import unicode
 import extra/term_ui as ui
 import ./book { Count, ItemId, Recipe, Stack }
@@ -35,11 +36,13 @@ type Editor {
 }
 
 fn Editor.new(book: Book) -> Editor {
+  var picks = defaults.starting_choices(book).recipes
+  for _, edit recipe in picks { recipe = model.earliest_alike(book.recipes, recipe) }
   Editor {
     app: App.new(book),
     session: ui.Session.new((columns, 24)),
     book,
-    picks: defaults.starting_choices(book).recipes,
+    picks,
     goal: Stack { item: book.recipes[0].first_product().item, count: 1 },
   }
 }
@@ -85,7 +88,7 @@ fn Editor.keys_to_pick(self, item: ItemId, wanted: Size?) -> Text {
 }
 
 fn Editor.pick(edit self, at: Size, product: u8) {
-  recipe = copy @book.recipes[at]
+  recipe = model.earliest_alike(@book.recipes, @book.recipes[at])
   item = recipe.products[product % recipe.products.size].item
   screen = @press(@keys_to_pick(item, at))
   is_loop =
@@ -310,7 +313,25 @@ test "so they do with several products" (lines: LinesWithExtras, actions: Action
   check_session(helpers.book_with_extras(lines), actions)
 }
 
-fn check_session(book: Book, actions: Actions) {
+test "so they do when each line is repeated in another order" (
+  lines: LinesWithExtras,
+  actions: Actions,
+  seed: u64,
+) {
+  var book = helpers.book_with_extras(lines), rng = random.new(seed)
+  for line in copy book.recipes {
+    var repeated = copy line
+    rng.shuffle(edit repeated.products)
+    rng.shuffle(edit repeated.ingredients)
+    rng.shuffle(edit repeated.tools)
+    book.add_recipe(repeated)
+  }
+
+  total_each = List.filled_by(book.items.size, at => Action.find_and_total(u8(at)))
+  check_session(book, total_each + actions)
+}
+
+fn check_session(book: Book, actions: [Action]) {
   var editor = Editor.new(book)
   _ = editor.press(escape)
   editor.check_bill()

@@ -13,6 +13,17 @@ pub fn count_of(stacks: [Stack], item: ItemId) -> Int {
   stacks.first_where(stack => stack.item == item)?.count else 0
 }
 
+// The earliest of the lines that are one recipe with this line.
+pub fn earliest_alike(lines: [Recipe], line: Recipe) -> Recipe {
+  if line.products.size == 1 { return line }
+  lines.first_where(other => {
+    Set.of(other.products) == Set.of(line.products)
+      and Set.of(other.ingredients) == Set.of(line.ingredients)
+      and Set.of(other.tools) == Set.of(line.tools)
+      and other.station == line.station
+  }) else panic("it's one of the lines")
+}
+
 // Whether it takes `other` to make `item`, however far down.
 pub fn depends_on(picks: Picks, item: ItemId, other: ItemId) -> Bool {
   recipe = picks.get(item) else return false
