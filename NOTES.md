@@ -19,10 +19,13 @@
 12. A file with no tool counts gets the same bill and page as it did before tools had counts, about as fast.
 13. A tool's count is either read as I wrote it, or refused with its line's number.
 14. In a plan without by-products, no miscount of the batches can stop the program and lose my picks.
+15. No line break hides a recipe.
+16. One recipe is one step, however many products it's picked for, and however many lines spell it out, as README.md defines that.
 
 ## Other rules
 - A pick applies to the item wherever it's needed, and lasts for the session.
-- All the batches of a recipe are crafted in one step, however many products it's picked for. Two lines that spell out the same recipe are one recipe. The order of the steps may change with the amount.
+- Lines that are one recipe are each listed on the screen as they're written, and picking one marks them all. Lines with different labels are different recipes.
+- The order of the steps may change with the amount.
 - A recipe that both uses an item up and has it as a tool needs the tool's count on top of what its batches use up.
 - In the nested list, an item's inputs are listed where it first appears, for all of its batches. Later it's marked "made above". If its step is listed under another product, it's marked "made above with" that one.
 - An item's first line in that list gives what's taken from by-products for all of its uses, from the earliest steps first. If it has no step of its own, its later lines say "see above".

@@ -31,11 +31,12 @@ Type `quarry` and press Enter to see its bill. Then press `w` to preview the bre
     raw: Iron Ingot
 
 - A recipe may have several products, joined by `+`. One that's repeated is added up, and none can be in square brackets.
+- Lines with several products that differ only in the order of their products, ingredients or tools are one recipe, which the page shows as the earliest line has it. Each line still gives its own first product a starting pick.
 - A count is digits and then a space, and is 1 if it's left out. So `64k Cell` is a name.
 - `[Saw]` is a tool, which survives. `@ Workbench` is a label, which isn't counted.
 - `[15 Bookshelf]` needs 15 at hand together, and uses none of them up. The count goes inside the brackets, so `15 [Bookshelf]` makes a bad line. So does a tool that's listed twice with different counts, or a count after `raw:`.
 - An item with no recipe is a raw material. `raw:` makes an item start as one even if it has recipes. Some recipe in the file has to make that item, use it up or use it as a tool, or the `raw:` line is bad.
-- Any other item starts with the first recipe that has it as the first product and makes no loop. Picks aren't saved, so to keep one, put that recipe first, with the item as its first product, and do the same or use `raw:` for any item that would make a loop with it.
+- Any other item starts with the first recipe that has it as the first product and makes no loop. Picks aren't saved, so to keep one, put that recipe first, with the item as its first product, and keep its old line if another product needs that. Do the same or use `raw:` for any item that would make a loop with it.
 - Outside quotes, `#` starts a comment if it's the first thing on its line, or has white space before it and white space or the line's end after it. Any other, as in `Wool#14` or `Wool #14`, makes a bad line.
 - Put a name in double quotes if its first word is a number, or it has any of `= + @ [ ] #`.
 - An item's name also needs quotes if it has a comma, or looks like a count with x, X or ×, as `4x Cable`, `× Cable`, `Stick x2` and `Stick × 2` do. `2x2 Drawer`, `X-Ray Lens`, `Box 2` and `X` don't, and nor does a label.

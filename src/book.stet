@@ -62,6 +62,15 @@ pub fn Recipe.inputs(self) -> List<ItemId> {
   @ingredients.map(stack => stack.item) + @tools.map(tool => tool.item)
 }
 
+fn Recipe.sorted(self) -> Recipe {
+  Recipe {
+    products: @products.sorted_by(stack => stack.item),
+    ingredients: @ingredients.sorted_by(stack => stack.item),
+    tools: @tools.sorted_by(tool => tool.item),
+    station: @station,
+  }
+}
+
 pub data Item {
   name: Text,
   // The file says to gather it, even if it has recipes.
@@ -79,11 +88,19 @@ pub type Book {
   pub readonly items: List<Item> = [],
   pub readonly recipes: List<Recipe> = [],
   by_key: Map<Text, ItemId> = Map(),
+  // The earliest line for each recipe that has several products, by its sorted form.
+  earliest: Map<Recipe, RecipeId> = Map(),
 }
 
 pub fn Book.new() -> Book { Book {} }
 
 pub fn Book.name(self, item: ItemId) -> Str { @items[item].name }
+
+// What picking this line picks. Lines with several products that differ only in their order are
+// one recipe, so that it's one step whichever of them each product's pick came from.
+pub fn Book.recipe_to_pick(self, line: RecipeId) -> read Recipe {
+  @recipes[if @recipes[line].products.size > 1 { @earliest[@recipes[line].sorted()] } else { line }]
+}
 
 // Names are compared without the characters that can't be seen, such as a soft hyphen.
 pub fn visible(name: Str) -> Text {
@@ -115,6 +132,7 @@ pub fn Book.mark_raw(edit self, item: ItemId) { @items[item].is_marked_raw = tru
 pub fn Book.add_recipe(edit self, recipe: Recipe) {
   @recipes.push(recipe)
   id = RecipeId.at(@recipes, @recipes.size - 1)
+  if recipe.products.size > 1 { _ = @earliest.get_or_insert(recipe.sorted(), id) }
   @items[recipe.first_product().item].made_by.push(id)
   for product in recipe.products[1..] { @items[product.item].also_made_by.push(id) }
   for input in Set.of(recipe.inputs()) { @items[input].used_in.push(id) }

@@ -85,14 +85,14 @@ fn Browser.set_goal(edit self, goal: Stack) {
 }
 
 pub fn Browser.is_picked(self, item: ItemId, recipe: RecipeId) -> Bool {
-  @choices.recipes.get(item) == @book.recipes[recipe]
+  @choices.recipes.get(item) == @book.recipe_to_pick(recipe)
 }
 
 pub fn Browser.is_gathered(self, item: ItemId) -> Bool { not @choices.recipes.has(item) }
 
 // Fails with the loop, and changes nothing, if the item would depend on itself.
 pub fn Browser.pick(edit self, item: ItemId, recipe: RecipeId) {
-  spec picked = (old @book).recipes[recipe]
+  spec picked = (old @book).recipe_to_pick(recipe)
   claim if succeeds { @choices.recipes.get(item) == picked }
   claim if succeeds {
     @is_picked(item, recipe) and changes_only(old self, self, item)
@@ -105,7 +105,7 @@ pub fn Browser.pick(edit self, item: ItemId, recipe: RecipeId) {
   var choices = @choices.value
 
   // allow(slow-guard): it only looks through one recipe's products, once for each pick.
-  choices.choose(Pick { item, recipe: @book.recipes[recipe] })
+  choices.choose(Pick { item, recipe: @book.recipe_to_pick(recipe) })
   @set_choices(choices)
 }
 

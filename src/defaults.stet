@@ -15,10 +15,10 @@ pub fn starting_choices(book: Book) -> Choices {
 
   // From the top down, each check for a loop ends at once, since nothing below is chosen yet.
   layer = layers(book, item => item.made_by.filter(recipe => draft.is_picked(book, recipe)))
-  picked = draft.recipes().map(recipe => book.recipes[recipe])
+  picked = draft.recipes().map(line => (book.recipes[line].first_product().item, line))
   var choices = Choices.new()
-  for recipe in reverse picked.sorted_by(recipe => layer[recipe.first_product().item]) {
-    pick = Pick { item: recipe.first_product().item, recipe }
+  for (item, line) in reverse picked.sorted_by(((item, _)) => layer[item]) {
+    pick = Pick { item, recipe: book.recipe_to_pick(line) }
     choices.choose(pick) catch _ { panic("a draft has no loops") }
   }
 
