@@ -107,6 +107,21 @@ test "lines that differ in a count, a role or a label are two recipes" {
   expect not browser.is_picked(browser.item("Tar"), RecipeId.at(browser.book.recipes, 1))
 }
 
+test "a recipe that isn't picked doesn't make the bill start from a recycled material" {
+  file = """
+    Pickaxe = 3 Ingot
+    Ingot = 9 Nugget
+    9 Nugget = Ingot
+    Ingot = Ore + [Furnace]
+    Furnace = 8 Cobblestone
+    Stone = Cobblestone
+    Cobblestone = Stone
+    {each("", "Cobblestone = Stone + [Pickaxe]")}
+    """
+  expect totaling(file, "Pickaxe").summary()
+    == "8 Cobblestone, 3 Ore | Furnace x1, Ingot x3, Pickaxe x1 | 1 Furnace"
+}
+
 test "a returned container has to be obtained first, and then serves again" {
   expect totaling(helpers.bakery, "Cake").summary()
     == "1 Egg, 9 Iron, 3 Milk | Bucket x3, Milk Bucket x3, Cake x1 | 3 Bucket"
