@@ -1,5 +1,6 @@
 import random
 import ./helpers
+import ./model
 import ./recipe_file
 
 // Returns the numbers of the recipes that are chosen, counting from 1.
@@ -48,8 +49,9 @@ test "a recipe is a starting pick only for its first product" {
 fn check_passed_over(generated: Book) {
   var starting = starting_choices(generated)
   for id: ItemId, item in generated.items {
+    if item.is_marked_raw { continue }
     for recipe in item.made_by {
-      if starting.recipes.get(id) == generated.recipes[recipe] { break }
+      if starting.recipes.get(id) == generated.recipe_to_pick(recipe) { break }
       expect starting.choose(Pick {
         item: id,
         recipe: generated.recipes[recipe],
@@ -69,4 +71,38 @@ test "that holds for long loops too" (seed: u64) {
   }
 
   check_passed_over(recipe_file.parse(text))
+}
+
+// Each material can be packed and unpacked. The other recipes tie those loops together.
+fn recycling_pack(edit rng: random.Rng) -> Text {
+  size = 2 * (2 + rng.below(6))
+  var lines = List.filled_by(size, at => "{1 + rng.below(9)} I{at} = I{at ^ 1}")
+  for _ in 0..1 + rng.below(size) {
+    extra = if rng.below(4) == 0 { " + I{rng.below(size)}" } else { "" }
+    lines.push("I{rng.below(size)}{extra} = I{rng.below(size + 2)} + [I{rng.below(size)}]")
+  }
+
+  if rng.below(3) == 0 { lines.push("raw: I{rng.below(size)}") }
+  rng.shuffle(edit lines)
+  lines.join("\n")
+}
+
+test "no item starts as gathered that the others could make, unless it's marked raw" (seed: u64) {
+  var rng = random.new(seed)
+  for _ in 0..10 {
+    text = recycling_pack(edit rng)
+    parsed = recipe_file.parse(text)
+    starting = starting_choices(parsed).recipes
+    items = List.filled_by(parsed.items.size, at => ItemId.at(parsed.items, at))
+    gathered = items.filter(item => not starting.has(item))
+    expect items.all(item => gathered.has(item) or not parsed.items[item].is_marked_raw)
+    for item in gathered.filter(item => not parsed.items[item].is_marked_raw) {
+      others = Set.of(gathered.filter(other => other != item))
+      if model.can_be_made(parsed.recipes, others).has(item) {
+        panic("{parsed.name(item)} needn't be gathered in:\n{text}")
+      }
+    }
+
+    check_passed_over(parsed)
+  }
 }

@@ -30,6 +30,17 @@ pub fn depends_on(picks: Picks, item: ItemId, other: ItemId) -> Bool {
   inputs(recipe).any(input => input == other or depends_on(picks, input, other))
 }
 
+// These items, and all the first products that can be made from them.
+pub fn can_be_made(recipes: [Recipe], take items: Set<ItemId>) -> Set<ItemId> {
+  while recipes.first_where(recipe => {
+    not items.has(recipe.products[0].item) and inputs(recipe).all(input => items.has(input))
+  }) is some(recipe) {
+    _ = items.add(recipe.products[0].item)
+  }
+
+  items
+}
+
 // The recipes that it may take to make the goal, in no particular order.
 pub fn recipes_for(picks: Picks, goal: ItemId) -> List<Recipe> {
   var recipes = List<Recipe>()
