@@ -21,6 +21,7 @@
 14. In a plan without by-products, no miscount of the batches can stop the program and lose my picks.
 15. No line break hides a recipe.
 16. One recipe is one step, however many products it's picked for, and however many lines spell it out, as README.md defines that.
+17. No item starts as gathered that the other gathered items could make, unless I marked it raw. Only first products have a say.
 
 ## Other rules
 - A pick applies to the item wherever it's needed, and lasts for the session.
@@ -29,7 +30,7 @@
 - A recipe that both uses an item up and has it as a tool needs the tool's count on top of what its batches use up.
 - In the nested list, an item's inputs are listed where it first appears, for all of its batches. Later it's marked "made above". If its step is listed under another product, it's marked "made above with" that one.
 - An item's first line in that list gives what's taken from by-products for all of its uses, from the earliest steps first. If it has no step of its own, its later lines say "see above".
-- Where first recipes make a loop, the starting picks prefer a way to reach raw materials. If there's none, as with a gem and its block, the item that's made in the largest batches is gathered. Only first products have a say in this.
+- Where first recipes make a loop, the starting picks prefer a way to reach raw materials. If there's none, as with a gem and its block, the item that's made in the largest batches is gathered. Where rule 17 then takes an item off the gathered ones, what was made from it is picked again.
 - Names match whatever their case and spacing, whichever of ', ‘ and ’ they use, and whatever characters in them can't be seen, such as a soft hyphen. They keep their first spelling. An ingredient that's listed twice in a recipe is added up.
 - A line ends at LF, CR LF, a lone CR, a vertical tab, a form feed or any other of Unicode's line breaks.
 - A count that's followed by another number, as in `1 000 Stone` or `1 ½ Ore`, makes a bad line.

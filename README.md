@@ -74,7 +74,7 @@ With `4 Plank + Sawdust = Log` and `Sawdust = Plank`, 4 Planks and 2 Sawdust gri
 - **With by-products, a tool is sometimes saved for nothing, at the cost of another.** In a plan with no tool counts, that can happen if the tool is a by-product too. With the Pin and Rod above and `Nail + 2 File = Scrap + [File]`, `Set = Pin + Rod + Nail` takes 2 Saws, where `Set = Rod + Pin + Nail` takes one and nothing more. With counts it's far rarer, and has only been seen in circles. The remedy is the same.
 
 ### Recycling
-**Where a material can be recycled from its product, the item that's made in the largest batches is gathered,** unless another recipe reaches raw materials. That suits a gem and its block. But with `8 Glass = 8 Sand + Coal` and `Sand = Glass`, it makes Glass the raw material. Add `raw: Sand` to the file, or for one session pick "Gather it" for Sand and then the recipe for Glass.
+**Where a material can be recycled from its product, the item that's made in the largest batches is gathered,** unless it can be made from the other items that start as gathered, going by first products alone. That suits a gem and its block. But with `8 Glass = 8 Sand + Coal` and `Sand = Glass`, it makes Glass the raw material. Add `raw: Sand` to the file, or for one session pick "Gather it" for Sand and then the recipe for Glass.
 
 ### Slips
 Only the slips under "The recipe file" are refused. These give no warning:

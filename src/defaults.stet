@@ -7,11 +7,20 @@ import graph
 import ./book { Book, Item, ItemId, RecipeId }
 import ./choices { Choices, Pick }
 import ./draft { Draft }
+import ./gathering
 
 pub fn starting_choices(book: Book) -> Choices {
   var draft = Draft.new(book)
-  for recipe in build_upward(book) { draft.pick(book, recipe) }
-  while prefer_earlier_recipes(book, edit draft) {}
+  fallbacks = fallback_order(book)
+  pick_for(book, edit draft, fallbacks)
+
+  // Only what rests on an item that needn't be gathered is picked again.
+  gathered = fallbacks.filter(item => draft.is_gathered(item))
+  if not gathered.is_empty() {
+    loops = layers(book, item => if item.is_marked_raw { [] } else { item.made_by })
+    stale = draft.resting_on(book, gathering.needless(book, gathered, loops))
+    if not stale.is_empty() { pick_for(book, edit draft, stale) }
+  }
 
   // From the top down, each check for a loop ends at once, since nothing below is chosen yet.
   layer = layers(book, item => item.made_by.filter(recipe => draft.is_picked(book, recipe)))
@@ -23,6 +32,11 @@ pub fn starting_choices(book: Book) -> Choices {
   }
 
   choices
+}
+
+fn pick_for(book: Book, edit draft: Draft, items: [ItemId]) {
+  for recipe in build_upward(book, items) { draft.pick(book, recipe) }
+  while prefer_earlier_recipes(book, edit draft) {}
 }
 
 // Moves each item to an earlier recipe if that makes no loop, and returns whether any moved.
@@ -42,7 +56,7 @@ fn prefer_earlier_recipes(book: Book, edit draft: Draft) -> Bool {
   has_moved
 }
 
-// An item is settled once it's known to be raw, or has a recipe whose inputs are all settled.
+// An item is settled once it's known to be at hand, or has a recipe whose inputs are all settled.
 type Progress {
   settled: Set<ItemId> = Set(),
   unsettled_inputs: SideTable<RecipeId, Int>,
@@ -72,19 +86,21 @@ fn Progress.settle(edit self, book: Book, item: ItemId) {
   }
 }
 
-// Returns at most one recipe for each item. Each needs only raw items, and what earlier ones make.
-fn build_upward(book: Book) -> List<RecipeId> {
+// Returns at most one recipe for each of these items, taking all others to be at hand. Whenever no
+// more can be made, the first that's left is gathered.
+fn build_upward(book: Book, items: [ItemId]) -> List<RecipeId> {
   var recipes = List<RecipeId>()
   var progress = Progress {
     unsettled_inputs: SideTable { items: book.recipes.map(recipe => Set.of(recipe.inputs()).size) },
     layers: layers(book, item => item.made_by.first_items(1)),
   }
 
-  for id: ItemId, item in book.items {
-    if item.is_marked_raw or item.made_by.is_empty() { progress.settle(book, id) }
+  unsettled = Set.of(items)
+  for item: ItemId, _ in book.items {
+    if not unsettled.has(item) { progress.settle(book, item) }
   }
 
-  for fallback in fallback_order(book) {
+  for fallback in items {
     while progress.ready.pop(is_preferred) is some(ready) {
       output = book.recipes[ready.recipe].first_product().item
       if progress.settled.has(output) { continue }
@@ -104,7 +120,9 @@ fn build_upward(book: Book) -> List<RecipeId> {
 fn fallback_order(book: Book) -> List<ItemId> {
   layer = layers(book, item => item.made_by)
   batch_size = SideTable<ItemId, Int>.filled_by(book.items, item => largest_batch(book, item))
-  items = List.filled_by(book.items.size, at => ItemId.at(book.items, at))
+  items = List
+    .filled_by(book.items.size, at => ItemId.at(book.items, at))
+    .filter(item => not book.items[item].is_marked_raw and not book.items[item].made_by.is_empty())
   items.sorted_by(item => (layer[item], -batch_size[item]))
 }
 

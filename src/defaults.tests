@@ -33,6 +33,13 @@ test "a loop that can be entered from another loop isn't broken" {
   expect chosen("16 Bit = Bar\nBar = 16 Bit\nBar = Gem\n9 Gem = Block\nBlock = 9 Gem") == [1, 3, 5]
 }
 
+test "of two gathered items that could each be made from the other, the smaller unit stays" {
+  loops =
+    "9 Gem = Block\nBlock = 9 Gem\n4 Dust = Pile\nPile = 4 Dust\n2 Sand = Glass\nGlass = 2 Sand"
+  ties = "Block = Dust + Sand\nPile = Gem + Sand\nSand = Glass + Gem"
+  expect chosen("{loops}\n{ties}") == [2, 3, 6, 8]
+}
+
 test "an item that's marked as raw is gathered" {
   expect chosen("Block = 9 Gem\n9 Gem = Block\nraw: Block") == [2]
   expect chosen("Sand = Stone\nraw: Sand").is_empty()

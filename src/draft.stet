@@ -1,5 +1,6 @@
 // The starting picks while they're being worked out. That may try every recipe in the file several
 // times, so unlike Choices it only says whether there's a loop, and searches far less to find out.
+import graph
 import ./book { Book, ItemId, RecipeId }
 
 pub type Draft {
@@ -23,6 +24,18 @@ pub fn Draft.recipes(self) -> List<RecipeId> { @picks.items.filter_map(pick => p
 
 pub fn Draft.is_picked(self, book: Book, recipe: RecipeId) -> Bool {
   @picks[book.recipes[recipe].first_product().item] == recipe
+}
+
+pub fn Draft.is_gathered(self, item: ItemId) -> Bool { @picks[item] is none }
+
+// These items, and all whose picks depend on them.
+pub fn Draft.resting_on(self, book: Book, items: [ItemId]) -> List<ItemId> {
+  graph
+    .reachable(items, item => {
+      users = book.items[item].used_in.filter(recipe => @is_picked(book, recipe))
+      users.map(recipe => book.recipes[recipe].first_product().item)
+    })
+    .keys()
 }
 
 pub fn Draft.pick(edit self, book: Book, recipe: RecipeId) {

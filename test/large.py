@@ -125,3 +125,12 @@ for recipes, bill in [
     page, seconds = timed_page(machines[::3] + extra)
     assert f"=== Raw materials ===\n* {bill}\n\n" in page
     assert seconds < 20 * usual + 2, f"{recipes!r} took {seconds:.1f} s, against {usual:.1f} s"
+
+# One loop holds the whole pack, and none of its thousands of nuggets needs to be gathered.
+recipes = (
+    "Plate {n} = Ingot {n}\nIngot {n} = 9 Nugget {n}\n9 Nugget {n} = Ingot {n}\n"
+    "Ingot {n} = Ore + [Rock {n}]\nSlab {n} = Rock {n}\n2 Rock {n} = Slab {n} + [Machine 1]"
+)
+page, seconds = timed_page(machines[::3] + [recipes.format(n=n) for n in range(1, MACHINES + 1)])
+assert "=== Raw materials ===\n* 20,000 Ore\n" in page and "Nugget" not in page
+assert seconds < 20 * usual + 2, f"the nuggets took {seconds:.1f} s, against {usual:.1f} s"
