@@ -122,6 +122,13 @@ test "a recipe that isn't picked doesn't make the bill start from a recycled mat
     == "8 Cobblestone, 3 Ore | Furnace x1, Ingot x3, Pickaxe x1 | 1 Furnace"
 }
 
+test "a tool isn't replaced to save one that another product's batches leave to spare" {
+  parts = "Pin = Saw + [File]\nRod = File + [Saw]\nBolt = Tongs + [Tongs]\nFile + Tongs = Ore"
+  var browser = totaling("Set = {each("Pin + Rod", "Rod + Pin")} + Bolt\n{parts}", "Set")
+  browser.pick(browser.item("Tongs"), RecipeId.at(browser.book.recipes, 4))
+  expect browser.bill() == "2 Ore, 1 Saw" and browser.summary().ends_with("| 1 File, 1 Tongs")
+}
+
 test "a returned container has to be obtained first, and then serves again" {
   expect totaling(helpers.bakery, "Cake").summary()
     == "1 Egg, 9 Iron, 3 Milk | Bucket x3, Milk Bucket x3, Cake x1 | 3 Bucket"

@@ -160,6 +160,21 @@ test "a tool isn't replaced to save one that a by-product has to spare" {
     .starts_with("1 Saw, 1 Scrap |")
 }
 
+test "nor to save one that a step which needs it gives to spare" {
+  rivals = "Pin = Saw + [File]\nRod = File + [Saw]\nNail + 2 File = Scrap + [File]"
+  expect planned("Set = {each("Pin + Rod", "Rod + Pin")} + Nail\n{rivals}")
+    == "1 Saw, 1 File, 1 Scrap | Nail x1, Rod x1, Pin x1, Set x1 | 2 File"
+}
+
+test "a tool is saved where that shrinks a by-product which another tool can do without" {
+  rivals = "Pin = 3 Saw + [5 File]\nRod = 2 File + [6 Saw]\nBolt = 2 Saw\nSaw + File = Ore"
+  expect planned("Set = Pin + Rod + Bolt\n{rivals}")
+    == "8 Ore | Saw x8, Bolt x1, Rod x1, Pin x1, Set x1 | 3 Saw, 6 File"
+
+  // Here the other order takes fewer Ore, but a File has to be gathered.
+  expect planned("Set = Pin + Rod\n{rivals}").starts_with("9 Ore |")
+}
+
 test "a step that by-products have shrunk isn't trusted to use up a tool's count" {
   parts = each("Tome + 4 Desk + Shop", "4 Desk + Shop + Tome", "Shop + Tome + 4 Desk")
   recipes = "Tome = [4 Shelf]\nDesk = Shelf\nShop = 3 Shelf\nLamp + 3 Desk = Oil"
