@@ -135,8 +135,9 @@ fn Job.survivors(self, order: [Recipe], item: ItemId) -> i128 {
 fn Job.needed(self, item: ItemId) -> i128 {
   var held: i128 = 0, short: i128 = 0
   for at, recipe in @order {
-    if inputs(recipe).has(item) {
-      held -= @batches(recipe) * count_of(recipe.ingredients, item)
+    batches = if inputs(recipe).has(item) { @batches(recipe) } else { 0 }
+    if batches > 0 {
+      held -= batches * count_of(recipe.ingredients, item)
       short = max(short, count_of(recipe.tools, item) - held)
     }
 
@@ -200,8 +201,20 @@ pub fn Job.counts_its_by_products(self) -> Bool {
       return count == @made(@order[at], stack.item)
     }
 
-    maker = @picks.get(stack.item) else return false
-    graph.reachable([maker], recipe => @affected_by(recipe)).has(@order[at])
+    @closes_circle(@order[at], stack.item)
+  }))
+}
+
+fn Job.closes_circle(self, giver: Recipe, by_product: ItemId) -> Bool {
+  maker = @picks.get(by_product) else return false
+  graph.reachable([maker], recipe => @affected_by(recipe)).has(giver)
+}
+
+// Whether a by-product that comes in time to be used could change its own step's batches.
+pub fn Job.has_circle(self) -> Bool {
+  @positions().any(at => @by_products(@order[at]).any(stack => {
+    is_used = stack.item == @goal.item or @order[at + 1..].flat_map(inputs).has(stack.item)
+    is_used and @closes_circle(@order[at], stack.item)
   }))
 }
 
@@ -251,23 +264,33 @@ fn is_less(counts: [i128], others: [i128]) -> Bool {
   counts != others and List.filled_by(counts.size, at => at).all(at => counts[at] <= others[at])
 }
 
-// Whether no other order takes fewer of some item, and no more of any.
+// Whether no other order takes fewer of some item, and no more of any. To gather an item that was
+// a by-product is to take more, since it goes on the bill.
 pub fn Job.is_thriftiest(self, possible: [List<Recipe>]) -> Bool {
-  items = @order.flat_map(inputs)
-  taken = items.map(item => @obtained(item))
+  items = Set.of(@order.flat_map(inputs)).keys()
+  taken = @takings(items)
   not possible.any(order => {
-    job = @reordered(order)
-    is_less(items.map(item => job.obtained(item)), taken)
-      and job.has_enough_steps()
-      and job.counts_its_by_products()
+    job = @reordered(order) else return false
+    is_less(job.takings(items), taken) and job.has_enough_steps()
   })
 }
 
-fn Job.reordered(self, order: [Recipe]) -> Job {
+fn Job.takings(self, items: [ItemId]) -> List<i128> {
+  items.map(item => @obtained(item)) + items.map(item => @gathered(item))
+}
+
+// Counts the by-products again until they agree with the batches, which only a circle can prevent.
+fn Job.reordered(self, order: [Recipe]) -> Job? {
   var job = Job { goal: @goal, picks: @picks, order }
   for (at, item), count in @counted {
     job.counted[(order.find(@order[at]) else panic("it has every step"), item)] = count
   }
 
-  job
+  for _ in order {
+    given = Map.of(job.counted.keys(), ((at, item)) => ((at, item), job.made(order[at], item)))
+    if given == job.counted { return job }
+    job.counted = given
+  }
+
+  none
 }

@@ -98,6 +98,47 @@ test "by-products come early and tools are saved, wherever the order allows" (se
   })
 }
 
+// Each part uses up one tool and works with another. Tools are by-products of the parts and of each
+// other, so saving one can change how many there are of the rest.
+fn rival_pack(edit rng: random.Rng) -> Text {
+  parts = List.filled_by(2 + rng.below(3), at => "Part {at}")
+  var tools: List<Text> = ["Oven", "Saw", "File"]
+  var lines: List<Text> = ["Goal = {parts.join(" + ")}"]
+  for part in parts {
+    given = if rng.below(4) == 0 { " + {1 + rng.below(3)} {tools[rng.below(3)]}" } else { "" }
+    used = "{1 + rng.below(3)} {tools[rng.below(3)]}"
+    lines.push("{part}{given} = {used} + [{tools[rng.below(3)]}]")
+  }
+
+  rng.shuffle(edit tools)
+  for at, tool in tools {
+    if rng.below(3) == 0 { continue }
+    given = if rng.below(3) > 0 { " + {1 + rng.below(2)} {tools[rng.below(3)]}" } else { "" }
+    material = tools.get(at + 1 + rng.below(4)) else "Ore"
+    lines.push("{1 + rng.below(2)} {tool}{given} = {material}")
+  }
+
+  lines.join("\n")
+}
+
+test "no order of rival tools takes less, but for a rare miss in a circle" (seed: u64) {
+  var rng = random.new(seed), misses = 0
+  for round in 0..20 {
+    pack = rival_pack(edit rng)
+    text = if round < 10 { pack } else { helpers.with_tool_counts(edit rng, pack) }
+    parsed = recipe_file.parse(text)
+    choices = with_some_picks(edit rng, parsed)
+    goal = Stack { item: ItemId.at(parsed.items, 0), count: 1 + rng.below(2) }
+    job = Job.following(goal, choices.recipes, Plan.new(goal, choices).steps)
+    expect job.has_the_right_steps() and job.counts_its_by_products()
+    if job.is_thriftiest(job.other_orders()) { continue }
+    misses += 1
+    if misses > 1 or not job.has_circle() {
+      panic("another order takes less for {goal.count} of:\n{text}")
+    }
+  }
+}
+
 // The batches for the file's first item, with its last recipe picked for both of its products.
 fn batches_with_both_picked(text: Str) -> List<Int> {
   parsed = recipe_file.parse(text)
