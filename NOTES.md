@@ -1,8 +1,7 @@
 # Notes
 
 ## Open questions
-- Should rule 7 or rule 12 win where the program already broke rule 7? With `Set = Pin + Rod + Nail`, `Pin = Saw + [File]`, `Rod = File + [Saw]` and `Nail + 2 File = Scrap + [File]`, it takes 2 Saws, though another order takes one and nothing more. Mending that would change the bill of a file that already loads, so only plans with a tool count weigh their tools exactly.
-- Is it acceptable that a plan with tool counts can still miss rule 7 when its by-products make a circle? That happened in about 1 of 20,000 packs that were drawn to have rival tools. The bill is exact for the order that's shown.
+None.
 
 ## Rules that must always hold
 1. If I gather the bill and follow the crafting order, I never run short, and I end with what I asked for and exactly the leftovers that are listed, by-products included.
@@ -11,12 +10,12 @@
 4. No item ever depends on itself. A choice is refused only for a real loop, which I'm shown, and a refusal changes nothing. Getting a by-product is never a loop.
 5. The bill that I see and the breakdown that I print follow the recipes that I picked.
 6. A line of the file that can't be read, or a total that's too large to count, is reported. It never turns into a wrong number.
-7. If a tool is also an ingredient, it does its work first where the order allows, and is then used up. Otherwise more are needed, to make up its count. By-products have their say first (README.md has the limits). Within that, no other order of the steps would take fewer of one item without taking more of another.
+7. If a tool is also an ingredient, it does its work first where the order allows, and is then used up. Otherwise more are needed, to make up its count. By-products have their say first (README.md has the limits). Within that, no other order of the steps would take fewer of one item without taking more of another, with or without tool counts. A rare miss is accepted in a circle of by-products, or in a plan that's too large to weigh quickly.
 8. A stray #, a count with a times sign, an unquoted comma, bullet, arrow or curly quote in an item's name or a misspelled `raw:` line, as README.md defines them, is refused with its line's number and how to put it right. An apostrophe of another kind is read as I meant it. None of them reaches a wrong bill.
 9. A name that's refused for a #, a times sign, a comma, a bullet, an arrow or a curly quote can still be written in straight double quotes.
 10. Nothing is made or gathered that a spare by-product of an earlier step could have covered, except for one by-product in each circle, as README.md defines it.
-11. A file whose recipes each have one product gets the same bill and page as it did before there were by-products, about as fast.
-12. A file with no tool counts gets the same bill and page as it did before tools had counts, about as fast.
+11. A file whose recipes each have one product gets the same bill and page as it did before there were by-products, about as fast, unless that would break rule 7, 8, 15, 16 or 17.
+12. A file with no tool counts gets the same bill and page as it did before tools had counts, about as fast, with the same exceptions.
 13. A tool's count is either read as I wrote it, or refused with its line's number.
 14. In a plan without by-products, no miscount of the batches can stop the program and lose my picks.
 15. No line break hides a recipe.
@@ -27,6 +26,7 @@
 - A pick applies to the item wherever it's needed, and lasts for the session.
 - Lines that are one recipe are each listed on the screen as they're written, and picking one marks them all. Lines with different labels are different recipes.
 - The order of the steps may change with the amount.
+- In rule 7, an order takes more of an ingredient or a tool if more of it are obtained in all, or if more are gathered. An order that needs a dropped step back isn't compared.
 - A recipe that both uses an item up and has it as a tool needs the tool's count on top of what its batches use up.
 - In the nested list, an item's inputs are listed where it first appears, for all of its batches. Later it's marked "made above". If its step is listed under another product, it's marked "made above with" that one.
 - An item's first line in that list gives what's taken from by-products for all of its uses, from the earliest steps first. If it has no step of its own, its later lines say "see above".

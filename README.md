@@ -71,7 +71,7 @@ With `4 Plank + Sawdust = Log` and `Sawdust = Plank`, 4 Planks and 2 Sawdust gri
 - **The bill includes making each tool, once,** in the largest count that any step needs. To leave out a tool's materials, pick "Gather it" for the tool, or give it a `raw:` line.
 - **An item is crafted in one step, even if that costs a tool.** With `Feast = Pie + Kiln`, `Pie = Kiln + [Oven]` and `Kiln = Oven`, a Feast takes 3 Ovens, though making the second Kiln after the Pie would take 2. To split the batches, give the later one its own name: `Feast = Pie + Second Kiln` and `Second Kiln = Oven`.
 - **If only one of two tools can be saved, it may be the cheaper one,** since there are no prices. A spare from a batch or a by-product is used first. Otherwise a tool is saved before one that it's made from, and then the tool that's used nearest the goal is. With `Pin = Saw + [File]` and `Rod = File + [Saw]`, `Set = Pin + Rod` takes 2 Saws and a File, but `Set = Rod + Pin` takes 2 Files and a Saw. So try the ingredients in another order, and compare the bills.
-- **With by-products, a tool is sometimes saved for nothing, at the cost of another.** In a plan with no tool counts, that can happen if the tool is a by-product too. With the Pin and Rod above and `Nail + 2 File = Scrap + [File]`, `Set = Pin + Rod + Nail` takes 2 Saws, where `Set = Rod + Pin + Nail` takes one and nothing more. With counts it's far rarer, and has only been seen in circles. The remedy is the same.
+- **An order that takes less is occasionally missed in a circle of by-products, or in a plan that's too large to weigh quickly,** with or without tool counts, and with no warning. Where recipes have several products, the search for one stops after a fixed amount of work, about a tenth of a second. That's enough for one pair of rival tools among 10,000 steps, or for 50 separate pairs, but not always for a dozen steps that all compete for the same tools. Try the ingredients in another order, or total the parts one at a time.
 
 ### Recycling
 **Where a material can be recycled from its product, the item that's made in the largest batches is gathered,** unless it can be made from the other items that start as gathered, going by first products alone. That suits a gem and its block. But with `8 Glass = 8 Sand + Coal` and `Sand = Glass`, it makes Glass the raw material. Add `raw: Sand` to the file, or for one session pick "Gather it" for Sand and then the recipe for Glass.

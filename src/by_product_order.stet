@@ -11,27 +11,42 @@ pub data Waits {
   given: Map<(Int, ItemId), Int> = Map(),
 }
 
+// For each node, those that it waits for.
+pub fn Waits.by_node(self) -> List<List<Int>> {
+  var lists = List.filled(@node_count, List<Int>())
+  for (node, other) in @pairs { lists[node].push(other) }
+  lists
+}
+
 // Adds to `supplies`, the pairs that have to hold anyway. Steps are positions in `steps`. Where two
 // steps compete, the one that's reached first from the goal gets its by-product.
-//
-// There's a further node for each by-product of each step, which stands for all of that item that's
-// been given so far. That keeps the pairs few when many steps give an item and many use it.
 pub fn waits(steps: [Step], supplies: [(Int, Int)]) -> Waits {
   claim result.node_count >= steps.size
   claim every pair in supplies { result.pairs.has(pair) }
 
-  var found = Waits { node_count: steps.size, pairs: supplies }, givers = Map<ItemId, List<Int>>()
+  var givers = Map<ItemId, List<Int>>()
   for at, step in steps {
     for stack in step.by_products() { givers.get_or_insert(stack.item, []).push(at) }
   }
 
-  if givers.is_empty() { return found }
+  if givers.is_empty() { return Waits { node_count: steps.size, pairs: supplies } }
 
   var nodes = steps.map(step => wishes.Node { wishes: step.recipe.inputs() })
   for (user, supplier) in supplies { nodes[user].needs.push(supplier) }
 
-  var so_far = Map<ItemId, Int>()
-  for at in wishes.sorted(nodes, givers) {
+  waits_in(steps, wishes.sorted(nodes, givers), supplies)
+}
+
+// Adds the pairs that keep each by-product before all the steps that it could serve in this order.
+//
+// There's a further node for each by-product of each step, which stands for all of that item that's
+// been given so far. That keeps the pairs few when many steps give an item and many use it.
+pub fn waits_in(steps: [Step], order: [Int], supplies: [(Int, Int)]) -> Waits {
+  claim result.node_count >= steps.size
+  claim every pair in supplies { result.pairs.has(pair) }
+
+  var found = Waits { node_count: steps.size, pairs: supplies }, so_far = Map<ItemId, Int>()
+  for at in order {
     for input in steps[at].recipe.inputs() {
       if so_far.get(input) is some(given) {
         found.pairs.push((at, given))

@@ -7,12 +7,12 @@ import ./book { ItemId, Stack }
 import ./step { Amount, Step }
 import ./wishes
 
-type Role = ingredient | tool | by_product
+pub type Role = ingredient | tool | by_product
 
 // What one batch of a step does with an item.
-type Entry { step: Size, role: Role, count: Amount }
+pub data Entry { step: Size, role: Role, count: Amount }
 
-fn Entry.is_use(self) -> Bool { @role is not :by_product }
+pub fn Entry.is_use(self) -> Bool { @role is not :by_product }
 
 pub type Ledger {
   pub readonly steps: List<Step>,
@@ -22,6 +22,14 @@ pub type Ledger {
 }
 
 pub fn Ledger.new(take steps: List<Step>, goal: Stack) -> Ledger {
+  for edit step in steps { step.forget_count() }
+  var ledger = Ledger.as_counted(steps, goal)
+  ledger.count()
+  ledger
+}
+
+// Keeps the batches that the steps have.
+pub fn Ledger.as_counted(take steps: List<Step>, goal: Stack) -> Ledger {
   var entries = Map<ItemId, List<Entry>>()
   for at, step in steps {
     for stack in step.recipe.ingredients {
@@ -39,9 +47,7 @@ pub fn Ledger.new(take steps: List<Step>, goal: Stack) -> Ledger {
     }
   }
 
-  var ledger = Ledger { steps, goal, entries }
-  ledger.count()
-  ledger
+  Ledger { steps, goal, entries }
 }
 
 // The items that a running step uses, but whose own steps needn't run.
@@ -64,6 +70,48 @@ pub fn Ledger.costly_tools(self) -> Set<ItemId> {
   }
 
   costly
+}
+
+// The steps that would be short of this tool if one fewer were obtained.
+pub fn Ledger.deciding_users(self, tool: ItemId) -> List<Int> {
+  var users = List<Int>(), held = @shortfall(tool)
+  for entry in @entries_of(tool) {
+    step = @steps[entry.step]
+    match entry.role {
+      :ingredient => held -= entry.count.saturating_mul(step.batches)
+      :tool => if step.batches > 0 and held == entry.count { users.push(entry.step) }
+      :by_product => held += offered(step, tool)
+    }
+  }
+
+  users
+}
+
+// How many of an item are obtained in any way, and how many of those no step gives.
+pub data Taken { in_all: i128, gathered: i128 }
+
+pub fn Taken.exceeds(self, other: Taken) -> Bool {
+  @in_all > other.in_all or @gathered > other.gathered
+}
+
+// What orders are compared by. It covers each item that a step has as an ingredient or a tool.
+pub fn Ledger.taken(self) -> Map<ItemId, Taken> {
+  crafted = Set.of(@steps.flat_map(step => step.picked_for))
+  var found = Map<ItemId, Taken>()
+  for item, entries in @entries {
+    if not entries.any(entry => entry.is_use()) { continue }
+    gathered = if crafted.has(item) { 0 } else { @shortfall(item) }
+    found[item] = Taken { in_all: gathered, gathered }
+  }
+
+  for step in @steps {
+    for stack in step.recipe.products {
+      edit taken = found.get(stack.item) else continue
+      taken.in_all += stack.count.saturating_mul(step.batches)
+    }
+  }
+
+  found
 }
 
 // What it takes to weigh saving one tool against another. Steps are named by their keys.
@@ -112,9 +160,15 @@ pub fn Ledger.running_steps(take self) -> List<Step> {
   steps
 }
 
-fn Ledger.entries_of(self, item: ItemId) -> [Entry] { @entries.get(item) else [] }
+pub fn Ledger.entries_of(self, item: ItemId) -> [Entry] { @entries.get(item) else [] }
 
-fn Ledger.has_role(self, item: ItemId, role: Role) -> Bool {
+// The running steps that have the item in this role.
+pub fn Ledger.steps_with(self, item: ItemId, role: Role) -> List<Int> {
+  entries = @entries_of(item).filter(entry => entry.role == role and @steps[entry.step].batches > 0)
+  entries.map(entry => Int(entry.step))
+}
+
+pub fn Ledger.has_role(self, item: ItemId, role: Role) -> Bool {
   @entries_of(item).any(entry => entry.role == role)
 }
 

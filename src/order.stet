@@ -117,8 +117,20 @@ pub fn in_order(steps: [Step], goal: Stack, learned: Hindsight) -> List<Step> {
   sorted_steps(earlier.node_count, waits).filter(node => node < steps.size).map(at => steps[at])
 }
 
+// Puts the steps in the order of these positions.
+pub fn rearranged(steps: [Step], positions: [Int]) -> List<Step> {
+  proved require makes_each_once(steps)
+  claim every step in steps { result.has(step) }
+  claim every step in result { steps.has(step) }
+  claim makes_each_once(result) and makes_inputs_first(result)
+
+  var in_turn = List<(Int, Int)>()
+  for at in 1..positions.size { in_turn.push((positions[at], positions[at - 1])) }
+  sorted_steps(steps.size, supply_waits(steps) + in_turn).map(at => steps[at])
+}
+
 // Pairs the position of each step with those of the steps that are picked for its inputs.
-fn supply_waits(steps: [Step]) -> List<(Int, Int)> {
+pub fn supply_waits(steps: [Step]) -> List<(Int, Int)> {
   proved require makes_each_once(steps)
   claim every user, step in steps {
     every supplier, other in steps {

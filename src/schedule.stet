@@ -3,7 +3,10 @@ import ./book { ItemId, Stack }
 import ./choices { Choices }
 import ./hindsight { Hindsight }
 import ./ledger { Ledger }
-import ./order { follows_picks, in_order, makes_each_once, makes_inputs_first, picked_steps }
+import ./order {
+  follows_picks, in_order, makes_each_once, makes_inputs_first, picked_steps, rearranged,
+}
+import ./reordering { Reordering }
 import ./step { Step }
 
 // Without by-products every step runs, so a ledger only helps to choose their order. The batches
@@ -15,10 +18,21 @@ pub fn order_for(picked: [Step], goal: Stack) -> List<Step> {
   claim makes_each_once(result) and makes_inputs_first(result)
 
   var learned = Hindsight.new()
-  loop {
+  var steps = in_order(picked, goal, learned)
+  if not hindsight.is_needed(steps) { return steps }
+
+  var counted = Ledger.new(steps, goal), search = Reordering.new()
+  while learned.learn(counted) {
     steps = in_order(picked, goal, learned)
-    if not hindsight.is_needed(steps) or not learned.learn(Ledger.new(steps, goal)) { return steps }
+    counted = Ledger.new(copy steps, goal)
   }
+
+  while search.better_order(counted.steps, goal) is some(positions) {
+    steps = rearranged(steps, positions)
+    counted = Ledger.new(copy steps, goal)
+  }
+
+  steps
 }
 
 pub fn steps_for(take picked: List<Step>, choices: Choices, goal: Stack) -> List<Step> {
@@ -26,7 +40,12 @@ pub fn steps_for(take picked: List<Step>, choices: Choices, goal: Stack) -> List
   claim every step in result { follows_picks(choices, step) }
   claim makes_each_once(result) and makes_inputs_first(result)
 
-  final_count(picked, choices, goal).running_steps()
+  var steps = final_count(picked, choices, goal).running_steps(), search = Reordering.new()
+  while search.better_order(steps, goal) is some(positions) {
+    steps = Ledger.new(rearranged(steps, positions), goal).running_steps()
+  }
+
+  steps
 }
 
 // A step that's dropped mustn't stand in the way of a by-product or a tool, so the rest are put in

@@ -101,20 +101,21 @@ test "by-products come early and tools are saved, wherever the order allows" (se
 // Each part uses up one tool and works with another. Tools are by-products of the parts and of each
 // other, so saving one can change how many there are of the rest.
 fn rival_pack(edit rng: random.Rng) -> Text {
-  parts = List.filled_by(2 + rng.below(3), at => "Part {at}")
-  var tools: List<Text> = ["Oven", "Saw", "File"]
+  parts = List.filled_by(3 + rng.below(2), at => "Part {at}")
+  var tools: List<Text> = if rng.below(3) == 0 { ["Oven", "Saw", "File"] } else { ["Saw", "File"] }
   var lines: List<Text> = ["Goal = {parts.join(" + ")}"]
   for part in parts {
-    given = if rng.below(4) == 0 { " + {1 + rng.below(3)} {tools[rng.below(3)]}" } else { "" }
-    used = "{1 + rng.below(3)} {tools[rng.below(3)]}"
-    lines.push("{part}{given} = {used} + [{tools[rng.below(3)]}]")
+    given = if rng.below(5) == 0 { " + {1 + rng.below(3)} {tools[0]}" } else { "" }
+    rng.shuffle(edit tools)
+    used = tools[if rng.below(5) == 0 { 0 } else { 1 }]
+    lines.push("{part}{given} = {1 + rng.below(3)} {used} + [{tools[0]}]")
   }
 
-  rng.shuffle(edit tools)
   for at, tool in tools {
     if rng.below(3) == 0 { continue }
-    given = if rng.below(3) > 0 { " + {1 + rng.below(2)} {tools[rng.below(3)]}" } else { "" }
-    material = tools.get(at + 1 + rng.below(4)) else "Ore"
+    other = tools[(at + 1 + rng.below(tools.size - 1)) % tools.size]
+    given = if rng.below(3) > 0 { " + {1 + rng.below(2)} {other}" } else { "" }
+    material = tools.get(at + 1 + rng.below(6)) else "Ore"
     lines.push("{1 + rng.below(2)} {tool}{given} = {material}")
   }
 

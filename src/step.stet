@@ -17,6 +17,12 @@ pub data Step {
 // Names the step whatever its position, since no other is picked for the same product.
 pub fn Step.key(self) -> ItemId { @picked_for[0] }
 
+pub fn Step.forget_count(edit self) {
+  @batches = 0
+  @taken.clear()
+  @uncounted.clear()
+}
+
 pub fn Step.has_tool_count(self) -> Bool { @recipe.tools.any(tool => tool.count > 1) }
 
 // How many of the item all the batches give.

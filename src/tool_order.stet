@@ -17,13 +17,12 @@ pub fn waits(steps: [Step], goal: Stack, earlier: Waits, learned: Hindsight) -> 
   if tools.all((_, shifts) => shifts.all((_, roles) => roles.consumers.is_empty())) { return [] }
 
   var schedule = Schedule {
-    waits_for: List.filled(earlier.node_count, List<Int>()),
+    waits_for: earlier.by_node(),
     batches: steps.map(step => max(learned.tool_use.batches.get(step.key()) else 1, 1)),
     makers: makers(steps),
     has_counts: steps.any(step => step.has_tool_count()),
   }
 
-  for (node, other) in earlier.pairs { schedule.waits_for[node].push(other) }
   var wanted = tools.keys()
   if schedule.has_counts {
     wanted = wanted.flat_map(tool => schedule.made_with(steps, tool))

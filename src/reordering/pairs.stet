@@ -1,0 +1,82 @@
+// Which pairs of steps are worth turning round. The order only changes a count through which of a
+// tool's users come before which of the steps that use it up. Each pair has its earlier step first.
+part of reordering
+
+// A step runs fewer batches only if it's needed less for all the products that it's picked for.
+fn Search.pairs_to_save(edit self, trial: Trial) -> List<(Int, Int)> {
+  costly = trial.counted.costly_tools()
+  made_with = @steps.first_where(step => step.picked_for.has(@tool))?.picked_for else [@tool]
+  var pairs = List<(Int, Int)>()
+  for tool in made_with.filter(item => costly.has(item)) { pairs += @saving_pairs(trial, tool) }
+  pairs
+}
+
+type Wish = fewer | more
+
+fn Wish.opposite(self) -> Wish {
+  if self is :fewer { :more } else { :fewer }
+}
+
+// No order takes fewer of the item unless it turns one of these pairs round.
+fn Search.pairs_to_lessen(edit self, trial: Trial, item: ItemId) -> List<(Int, Int)> {
+  var starts: List<(ItemId, Wish)> = [(item, :fewer)]
+  for giver in trial.counted.steps_with(item, :by_product) {
+    starts += @wishes_for_batches(trial, giver, :fewer)
+  }
+
+  wishes = graph.reachable(starts, ((needed, wish)) => {
+    trial.counted.entries_of(needed).flat_map(entry => {
+      @wishes_for_batches(trial, entry.step, if entry.is_use() { wish } else { wish.opposite() })
+    })
+  })
+
+  costly = trial.counted.costly_tools()
+  var pairs = List<(Int, Int)>()
+  for (needed, wish) in wishes {
+    match wish {
+      :fewer => if costly.has(needed) { pairs += @saving_pairs(trial, needed) }
+      :more => pairs += @wasting_pairs(trial, needed)
+    }
+  }
+
+  pairs
+}
+
+// A step's batches follow the need for what it's picked for. More of them than at the start would
+// take more of that, unless fewer are then given as by-products.
+fn Search.wishes_for_batches(self, trial: Trial, at: Int, wish: Wish) -> List<(ItemId, Wish)> {
+  step = trial.counted.steps[at]
+  is_in_vain = wish is :more
+    and step.batches >= @steps[trial.order[at]].batches
+    and step.picked_for.any(
+      item => @to_beat.has(item) and not trial.counted.has_role(item, :by_product)
+    )
+  if is_in_vain { [] } else { step.picked_for.map(item => (item, wish)) }
+}
+
+// Each user that decides the tool's shortfall would have to pass a step that uses the tool up. It's
+// enough to try the user that has the fewest to choose from.
+fn Search.saving_pairs(edit self, trial: Trial, tool: ItemId) -> List<(Int, Int)> {
+  consumers = trial.counted.steps_with(tool, :ingredient)
+  var choices = List<List<(Int, Int)>>()
+  for user in trial.counted.deciding_users(tool) {
+    @spend(consumers.size)
+    fixed = @up_to(trial.order[user])
+    passable = consumers.filter(at => at < user and not fixed.has(trial.order[at]))
+    choices.push(passable.map(at => (trial.order[at], trial.order[user])))
+  }
+
+  choices.min_by(pairs => pairs.size) else panic("some user makes a tool costly")
+}
+
+// A tool that isn't saved takes more batches, whose by-products may save something else.
+fn Search.wasting_pairs(edit self, trial: Trial, tool: ItemId) -> List<(Int, Int)> {
+  consumers = trial.counted.steps_with(tool, :ingredient)
+  var pairs = List<(Int, Int)>()
+  for user in trial.counted.steps_with(tool, :tool) {
+    @spend(consumers.size)
+    pairs += consumers.filter(at => at > user).map(at => (trial.order[user], trial.order[at]))
+  }
+
+  pairs
+}
