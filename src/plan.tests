@@ -206,6 +206,12 @@ test "a step that's dropped doesn't hold up a by-product" {
     == "1 Iron | Steel x1, Brick x1, Soap x1, Kit x1 | "
 }
 
+test "nor does one that's dropped because a tool is saved" {
+  rivals = "Pin + Ash = Saw + [File]\nRod = File + [Saw]\nNail + 2 File + Saw = Scrap + [File]"
+  expect planned("Set = Pin + Rod + Nail + Soap\n{rivals}\nSaw = Soap\nSoap = Ash")
+    == "1 File, 1 Scrap | Nail x1, Rod x1, Pin x1, Soap x1, Set x1 | 2 File"
+}
+
 test "a step comes back if dropping it leaves its item short" {
   parts = "Soap = Ash\nBrick + Ash = Slag\nAsh + Slag = Log\nSlag = Soap"
   expect planned("Kit = Soap + Brick\n{parts}")
