@@ -172,7 +172,7 @@ pub fn Ledger.has_role(self, item: ItemId, role: Role) -> Bool {
   @entries_of(item).any(entry => entry.role == role)
 }
 
-fn Ledger.users(self, item: ItemId) -> List<Int> {
+pub fn Ledger.users(self, item: ItemId) -> List<Int> {
   @entries_of(item).filter(entry => entry.is_use()).map(entry => Int(entry.step))
 }
 

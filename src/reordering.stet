@@ -18,9 +18,13 @@ import ./step { Step }
 const work_allowed = 3_000_000
 const looks_per_count = 10
 
-pub type Reordering { work_left: Int = work_allowed, tries: Map<ItemId, Int> = Map() }
+pub type Reordering {
+  first_step_count: Size,
+  work_left: Int = work_allowed,
+  tries: Map<ItemId, Int> = Map(),
+}
 
-pub fn Reordering.new() -> Reordering { Reordering {} }
+pub fn Reordering.new(steps: [Step]) -> Reordering { Reordering { first_step_count: steps.size } }
 
 // Takes steps that have been counted, and returns their positions in a better order, if it finds
 // one in time. Each by-product still comes before all the steps that it could serve.
@@ -36,13 +40,20 @@ pub fn Reordering.better_order(edit self, steps: [Step], goal: Stack) -> List<In
     counted: Ledger.as_counted(steps, goal),
   }
 
-  for tool in start.counted.costly_tools().keys().sorted_by(tool => @tries.get(tool) else 0) {
+  // A step that a better order has dropped may have been holding up a by-product.
+  var wanted = start.counted.costly_tools()
+  if steps.size < @first_step_count {
+    given = steps.flat_map(step => step.by_products().map(stack => stack.item))
+    wanted.add_all(Set.of(given).filter(item => start.counted.shortfall(item) > 0))
+  }
+
+  for item in wanted.keys().sorted_by(item => @tries.get(item) else 0) {
     if not @can_afford(work_per_count) { break }
-    @tries.increment(tool)
+    @tries.increment(item)
     var search = Search {
       steps,
       goal,
-      tool,
+      to_save: item,
       to_beat: start.counted.taken(),
       waits_for: by_product_order.waits_in(steps, start.order, supply_waits(steps)).by_node(),
       work_per_count,
@@ -50,7 +61,7 @@ pub fn Reordering.better_order(edit self, steps: [Step], goal: Stack) -> List<In
       work_done: work_per_count,
     }
 
-    found = search.improve(start) catch _ { none }
+    found = search.improve(start) catch OutOfWork { .. } { none }
     @work_left -= search.work_done
     if found is not none { return found }
   }
@@ -58,16 +69,16 @@ pub fn Reordering.better_order(edit self, steps: [Step], goal: Stack) -> List<In
   none
 }
 
-// The tools take turns, and one that's hard to weigh leaves half of the work for the others.
+// The items take turns, and one that's hard to weigh leaves half of the work for the others.
 fn Reordering.share(self) -> Int { @work_left / 2 }
 
 fn Reordering.can_afford(self, work_per_count: Int) -> Bool { @share() > 2 * work_per_count }
 
-// The search for an order that saves more of one tool. Steps are named by their place in `steps`.
+// The search for an order that saves more of one item. Steps are named by their place in `steps`.
 type Search {
   steps: [Step],
   goal: Stack,
-  tool: ItemId,
+  to_save: ItemId,
   to_beat: Map<ItemId, Taken>,
   // This includes the pairs that have been decided on the way to the order that's being tried.
   waits_for: List<List<Int>>,

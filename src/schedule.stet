@@ -21,7 +21,7 @@ pub fn order_for(picked: [Step], goal: Stack) -> List<Step> {
   var steps = in_order(picked, goal, learned)
   if not hindsight.is_needed(steps) { return steps }
 
-  var counted = Ledger.new(steps, goal), search = Reordering.new()
+  var counted = Ledger.new(steps, goal), search = Reordering.new(steps)
   while learned.learn(counted) {
     steps = in_order(picked, goal, learned)
     counted = Ledger.new(copy steps, goal)
@@ -40,7 +40,8 @@ pub fn steps_for(take picked: List<Step>, choices: Choices, goal: Stack) -> List
   claim every step in result { follows_picks(choices, step) }
   claim makes_each_once(result) and makes_inputs_first(result)
 
-  var steps = final_count(picked, choices, goal).running_steps(), search = Reordering.new()
+  var steps = final_count(picked, choices, goal).running_steps()
+  var search = Reordering.new(steps)
   while search.better_order(steps, goal) is some(positions) {
     steps = Ledger.new(rearranged(steps, positions), goal).running_steps()
   }

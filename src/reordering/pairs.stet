@@ -1,13 +1,18 @@
 // Which pairs of steps are worth turning round. The order only changes a count through which of a
-// tool's users come before which of the steps that use it up. Each pair has its earlier step first.
+// tool's users come before the steps that use it up, and which by-products come in time. Each pair
+// has its earlier step first.
 part of reordering
 
 // A step runs fewer batches only if it's needed less for all the products that it's picked for.
 fn Search.pairs_to_save(edit self, trial: Trial) -> List<(Int, Int)> {
   costly = trial.counted.costly_tools()
-  made_with = @steps.first_where(step => step.picked_for.has(@tool))?.picked_for else [@tool]
+  made_with = @steps.first_where(step => step.picked_for.has(@to_save))?.picked_for else [@to_save]
   var pairs = List<(Int, Int)>()
-  for tool in made_with.filter(item => costly.has(item)) { pairs += @saving_pairs(trial, tool) }
+  for item in made_with {
+    if costly.has(item) { pairs += @saving_pairs(trial, item) }
+    pairs += @late_pairs(trial, item)
+  }
+
   pairs
 }
 
@@ -34,7 +39,10 @@ fn Search.pairs_to_lessen(edit self, trial: Trial, item: ItemId) -> List<(Int, I
   var pairs = List<(Int, Int)>()
   for (needed, wish) in wishes {
     match wish {
-      :fewer => if costly.has(needed) { pairs += @saving_pairs(trial, needed) }
+      :fewer => {
+        if costly.has(needed) { pairs += @saving_pairs(trial, needed) }
+        pairs += @late_pairs(trial, needed)
+      }
       :more => pairs += @wasting_pairs(trial, needed)
     }
   }
@@ -60,13 +68,30 @@ fn Search.saving_pairs(edit self, trial: Trial, tool: ItemId) -> List<(Int, Int)
   consumers = trial.counted.steps_with(tool, :ingredient)
   var choices = List<List<(Int, Int)>>()
   for user in trial.counted.deciding_users(tool) {
-    @spend(consumers.size)
-    fixed = @up_to(trial.order[user])
-    passable = consumers.filter(at => at < user and not fixed.has(trial.order[at]))
-    choices.push(passable.map(at => (trial.order[at], trial.order[user])))
+    choices.push(@pairs_to_pass(trial, consumers, user))
   }
 
   choices.min_by(pairs => pairs.size) else panic("some user makes a tool costly")
+}
+
+// A step that gives the item could pass one that it comes too late for.
+fn Search.late_pairs(edit self, trial: Trial, item: ItemId) -> List<(Int, Int)> {
+  users = trial.counted.users(item)
+  var pairs = List<(Int, Int)>()
+  for giver in trial.counted.steps_with(item, :by_product) {
+    if users.first() is some(user) and user < giver { pairs += @pairs_to_pass(trial, users, giver) }
+  }
+
+  pairs
+}
+
+// Pairs a step with each of the others that's before it and needn't be. These are positions in
+// the trial.
+fn Search.pairs_to_pass(edit self, trial: Trial, others: [Int], step: Int) -> List<(Int, Int)> {
+  @spend(others.size)
+  fixed = @up_to(trial.order[step])
+  passable = others.filter(at => at < step and not fixed.has(trial.order[at]))
+  passable.map(at => (trial.order[at], trial.order[step]))
 }
 
 // A tool that isn't saved takes more batches, whose by-products may save something else.
