@@ -17,8 +17,8 @@ pub fn starting_choices(book: Book) -> Choices {
   // Only what rests on an item that needn't be gathered is picked again.
   gathered = fallbacks.filter(item => draft.is_gathered(item))
   if not gathered.is_empty() {
-    loops = layers(book, item => if item.is_marked_raw { [] } else { item.made_by })
-    stale = draft.resting_on(book, gathering.needless(book, gathered, loops))
+    needs = needs_by(book, item => if item.is_marked_raw { [] } else { item.made_by })
+    stale = draft.resting_on(book, gathering.needless(book, gathered, needs))
     if not stale.is_empty() { pick_for(book, edit draft, stale) }
   }
 
@@ -132,11 +132,13 @@ fn largest_batch(book: Book, item: Item) -> Int {
 
 // Numbers each item above all that these recipes need for it. The items of a loop share a number.
 fn layers(book: Book, recipes_of: fn(Item) -> List<RecipeId>) -> SideTable<ItemId, u32> {
-  needs = graph.Graph.of(book.items, (edges, item) => {
+  SideTable { items: needs_by(book, recipes_of).strongly_connected_components().labels }
+}
+
+fn needs_by(book: Book, recipes_of: fn(Item) -> List<RecipeId>) -> graph.Graph {
+  graph.Graph.of(book.items, (edges, item) => {
     for recipe in recipes_of(item) {
       for input in book.recipes[recipe].inputs() { edges.add(Int(input)) }
     }
   })
-
-  SideTable { items: needs.strongly_connected_components().labels }
 }

@@ -1,18 +1,20 @@
 // An item that's gathered to break one loop may turn out to be craftable once another is broken.
+import graph
 import ./book { Book, ItemId, RecipeId }
 
 // Returns the items that needn't be gathered, so that none of the rest can be made from the others.
 // `gathered` are those that break loops, and where there's a choice the earlier ones stay.
-//
-// The items of a loop share a number in `loops`. Everything can be made from what's gathered, so an
-// input from outside a recipe's loop is always at hand.
-pub fn needless(book: Book, gathered: [ItemId], loops: SideTable<ItemId, u32>) -> List<ItemId> {
+// `needs` leads from each item to the inputs of all the recipes that it could start with.
+pub fn needless(book: Book, gathered: [ItemId], needs: graph.Graph) -> List<ItemId> {
   var reach = Reach {
     uses: SideTable.filled(book.items, List<Use>()),
     missing_inputs: SideTable.filled(book.recipes, 0),
     is_reached: SideTable.filled(book.items, false),
   }
 
+  // Everything can be made from what's gathered, so an input from outside a recipe's loop is
+  // always at hand.
+  loops = SideTable<ItemId, u32> { items: needs.strongly_connected_components().labels }
   var ways_in = List<ItemId>()
   for product: ItemId, item in book.items {
     for recipe in item.made_by {
@@ -22,6 +24,13 @@ pub fn needless(book: Book, gathered: [ItemId], loops: SideTable<ItemId, u32>) -
       if inputs.is_empty() { ways_in.push(product) }
     }
   }
+
+  // Usually all are needed. That's far quicker to see if items that are used together are adjacent.
+  to_try = Set.of(gathered)
+  adjacent = needs.postorder(gathered.map(item => Int(item)))
+    .map(at => ItemId.at(book.items, at))
+    .filter(item => to_try.has(item))
+  if reach.needed_beside(ways_in, adjacent).size == gathered.size { return [] }
 
   needed = Set.of(reach.needed_beside(ways_in, gathered))
   gathered.filter(item => not needed.has(item))

@@ -3,6 +3,7 @@
 import fcntl
 import os
 import pty
+import random
 import resource
 import signal
 import struct
@@ -134,3 +135,11 @@ recipes = (
 page, seconds = timed_page(machines[::3] + [recipes.format(n=n) for n in range(1, MACHINES + 1)])
 assert "=== Raw materials ===\n* 20,000 Ore\n" in page and "Nugget" not in page
 assert seconds < 20 * usual + 2, f"the nuggets took {seconds:.1f} s, against {usual:.1f} s"
+
+# One loop holds a long chain, written in no order, and each of its gems does need to be gathered.
+recipes = "Link {n} = Link {next} + Gem {n}\n9 Gem {n} = Block {n} + [Link 1]\nBlock {n} = 9 Gem {n}"
+extra = [recipes.format(n=n, next=n + 1) for n in range(1, MACHINES + 1)]
+random.Random(1).shuffle(extra)
+page, seconds = timed_page(["Machine 1 = Block 1"] + extra)
+assert "=== Raw materials ===\n* 9 Gem 1\n\n" in page
+assert seconds < 10 * usual + 1, f"the gems took {seconds:.1f} s, against {usual:.1f} s"
