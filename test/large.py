@@ -143,3 +143,24 @@ random.Random(1).shuffle(extra)
 page, seconds = timed_page(["Machine 1 = Block 1"] + extra)
 assert "=== Raw materials ===\n* 9 Gem 1\n\n" in page
 assert seconds < 10 * usual + 1, f"the gems took {seconds:.1f} s, against {usual:.1f} s"
+
+# Rival tools are weighed among thousands of other steps, and so are many pairs of them.
+rivals = (
+    "Plate {n} = Pin {n} + Rod {n} + Bolt {n}\nPin {n} = 3 Saw {n} + [5 File {n}]\n"
+    "Rod {n} = 2 File {n} + [6 Saw {n}]\nBolt {n} = 2 Saw {n}\nSaw {n} + File {n} = Ore"
+)
+for pairs, others in [(1, 10_000), (50, 0)]:
+    goal = "Machine 1 = " + " + ".join(f"Plate {n}" for n in range(pairs + others))
+    extra = [f"Plate {n} = Clay" for n in range(pairs, pairs + others)]
+    page, _ = timed_page([goal] + [rivals.format(n=n) for n in range(pairs)] + extra)
+    assert f"\n* {8 * pairs} Ore\n\n" in page
+
+# With far too many orders to weigh, the search gives up in time.
+draw = random.Random(1)
+goal = "Machine 1 = " + " + ".join(f"Plate {n}" for n in range(300))
+extra = [f"Saw {n} + File {n} = Ore" for n in range(15)]
+for n in range(300):
+    used, tool = (f"{name} {n % 15}" for name in draw.sample(["Saw", "File", "Oven"], 2))
+    extra.append(f"Plate {n} = {draw.randint(1, 3)} {used} + [{draw.randint(1, 6)} {tool}]")
+_, seconds = timed_page([goal] + extra)
+assert seconds < 2 * usual + 1, f"the rivals took {seconds:.1f} s, against {usual:.1f} s"
