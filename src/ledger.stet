@@ -21,7 +21,16 @@ pub type Ledger {
   entries: Map<ItemId, List<Entry>>,
 }
 
+// The same recipes in the same order, picked for the same items.
+spec fn differ_in_counts(before: [Step], after: [Step]) -> Bool {
+  after.size == before.size and every at, step in after {
+    step.recipe == before[at].recipe and step.picked_for == before[at].picked_for
+  }
+}
+
 pub fn Ledger.new(take steps: List<Step>, goal: Stack) -> Ledger {
+  claim differ_in_counts(old steps, result.steps)
+
   for edit step in steps { step.forget_count() }
   var ledger = Ledger.as_counted(steps, goal)
   ledger.count()

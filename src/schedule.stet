@@ -43,6 +43,9 @@ pub fn steps_for(take picked: List<Step>, choices: Choices, goal: Stack) -> List
   var steps = final_count(picked, choices, goal).running_steps()
   var search = Reordering.new(steps)
   while search.better_order(steps, goal) is some(positions) {
+    invariant every step in steps { follows_picks(choices, step) }
+    invariant makes_each_once(steps) and makes_inputs_first(steps)
+
     steps = Ledger.new(rearranged(steps, positions), goal).running_steps()
   }
 
