@@ -28,6 +28,8 @@ pub fn starting_choices(book: Book) -> Choices {
   var choices = Choices.new()
   for (item, line) in reverse picked.sorted_by(((item, _)) => layer[item]) {
     pick = Pick { item, recipe: book.recipe_to_pick(line) }
+
+    // allow(slow-guard): it only looks through one recipe's products.
     choices.choose(pick) catch _ { panic("a draft has no loops") }
   }
 

@@ -25,8 +25,10 @@ pub fn needless(book: Book, gathered: [ItemId], needs: graph.Graph) -> List<Item
     }
   }
 
-  // Usually all are needed. That's far quicker to see if items that are used together are adjacent.
   to_try = Set.of(gathered)
+
+  // Usually all are needed. That's far quicker to see if items that are used together are adjacent.
+  // allow(slow-guard): it looks at each gathered item once.
   adjacent = needs.postorder(gathered.map(item => Int(item)))
     .map(at => ItemId.at(book.items, at))
     .filter(item => to_try.has(item))
