@@ -1,7 +1,7 @@
 # Notes
 
 ## Open questions
-None.
+- Should rule 7 also weigh an order that needs a dropped step back? With `Set = Pin + Rod`, `Pin = 3 Saw + [5 File]`, `Rod = 2 File + [6 Saw]`, `Saw + File = Ore` and `File = Ore`, by-products cover the Files and a Set takes 9 Ore. With the Rod first and a step for one File, it would take 7. I took that for a different set of steps, and so the bill stays.
 
 ## Rules that must always hold
 1. If I gather the bill and follow the crafting order, I never run short, and I end with what I asked for and exactly the leftovers that are listed, by-products included.

@@ -71,7 +71,8 @@ With `4 Plank + Sawdust = Log` and `Sawdust = Plank`, 4 Planks and 2 Sawdust gri
 - **The bill includes making each tool, once,** in the largest count that any step needs. To leave out a tool's materials, pick "Gather it" for the tool, or give it a `raw:` line.
 - **An item is crafted in one step, even if that costs a tool.** With `Feast = Pie + Kiln`, `Pie = Kiln + [Oven]` and `Kiln = Oven`, a Feast takes 3 Ovens, though making the second Kiln after the Pie would take 2. To split the batches, give the later one its own name: `Feast = Pie + Second Kiln` and `Second Kiln = Oven`.
 - **If only one of two tools can be saved, it may be the cheaper one,** since there are no prices. A spare from a batch or a by-product is used first. Otherwise a tool is saved before one that it's made from, and then the tool that's used nearest the goal is. With `Pin = Saw + [File]` and `Rod = File + [Saw]`, `Set = Pin + Rod` takes 2 Saws and a File, but `Set = Rod + Pin` takes 2 Files and a Saw. So try the ingredients in another order, and compare the bills.
-- **An order that takes less is occasionally missed in a circle of by-products, or in a plan that's too large to weigh quickly,** with or without tool counts, and with no warning. Where recipes have several products, the search for one stops after a fixed amount of work, about a tenth of a second. That's enough for one pair of rival tools among 10,000 steps, or for 50 separate pairs, but not always for a dozen steps that all compete for the same tools. Try the ingredients in another order, or total the parts one at a time.
+- **A step that's dropped isn't brought back to save a tool.** To see whether that would be cheaper, give the by-product that covers it its own name, and compare the bills.
+- **An order that takes less is occasionally missed in a circle of by-products, or in a plan that's too large to weigh quickly,** with or without tool counts, and with no warning. Where recipes have several products, the search for one stops after a fixed amount of work, which takes a fraction of a second. That's enough for one pair of rival tools among 10,000 steps, or for 50 separate pairs, but not always for a dozen steps that all compete for the same tools. Try the ingredients in another order, or total the parts one at a time.
 
 ### Recycling
 **Where a material can be recycled from its product, the item that's made in the largest batches is gathered,** unless it can be made from the other items that start as gathered, going by first products alone. That suits a gem and its block. But with `8 Glass = 8 Sand + Coal` and `Sand = Glass`, it makes Glass the raw material. Add `raw: Sand` to the file, or for one session pick "Gather it" for Sand and then the recipe for Glass.
@@ -89,7 +90,7 @@ Only the slips under "The recipe file" are refused. These give no warning:
 The proofs start from the recipes as they were read, and end at the totals that the screen and the page are drawn from. They say that any totals you get are right for the crafting order that comes with them. They don't say that this order is the best one, or that the program never stops on an internal error (a panic).
 
 The steps, in src/order.stet, src/schedule.stet and src/plan.stet:
-- Each step is a picked recipe. It comes once, after any steps that are picked for its ingredients and tools.
+- Each step is a picked recipe. It comes once, after any steps that are picked for its ingredients and tools. Telling which lines of the file are one recipe is only tested.
 
 The counts, in src/plan.stet:
 - With the raw materials, no step runs short of an ingredient or a tool, and exactly the leftovers remain beside what you asked for, by-products included. With fewer of any raw material, those steps can't be finished in that order. So nothing is gathered that an earlier step's by-product could have covered.
@@ -111,13 +112,15 @@ The session, in src/browser.stet and src/breakdown.stet:
 
 ## What's only tested
 - **That a by-product only goes uncounted in a circle, and that its step comes as early as the limits above allow.** Drawn packs of tangled by-products are compared with a slow model (src/schedule.tests), which also checks their batches and their tools.
-- **That a tool which is also an ingredient is saved where it can be.** On drawn packs, with and without tool counts, no other order of the steps takes fewer of one item without taking more of another (src/order.tests). Where recipes have several products, a better order is sometimes missed (see Limits and REVIEWS.md). Whichever order is chosen, the proofs above hold.
+- **That a tool which is also an ingredient is saved where it can be.** On drawn packs, with and without tool counts, no other order of the steps takes fewer of one item without taking more of another (src/order.tests). So it is where the tools are by-products too, but for a rare miss in a circle (src/schedule.tests). Whichever order is chosen, the proofs above hold.
 - **Reading the file.** Drawn recipes, with and without tool counts, are written out in many spellings, with any line breaks and invisible characters, and have to read back the same (src/recipe_file.tests).
-- **Refusing slips.** A # is put at every place outside quotes in drawn lines, names with times signs and commas are tried in every part of a line, with and without quotes, and drawn files have `raw:` lines that no recipe matches (src/recipe_file.tests).
+- **Refusing slips.** A # is put at every place outside quotes in drawn lines, names with times signs, commas, bullets, arrows and curly quotes are tried in every part of a line, with and without quotes, and drawn files have `raw:` lines that no recipe matches (src/recipe_file.tests).
 - **The keys, the bill on the screen and the printed page,** including the nested list with what's taken from by-products, the "(tool)" marks and what a pick changed. Drawn runs of picks, refusals and amounts are compared with a slow model (src/app.tests).
 - **That a total is only called too large when it is.** Those runs check this too. With by-products, they only check that it would be too large if none were counted.
 - **That the program finishes without a panic.** Packs of 100,000 recipes go through the built program (test/large.py), which also checks that loops in a pack don't hold up the start. A plan with 20,000 steps and 1,000 tools that are also ingredients takes a few seconds each time it's totaled, and so does one with 6,000 by-products in tangled circles.
-- The starting picks, search, the other screens, and escaping names for the wiki.
+- **Which lines are one recipe.** Drawn sessions are run on packs whose lines are all repeated in another order (src/app.tests).
+- **That no item starts as gathered which the other gathered items could make.** Drawn packs with many recycling loops are compared with a slow model (src/defaults.tests).
+- The rest of the starting picks, search, the other screens, and escaping names for the wiki.
 
 ## What's checked as it runs
 - In a plan with by-products, the batches are worked out by code that's only tested (src/ledger.stet). src/plan.stet checks them on every call, and would panic rather than show a batch too few, or one too many for the by-products that are counted. It's proved that no other plan reaches that check, and that in one which passes:
