@@ -71,7 +71,7 @@ With `4 Plank + Sawdust = Log` and `Sawdust = Plank`, 4 Planks and 2 Sawdust gri
 - **The bill includes making each tool, once,** in the largest count that any step needs. To leave out a tool's materials, pick "Gather it" for the tool, or give it a `raw:` line.
 - **An item is crafted in one step, even if that costs a tool.** With `Feast = Pie + Kiln`, `Pie = Kiln + [Oven]` and `Kiln = Oven`, a Feast takes 3 Ovens, though making the second Kiln after the Pie would take 2. To split the batches, give the later one its own name: `Feast = Pie + Second Kiln` and `Second Kiln = Oven`.
 - **If only one of two tools can be saved, it may be the cheaper one,** since there are no prices. A spare from a batch or a by-product is used first. Otherwise a tool is saved before one that it's made from, and then the tool that's used nearest the goal is. With `Pin = Saw + [File]` and `Rod = File + [Saw]`, `Set = Pin + Rod` takes 2 Saws and a File, but `Set = Rod + Pin` takes 2 Files and a Saw. So try the ingredients in another order, and compare the bills.
-- **A step that's dropped isn't brought back to save a tool.** To see whether that would be cheaper, give the by-product that covers it its own name, and compare the bills.
+- **A step that's dropped isn't brought back to save a tool,** even if that would be cheaper. Trying the ingredients in another order may show it.
 - **An order that takes less is occasionally missed in a circle of by-products, or in a plan that's too large to weigh quickly,** with or without tool counts, and with no warning. Where recipes have several products, the search for one stops after a fixed amount of work, which takes a fraction of a second. That's enough for one pair of rival tools among 10,000 steps, or for 50 separate pairs, but not always for a dozen steps that all compete for the same tools. Try the ingredients in another order, or total the parts one at a time.
 
 ### Recycling
