@@ -137,6 +137,16 @@ test "a returned container has to be obtained first, and then serves again" {
     == "1 Egg, 9 Iron, 2 Lava, 3 Milk | {steps} | 1 Bucket"
 }
 
+test "a circle that doesn't settle can cost far more than a batch, until a pick breaks it" {
+  file = "Kit = 400 Plank + 101 Sawdust\n4 Plank + Sawdust = Log\nSawdust = Plank"
+  var browser = totaling(file, "Kit")
+  expect browser.summary() == "126 Log | Plank x126, Sawdust x101, Kit x1 | 3 Plank, 126 Sawdust"
+  browser.pick(browser.item("Sawdust"), RecipeId.at(browser.book.recipes, 1))
+  expect browser.summary() == "101 Log | Plank x101, Kit x1 | 4 Plank"
+  expect totaling(file.replace("101", "102"), "Kit").summary()
+    == "101 Log | Plank x101, Sawdust x1, Kit x1 | 3 Plank"
+}
+
 test "a by-product can be a tool" {
   file = "Gravel + Flint = Stone\nHide = Cow + [Flint]\nCamp = 4 Hide + Gravel"
   expect totaling(file, "Camp").summary()

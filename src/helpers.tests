@@ -84,6 +84,8 @@ pub const workshop = """
   Iron = Saw
   """
 
+pub const chest = "Chest = 8 Plank\n4 Plank = Log"
+
 // A book that spells one item with three kinds of apostrophe.
 pub const alloy = """
   Tinker’s Alloy = Copper + Tin

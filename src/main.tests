@@ -18,6 +18,12 @@ with Env = FakeEnv { vars: Map(), arguments: ["recipes.txt"] },
   Stdout, Console = FakeStdout.new(),
   Terminal = FakeTerminal.new()
 
+// The output from the last escape code on, which is part of putting the terminal back.
+fn after_screen() -> Text {
+  output = Stdout.out.utf8_lossy()
+  output.cut_last_text("\x1b").1 else panic("the screen didn't open")
+}
+
 test "q quits, and the terminal is put back" {
   // If the q were lost, the program would rightly keep running.
   run_as_written()
@@ -61,6 +67,14 @@ test "the whole page is printed, with the picks and the amount" {
     """)
 }
 
+test "q prints nothing after the preview has been closed" {
+  run_as_written()
+  io.save("recipes.txt", helpers.chest)
+  Stdin.after(1s, "chest\r\x1b[B\x1b[C\x7fw\x1b[Dq")
+  expect main() == 0 and Terminal.mode is :normal
+  expect not after_screen().has('\n')
+}
+
 test "Ctrl-C isn't a success" {
   run_as_written()
   Stdin.after(1s, "\x03")
@@ -100,15 +114,80 @@ fn refusal_of(text: Str) -> Text {
   Log.lines.join("\n")
 }
 
-// The raw materials that are printed for the first item that the query finds in this file.
-fn bill_of(text: Str, query: Str) -> List<Text> {
+// The page that's printed for the first item that the query finds in this file.
+fn page_of(text: Str, query: Str) -> Text {
   run_as_written()
   io.save("recipes.txt", text)
   Stdin.after(1s, "{query}\rwp")
   expect main() == 0
-  printed = Stdout.out.utf8_lossy()
-  rest = printed.cut_last_text("=== Raw materials ===\n").1 else panic("there's no bill")
+  printed = after_screen()
+  "== {printed.cut_text("== ").1 else panic("there's no page")}"
+}
+
+// The raw materials on that page.
+fn bill_of(text: Str, query: Str) -> List<Text> {
+  page = page_of(text, query)
+  rest = page.cut_text("=== Raw materials ===\n").1 else panic("there's no bill")
   rest.cut_text("\n\n").0.lines().map(line => "{line.trim_prefix("* ")}")
+}
+
+const sample_bytes: [u8] = embed "../samples/tech-pack.txt"
+
+fn sample_pack() -> Text { sample_bytes.utf8_lossy() }
+
+test "the example in README.md prints the page that's shown there" {
+  expect page_of(sample_pack(), "wooden pickaxe") == """
+    == 1 Wooden Pickaxe ==
+    * 1 Wooden Pickaxe
+    ** 3 Plank (8 made in all)
+    *** 2 Log
+    ** 2 Stick (4 made in all)
+    *** 2 Plank (made above)
+
+    === Raw materials ===
+    * 2 Log
+
+    === Crafting order ===
+    # 8 Plank from 2 Log (2 batches)
+    # 4 Stick from 2 Plank (1 batch)
+    # 1 Wooden Pickaxe from 3 Plank + 2 Stick, at Workbench (1 batch)
+
+    === Left over ===
+    * 3 Plank
+    * 2 Stick
+
+    """
+}
+
+test "the sample pack's Quarry is totaled down to its raw materials" {
+  expect bill_of(sample_pack(), "quarry").join(", ")
+    == "54 Coal, 8 Cobblestone, 16 Copper Ore, 3 Diamond, 72 Iron Ore, 5 Log, 2 Oil, 6 Redstone, "
+      + "8 Resin, 12 Sand, 2 Water"
+}
+
+test "a machine's own product is gathered, unless the machine comes first or is marked raw" {
+  (file, bill) = each(
+    ("Plate = Ingot + [Press]\nPress = 4 Plate", "1 Plate"),
+    ("Press = 4 Plate\nPlate = Ingot + [Press]", "1 Ingot, 1 Press (tool)"),
+    ("Plate = Ingot + [Press]\nPress = 4 Plate\nraw: Press", "1 Ingot, 1 Press (tool)"),
+  )
+  expect bill_of(file, "plate").join(", ") == bill
+}
+
+test "case is matched without regard to language" {
+  (file, query, bill) =
+    each(("Bow = 3 ip\nİp = Wool", "bow", "3 ip"), ("Kit = Maße + Masse", "kit", "2 Maße"))
+  expect bill_of(file, query) == [bill]
+}
+
+test "search ignores accents, so a name that's typed exactly may come second" {
+  (keys, title) = each(("Pâté", "== 1 Pâte ==\n"), ("Pâté\x1b[B", "== 1 Pâté ==\n"))
+  expect page_of("Pâte = Flour\nPâté = Liver", keys).starts_with(title)
+}
+
+test "a left-to-right mark is refused" {
+  expect refusal_of("Chest = 8 Plank\u{200e}")
+    == "craft: line 1: a name has a control character in it"
 }
 
 test "a # that touches a word is refused" {

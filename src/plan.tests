@@ -218,6 +218,12 @@ test "a step comes back if dropping it leaves its item short" {
     == "1 Log | Ash x1, Soap x1, Brick x1, Kit x1 | 1 Ash"
 }
 
+test "a step that's dropped isn't brought back to save a tool" {
+  rivals = "Pin = 3 Saw + [5 File]\nRod = 2 File + [6 Saw]\nSaw + File = Ore\nFile = Ore"
+  expect planned("Set = Pin + Rod\n{rivals}").starts_with("9 Ore |")
+  expect planned("Set = Rod + Pin\n{rivals}").starts_with("7 Ore |")
+}
+
 const invar =
   "Invar = 10 Iron + 10 Nickel\n2 Iron + Nickel = Iron Ore\n2 Nickel + Iron = Nickel Ore"
 

@@ -4,6 +4,8 @@ import ./recipe_file
 
 const down = "\x1b[B"
 const left = "\x1b[D"
+const right = "\x1b[C"
+const backspace = "\x7f"
 const escape = "\x1b"
 
 fn opened(file: Str) -> App {
@@ -29,6 +31,13 @@ test "Enter steps down into an ingredient, and Left steps back" {
     and screen.contains("○ Make 6")
     and screen.contains("Saw (tool)")
   expect ui.highlighted_text(frame_after("{down}\r{left}")).contains("3 Plank  2 recipes")
+}
+
+test "Right steps down and keeps the bill, and Backspace steps back" {
+  screen = screen_after("{down}{right}", helpers.chest)
+  expect screen.contains("Chest › Plank") and screen.contains("Bill for 1 Chest")
+  expect screen_after("{down}{right}{backspace}", helpers.chest)
+    == screen_after(down, helpers.chest)
 }
 
 test "Enter in the lower list steps up into what the item makes" {
@@ -120,6 +129,11 @@ test "the wiki's page follows the picks and the amount" {
   expect screen.contains("== 2 Pickaxe ==") and screen.contains("# 12 Plank from 2 Log, using Saw")
 }
 
+test "Left closes the preview" {
+  expect screen_after("w", helpers.chest).contains("== 1 Chest ==")
+  expect screen_after("w{left}", helpers.chest) == screen_after("", helpers.chest)
+}
+
 test "there's no page for a total that's too large" {
   expect not screen_after("n{Int.max_value()}\rw").contains("wiki")
 }
@@ -136,6 +150,11 @@ test "what makes an item begins with the recipes that name it first" {
   expect rows.map(row => unicode.words(row).join(" ")).join(", ")
     == "● Make 1, 3 Iron raw, ○ Make 3, 3 Milk Bucket, 1 Egg raw, also gives 1 Cake, ○ Gather it"
   expect screen_after("/bucket\r{down.repeat(5)}\r", helpers.bakery).contains("Bucket › Cake")
+}
+
+test "lines that are one recipe are each listed, and each marked as picked" {
+  screen = screen_after("/fuel\r", "Tar + Fuel = 5 Oil\nFuel + Tar = 5 Oil")
+  expect screen.contains("What makes Fuel") and screen.count("● Make 1") == 2
 }
 
 test "a returned container can't be made by the recipe that returns it" {
