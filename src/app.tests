@@ -5,14 +5,11 @@ import unicode
 import extra/term_ui as ui
 import ./book { Count, ItemId, Recipe, Stack }
 import ./defaults
-import ./helpers
+import ./helpers { down, escape, home }
 import ./model { Job }
 import ./view
 
 const columns = 160
-const down = "\x1b[B"
-const home = "\x1b[H"
-const escape = "\x1b"
 
 // A number chooses one of the book's recipes or items.
 type Action =
@@ -148,7 +145,7 @@ fn Editor.counted(self, count: i128, item: ItemId) -> Text {
 fn Editor.check_bill(edit self) {
   screen = @press("")
   expect screen.contains("Bill for {@counted(@goal.count, @goal.item)} ")
-  shown = bill_text(screen)
+  shown = helpers.bill_text(screen, columns)
   @job = none
   :counted(totals) = @app.browser.totals else {
     item = @named(shown.trim_prefix("That takes more ").cut(' ').0)
@@ -169,13 +166,6 @@ fn Editor.check_bill(edit self) {
 
   expect shown == @bill(job)
   @job = job
-}
-
-// The text in the bill's panel, with its spacing removed.
-fn bill_text(screen: Str) -> Text {
-  rows = screen.lines()[2..22]
-    .map(line => line.char_list()[columns / 2 + 1..columns - 1].map(char => "{char}").join(""))
-  unicode.words(rows.join(" ")).join(" ")
 }
 
 fn Editor.gathered(self, job: Job) -> List<ItemId> {

@@ -3,6 +3,12 @@ import ./recipe_file
 
 fn workshop() -> Browser { Browser.new(recipe_file.parse(helpers.workshop)) }
 
+fn totaling(file: Str, name: Str) -> Browser {
+  var browser = Browser.new(recipe_file.parse(file))
+  browser.start_over_at(browser.item(name))
+  browser
+}
+
 fn Browser.item(self, name: Str) -> ItemId { @book.find(name) else panic("there's no {name}") }
 
 fn Browser.pick_second(edit self, name: Str) {
@@ -11,10 +17,14 @@ fn Browser.pick_second(edit self, name: Str) {
 
 fn Browser.bill(self) -> Text {
   match @totals {
-    :counted(counted) =>
-      counted.raw.map(entry => "{entry.count} {@book.name(entry.item)}").join(", ")
+    :counted(counted) => helpers.listed(@book.value, counted.raw)
     :too_many(item) => "too many {@book.name(item)}"
   }
+}
+
+fn Browser.summary(self) -> Text {
+  :counted(totals) = @totals else return @bill()
+  helpers.summary_of(@book.value, totals.value)
 }
 
 test "stepping keeps the goal, and stepping back restores the selection" {
@@ -53,20 +63,6 @@ test "a total that's too large replaces the bill until the amount is lowered" {
   expect browser.bill() == "too many Plank"
   browser.set_amount(1)
   expect browser.bill() == "2 Log"
-}
-
-fn totaling(file: Str, name: Str) -> Browser {
-  var browser = Browser.new(recipe_file.parse(file))
-  browser.start_over_at(browser.item(name))
-  browser
-}
-
-// Returns "raw materials | batches in order | leftovers".
-fn Browser.summary(self) -> Text {
-  :counted(totals) = @totals else return @bill()
-  steps = totals.steps.map(step => "{@book.name(step.recipe.first_product().item)} x{step.batches}")
-  leftovers = totals.leftovers.map(entry => "{entry.count} {@book.name(entry.item)}")
-  "{@bill()} | {steps.join(", ")} | {leftovers.join(", ")}"
 }
 
 test "a by-product is given before it's needed, whichever is listed first" {

@@ -1,8 +1,61 @@
-// Books for tests.
+// What the tests share: books, and ways to total them and to read the answer.
 import random
 import unicode
-import ./book { Book }
+import ./book { Book, Count, ItemId, Stack }
+import ./breakdown { Breakdown, Entry }
+import ./choices { Choices, Pick }
+import ./defaults
+import ./plan { Plan }
 import ./recipe_file
+
+// What an editor asks to have totaled.
+pub data Request { book: Book, choices: Choices, goal: Stack }
+
+// Asks for the file's first item, with the starting picks.
+pub fn Request.new(file: Str, count: Count = 1) -> Request {
+  parsed = recipe_file.parse(file)
+  goal = Stack { item: ItemId.at(parsed.items, 0), count }
+  Request { choices: defaults.starting_choices(parsed), book: parsed, goal }
+}
+
+// Picks the first recipe that has this item as a later product.
+pub fn Request.pick_by_product(edit self, name: Str) {
+  item = @book.find(name) else panic("there's no {name}")
+  @choices.choose(Pick { item, recipe: @book.recipes[@book.items[item].also_made_by[0]] })
+}
+
+pub fn Request.plan(self) -> Plan { Plan.new(@goal, @choices) }
+
+pub fn Request.totals(self) -> Breakdown { Breakdown.new(@book, @choices, @goal) }
+
+pub fn Request.summary(self) -> Text { summary_of(@book, @totals()) }
+
+// The summary for the file's first item.
+pub fn planned(file: Str, count: Count = 1) -> Text { Request.new(file, count).summary() }
+
+// Returns "raw materials | batches in order | leftovers".
+pub fn summary_of(book: Book, totals: Breakdown) -> Text {
+  steps = totals.steps.map(step => "{book.name(step.recipe.first_product().item)} x{step.batches}")
+  "{listed(book, totals.raw)} | {steps.join(", ")} | {listed(book, totals.leftovers)}"
+}
+
+pub fn listed(book: Book, entries: [Entry]) -> Text {
+  entries.map(entry => "{entry.count} {book.name(entry.item)}").join(", ")
+}
+
+// The text in the bill's panel, which is the right half of the screen, with its spacing removed.
+pub fn bill_text(screen: Str, columns: Size) -> Text {
+  rows = screen.lines()[2..22]
+    .map(line => line.char_list()[columns / 2 + 1..columns - 1].map(char => "{char}").join(""))
+  unicode.words(rows.join(" ")).join(" ")
+}
+
+pub const down = "\x1b[B"
+pub const right = "\x1b[C"
+pub const left = "\x1b[D"
+pub const home = "\x1b[H"
+pub const backspace = "\x7f"
+pub const escape = "\x1b"
 
 // With so few items, loops, shared ingredients and tools that are also ingredients are all common.
 pub type Name = a | b | c | d | e | f | g

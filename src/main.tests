@@ -2,7 +2,7 @@
 import sockets { FakeSignals }
 import system { FakeDisk, FakeEnv, FakeLog, FakeStdin, FakeStdout }
 import unix { FakeTerminal }
-import ./helpers
+import ./helpers { backspace, down, left, right }
 
 fn disk_with_recipes() -> FakeDisk {
   var disk = FakeDisk.new()
@@ -42,7 +42,7 @@ test "p prints the breakdown once the screen has closed" {
 
 test "the whole page is printed, with the picks and the amount" {
   run_as_written()
-  Stdin.after(1s, "stick\r/plank\t\x1b[B\x1b[B\r/saw\t\x1b[B\x1b[B\rn13\rwp")
+  Stdin.after(1s, "stick\r/plank\t{down}{down}\r/saw\t{down}{down}\rn13\rwp")
   expect main() == 0
   expect Stdout.out.ends_with("""
     == 13 Stick ==
@@ -70,7 +70,7 @@ test "the whole page is printed, with the picks and the amount" {
 test "q prints nothing after the preview has been closed" {
   run_as_written()
   io.save("recipes.txt", helpers.chest)
-  Stdin.after(1s, "chest\r\x1b[B\x1b[C\x7fw\x1b[Dq")
+  Stdin.after(1s, "chest\r{down}{right}{backspace}w{left}q")
   expect main() == 0 and Terminal.mode is :normal
   expect not after_screen().has('\n')
 }
@@ -181,7 +181,7 @@ test "case is matched without regard to language" {
 }
 
 test "search ignores accents, so a name that's typed exactly may come second" {
-  (keys, title) = each(("Pâté", "== 1 Pâte ==\n"), ("Pâté\x1b[B", "== 1 Pâté ==\n"))
+  (keys, title) = each(("Pâté", "== 1 Pâte ==\n"), ("Pâté{down}", "== 1 Pâté ==\n"))
   expect page_of("Pâte = Flour\nPâté = Liver", keys).starts_with(title)
 }
 

@@ -1,20 +1,13 @@
 import random
-import ./defaults
-import ./helpers
+import ./helpers { Request }
 import ./model
-import ./plan { Plan }
-import ./recipe_file
 
 // Compares the order for the file's first item with all the others that are possible.
 fn check_order(text: Str, count: book.Count = 1) {
-  parsed = recipe_file.parse(text)
-  choices = defaults.starting_choices(parsed)
-  goal = Stack { item: parsed.recipes[0].first_product().item, count }
-  order = Plan.new(goal, choices).steps.map(step => step.recipe)
-  possible = model.all_orders(choices.recipes, model.recipes_for(choices.recipes, goal.item))
-  expect possible.has(order)
-
-  job = model.Job { goal, picks: choices.recipes, order }
+  request = Request.new(text, count)
+  job = model.Job.following(request.goal, request.choices.recipes, request.plan().steps)
+  possible = model.all_orders(job.picks, model.recipes_for(job.picks, job.goal.item))
+  expect possible.has(job.order)
   if not job.is_best(possible) { panic("another order saves a tool for {count} of:\n{text}") }
   if not job.is_thriftiest(possible) { panic("another order takes less for {count} of:\n{text}") }
 }

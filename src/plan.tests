@@ -1,19 +1,6 @@
 import ./defaults
-import ./helpers
+import ./helpers { planned }
 import ./recipe_file
-
-// Plans the file's first item, and returns "raw materials | batches in order | leftovers".
-fn planned(text: Str, count: book.Count = 1) -> Text {
-  parsed = recipe_file.parse(text)
-  item = parsed.recipes[0].first_product().item
-  plan = Plan.new(Stack { item, count }, defaults.starting_choices(parsed))
-  steps = plan.steps.map(step => "{parsed.name(step.recipe.first_product().item)} x{step.batches}")
-  "{listed(parsed, plan.raw)} | {steps.join(", ")} | {listed(parsed, plan.leftovers)}"
-}
-
-fn listed(parsed: book.Book, tally: Tally) -> Text {
-  tally.items().sorted().map(item => "{tally.count(item)} {parsed.name(item)}").join(", ")
-}
 
 test "recipes run in whole batches" {
   expect planned("4 Plank = Log", 4) == "1 Log | Plank x1 | "
@@ -34,15 +21,15 @@ test "a tool is needed once, for every batch and every recipe" {
 
 test "a tool's whole count is made, and is left over" {
   expect planned(helpers.library)
-    == "46 Book, 3 Lapis, 1 Table, 23 Log | Plank x23, Bookshelf x15, Tome x1 | 15 Bookshelf, 1 Table, 2 Plank"
+    == "46 Book, 3 Lapis, 23 Log, 1 Table | Plank x23, Bookshelf x15, Tome x1 | 15 Bookshelf, 2 Plank, 1 Table"
   expect planned("Wand = Stick + [8 Pedestal]\n3 Pedestal = 5 Marble")
-    == "1 Stick, 15 Marble | Pedestal x3, Wand x1 | 9 Pedestal"
+    == "15 Marble, 1 Stick | Pedestal x3, Wand x1 | 9 Pedestal"
 }
 
 test "a tool's largest count serves every batch and every recipe" {
   (first, second) = each((2, 5), (5, 2), (5, 5))
   expect planned("Gear = Plate + [{second} Vise]\nPlate = Iron + [{first} Vise]", 9)
-    == "5 Vise, 9 Iron | Plate x9, Gear x9 | 5 Vise"
+    == "9 Iron, 5 Vise | Plate x9, Gear x9 | 5 Vise"
 }
 
 test "a tool's count is on top of what its own step uses up, but not what later ones do" {
@@ -58,7 +45,7 @@ test "by-products make up part of a tool's count" {
 test "a tool's count may be huge, and a total that it makes too large is refused" {
   recipes = "Beam = Lens + [COUNT Mirror]\nMirror = 2 Glass"
   expect planned(recipes.replace("COUNT", "1000000000000"))
-    .starts_with("1 Lens, 2000000000000 Glass |")
+    .starts_with("2000000000000 Glass, 1 Lens |")
   largest = recipes.replace("COUNT", "9223372036854775807")
   expect planned(largest) fails TooMany { item }
     and recipe_file.parse(largest).name(item) == "Glass"
@@ -72,7 +59,7 @@ test "a tool can be used up once its work is done" {
 test "a tool does its work before it's used up, whichever is listed first" {
   parts = each("Kiln + Brick", "Brick + Kiln")
   expect planned("Plant = {parts}\nKiln = Oven\nBrick = Clay + [Oven]")
-    == "1 Oven, 1 Clay | Brick x1, Kiln x1, Plant x1 | "
+    == "1 Clay, 1 Oven | Brick x1, Kiln x1, Plant x1 | "
 }
 
 test "of two steps that use up a tool, the one that can wait does" {
@@ -83,14 +70,14 @@ test "of two steps that use up a tool, the one that can wait does" {
 
 test "when two tools each use the other up, only one is replaced" {
   expect planned("Set = Pin + Rod\nPin = Saw + [File]\nRod = File + [Saw]")
-    == "2 Saw, 1 File | Pin x1, Rod x1, Set x1 | 1 Saw"
+    == "1 File, 2 Saw | Pin x1, Rod x1, Set x1 | 1 Saw"
 }
 
 test "a tool isn't replaced to save one that its batch has to spare" {
   parts = each("Pin + Rod", "Rod + Pin")
   tools = "2 File = Iron\nSaw = Diamond"
   expect planned("Set = {parts}\nPin = Saw + [File]\nRod = File + [Saw]\n{tools}")
-    .starts_with("1 Iron, 1 Diamond |")
+    .starts_with("1 Diamond, 1 Iron |")
 }
 
 test "of two rivals, a tool that's made from the other is saved, or else the one nearest the goal" {
@@ -121,13 +108,13 @@ test "a step that uses up a tool and needs a few can wait for one that needs mor
 
 test "a tool isn't replaced to save part of a batch of another" {
   rivals = "Pin = Saw + [8 File]\nRod = File + [Saw]\n3 File = Iron"
-  expect planned("Set = {each("Pin + Rod", "Rod + Pin")}\n{rivals}").starts_with("1 Saw, 3 Iron |")
+  expect planned("Set = {each("Pin + Rod", "Rod + Pin")}\n{rivals}").starts_with("3 Iron, 1 Saw |")
 }
 
 test "a by-product serves later steps, and the rest is left over" {
   expect planned("Steel + Slag + 2 slag = Iron\nraw: Slag") == "1 Iron | Steel x1 | 3 Slag"
   expect planned("Wall = 4 Steel + 6 Slag\nSteel + Slag = Iron")
-    == "2 Slag, 4 Iron | Steel x4, Wall x1 | "
+    == "4 Iron, 2 Slag | Steel x4, Wall x1 | "
   expect planned("Wall = 4 Steel + 5 Slag\nSteel + Slag = Iron\n2 Slag = Rock")
     == "4 Iron, 1 Rock | Steel x4, Slag x1, Wall x1 | 1 Slag"
 }
@@ -163,13 +150,13 @@ test "a tool isn't replaced to save one that a by-product has to spare" {
 test "nor to save one that a step which needs it gives to spare" {
   rivals = "Pin = Saw + [File]\nRod = File + [Saw]\nNail + 2 File = Scrap + [File]"
   expect planned("Set = {each("Pin + Rod", "Rod + Pin")} + Nail\n{rivals}")
-    == "1 Saw, 1 File, 1 Scrap | Nail x1, Rod x1, Pin x1, Set x1 | 2 File"
+    == "1 File, 1 Saw, 1 Scrap | Nail x1, Rod x1, Pin x1, Set x1 | 2 File"
 }
 
 test "a tool is saved where that shrinks a by-product which another tool can do without" {
   rivals = "Pin = 3 Saw + [5 File]\nRod = 2 File + [6 Saw]\nBolt = 2 Saw\nSaw + File = Ore"
   expect planned("Set = Pin + Rod + Bolt\n{rivals}")
-    == "8 Ore | Saw x8, Bolt x1, Rod x1, Pin x1, Set x1 | 3 Saw, 6 File"
+    == "8 Ore | Saw x8, Bolt x1, Rod x1, Pin x1, Set x1 | 6 File, 3 Saw"
 
   // Here the other order takes fewer Ore, but a File has to be gathered.
   expect planned("Set = Pin + Rod\n{rivals}").starts_with("9 Ore |")
@@ -178,7 +165,7 @@ test "a tool is saved where that shrinks a by-product which another tool can do 
 test "a step that by-products have shrunk isn't trusted to use up a tool's count" {
   parts = each("Tome + 4 Desk + Shop", "4 Desk + Shop + Tome", "Shop + Tome + 4 Desk")
   recipes = "Tome = [4 Shelf]\nDesk = Shelf\nShop = 3 Shelf\nLamp + 3 Desk = Oil"
-  expect planned("Hall = {parts} + Lamp\n{recipes}").starts_with("4 Shelf, 1 Oil |")
+  expect planned("Hall = {parts} + Lamp\n{recipes}").starts_with("1 Oil, 4 Shelf |")
 }
 
 test "a tool isn't replaced to save a count that by-products make up" {
@@ -197,7 +184,7 @@ test "a container does its work as a tool before it's filled, though it comes ba
 test "a step that's dropped doesn't cost a tool" {
   parts = "Kiln = Oven\nBrick = Clay + [Oven]\nSteel + Slag = Iron\nSlag = Kiln + [Oven]"
   expect planned("Plant = Kiln + Brick + Steel + Slag\n{parts}")
-    .starts_with("1 Oven, 1 Clay, 1 Iron |")
+    .starts_with("1 Clay, 1 Iron, 1 Oven |")
 }
 
 test "a step that's dropped doesn't hold up a by-product" {
@@ -256,7 +243,7 @@ test "a step may run though a later step's uncounted by-product would cover it" 
     2 Green + 4 Red = Pot
     Rose = [Pot]
     """
-  expect planned(recipes, 5) == "2 Pot | Rose x1, Green x2, Red x1, Kit x3 | 3 Kit, 5 Green"
+  expect planned(recipes, 5) == "2 Pot | Rose x1, Green x2, Red x1, Kit x3 | 5 Green, 3 Kit"
 }
 
 test "a by-product still counts if its step makes a tool for the item's own recipe" {

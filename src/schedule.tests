@@ -1,11 +1,8 @@
 import random
-import ./book { Book }
 import ./choices { Loop, Pick }
-import ./defaults
-import ./helpers
+import ./helpers { Request }
 import ./model { Job }
 import ./plan { Plan }
-import ./recipe_file
 
 // Items are numbered, and each is made from later ones, so that plans are long. The last three have
 // no recipe of their own. Any item may be a by-product.
@@ -26,17 +23,14 @@ fn tangled_pack(edit rng: random.Rng, size: Int) -> Text {
 }
 
 // Some recipes are picked for their later products too.
-fn with_some_picks(edit rng: random.Rng, parsed: Book) -> Choices {
-  var choices = defaults.starting_choices(parsed)
-  for recipe in parsed.recipes {
+fn pick_some_by_products(edit rng: random.Rng, edit request: Request) {
+  for recipe in request.book.recipes {
     for product in recipe.products[1..] {
       if rng.below(8) == 0 {
-        choices.choose(Pick { item: product.item, recipe }) catch Loop { .. } {}
+        request.choices.choose(Pick { item: product.item, recipe }) catch Loop { .. } {}
       }
     }
   }
-
-  choices
 }
 
 // Half of the packs have tool counts.
@@ -45,14 +39,12 @@ fn for_tangled_plans(seed: u64, check: fn(Choices, Plan)) {
   for round in 0..40 {
     size = 3 + rng.below(5)
     pack = tangled_pack(edit rng, size)
-    parsed =
-      recipe_file.parse(if round < 20 { pack } else { helpers.with_tool_counts(edit rng, pack) })
-    choices = with_some_picks(edit rng, parsed)
+    var request =
+      Request.new(if round < 20 { pack } else { helpers.with_tool_counts(edit rng, pack) })
+    pick_some_by_products(edit rng, edit request)
     most = if rng.below(4) == 0 { 1_000_000_000 } else { 5 }
-    check(
-      choices,
-      Plan.new(Stack { item: ItemId.at(parsed.items, 0), count: 1 + rng.below(most) }, choices),
-    )
+    request.goal.count = 1 + rng.below(most)
+    check(request.choices, request.plan())
   }
 }
 
@@ -127,36 +119,29 @@ test "no order of rival tools takes less, but for a rare miss in a circle" (seed
   for round in 0..20 {
     pack = rival_pack(edit rng)
     text = if round < 10 { pack } else { helpers.with_tool_counts(edit rng, pack) }
-    parsed = recipe_file.parse(text)
-    choices = with_some_picks(edit rng, parsed)
-    goal = Stack { item: ItemId.at(parsed.items, 0), count: 1 + rng.below(2) }
-    job = Job.following(goal, choices.recipes, Plan.new(goal, choices).steps)
+    var request = Request.new(text)
+    pick_some_by_products(edit rng, edit request)
+    request.goal.count = 1 + rng.below(2)
+    job = Job.following(request.goal, request.choices.recipes, request.plan().steps)
     expect job.has_the_right_steps() and job.counts_its_by_products()
     if job.is_thriftiest(job.other_orders()) { continue }
     misses += 1
     if misses > 1 or not job.has_circle() {
-      panic("another order takes less for {goal.count} of:\n{text}")
+      panic("another order takes less for {job.goal.count} of:\n{text}")
     }
   }
 }
 
-// The batches for the file's first item, with its last recipe picked for both of its products.
-fn batches_with_both_picked(text: Str) -> List<Int> {
-  parsed = recipe_file.parse(text)
-  recipe = parsed.recipes[parsed.recipes.size - 1]
-  var choices = defaults.starting_choices(parsed)
-  choices.choose(Pick { item: recipe.products[1].item, recipe })
-  Plan.new(parsed.recipes[0].first_product(), choices).steps.map(step => Int(step.batches))
-}
-
 test "two tools that one step makes are saved so that it runs the fewest batches" {
   rivals = "Pin = Saw + [4 File]\nRod = File + [2 Saw]\nSaw + File = Ore"
-  expect batches_with_both_picked("Set = {each("6 Pin + 3 Rod", "3 Rod + 6 Pin")}\n{rivals}")
-    == [7, 3, 6, 1]
+  var request = Request.new("Set = {each("6 Pin + 3 Rod", "3 Rod + 6 Pin")}\n{rivals}")
+  request.pick_by_product("File")
+  expect request.summary().contains("| Saw x7, Rod x3, Pin x6, Set x1 |")
 }
 
 test "a tool isn't saved if that makes its step run as often for another product" {
   rivals = "Pin = 2 File + [4 Oven]\nRod = Oven + [File]\n2 File = Iron\nIron + 2 Oven = Ore"
-  expect batches_with_both_picked("Set = {each("3 Pin + 3 Rod", "3 Rod + 3 Pin")}\n{rivals}")
-    == [4, 3, 3, 3, 1]
+  var request = Request.new("Set = {each("3 Pin + 3 Rod", "3 Rod + 3 Pin")}\n{rivals}")
+  request.pick_by_product("Oven")
+  expect request.summary().contains("| Iron x4, File x3, Rod x3, Pin x3, Set x1 |")
 }

@@ -1,12 +1,8 @@
 // A Session runs the view with no terminal.
-import ./helpers
+import ./helpers { backspace, down, escape, left, right }
 import ./recipe_file
 
-const down = "\x1b[B"
-const left = "\x1b[D"
-const right = "\x1b[C"
-const backspace = "\x7f"
-const escape = "\x1b"
+const usual_columns = 80
 
 fn opened(file: Str) -> App {
   App { browser: Browser.new(recipe_file.parse(file)), mode: :browsing }
@@ -17,12 +13,16 @@ fn render(edit session: ui.Session, edit app: App) -> tui.Frame {
 }
 
 fn frame_after(keys: Str, file: Str = helpers.workshop) -> tui.Frame {
-  var app = opened(file), session = ui.Session.new((80, 24))
+  var app = opened(file), session = ui.Session.new((usual_columns, 24))
   session.send_keys(keys, uses_alt: false)
   render(edit session, edit app)
 }
 
 fn screen_after(keys: Str, file: Str = helpers.workshop) -> Text { frame_after(keys, file).text() }
+
+fn bill_after(keys: Str, file: Str = helpers.workshop) -> Text {
+  helpers.bill_text(screen_after(keys, file), usual_columns)
+}
 
 test "Enter steps down into an ingredient, and Left steps back" {
   screen = screen_after("{down}\r")
@@ -56,14 +56,6 @@ test "a pick that makes a loop is refused, with the loop" {
   expect screen.contains("Iron would depend on itself")
   expect screen.contains("Iron needs Saw") and screen.contains("Saw needs Iron")
   expect ui.highlighted_text(frame_after("{keys}{escape}")).contains("○ Make 1")
-}
-
-// The text in the bill's panel, with its spacing removed.
-fn bill_after(keys: Str, file: Str = helpers.workshop) -> Text {
-  lines = screen_after(keys, file)
-    .lines()[2..22]
-    .map(line => line.char_list()[41..79].map(char => "{char}").join(""))
-  unicode.words(lines.join(" ")).join(" ")
 }
 
 test "the bill shows what a pick further down has changed" {

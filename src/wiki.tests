@@ -1,12 +1,9 @@
-import ./defaults
 import ./helpers
-import ./recipe_file
 
 // The page for the file's first item.
 fn page_for(text: Str, count: book.Count) -> Text {
-  parsed = recipe_file.parse(text)
-  goal = book.Stack { item: ItemId.at(parsed.items, 0), count }
-  page(parsed, Breakdown.new(parsed, defaults.starting_choices(parsed), goal)).join("\n")
+  request = helpers.Request.new(text, count)
+  page(request.book, request.totals()).join("\n")
 }
 
 test "a page has the nested list, the bill, the order and the leftovers" {
