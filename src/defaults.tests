@@ -1,6 +1,7 @@
 import random
 import ./helpers
 import ./model
+import ./packs
 import ./recipe_file
 
 // Returns the numbers of the recipes that are chosen, counting from 1.
@@ -80,24 +81,10 @@ test "that holds for long loops too" (seed: u64) {
   check_passed_over(recipe_file.parse(text))
 }
 
-// Each material can be packed and unpacked. The other recipes tie those loops together.
-fn recycling_pack(edit rng: random.Rng) -> Text {
-  size = 2 * (2 + rng.below(6))
-  var lines = List.filled_by(size, at => "{1 + rng.below(9)} I{at} = I{at ^ 1}")
-  for _ in 0..1 + rng.below(size) {
-    extra = if rng.below(4) == 0 { " + I{rng.below(size)}" } else { "" }
-    lines.push("I{rng.below(size)}{extra} = I{rng.below(size + 2)} + [I{rng.below(size)}]")
-  }
-
-  if rng.below(3) == 0 { lines.push("raw: I{rng.below(size)}") }
-  rng.shuffle(edit lines)
-  lines.join("\n")
-}
-
 test "no item starts as gathered that the others could make, unless it's marked raw" (seed: u64) {
   var rng = random.new(seed)
   for _ in 0..10 {
-    text = recycling_pack(edit rng)
+    text = packs.recycling_loops(edit rng)
     parsed = recipe_file.parse(text)
     starting = starting_choices(parsed).recipes
     items = List.filled_by(parsed.items.size, at => ItemId.at(parsed.items, at))

@@ -1,5 +1,4 @@
 // What the tests share: books, and ways to total them and to read the answer.
-import random
 import unicode
 import ./book { Book, Count, ItemId, Stack }
 import ./breakdown { Breakdown, Entry }
@@ -84,25 +83,6 @@ pub fn book_with_extras(lines: [(Line, Extras)]) -> Book {
   }
 
   recipe_file.parse(text)
-}
-
-// Gives each tool in the text a count, which is the same wherever one line repeats that tool.
-pub fn with_tool_counts(edit rng: random.Rng, text: Str) -> Text {
-  var counted = ""
-  for line in text.lines() {
-    var counts = Map<Text, Int>()
-    for piece in line.split('[') {
-      if piece.cut(']') is (tool, some(_)) {
-        counted.add("[{counts.get_or_insert(tool, 1 + rng.below(6))} ")
-      }
-
-      counted.add(piece)
-    }
-
-    counted.add("\n")
-  }
-
-  counted
 }
 
 // The first and last character of each range that has this Unicode property or category.

@@ -2,25 +2,8 @@ import random
 import ./choices { Loop, Pick }
 import ./helpers { Request }
 import ./model { Job }
+import ./packs
 import ./plan { Plan }
-
-// Items are numbered, and each is made from later ones, so that plans are long. The last three have
-// no recipe of their own. Any item may be a by-product.
-fn tangled_pack(edit rng: random.Rng, size: Int) -> Text {
-  var text = ""
-  for made in 0..size {
-    var products: List<Text> = ["{1 + rng.below(3)} I{made}"], inputs = List<Text>()
-    for _ in 0..rng.below(3) { products.push("{1 + rng.below(4)} I{rng.below(size + 3)}") }
-    for _ in 0..if made == 0 { 4 } else { 1 + rng.below(3) } {
-      input = "I{made + 1 + rng.below(size + 2 - made)}"
-      inputs.push(if rng.below(3) == 0 { "[{input}]" } else { "{1 + rng.below(3)} {input}" })
-    }
-
-    text.add("{products.join(" + ")} = {inputs.join(" + ")}\n")
-  }
-
-  text
-}
 
 // Some recipes are picked for their later products too.
 fn pick_some_by_products(edit rng: random.Rng, edit request: Request) {
@@ -38,9 +21,9 @@ fn for_tangled_plans(seed: u64, check: fn(Choices, Plan)) {
   var rng = random.new(seed)
   for round in 0..40 {
     size = 3 + rng.below(5)
-    pack = tangled_pack(edit rng, size)
+    pack = packs.tangled_by_products(edit rng, size)
     var request =
-      Request.new(if round < 20 { pack } else { helpers.with_tool_counts(edit rng, pack) })
+      Request.new(if round < 20 { pack } else { packs.with_tool_counts(edit rng, pack) })
     pick_some_by_products(edit rng, edit request)
     most = if rng.below(4) == 0 { 1_000_000_000 } else { 5 }
     request.goal.count = 1 + rng.below(most)
@@ -90,35 +73,11 @@ test "by-products come early and tools are saved, wherever the order allows" (se
   })
 }
 
-// Each part uses up one tool and works with another. Tools are by-products of the parts and of each
-// other, so saving one can change how many there are of the rest.
-fn rival_pack(edit rng: random.Rng) -> Text {
-  parts = List.filled_by(3 + rng.below(2), at => "Part {at}")
-  var tools: List<Text> = if rng.below(3) == 0 { ["Oven", "Saw", "File"] } else { ["Saw", "File"] }
-  var lines: List<Text> = ["Goal = {parts.join(" + ")}"]
-  for part in parts {
-    given = if rng.below(5) == 0 { " + {1 + rng.below(3)} {tools[0]}" } else { "" }
-    rng.shuffle(edit tools)
-    used = tools[if rng.below(5) == 0 { 0 } else { 1 }]
-    lines.push("{part}{given} = {1 + rng.below(3)} {used} + [{tools[0]}]")
-  }
-
-  for at, tool in tools {
-    if rng.below(3) == 0 { continue }
-    other = tools[(at + 1 + rng.below(tools.size - 1)) % tools.size]
-    given = if rng.below(3) > 0 { " + {1 + rng.below(2)} {other}" } else { "" }
-    material = tools.get(at + 1 + rng.below(6)) else "Ore"
-    lines.push("{1 + rng.below(2)} {tool}{given} = {material}")
-  }
-
-  lines.join("\n")
-}
-
 test "no order of rival tools takes less, but for a rare miss in a circle" (seed: u64) {
   var rng = random.new(seed), misses = 0
   for round in 0..20 {
-    pack = rival_pack(edit rng)
-    text = if round < 10 { pack } else { helpers.with_tool_counts(edit rng, pack) }
+    pack = packs.rival_tools_with_by_products(edit rng)
+    text = if round < 10 { pack } else { packs.with_tool_counts(edit rng, pack) }
     var request = Request.new(text)
     pick_some_by_products(edit rng, edit request)
     request.goal.count = 1 + rng.below(2)
