@@ -112,7 +112,7 @@ The session, in src/browser.stet and src/breakdown.stet:
 
 ## What's only tested
 - **That a by-product only goes uncounted in a circle, and that its step comes as early as the limits above allow.** Drawn packs of tangled by-products are compared with a slow model (src/schedule.tests), which also checks their batches and their tools.
-- **That a tool which is also an ingredient is saved where it can be.** On drawn packs, with and without tool counts, no other order of the steps takes fewer of one item without taking more of another (src/order.tests). So it is where the tools are by-products too, but for a rare miss in a circle (src/schedule.tests). Whichever order is chosen, the proofs above hold.
+- **That a tool which is also an ingredient is saved where it can be.** On drawn packs, with and without tool counts, no other order of the steps takes fewer of one item without taking more of another (src/schedule.tests). So it is where the tools are by-products too, but for a rare miss in a circle (src/schedule.tests). Whichever order is chosen, the proofs above hold.
 - **Reading the file.** Drawn recipes, with and without tool counts, are written out in many spellings, with any line breaks and invisible characters, and have to read back the same (src/recipe_file.tests).
 - **Refusing slips.** A # is put at every place outside quotes in drawn lines, names with times signs, commas, bullets, arrows and curly quotes are tried in every part of a line, with and without quotes, and drawn files have `raw:` lines that no recipe matches (src/recipe_file.tests).
 - **The keys, the bill on the screen and the printed page,** including the nested list with what's taken from by-products, the "(tool)" marks and what a pick changed. Drawn runs of picks, refusals and amounts are compared with a slow model (src/app.tests).

@@ -115,7 +115,7 @@ fn Editor.check_loop(self, screen: Str, item: ItemId, refused: Recipe) {
   expect last == item
 }
 
-fn Editor.named(self, name: Str) -> ItemId { @book.find(name) else panic("there's no {name}") }
+fn Editor.named(self, name: Str) -> ItemId { helpers.item_named(@book, name) }
 
 fn Editor.total(edit self, item: ItemId, keys: Str) {
   _ = @press("/{@book.name(item)}{keys}")
@@ -299,11 +299,14 @@ test "the bill and the page follow any run of actions" (lines: Lines, actions: A
   check_session(helpers.book_of(lines), actions)
 }
 
-test "so they do with several products" (lines: LinesWithExtras, actions: Actions) {
+test "the bill and the page follow the actions when recipes have several products" (
+  lines: LinesWithExtras,
+  actions: Actions,
+) {
   check_session(helpers.book_with_extras(lines), actions)
 }
 
-test "so they do when each line is repeated in another order" (
+test "the bill and the page follow the actions when each line is repeated in another order" (
   lines: LinesWithExtras,
   actions: Actions,
   seed: u64,

@@ -9,7 +9,7 @@ fn totaling(file: Str, name: Str) -> Browser {
   browser
 }
 
-fn Browser.item(self, name: Str) -> ItemId { @book.find(name) else panic("there's no {name}") }
+fn Browser.item(self, name: Str) -> ItemId { helpers.item_named(@book.value, name) }
 
 fn Browser.pick_second(edit self, name: Str) {
   @pick(@item(name), @book.items[@item(name)].made_by[1])
@@ -65,15 +65,6 @@ test "a total that's too large replaces the bill until the amount is lowered" {
   expect browser.bill() == "2 Log"
 }
 
-test "a by-product is given before it's needed, whichever is listed first" {
-  parts = each("2 Cement + 4 Steel", "4 Steel + 2 Cement")
-  var browser = totaling(helpers.steelworks.replace("2 Cement + 4 Steel", parts), "Wall")
-  n = each(1, 1_000_000_000_000)
-  browser.set_amount(n)
-  bill = "{2 * n} Clay, {8 * n} Coal, {4 * n} Iron, {2 * n} Slag"
-  expect browser.summary() == "{bill} | Steel x{4 * n}, Cement x{2 * n}, Wall x{n} | "
-}
-
 test "a recipe is one step, however many products it's picked for" {
   var browser = totaling(helpers.steelworks, "Wall")
   furnace = RecipeId.at(browser.book.recipes, 0)
@@ -101,50 +92,4 @@ test "lines that differ in a count, a role or a label are two recipes" {
   )
   browser = totaling("Tar + Fuel = Oil\n{other}", "Tar")
   expect not browser.is_picked(browser.item("Tar"), RecipeId.at(browser.book.recipes, 1))
-}
-
-test "a recipe that isn't picked doesn't make the bill start from a recycled material" {
-  file = """
-    Pickaxe = 3 Ingot
-    Ingot = 9 Nugget
-    9 Nugget = Ingot
-    Ingot = Ore + [Furnace]
-    Furnace = 8 Cobblestone
-    Stone = Cobblestone
-    Cobblestone = Stone
-    {each("", "Cobblestone = Stone + [Pickaxe]")}
-    """
-  expect totaling(file, "Pickaxe").summary()
-    == "8 Cobblestone, 3 Ore | Furnace x1, Ingot x3, Pickaxe x1 | 1 Furnace"
-}
-
-test "a tool isn't replaced to save one that another product's batches leave to spare" {
-  parts = "Pin = Saw + [File]\nRod = File + [Saw]\nBolt = Tongs + [Tongs]\nFile + Tongs = Ore"
-  var browser = totaling("Set = {each("Pin + Rod", "Rod + Pin")} + Bolt\n{parts}", "Set")
-  browser.pick(browser.item("Tongs"), RecipeId.at(browser.book.recipes, 4))
-  expect browser.bill() == "2 Ore, 1 Saw" and browser.summary().ends_with("| 1 File, 1 Tongs")
-}
-
-test "a returned container has to be obtained first, and then serves again" {
-  expect totaling(helpers.bakery, "Cake").summary()
-    == "1 Egg, 9 Iron, 3 Milk | Bucket x3, Milk Bucket x3, Cake x1 | 3 Bucket"
-  steps = "Bucket x3, Milk Bucket x3, Cake x1, Lava Bucket x2, Party x1"
-  expect totaling(helpers.bakery, "Party").summary()
-    == "1 Egg, 9 Iron, 2 Lava, 3 Milk | {steps} | 1 Bucket"
-}
-
-test "a circle that doesn't settle can cost far more than a batch, until a pick breaks it" {
-  file = "Kit = 400 Plank + 101 Sawdust\n4 Plank + Sawdust = Log\nSawdust = Plank"
-  var browser = totaling(file, "Kit")
-  expect browser.summary() == "126 Log | Plank x126, Sawdust x101, Kit x1 | 3 Plank, 126 Sawdust"
-  browser.pick(browser.item("Sawdust"), RecipeId.at(browser.book.recipes, 1))
-  expect browser.summary() == "101 Log | Plank x101, Kit x1 | 4 Plank"
-  expect totaling(file.replace("101", "102"), "Kit").summary()
-    == "101 Log | Plank x101, Sawdust x1, Kit x1 | 3 Plank"
-}
-
-test "a by-product can be a tool" {
-  file = "Gravel + Flint = Stone\nHide = Cow + [Flint]\nCamp = 4 Hide + Gravel"
-  expect totaling(file, "Camp").summary()
-    == "4 Cow, 1 Stone | Gravel x1, Hide x4, Camp x1 | 1 Flint"
 }

@@ -41,6 +41,32 @@ test "of two gathered items that could each be made from the other, the smaller 
   expect chosen("{loops}\n{ties}") == [2, 3, 6, 8]
 }
 
+test "a recipe that isn't picked doesn't make the bill start from a recycled material" {
+  file = """
+    Pickaxe = 3 Ingot
+    Ingot = 9 Nugget
+    9 Nugget = Ingot
+    Ingot = Ore + [Furnace]
+    Furnace = 8 Cobblestone
+    Stone = Cobblestone
+    Cobblestone = Stone
+    {each("", "Cobblestone = Stone + [Pickaxe]")}
+    """
+  expect helpers.planned(file)
+    == "8 Cobblestone, 3 Ore | Furnace x1, Ingot x3, Pickaxe x1 | 1 Furnace"
+}
+
+test "a machine's own product is gathered, unless the machine comes first or is marked raw" {
+  (file, bill) = each(
+    ("Plate = Ingot + [Press]\nPress = 4 Plate", "1 Plate"),
+    ("Press = 4 Plate\nPlate = Ingot + [Press]", "1 Ingot, 1 Press"),
+    ("Plate = Ingot + [Press]\nPress = 4 Plate\nraw: Press", "1 Ingot, 1 Press"),
+  )
+  var request = helpers.Request.new(file)
+  request.total("Plate")
+  expect request.summary().starts_with("{bill} |")
+}
+
 test "an item that's marked as raw is gathered" {
   expect chosen("Block = 9 Gem\n9 Gem = Block\nraw: Block") == [2]
   expect chosen("Sand = Stone\nraw: Sand").is_empty()
@@ -72,7 +98,7 @@ test "a recipe is only passed over if it would make a loop" (lines: List<helpers
   check_passed_over(helpers.book_of(lines))
 }
 
-test "that holds for long loops too" (seed: u64) {
+test "a recipe is only passed over if it would make a loop, however long" (seed: u64) {
   var rng = random.new(seed), text = ""
   for _ in 0..120 {
     text.add("I{rng.below(50)} = I{rng.below(60)} + [I{rng.below(90)}]\n")

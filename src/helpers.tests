@@ -1,11 +1,17 @@
 // What the tests share: books, and ways to total them and to read the answer.
+import random
 import unicode
 import ./book { Book, Count, ItemId, Stack }
 import ./breakdown { Breakdown, Entry }
-import ./choices { Choices, Pick }
+import ./choices { Choices, Loop, Pick }
 import ./defaults
+import ./packs
 import ./plan { Plan }
 import ./recipe_file
+
+pub fn item_named(book: Book, name: Str) -> ItemId {
+  book.find(name) else panic("there's no {name}")
+}
 
 // What an editor asks to have totaled.
 pub data Request { book: Book, choices: Choices, goal: Stack }
@@ -17,10 +23,23 @@ pub fn Request.new(file: Str, count: Count = 1) -> Request {
   Request { choices: defaults.starting_choices(parsed), book: parsed, goal }
 }
 
+pub fn Request.total(edit self, name: Str) { @goal.item = item_named(@book, name) }
+
 // Picks the first recipe that has this item as a later product.
 pub fn Request.pick_by_product(edit self, name: Str) {
-  item = @book.find(name) else panic("there's no {name}")
+  item = item_named(@book, name)
   @choices.choose(Pick { item, recipe: @book.recipes[@book.items[item].also_made_by[0]] })
+}
+
+// Some recipes are picked for their later products too.
+pub fn Request.pick_some_by_products(edit self, edit rng: random.Rng) {
+  for recipe in @book.recipes {
+    for product in recipe.products[1..] {
+      if rng.below(8) == 0 {
+        @choices.choose(Pick { item: product.item, recipe }) catch Loop { .. } {}
+      }
+    }
+  }
 }
 
 pub fn Request.plan(self) -> Plan { Plan.new(@goal, @choices) }
@@ -40,6 +59,21 @@ pub fn summary_of(book: Book, totals: Breakdown) -> Text {
 
 pub fn listed(book: Book, entries: [Entry]) -> Text {
   entries.map(entry => "{entry.count} {book.name(entry.item)}").join(", ")
+}
+
+// Checks the plans for drawn packs of tangled by-products, half of which have tool counts.
+pub fn for_tangled_plans(seed: u64, check: fn(Choices, Plan)) {
+  var rng = random.new(seed)
+  for round in 0..40 {
+    size = 3 + rng.below(5)
+    pack = packs.tangled_by_products(edit rng, size)
+    var request =
+      Request.new(if round < 20 { pack } else { packs.with_tool_counts(edit rng, pack) })
+    request.pick_some_by_products(edit rng)
+    most = if rng.below(4) == 0 { 1_000_000_000 } else { 5 }
+    request.goal.count = 1 + rng.below(most)
+    check(request.choices, request.plan())
+  }
 }
 
 // The text in the bill's panel, which is the right half of the screen, with its spacing removed.

@@ -165,15 +165,6 @@ test "the sample pack's Quarry is totaled down to its raw materials" {
       + "8 Resin, 12 Sand, 2 Water"
 }
 
-test "a machine's own product is gathered, unless the machine comes first or is marked raw" {
-  (file, bill) = each(
-    ("Plate = Ingot + [Press]\nPress = 4 Plate", "1 Plate"),
-    ("Press = 4 Plate\nPlate = Ingot + [Press]", "1 Ingot, 1 Press (tool)"),
-    ("Plate = Ingot + [Press]\nPress = 4 Plate\nraw: Press", "1 Ingot, 1 Press (tool)"),
-  )
-  expect bill_of(file, "plate").join(", ") == bill
-}
-
 test "case is matched without regard to language" {
   (file, query, bill) =
     each(("Bow = 3 ip\nİp = Wool", "bow", "3 ip"), ("Kit = Maße + Masse", "kit", "2 Maße"))

@@ -1,5 +1,6 @@
+// The accounts: batches, tools, leftovers and totals that are too large.
 import ./defaults
-import ./helpers { planned }
+import ./helpers { for_tangled_plans, planned }
 import ./recipe_file
 
 test "recipes run in whole batches" {
@@ -37,11 +38,6 @@ test "a tool's count is on top of what its own step uses up, but not what later 
   expect planned("Rig = Plate + 3 Vise\nPlate = [5 Vise]") == "5 Vise | Plate x1, Rig x1 | 2 Vise"
 }
 
-test "by-products make up part of a tool's count" {
-  expect planned("Camp = 2 Gravel + [5 Flint]\nGravel + Flint = Stone")
-    == "3 Flint, 2 Stone | Gravel x2, Camp x1 | 5 Flint"
-}
-
 test "a tool's count may be huge, and a total that it makes too large is refused" {
   recipes = "Beam = Lens + [COUNT Mirror]\nMirror = 2 Glass"
   expect planned(recipes.replace("COUNT", "1000000000000"))
@@ -49,207 +45,6 @@ test "a tool's count may be huge, and a total that it makes too large is refused
   largest = recipes.replace("COUNT", "9223372036854775807")
   expect planned(largest) fails TooMany { item }
     and recipe_file.parse(largest).name(item) == "Glass"
-}
-
-test "a tool can be used up once its work is done" {
-  expect planned("Kiln = Oven + 5 Brick\nBrick = Clay + [Oven]\nOven = 8 Stone")
-    == "5 Clay, 8 Stone | Oven x1, Brick x5, Kiln x1 | "
-}
-
-test "a tool does its work before it's used up, whichever is listed first" {
-  parts = each("Kiln + Brick", "Brick + Kiln")
-  expect planned("Plant = {parts}\nKiln = Oven\nBrick = Clay + [Oven]")
-    == "1 Clay, 1 Oven | Brick x1, Kiln x1, Plant x1 | "
-}
-
-test "of two steps that use up a tool, the one that can wait does" {
-  parts = each("Kiln + Cart + Pie", "Cart + Kiln + Pie", "Pie + Kiln + Cart")
-  expect planned("Feast = {parts}\nCart = Oven\n2 Kiln = Oven\nPie = Kiln + [Oven]")
-    == "2 Oven | Kiln x1, Pie x1, Cart x1, Feast x1 | "
-}
-
-test "when two tools each use the other up, only one is replaced" {
-  expect planned("Set = Pin + Rod\nPin = Saw + [File]\nRod = File + [Saw]")
-    == "1 File, 2 Saw | Pin x1, Rod x1, Set x1 | 1 Saw"
-}
-
-test "a tool isn't replaced to save one that its batch has to spare" {
-  parts = each("Pin + Rod", "Rod + Pin")
-  tools = "2 File = Iron\nSaw = Diamond"
-  expect planned("Set = {parts}\nPin = Saw + [File]\nRod = File + [Saw]\n{tools}")
-    .starts_with("1 Diamond, 1 Iron |")
-}
-
-test "of two rivals, a tool that's made from the other is saved, or else the one nearest the goal" {
-  rivals = "Pin = Saw + [File]\nRod = File + [Saw]"
-  expect planned("Set = {each("Pin + Rod", "Rod + Pin")}\n{rivals}\nSaw = File")
-    .ends_with("| 1 File")
-  expect planned("Set = Pin + Box\nBox = Rod\n{rivals}\nSaw = Ore\nFile = Ore").ends_with("| 1 Saw")
-  expect planned("Set = Box + Rod\nBox = Pin\n{rivals}\nSaw = Ore\nFile = Ore")
-    .ends_with("| 1 File")
-}
-
-test "a tool that's used up while it's still needed is replaced" {
-  expect planned("Pie = Kiln + [Oven]\nKiln = Oven") == "2 Oven | Kiln x1, Pie x1 | 1 Oven"
-  expect planned("Scrap = Hammer + [Hammer]", 3) == "4 Hammer | Scrap x3 | 1 Hammer"
-}
-
-test "as many steps wait for a tool as it takes to use up its count" {
-  parts = each("Tome + Desk + Shop", "Desk + Tome + Shop", "Desk + Shop + Tome")
-  shown = planned("Hall = {parts}\nTome = [15 Shelf]\nDesk = 2 Shelf\nShop = 3 Shelf", 3)
-  expect shown.starts_with("15 Shelf | Tome x3,") and shown.ends_with("| ")
-}
-
-test "a step that uses up a tool and needs a few can wait for one that needs more" {
-  parts = each("Tome + Desk", "Desk + Tome")
-  expect planned("Hall = {parts}\nTome = [15 Shelf]\nDesk = 10 Shelf + [2 Shelf]")
-    == "15 Shelf | Tome x1, Desk x1, Hall x1 | 5 Shelf"
-}
-
-test "a tool isn't replaced to save part of a batch of another" {
-  rivals = "Pin = Saw + [8 File]\nRod = File + [Saw]\n3 File = Iron"
-  expect planned("Set = {each("Pin + Rod", "Rod + Pin")}\n{rivals}").starts_with("3 Iron, 1 Saw |")
-}
-
-test "a by-product serves later steps, and the rest is left over" {
-  expect planned("Steel + Slag + 2 slag = Iron\nraw: Slag") == "1 Iron | Steel x1 | 3 Slag"
-  expect planned("Wall = 4 Steel + 6 Slag\nSteel + Slag = Iron")
-    == "4 Iron, 2 Slag | Steel x4, Wall x1 | "
-  expect planned("Wall = 4 Steel + 5 Slag\nSteel + Slag = Iron\n2 Slag = Rock")
-    == "4 Iron, 1 Rock | Steel x4, Slag x1, Wall x1 | 1 Slag"
-}
-
-test "a by-product can't serve its own step" {
-  expect planned("Wheat + 2 Seed = Seed + Water", 5) == "5 Seed, 5 Water | Wheat x5 | 10 Seed"
-}
-
-test "a step is dropped if by-products cover it" {
-  expect planned("Wall = 4 Steel + 3 Slag\nSteel + Slag = Iron\nSlag = Rock + [Mill]\nMill = Rock")
-    == "4 Iron | Steel x4, Wall x1 | 1 Slag"
-}
-
-test "of two steps that could use each other's by-products, the one that's listed first does" {
-  rivals = "Soap + Acid = Lye\nDye + Lye = Acid"
-  expect planned("Kit = Soap + Dye\n{rivals}") == "1 Acid | Dye x1, Soap x1, Kit x1 | 1 Acid"
-  expect planned("Kit = Dye + Soap\n{rivals}") == "1 Lye | Soap x1, Dye x1, Kit x1 | 1 Lye"
-}
-
-test "a by-product goes before saving a tool, but only if there's no room for both" {
-  parts = "Kiln + Ash = Oven\nBrick = Ash + [Oven]\nCart = Oven"
-  expect planned("Plant = Brick + Kiln\n{parts}") == "2 Oven | Kiln x1, Brick x1, Plant x1 | 1 Oven"
-  expect planned("Plant = {each("Cart + Brick + Kiln", "Kiln + Brick + Cart")}\n{parts}")
-    == "2 Oven | Kiln x1, Brick x1, Cart x1, Plant x1 | "
-}
-
-test "a tool isn't replaced to save one that a by-product has to spare" {
-  rivals = "Pin = Saw + [File]\nRod = File + [Saw]\nNail + 2 File = Scrap"
-  expect planned("Set = {each("Pin + Rod", "Rod + Pin")} + Nail\n{rivals}")
-    .starts_with("1 Saw, 1 Scrap |")
-}
-
-test "nor to save one that a step which needs it gives to spare" {
-  rivals = "Pin = Saw + [File]\nRod = File + [Saw]\nNail + 2 File = Scrap + [File]"
-  expect planned("Set = {each("Pin + Rod", "Rod + Pin")} + Nail\n{rivals}")
-    == "1 File, 1 Saw, 1 Scrap | Nail x1, Rod x1, Pin x1, Set x1 | 2 File"
-}
-
-test "a tool is saved where that shrinks a by-product which another tool can do without" {
-  rivals = "Pin = 3 Saw + [5 File]\nRod = 2 File + [6 Saw]\nBolt = 2 Saw\nSaw + File = Ore"
-  expect planned("Set = Pin + Rod + Bolt\n{rivals}")
-    == "8 Ore | Saw x8, Bolt x1, Rod x1, Pin x1, Set x1 | 6 File, 3 Saw"
-
-  // Here the other order takes fewer Ore, but a File has to be gathered.
-  expect planned("Set = Pin + Rod\n{rivals}").starts_with("9 Ore |")
-}
-
-test "a step that by-products have shrunk isn't trusted to use up a tool's count" {
-  parts = each("Tome + 4 Desk + Shop", "4 Desk + Shop + Tome", "Shop + Tome + 4 Desk")
-  recipes = "Tome = [4 Shelf]\nDesk = Shelf\nShop = 3 Shelf\nLamp + 3 Desk = Oil"
-  expect planned("Hall = {parts} + Lamp\n{recipes}").starts_with("1 Oil, 4 Shelf |")
-}
-
-test "a tool isn't replaced to save a count that by-products make up" {
-  rivals = "Pin = Saw + [3 File]\nRod = File + [2 Saw]\nNail + 4 File = Scrap"
-  expect planned("Set = {each("Pin + Rod", "Rod + Pin")} + Nail\n{rivals}")
-    .starts_with("2 Saw, 1 Scrap |")
-}
-
-test "a container does its work as a tool before it's filled, though it comes back later" {
-  parts = each("Milk + Water", "Water + Milk")
-  uses = "Milk = Bucket\nWater = [Bucket]\nLava = Bucket"
-  expect planned("Party = Lava + Cake\nCake + Bucket = {parts}\n{uses}")
-    == "1 Bucket | Water x1, Milk x1, Cake x1, Lava x1, Party x1 | "
-}
-
-test "a step that's dropped doesn't cost a tool" {
-  parts = "Kiln = Oven\nBrick = Clay + [Oven]\nSteel + Slag = Iron\nSlag = Kiln + [Oven]"
-  expect planned("Plant = Kiln + Brick + Steel + Slag\n{parts}")
-    .starts_with("1 Clay, 1 Iron, 1 Oven |")
-}
-
-test "a step that's dropped doesn't hold up a by-product" {
-  parts = "Soap = Ash\nBrick + Ash = Slag\nSteel + Slag = Iron\nSlag = Soap"
-  expect planned("Kit = Soap + Brick + Steel\n{parts}")
-    == "1 Iron | Steel x1, Brick x1, Soap x1, Kit x1 | "
-}
-
-test "nor does one that's dropped because a tool is saved" {
-  rivals = "Pin + Ash = Saw + [File]\nRod = File + [Saw]\nNail + 2 File + Saw = Scrap + [File]"
-  expect planned("Set = Pin + Rod + Nail + Soap\n{rivals}\nSaw = Soap\nSoap = Ash")
-    == "1 File, 1 Scrap | Nail x1, Rod x1, Pin x1, Soap x1, Set x1 | 2 File"
-}
-
-test "a step comes back if dropping it leaves its item short" {
-  parts = "Soap = Ash\nBrick + Ash = Slag\nAsh + Slag = Log\nSlag = Soap"
-  expect planned("Kit = Soap + Brick\n{parts}")
-    == "1 Log | Ash x1, Soap x1, Brick x1, Kit x1 | 1 Ash"
-}
-
-test "a step that's dropped isn't brought back to save a tool" {
-  rivals = "Pin = 3 Saw + [5 File]\nRod = 2 File + [6 Saw]\nSaw + File = Ore\nFile = Ore"
-  expect planned("Set = Pin + Rod\n{rivals}").starts_with("9 Ore |")
-  expect planned("Set = Rod + Pin\n{rivals}").starts_with("7 Ore |")
-}
-
-const invar =
-  "Invar = 10 Iron + 10 Nickel\n2 Iron + Nickel = Iron Ore\n2 Nickel + Iron = Nickel Ore"
-
-test "two ores may each give the other's metal" {
-  expect planned(invar) == "3 Iron Ore, 4 Nickel Ore | Iron x3, Nickel x4, Invar x1 | 1 Nickel"
-  n = 100_000_000_000_000_000
-  expect planned(invar, 3 * n + 1).starts_with("{10 * n + 3} Iron Ore, {10 * n + 4} Nickel Ore |")
-}
-
-const sawmill = "4 Plank + Sawdust = Log\nSawdust = Plank"
-
-test "a circle's by-product is counted if the batches settle, and is otherwise left over" {
-  expect planned("Board = 4 Plank + Sawdust\n{sawmill}") == "1 Log | Plank x1, Board x1 | "
-  expect planned("Board = 7 Plank + 3 Sawdust\n{sawmill}")
-    == "2 Log | Plank x2, Sawdust x1, Board x1 | "
-  expect planned("Board = 4 Plank + 2 Sawdust\n{sawmill}")
-    == "2 Log | Plank x2, Sawdust x2, Board x1 | 2 Plank, 2 Sawdust"
-}
-
-test "in a ring where each step covers the next, one by-product is left over" {
-  ring = "Red + Green = Rose\nGreen + Blue = Fern\nBlue + Red = Iris"
-  parts = each("Red + Green + Blue", "Blue + Green + Red")
-  expect planned("Kit = {parts}\n{ring}").count(" x1") == 3
-}
-
-test "a step may run though a later step's uncounted by-product would cover it" {
-  recipes = """
-    2 Kit = Green + 3 Red + [Green]
-    Red + 2 Kit + 4 Green = Rose
-    2 Green + 4 Red = Pot
-    Rose = [Pot]
-    """
-  expect planned(recipes, 5) == "2 Pot | Rose x1, Green x2, Red x1, Kit x3 | 5 Green, 3 Kit"
-}
-
-test "a by-product still counts if its step makes a tool for the item's own recipe" {
-  expect planned(
-    "Alloy = 9 Gold + 2 Iron\n2 Iron + Gold = Ore\nGold = Sand + [Mill]\nMill = 4 Iron"
-  ) == "3 Ore, 6 Sand | Iron x3, Mill x1, Gold x6, Alloy x1 | 1 Mill"
 }
 
 test "a by-product's total that's too large is refused" {
@@ -308,4 +103,22 @@ test "following a plan works, and wastes nothing" (lines: List<helpers.Line>, co
       expect 0 <= spare[held] < (chosen.recipes.get(held)?.first_product().count else 1)
     }
   }
+}
+
+test "a player never runs short, and ends with exactly the leftovers" (seed: u64) {
+  for_tangled_plans(seed, (_, plan) => {
+    var chest = Map.of(plan.raw.items(), item => (item, Int(plan.raw.count(item))))
+    for step in plan.steps {
+      for stack in step.recipe.ingredients { chest[stack.item] -= stack.count * step.batches }
+      expect chest.all((_, held) => held >= 0)
+        and step.recipe.tools.all(tool => chest[tool.item] >= tool.count)
+      for stack in step.recipe.products {
+        chest.get_or_insert(stack.item, 0) += stack.count * step.batches
+      }
+    }
+
+    chest[plan.goal.item] -= plan.goal.count
+    chest.retain((_, held) => held != 0)
+    expect chest == Map.of(plan.leftovers.items(), item => (item, Int(plan.leftovers.count(item))))
+  })
 }
