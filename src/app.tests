@@ -242,7 +242,7 @@ fn Editor.nested_list(
 ) -> List<Text> {
   var notes: List<Text> = if is_tool { ["tool"] } else { [] }, below = List<Text>()
   is_first = not listed.has(item)
-  credits = job.taken(item).map(((taken, giver)) => @credit(job, taken, giver))
+  credits = job.by_products_used(item).map(((taken, giver)) => @credit(job, taken, giver))
   listed.push_unique(item)
   if not is_first {
     if job.recipe(item) is not none {

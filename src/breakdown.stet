@@ -98,7 +98,7 @@ fn Breakdown.credits(self) -> Map<ItemId, List<Credit>> {
   var wanted = Set.of([@goal.item]), credits = Map<ItemId, List<Credit>>()
   for step in @steps { wanted.extend(step.recipe.inputs()) }
   for step in @steps {
-    for stack in step.taken {
+    for stack in step.by_products_used {
       making = step.picked_for.filter(item => wanted.has(item))
       credits.get_or_insert(stack.item, []).push(Credit { count: stack.count, making })
     }

@@ -10,15 +10,15 @@ import ./wishes
 pub type Role = ingredient | tool | by_product
 
 // What one batch of a step does with an item.
-pub data Entry { step: Size, role: Role, count: Amount }
+pub data Posting { step: Size, role: Role, count: Amount }
 
-pub fn Entry.is_use(self) -> Bool { @role is not :by_product }
+pub fn Posting.is_use(self) -> Bool { @role is not :by_product }
 
 pub type Ledger {
   pub readonly steps: List<Step>,
   goal: Stack,
-  // Each item's entries are in the crafting order.
-  entries: Map<ItemId, List<Entry>>,
+  // Each item's postings are in the crafting order.
+  postings: Map<ItemId, List<Posting>>,
 }
 
 // The same recipes in the same order, picked for the same items.
@@ -39,24 +39,25 @@ pub fn Ledger.new(take steps: List<Step>, goal: Stack) -> Ledger {
 
 // Keeps the batches that the steps have.
 pub fn Ledger.as_counted(take steps: List<Step>, goal: Stack) -> Ledger {
-  var entries = Map<ItemId, List<Entry>>()
+  var postings = Map<ItemId, List<Posting>>()
   for at, step in steps {
     for stack in step.recipe.ingredients {
-      entries.get_or_insert(stack.item, [])
-        .push(Entry { step: at, role: :ingredient, count: stack.count })
+      postings.get_or_insert(stack.item, [])
+        .push(Posting { step: at, role: :ingredient, count: stack.count })
     }
 
     for tool in step.recipe.tools {
-      entries.get_or_insert(tool.item, []).push(Entry { step: at, role: :tool, count: tool.count })
+      postings.get_or_insert(tool.item, [])
+        .push(Posting { step: at, role: :tool, count: tool.count })
     }
 
     for stack in step.by_products() {
-      entries.get_or_insert(stack.item, [])
-        .push(Entry { step: at, role: :by_product, count: stack.count })
+      postings.get_or_insert(stack.item, [])
+        .push(Posting { step: at, role: :by_product, count: stack.count })
     }
   }
 
-  Ledger { steps, goal, entries }
+  Ledger { steps, goal, postings }
 }
 
 // The items that a running step uses, but whose own steps needn't run.
@@ -68,7 +69,7 @@ pub fn Ledger.covered_items(self) -> List<ItemId> {
 // The tools that are also ingredients, and of which more are obtained so that some can survive.
 pub fn Ledger.costly_tools(self) -> Set<ItemId> {
   var costly = Set<ItemId>()
-  for item, _ in @entries {
+  for item, _ in @postings {
     is_used_up = @has_role(item, :ingredient)
     if is_used_up and @shortfall(item) > @shortfall(item, ignoring: :tool) { _ = costly.add(item) }
   }
@@ -84,11 +85,11 @@ pub fn Ledger.costly_tools(self) -> Set<ItemId> {
 // The steps that would be short of this tool if one fewer were obtained.
 pub fn Ledger.deciding_users(self, tool: ItemId) -> List<Int> {
   var users = List<Int>(), held = @shortfall(tool)
-  for entry in @entries_of(tool) {
-    step = @steps[entry.step]
-    match entry.role {
-      :ingredient => held -= entry.count.saturating_mul(step.batches)
-      :tool => if step.batches > 0 and held == entry.count { users.push(entry.step) }
+  for posting in @postings_of(tool) {
+    step = @steps[posting.step]
+    match posting.role {
+      :ingredient => held -= posting.count.saturating_mul(step.batches)
+      :tool => if step.batches > 0 and held == posting.count { users.push(posting.step) }
       :by_product => held += offered(step, tool)
     }
   }
@@ -97,26 +98,26 @@ pub fn Ledger.deciding_users(self, tool: ItemId) -> List<Int> {
 }
 
 // How many of an item are obtained in any way, and how many of those no step gives.
-pub data Taken { in_all: i128, gathered: i128 }
+pub data Obtained { in_all: i128, gathered: i128 }
 
-pub fn Taken.exceeds(self, other: Taken) -> Bool {
+pub fn Obtained.exceeds(self, other: Obtained) -> Bool {
   @in_all > other.in_all or @gathered > other.gathered
 }
 
 // What orders are compared by. It covers each item that a step has as an ingredient or a tool.
-pub fn Ledger.taken(self) -> Map<ItemId, Taken> {
+pub fn Ledger.obtained(self) -> Map<ItemId, Obtained> {
   crafted = Set.of(@steps.flat_map(step => step.picked_for))
-  var found = Map<ItemId, Taken>()
-  for item, entries in @entries {
-    if not entries.any(entry => entry.is_use()) { continue }
+  var found = Map<ItemId, Obtained>()
+  for item, postings in @postings {
+    if not postings.any(posting => posting.is_use()) { continue }
     gathered = if crafted.has(item) { 0 } else { @shortfall(item) }
-    found[item] = Taken { in_all: gathered, gathered }
+    found[item] = Obtained { in_all: gathered, gathered }
   }
 
   for step in @steps {
     for stack in step.recipe.products {
-      edit taken = found.get(stack.item) else continue
-      taken.in_all += stack.count.saturating_mul(step.batches)
+      edit obtained = found.get(stack.item) else continue
+      obtained.in_all += stack.count.saturating_mul(step.batches)
     }
   }
 
@@ -139,21 +140,21 @@ pub fn Ledger.tool_use(self) -> ToolUse {
     for item in step.picked_for { made[item] = i128(batches) * step.recipe.batch_size(item) }
   }
 
-  for item, entries in @entries {
+  for item, postings in @postings {
     if not @has_role(item, :tool) { continue }
     var held = made.get(item) else @shortfall(item, ignoring: :tool)
-    for run in entries.chunks_by(entry => entry.is_use()) {
-      for entry in run {
-        step = @steps[entry.step]
-        if entry.role is :by_product { held += offered(step, item) }
-        if entry.role is :ingredient {
-          held -= entry.count.saturating_mul(step.batches)
+    for run in postings.chunks_by(posting => posting.is_use()) {
+      for posting in run {
+        step = @steps[posting.step]
+        if posting.role is :by_product { held += offered(step, item) }
+        if posting.role is :ingredient {
+          held -= posting.count.saturating_mul(step.batches)
           found.batches[step.key()] = step.batches
         }
       }
 
       edit spare = found.spare.get_or_insert(item, Map())
-      for user in run.filter(entry => entry.role is :tool) {
+      for user in run.filter(posting => posting.role is :tool) {
         // It's only out of this range if a total is too large to count, which Plan reports.
         spare[@steps[user.step].key()] = Int(held.clamp(0, Int.max_value()))
       }
@@ -169,32 +170,33 @@ pub fn Ledger.running_steps(take self) -> List<Step> {
   steps
 }
 
-pub fn Ledger.entries_of(self, item: ItemId) -> [Entry] { @entries.get(item) else [] }
+pub fn Ledger.postings_of(self, item: ItemId) -> [Posting] { @postings.get(item) else [] }
 
 // The running steps that have the item in this role.
 pub fn Ledger.steps_with(self, item: ItemId, role: Role) -> List<Int> {
-  entries = @entries_of(item).filter(entry => entry.role == role and @steps[entry.step].batches > 0)
-  entries.map(entry => Int(entry.step))
+  postings =
+    @postings_of(item).filter(posting => posting.role == role and @steps[posting.step].batches > 0)
+  postings.map(posting => Int(posting.step))
 }
 
 pub fn Ledger.has_role(self, item: ItemId, role: Role) -> Bool {
-  @entries_of(item).any(entry => entry.role == role)
+  @postings_of(item).any(posting => posting.role == role)
 }
 
 pub fn Ledger.users(self, item: ItemId) -> List<Int> {
-  @entries_of(item).filter(entry => entry.is_use()).map(entry => Int(entry.step))
+  @postings_of(item).filter(posting => posting.is_use()).map(posting => Int(posting.step))
 }
 
 // The steps that give the item as a by-product in time for some use of it.
 fn Ledger.givers(self, item: ItemId) -> List<Int> {
-  entries = @entries_of(item)
+  postings = @postings_of(item)
   last_use = if item == @goal.item {
-    entries.size
+    postings.size
   } else {
-    entries.find_last_where(entry => entry.is_use()) else return []
+    postings.find_last_where(posting => posting.is_use()) else return []
   }
 
-  entries[..last_use].filter(entry => not entry.is_use()).map(entry => Int(entry.step))
+  postings[..last_use].filter(posting => not posting.is_use()).map(posting => Int(posting.step))
 }
 
 // A step is counted after those that use what it's picked for, and those that give that as a
@@ -277,12 +279,12 @@ fn Ledger.fewest_batches(self, at: Size, ignoring: Role? = none) -> Amount {
 // How many of the item have to be made by its pick, or gathered.
 pub fn Ledger.shortfall(self, item: ItemId, ignoring: Role? = none) -> i128 {
   var needed: i128 = if item == @goal.item { @goal.count } else { 0 }
-  for entry in reverse @entries_of(item) {
-    step = @steps[entry.step]
-    if step.batches == 0 or entry.role == ignoring { continue }
-    match entry.role {
-      :ingredient => needed += entry.count.saturating_mul(step.batches)
-      :tool => needed = max(needed, entry.count)
+  for posting in reverse @postings_of(item) {
+    step = @steps[posting.step]
+    if step.batches == 0 or posting.role == ignoring { continue }
+    match posting.role {
+      :ingredient => needed += posting.count.saturating_mul(step.batches)
+      :tool => needed = max(needed, posting.count)
       :by_product => needed = max(needed - offered(step, item), 0)
     }
   }
@@ -303,7 +305,7 @@ fn Ledger.share_out(edit self, item: ItemId) {
   var saved = @shortfall(item, ignoring: :by_product) - @shortfall(item)
   for giver in @givers(item) {
     count = Int(min(saved, offered(@steps[giver], item)))
-    if count > 0 { @steps[giver].taken.push(Stack { item, count }) }
+    if count > 0 { @steps[giver].by_products_used.push(Stack { item, count }) }
     saved -= count
   }
 }

@@ -172,7 +172,7 @@ pub fn Job.gathered(self, item: ItemId) -> i128 {
 }
 
 // How many of the item are taken from each step's by-products, the earliest first.
-pub fn Job.taken(self, item: ItemId) -> List<(i128, Recipe)> {
+pub fn Job.by_products_used(self, item: ItemId) -> List<(i128, Recipe)> {
   var rest = @used_up(item) + @survivors(@order, item) - @needed(item)
   var shares = List<(i128, Recipe)>()
   for at, recipe in @order {

@@ -185,7 +185,7 @@ pub fn Plan.new(goal: Stack, choices: Choices) -> Plan {
   Accounts { steps, raw, leftovers } = if picked.any(step => step.has_by_products()) {
     checked_accounts(goal, choices, picked)
   } else {
-    counted_accounts(goal, schedule.order_for(picked, goal))
+    counted_accounts(goal, schedule.order_without_by_products(picked, goal))
   }
 
   prove every step in steps { follows_picks(choices, step) }
@@ -267,7 +267,7 @@ fn checked_accounts(goal: Stack, choices: Choices, take picked: List<Step>) -> A
     every item: ItemId { result.raw.count(item) == 0 or not choices.recipes.has(item) }
   }
 
-  steps = schedule.steps_for(picked, choices, goal)
+  steps = schedule.steps_with_by_products(picked, choices, goal)
   var given = ByProducts.new(steps), raw = Tally {}, leftovers = Tally {}
   raw.add(goal.item, goal.count)
   for at, step in reverse steps {

@@ -9,7 +9,7 @@ part reordering/pairs
 import graph
 import ./book { ItemId, Stack }
 import ./by_product_order
-import ./ledger { Ledger, Taken }
+import ./ledger { Ledger, Obtained }
 import ./order { makes_each_once, supply_waits }
 import ./step { Step }
 
@@ -50,11 +50,11 @@ pub fn Reordering.better_order(edit self, steps: [Step], goal: Stack) -> List<In
   for item in wanted.keys().sorted_by(item => @tries.get(item) else 0) {
     if not @can_afford(work_per_count) { break }
     @tries.increment(item)
-    var search = Search {
+    var search = OrderSearch {
       steps,
       goal,
       to_save: item,
-      to_beat: start.counted.taken(),
+      to_beat: start.counted.obtained(),
       waits_for: by_product_order.waits_in(steps, start.order, supply_waits(steps)).by_node(),
       work_per_count,
       work_limit: @share(),
@@ -75,11 +75,11 @@ fn Reordering.share(self) -> Int { @work_left / 2 }
 fn Reordering.can_afford(self, work_per_count: Int) -> Bool { @share() > 2 * work_per_count }
 
 // The search for an order that saves more of one item. Steps are named by their place in `steps`.
-type Search {
+type OrderSearch {
   steps: [Step],
   goal: Stack,
   to_save: ItemId,
-  to_beat: Map<ItemId, Taken>,
+  to_beat: Map<ItemId, Obtained>,
   // This includes the pairs that have been decided on the way to the order that's being tried.
   waits_for: List<List<Int>>,
   work_per_count: Int,
@@ -91,13 +91,13 @@ type Trial { order: List<Int>, counted: Ledger }
 
 type OutOfWork {}
 
-fn Search.spend(edit self, work: Int) {
+fn OrderSearch.spend(edit self, work: Int) {
   @work_done += work
   if @work_done > @work_limit { fail OutOfWork {} }
 }
 
 // The step, and all that have to come before it.
-fn Search.up_to(edit self, step: Int) -> Set<Int> {
+fn OrderSearch.up_to(edit self, step: Int) -> Set<Int> {
   var links = 1
   found = graph.reachable([step], node => {
     links += @waits_for[node].size
@@ -109,10 +109,10 @@ fn Search.up_to(edit self, step: Int) -> Set<Int> {
 }
 
 // A pair that's been tried the other way round is then held as it is, so no order is counted twice.
-fn Search.improve(edit self, trial: Trial) -> List<Int>? {
-  taken = trial.counted.taken()
-  excess = taken.filter_map((item, now) => if now.exceeds(@to_beat[item]) { item } else { none })
-  if excess.is_empty() and taken != @to_beat { return trial.order }
+fn OrderSearch.improve(edit self, trial: Trial) -> List<Int>? {
+  obtained = trial.counted.obtained()
+  excess = obtained.filter_map((item, now) => if now.exceeds(@to_beat[item]) { item } else { none })
+  if excess.is_empty() and obtained != @to_beat { return trial.order }
 
   pairs = if excess.first() is some(item) {
     @pairs_to_lessen(trial, item)
@@ -137,7 +137,7 @@ fn Search.improve(edit self, trial: Trial) -> List<Int>? {
   none
 }
 
-fn Search.count(edit self, take order: List<Int>) -> Trial {
+fn OrderSearch.count(edit self, take order: List<Int>) -> Trial {
   @spend(@work_per_count)
   Trial { counted: Ledger.new(order.map(at => @steps[at]), @goal), order }
 }

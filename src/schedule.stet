@@ -11,7 +11,7 @@ import ./step { Step }
 
 // Without by-products every step runs, so a ledger only helps to choose their order. The batches
 // are left for the plan to count.
-pub fn order_for(picked: [Step], goal: Stack) -> List<Step> {
+pub fn order_without_by_products(picked: [Step], goal: Stack) -> List<Step> {
   proved require makes_each_once(picked)
   claim every step in picked { result.has(step) }
   claim every step in result { picked.has(step) }
@@ -35,7 +35,13 @@ pub fn order_for(picked: [Step], goal: Stack) -> List<Step> {
   steps
 }
 
-pub fn steps_for(take picked: List<Step>, choices: Choices, goal: Stack) -> List<Step> {
+// With by-products, some steps are dropped, and the rest come with their batches for the plan to
+// check.
+pub fn steps_with_by_products(
+  take picked: List<Step>,
+  choices: Choices,
+  goal: Stack,
+) -> List<Step> {
   proved require makes_each_once(picked) and every step in picked { follows_picks(choices, step) }
   claim every step in result { follows_picks(choices, step) }
   claim makes_each_once(result) and makes_inputs_first(result)

@@ -9,7 +9,7 @@ pub data Step {
   picked_for: List<ItemId>,
   batches: Amount = 0,
   // How many of its by-products are used, in all.
-  taken: List<Stack> = [],
+  by_products_used: List<Stack> = [],
   // The by-products that are left over rather than used, since they're in a circle.
   uncounted: List<ItemId> = [],
 }
@@ -19,7 +19,7 @@ pub fn Step.key(self) -> ItemId { @picked_for[0] }
 
 pub fn Step.forget_count(edit self) {
   @batches = 0
-  @taken.clear()
+  @by_products_used.clear()
   @uncounted.clear()
 }
 

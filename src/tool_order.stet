@@ -16,7 +16,7 @@ pub fn waits(steps: [Step], goal: Stack, earlier: Waits, learned: Hindsight) -> 
   var tools = tool_roles(steps, earlier)
   if tools.all((_, shifts) => shifts.all((_, roles) => roles.consumers.is_empty())) { return [] }
 
-  var schedule = Schedule {
+  var constraints = Constraints {
     waits_for: earlier.by_node(),
     batches: steps.map(step => max(learned.tool_use.batches.get(step.key()) else 1, 1)),
     makers: makers(steps),
@@ -24,17 +24,17 @@ pub fn waits(steps: [Step], goal: Stack, earlier: Waits, learned: Hindsight) -> 
   }
 
   var wanted = tools.keys()
-  if schedule.has_counts {
-    wanted = wanted.flat_map(tool => schedule.made_with(steps, tool))
+  if constraints.has_counts {
+    wanted = wanted.flat_map(tool => constraints.made_with(steps, tool))
   }
 
   items = downward(steps, wanted)
-  schedule.save_as_learned(steps, items, edit tools, learned)
-  schedule.save_tools(steps, goal, items, tools)
-  if schedule.saved.is_empty() { return [] }
+  constraints.save_as_learned(steps, items, edit tools, learned)
+  constraints.save_tools(steps, goal, items, tools)
+  if constraints.saved.is_empty() { return [] }
 
-  var placing = Placing.new(schedule, List.filled_by(schedule.waits_for.size, node => node))
-  placing.advance(schedule)
+  var placing = Placing.new(constraints, List.filled_by(constraints.waits_for.size, node => node))
+  placing.advance(constraints)
   if placing.held_by.any((_, count) => count > 0) {
     panic("a tool is only kept if there's an order")
   }
@@ -43,11 +43,11 @@ pub fn waits(steps: [Step], goal: Stack, earlier: Waits, learned: Hindsight) -> 
 }
 
 // How many of an item a step's recipe lists.
-type Use { step: Int, count: Amount }
+type Demand { step: Int, count: Amount }
 
 // The steps that need an item as a tool, from the smallest count, and those that use it up. A step
 // that does both is only a consumer too if another needs more of the tool than it does.
-type Roles { users: List<Use> = [], consumers: List<Use> = [] }
+type Roles { users: List<Demand> = [], consumers: List<Demand> = [] }
 
 fn Roles.most_needed(self) -> Amount { @users.last()?.count else 0 }
 
@@ -64,7 +64,7 @@ fn tool_roles(steps: [Step], earlier: Waits) -> Map<ItemId, Shifts> {
     for tool in step.recipe.tools {
       edit shifts = tools.get_or_insert(tool.item, Map())
       edit roles = shifts.get_or_insert(earlier.given.get((at, tool.item)), Roles {})
-      roles.users.push(Use { step: at, count: tool.count })
+      roles.users.push(Demand { step: at, count: tool.count })
     }
   }
 
@@ -78,7 +78,7 @@ fn tool_roles(steps: [Step], earlier: Waits) -> Map<ItemId, Shifts> {
       edit roles = shifts.get_or_insert(earlier.given.get((at, stack.item)), Roles {})
       as_tool = step.recipe.tools.first_where(tool => tool.item == stack.item)
       if as_tool is some(tool) and tool.count == roles.most_needed() { continue }
-      roles.consumers.push(Use { step: at, count: stack.count })
+      roles.consumers.push(Demand { step: at, count: stack.count })
     }
   }
 
@@ -89,7 +89,7 @@ fn tool_roles(steps: [Step], earlier: Waits) -> Map<ItemId, Shifts> {
 // the tool's users. It's listed under all its consumers, but only enough of them have to wait for
 // each user. Which ones is left open until the end, since choosing early could shut out another
 // tool.
-type Schedule {
+type Constraints {
   waits_for: List<List<Int>>,
   // For each step, as far as they're known.
   batches: List<Amount>,
@@ -101,13 +101,13 @@ type Schedule {
 }
 
 // `used_up` has the amount for each consumer. `total` is their sum, and the survivors.
-type Saved { users: List<Use>, batch_size: Int, used_up: Map<Int, Amount>, total: i128 }
+type Saved { users: List<Demand>, batch_size: Int, used_up: Map<Int, Amount>, total: i128 }
 
-fn Schedule.first_tool(self) -> Int { @waits_for.size - @saved.size }
+fn Constraints.first_tool(self) -> Int { @waits_for.size - @saved.size }
 
-fn Schedule.is_tool(self, node: Int) -> Bool { node >= @first_tool() }
+fn Constraints.is_tool(self, node: Int) -> Bool { node >= @first_tool() }
 
-fn Schedule.tool_at(self, node: Int) -> read Saved { @saved[node - @first_tool()] }
+fn Constraints.tool_at(self, node: Int) -> read Saved { @saved[node - @first_tool()] }
 
 type Maker { step: Int, batch_size: Int }
 
@@ -123,16 +123,16 @@ fn makers(steps: [Step]) -> Map<ItemId, Maker> {
 }
 
 // An item that's gathered comes one at a time.
-fn Schedule.batch_size(self, item: ItemId) -> Int { @makers.get(item)?.batch_size else 1 }
+fn Constraints.batch_size(self, item: ItemId) -> Int { @makers.get(item)?.batch_size else 1 }
 
 // The item, and any others that its step is picked for.
-fn Schedule.made_with(self, steps: [Step], item: ItemId) -> List<ItemId> {
+fn Constraints.made_with(self, steps: [Step], item: ItemId) -> List<ItemId> {
   steps[@makers.get(item)?.step else return [item]].picked_for
 }
 
 // Saves the tools that an earlier count has shown something about, and takes them out of `tools`.
 // A step's products share its batches, so its tools wait for the last of those.
-fn Schedule.save_as_learned(
+fn Constraints.save_as_learned(
   edit self,
   steps: [Step],
   items: [ItemId],
@@ -172,7 +172,7 @@ fn Schedule.save_as_learned(
 // batches above it, so those are counted on the way down. If that overflows, the plan's own count
 // will too, and no order is shown. With several products it's only an estimate, and a tool that it
 // misjudges comes back as a costly one.
-fn Schedule.save_tools(
+fn Constraints.save_tools(
   edit self,
   steps: [Step],
   goal: Stack,
@@ -218,7 +218,7 @@ fn downward(steps: [Step], tools: [ItemId]) -> List<ItemId> {
 
 // Takes the shifts of what one step makes, and saves enough that it runs the fewest batches, since
 // saving more could cost another tool. Returns how many more batches it runs for the survivors.
-fn Schedule.save_enough(edit self, shifts: [Shift]) -> Int {
+fn Constraints.save_enough(edit self, shifts: [Shift]) -> Int {
   var batches = 0
   if @has_counts {
     batches = @save(shifts)
@@ -235,7 +235,7 @@ fn Schedule.save_enough(edit self, shifts: [Shift]) -> Int {
 }
 
 // Returns the fewest further batches that any order takes, and keeps to the orders that do.
-fn Schedule.save(edit self, shifts: [Shift]) -> Int {
+fn Constraints.save(edit self, shifts: [Shift]) -> Int {
   var least = 0
   for shift in shifts {
     missing = max(shift.roles.most_needed() - @most_used_up(shift) - shift.spare, 0)
@@ -253,18 +253,18 @@ fn Schedule.save(edit self, shifts: [Shift]) -> Int {
 }
 
 // No count is above the largest Int, so using up more than that would save no more.
-fn Schedule.used_up(self, consumer: Use) -> Amount {
+fn Constraints.used_up(self, consumer: Demand) -> Amount {
   consumer.count.saturating_mul(@batches[consumer.step])
 }
 
-fn Schedule.most_used_up(self, shift: Shift) -> i128 {
+fn Constraints.most_used_up(self, shift: Shift) -> i128 {
   var total: i128 = 0
   for consumer in shift.roles.consumers { total += @used_up(consumer) }
   total
 }
 
 // Returns the new nodes. A shift has none if these further batches are plenty in any order.
-fn Schedule.add_tools(edit self, shifts: [Shift], batches: Int) -> List<Int> {
+fn Constraints.add_tools(edit self, shifts: [Shift], batches: Int) -> List<Int> {
   var tools = List<Int>()
   for shift in shifts {
     survivors = shift.spare + i128(batches) * shift.batch_size
@@ -286,14 +286,14 @@ fn Schedule.add_tools(edit self, shifts: [Shift], batches: Int) -> List<Int> {
   tools
 }
 
-fn Schedule.remove_last_tool(edit self) {
+fn Constraints.remove_last_tool(edit self) {
   saved = @saved.pop() else panic("the tool was added")
   _ = @waits_for.pop()
   for consumer, _ in saved.used_up { _ = @waits_for[consumer].pop() }
 }
 
 // How many more batches of these tools it takes for there to be an order.
-fn Schedule.batches_to_finish(self, tools: [Int]) -> Int {
+fn Constraints.batches_to_finish(self, tools: [Int]) -> Int {
   // Only what might come before a user can be in the way, so the other nodes needn't be tried.
   earlier = graph.reachable(tools, node => @waits_for[node])
   if tools.all(tool => @tool_at(tool).is_enough_after(earlier)) { return 0 }

@@ -4,7 +4,7 @@
 part of reordering
 
 // A step runs fewer batches only if it's needed less for all the products that it's picked for.
-fn Search.pairs_to_save(edit self, trial: Trial) -> List<(Int, Int)> {
+fn OrderSearch.pairs_to_save(edit self, trial: Trial) -> List<(Int, Int)> {
   costly = trial.counted.costly_tools()
   made_with = @steps.first_where(step => step.picked_for.has(@to_save))?.picked_for else [@to_save]
   var pairs = List<(Int, Int)>()
@@ -16,29 +16,34 @@ fn Search.pairs_to_save(edit self, trial: Trial) -> List<(Int, Int)> {
   pairs
 }
 
-type Wish = fewer | more
+// Which way the need for an item, or a step's batches, would have to change.
+type Direction = fewer | more
 
-fn Wish.opposite(self) -> Wish {
+fn Direction.opposite(self) -> Direction {
   if self is :fewer { :more } else { :fewer }
 }
 
 // No order takes fewer of the item unless it turns one of these pairs round.
-fn Search.pairs_to_lessen(edit self, trial: Trial, item: ItemId) -> List<(Int, Int)> {
-  var starts: List<(ItemId, Wish)> = [(item, :fewer)]
+fn OrderSearch.pairs_to_lessen(edit self, trial: Trial, item: ItemId) -> List<(Int, Int)> {
+  var starts: List<(ItemId, Direction)> = [(item, :fewer)]
   for giver in trial.counted.steps_with(item, :by_product) {
-    starts += @wishes_for_batches(trial, giver, :fewer)
+    starts += @changes_for_batches(trial, giver, :fewer)
   }
 
-  wishes = graph.reachable(starts, ((needed, wish)) => {
-    trial.counted.entries_of(needed).flat_map(entry => {
-      @wishes_for_batches(trial, entry.step, if entry.is_use() { wish } else { wish.opposite() })
+  changes = graph.reachable(starts, ((needed, direction)) => {
+    trial.counted.postings_of(needed).flat_map(posting => {
+      @changes_for_batches(
+        trial,
+        posting.step,
+        if posting.is_use() { direction } else { direction.opposite() },
+      )
     })
   })
 
   costly = trial.counted.costly_tools()
   var pairs = List<(Int, Int)>()
-  for (needed, wish) in wishes {
-    match wish {
+  for (needed, direction) in changes {
+    match direction {
       :fewer => {
         if costly.has(needed) { pairs += @saving_pairs(trial, needed) }
         pairs += @late_pairs(trial, needed)
@@ -52,19 +57,24 @@ fn Search.pairs_to_lessen(edit self, trial: Trial, item: ItemId) -> List<(Int, I
 
 // A step's batches follow the need for what it's picked for. More of them than at the start would
 // take more of that, unless fewer are then given as by-products.
-fn Search.wishes_for_batches(self, trial: Trial, at: Int, wish: Wish) -> List<(ItemId, Wish)> {
+fn OrderSearch.changes_for_batches(
+  self,
+  trial: Trial,
+  at: Int,
+  direction: Direction,
+) -> List<(ItemId, Direction)> {
   step = trial.counted.steps[at]
-  is_in_vain = wish is :more
+  is_in_vain = direction is :more
     and step.batches >= @steps[trial.order[at]].batches
     and step.picked_for.any(
       item => @to_beat.has(item) and not trial.counted.has_role(item, :by_product)
     )
-  if is_in_vain { [] } else { step.picked_for.map(item => (item, wish)) }
+  if is_in_vain { [] } else { step.picked_for.map(item => (item, direction)) }
 }
 
 // Each user that decides the tool's shortfall would have to pass a step that uses the tool up. It's
 // enough to try the user that has the fewest to choose from.
-fn Search.saving_pairs(edit self, trial: Trial, tool: ItemId) -> List<(Int, Int)> {
+fn OrderSearch.saving_pairs(edit self, trial: Trial, tool: ItemId) -> List<(Int, Int)> {
   consumers = trial.counted.steps_with(tool, :ingredient)
   var choices = List<List<(Int, Int)>>()
   for user in trial.counted.deciding_users(tool) {
@@ -75,7 +85,7 @@ fn Search.saving_pairs(edit self, trial: Trial, tool: ItemId) -> List<(Int, Int)
 }
 
 // A step that gives the item could pass one that it comes too late for.
-fn Search.late_pairs(edit self, trial: Trial, item: ItemId) -> List<(Int, Int)> {
+fn OrderSearch.late_pairs(edit self, trial: Trial, item: ItemId) -> List<(Int, Int)> {
   users = trial.counted.users(item)
   var pairs = List<(Int, Int)>()
   for giver in trial.counted.steps_with(item, :by_product) {
@@ -87,7 +97,12 @@ fn Search.late_pairs(edit self, trial: Trial, item: ItemId) -> List<(Int, Int)> 
 
 // Pairs a step with each of the others that's before it and needn't be. These are positions in
 // the trial.
-fn Search.pairs_to_pass(edit self, trial: Trial, others: [Int], step: Int) -> List<(Int, Int)> {
+fn OrderSearch.pairs_to_pass(
+  edit self,
+  trial: Trial,
+  others: [Int],
+  step: Int,
+) -> List<(Int, Int)> {
   @spend(others.size)
   fixed = @up_to(trial.order[step])
   passable = others.filter(at => at < step and not fixed.has(trial.order[at]))
@@ -95,7 +110,7 @@ fn Search.pairs_to_pass(edit self, trial: Trial, others: [Int], step: Int) -> Li
 }
 
 // A tool that isn't saved takes more batches, whose by-products may save something else.
-fn Search.wasting_pairs(edit self, trial: Trial, tool: ItemId) -> List<(Int, Int)> {
+fn OrderSearch.wasting_pairs(edit self, trial: Trial, tool: ItemId) -> List<(Int, Int)> {
   consumers = trial.counted.steps_with(tool, :ingredient)
   var pairs = List<(Int, Int)>()
   for user in trial.counted.steps_with(tool, :tool) {

@@ -16,22 +16,22 @@ type Placing {
 type Stock { at_hand: i128, served: Size = 0, consumer: Int? = none }
 
 // The nodes have to include all that they wait for, and any others are taken to come after them.
-fn Placing.new(schedule: Schedule, nodes: [Int]) -> Placing {
+fn Placing.new(constraints: Constraints, nodes: [Int]) -> Placing {
   var placing = Placing {}
   for node in nodes {
-    if schedule.is_tool(node) {
-      placing.stocks[node] = Stock { at_hand: schedule.tool_at(node).total }
+    if constraints.is_tool(node) {
+      placing.stocks[node] = Stock { at_hand: constraints.tool_at(node).total }
     } else {
       placing.held_by[node] = 0
     }
   }
 
   for node in nodes {
-    for earlier in schedule.waits_for[node] {
+    for earlier in constraints.waits_for[node] {
       if edit placing.held_by.get(earlier) is some(count) {
         count += 1
       } else {
-        placing.stocks[earlier].at_hand -= schedule.tool_at(earlier).used_up[node]
+        placing.stocks[earlier].at_hand -= constraints.tool_at(earlier).used_up[node]
       }
     }
   }
@@ -40,7 +40,7 @@ fn Placing.new(schedule: Schedule, nodes: [Int]) -> Placing {
     is_ready = if placing.held_by.get(node) is some(count) {
       count == 0
     } else {
-      schedule.tool_at(node).users[0].count <= placing.stocks[node].at_hand
+      constraints.tool_at(node).users[0].count <= placing.stocks[node].at_hand
     }
 
     if is_ready { placing.ready.push_back(node) }
@@ -49,16 +49,16 @@ fn Placing.new(schedule: Schedule, nodes: [Int]) -> Placing {
   placing
 }
 
-fn Placing.advance(edit self, schedule: Schedule) {
+fn Placing.advance(edit self, constraints: Constraints) {
   while @ready.pop_front() is some(node) {
-    if schedule.is_tool(node) {
-      @serve(node, schedule.tool_at(node).users)
+    if constraints.is_tool(node) {
+      @serve(node, constraints.tool_at(node).users)
       continue
     }
 
-    for earlier in schedule.waits_for[node] {
-      if schedule.is_tool(earlier) {
-        @use_up(earlier, schedule.tool_at(earlier), node)
+    for earlier in constraints.waits_for[node] {
+      if constraints.is_tool(earlier) {
+        @use_up(earlier, constraints.tool_at(earlier), node)
       } else {
         @release(earlier)
       }
@@ -79,7 +79,7 @@ fn Placing.supply(edit self, tool: Int, amount: i128) {
   @ready.push_back(tool)
 }
 
-fn Placing.serve(edit self, tool: Int, users: [Use]) {
+fn Placing.serve(edit self, tool: Int, users: [Demand]) {
   while users.get(@stocks[tool].served) is some(user) and user.count <= @stocks[tool].at_hand {
     @stocks[tool].served += 1
     if @stocks[tool].consumer is some(consumer) { @pairs.push((consumer, user.step)) }
