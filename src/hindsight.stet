@@ -1,8 +1,9 @@
 // What counting one order shows about the tools, for the next order to go by. With several products
 // to a recipe, only the count shows which tools are worth saving, and how many of each.
 import ./book { ItemId }
-import ./ledger { Ledger, ToolUse }
+import ./ledger { Ledger }
 import ./step { Step }
+import ./tool_costs { ToolUse }
 
 pub type Hindsight {
   pub readonly costly: Set<ItemId> = Set(),
@@ -22,7 +23,7 @@ pub fn is_needed(steps: [Step]) -> Bool { steps.any(step => step.recipe.products
 pub fn Hindsight.learn(edit self, counted: Ledger) -> Bool {
   if not is_needed(counted.steps) { return false }
   if @revisions > 0 or counted.steps.any(step => step.has_tool_count()) {
-    tool_use = counted.tool_use()
+    tool_use = tool_costs.tool_use(counted)
     is_settled = tool_use.batches.is_empty() or tool_use == @tool_use
     if is_settled or @revisions == revisions_to_settle { return false }
     @tool_use = tool_use
@@ -30,7 +31,7 @@ pub fn Hindsight.learn(edit self, counted: Ledger) -> Bool {
     return true
   }
 
-  costly = counted.costly_tools()
+  costly = tool_costs.costly_tools(counted)
   if @costly.has_all(costly) { return false }
   @costly.add_all(costly)
   true

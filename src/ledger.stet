@@ -1,5 +1,6 @@
-// Works out how many batches each step runs when there are by-products, once the order is known.
-// Plan checks the answer.
+// Counts how many batches each step runs in a given order, once by-products have covered what they
+// can. A plan with by-products takes its batches from here, and checks them. Any plan whose recipes
+// have several products also has its possible orders counted here, to choose among them.
 //
 // An amount that's too large to count is held at the largest Int here, and Plan reports it.
 import graph
@@ -58,145 +59,6 @@ pub fn Ledger.as_counted(take steps: List<Step>, goal: Stack) -> Ledger {
   }
 
   Ledger { steps, goal, postings }
-}
-
-// The items that a running step uses, but whose own steps needn't run.
-pub fn Ledger.covered_items(self) -> List<ItemId> {
-  idle = @steps.filter(step => step.batches == 0).flat_map(step => step.picked_for)
-  idle.filter(item => @users(item).any(user => @steps[user].batches > 0))
-}
-
-// The tools that are also ingredients, and of which more are obtained so that some can survive.
-pub fn Ledger.costly_tools(self) -> Set<ItemId> {
-  var costly = Set<ItemId>()
-  for item, _ in @postings {
-    is_used_up = @has_role(item, :ingredient)
-    if is_used_up and @shortfall(item) > @shortfall(item, ignoring: :tool) { _ = costly.add(item) }
-  }
-
-  for at, step in @steps {
-    if step.batches > @fewest_batches(at, ignoring: :tool) { continue }
-    for item in step.picked_for { _ = costly.swap_remove(item) }
-  }
-
-  costly
-}
-
-// The steps that would be short of this tool if one fewer were obtained.
-pub fn Ledger.deciding_users(self, tool: ItemId) -> List<Int> {
-  var users = List<Int>(), held = @shortfall(tool)
-  for posting in @postings_of(tool) {
-    step = @steps[posting.step]
-    match posting.role {
-      :ingredient => held -= posting.count.saturating_mul(step.batches)
-      :tool => if step.batches > 0 and held == posting.count { users.push(posting.step) }
-      :by_product => held += offered(step, tool)
-    }
-  }
-
-  users
-}
-
-// How many of an item are obtained in any way, and how many of those no step gives.
-pub data Obtained { in_all: i128, gathered: i128 }
-
-pub fn Obtained.exceeds(self, other: Obtained) -> Bool {
-  @in_all > other.in_all or @gathered > other.gathered
-}
-
-// What orders are compared by. It covers each item that a step has as an ingredient or a tool.
-pub fn Ledger.obtained(self) -> Map<ItemId, Obtained> {
-  crafted = Set.of(@steps.flat_map(step => step.picked_for))
-  var found = Map<ItemId, Obtained>()
-  for item, postings in @postings {
-    if not postings.any(posting => posting.is_use()) { continue }
-    gathered = if crafted.has(item) { 0 } else { @shortfall(item) }
-    found[item] = Obtained { in_all: gathered, gathered }
-  }
-
-  for step in @steps {
-    for stack in step.recipe.products {
-      edit obtained = found.get(stack.item) else continue
-      obtained.in_all += stack.count.saturating_mul(step.batches)
-    }
-  }
-
-  found
-}
-
-// What it takes to weigh saving one tool against another. Steps are named by their keys.
-pub data ToolUse {
-  // For each step that uses up a tool.
-  batches: Map<ItemId, Amount> = Map(),
-  // For each tool and each of its users, how many could survive at no cost. That's how many would
-  // be at hand before more are given, if none were obtained just to be tools.
-  spare: Map<ItemId, Map<ItemId, Amount>> = Map(),
-}
-
-pub fn Ledger.tool_use(self) -> ToolUse {
-  var found = ToolUse {}, made = Map<ItemId, i128>()
-  for at, step in @steps {
-    batches = @fewest_batches(at, ignoring: :tool)
-    for item in step.picked_for { made[item] = i128(batches) * step.recipe.batch_size(item) }
-  }
-
-  for item, postings in @postings {
-    if not @has_role(item, :tool) { continue }
-    var held = made.get(item) else @shortfall(item, ignoring: :tool)
-    for run in postings.chunks_by(posting => posting.is_use()) {
-      for posting in run {
-        step = @steps[posting.step]
-        if posting.role is :by_product { held += offered(step, item) }
-        if posting.role is :ingredient {
-          held -= posting.count.saturating_mul(step.batches)
-          found.batches[step.key()] = step.batches
-        }
-      }
-
-      edit spare = found.spare.get_or_insert(item, Map())
-      for user in run.filter(posting => posting.role is :tool) {
-        // It's only out of this range if a total is too large to count, which Plan reports.
-        spare[@steps[user.step].key()] = Int(held.clamp(0, Int.max_value()))
-      }
-    }
-  }
-
-  found
-}
-
-pub fn Ledger.running_steps(take self) -> List<Step> {
-  var steps = take @steps
-  steps.retain(step => step.batches > 0)
-  steps
-}
-
-pub fn Ledger.postings_of(self, item: ItemId) -> [Posting] { @postings.get(item) else [] }
-
-// The running steps that have the item in this role.
-pub fn Ledger.steps_with(self, item: ItemId, role: Role) -> List<Int> {
-  postings =
-    @postings_of(item).filter(posting => posting.role == role and @steps[posting.step].batches > 0)
-  postings.map(posting => Int(posting.step))
-}
-
-pub fn Ledger.has_role(self, item: ItemId, role: Role) -> Bool {
-  @postings_of(item).any(posting => posting.role == role)
-}
-
-pub fn Ledger.users(self, item: ItemId) -> List<Int> {
-  @postings_of(item).filter(posting => posting.is_use()).map(posting => Int(posting.step))
-}
-
-// The steps that give the item as a by-product in time for some use of it.
-fn Ledger.givers(self, item: ItemId) -> List<Int> {
-  postings = @postings_of(item)
-  last_use = if item == @goal.item {
-    postings.size
-  } else {
-    postings.find_last_where(posting => posting.is_use()) else return []
-  }
-
-  postings[..last_use].filter(posting => not posting.is_use()).map(posting => Int(posting.step))
 }
 
 // A step is counted after those that use what it's picked for, and those that give that as a
@@ -266,7 +128,7 @@ fn Ledger.stop_counting(edit self, circle: [Int], take changed_later: Set<Int>) 
   }
 }
 
-fn Ledger.fewest_batches(self, at: Size, ignoring: Role? = none) -> Amount {
+pub fn Ledger.fewest_batches(self, at: Size, ignoring: Role? = none) -> Amount {
   var batches: Amount = 0
   for item in @steps[at].picked_for {
     needed = Int(min(@shortfall(item, ignoring), Int.max_value()))
@@ -308,4 +170,68 @@ fn Ledger.share_out(edit self, item: ItemId) {
     if count > 0 { @steps[giver].by_products_used.push(Stack { item, count }) }
     saved -= count
   }
+}
+
+// The items that a running step uses, but whose own steps needn't run.
+pub fn Ledger.covered_items(self) -> List<ItemId> {
+  idle = @steps.filter(step => step.batches == 0).flat_map(step => step.picked_for)
+  idle.filter(item => @users(item).any(user => @steps[user].batches > 0))
+}
+
+pub fn Ledger.running_steps(take self) -> List<Step> {
+  var steps = take @steps
+  steps.retain(step => step.batches > 0)
+  steps
+}
+
+// `held` is how many of the item are at hand just after the posting.
+pub data Balance { posting: Posting, held: i128 }
+
+// Follows an item through the crafting order, starting with this many of it.
+pub fn Ledger.replay(self, item: ItemId, take held: i128) -> List<Balance> {
+  var balances = List<Balance>()
+  for posting in @postings_of(item) {
+    step = @steps[posting.step]
+    match posting.role {
+      :ingredient => held -= posting.count.saturating_mul(step.batches)
+      :tool => {}
+      :by_product => held += offered(step, item)
+    }
+
+    balances.push(Balance { posting, held })
+  }
+
+  balances
+}
+
+// All that the steps use up, work with or give as by-products.
+pub fn Ledger.items(self) -> List<ItemId> { @postings.keys() }
+
+pub fn Ledger.postings_of(self, item: ItemId) -> [Posting] { @postings.get(item) else [] }
+
+// The running steps that have the item in this role.
+pub fn Ledger.steps_with(self, item: ItemId, role: Role) -> List<Int> {
+  postings =
+    @postings_of(item).filter(posting => posting.role == role and @steps[posting.step].batches > 0)
+  postings.map(posting => Int(posting.step))
+}
+
+pub fn Ledger.has_role(self, item: ItemId, role: Role) -> Bool {
+  @postings_of(item).any(posting => posting.role == role)
+}
+
+pub fn Ledger.users(self, item: ItemId) -> List<Int> {
+  @postings_of(item).filter(posting => posting.is_use()).map(posting => Int(posting.step))
+}
+
+// The steps that give the item as a by-product in time for some use of it.
+fn Ledger.givers(self, item: ItemId) -> List<Int> {
+  postings = @postings_of(item)
+  last_use = if item == @goal.item {
+    postings.size
+  } else {
+    postings.find_last_where(posting => posting.is_use()) else return []
+  }
+
+  postings[..last_use].filter(posting => not posting.is_use()).map(posting => Int(posting.step))
 }

@@ -4,14 +4,15 @@
 //
 // It starts with a pair that could save a tool. If the new order takes more of something else, it
 // goes on with just the pairs that could undo that, so it counts few of the possible orders.
-part reordering/pairs
+part reordering/obtained, reordering/pairs
 
 import graph
 import ./book { ItemId, Stack }
 import ./by_product_order
-import ./ledger { Ledger, Obtained }
+import ./ledger { Ledger }
 import ./order { makes_each_once, supply_waits }
 import ./step { Step }
+import ./tool_costs { costly_tools, deciding_users }
 
 // Work is measured in looks at a step or at one of its items. This much takes about a tenth of a
 // second, and is all that's spent on one plan.
@@ -41,7 +42,7 @@ pub fn Reordering.better_order(edit self, steps: [Step], goal: Stack) -> List<In
   }
 
   // A step that a better order has dropped may have been holding up a by-product.
-  var wanted = start.counted.costly_tools()
+  var wanted = costly_tools(start.counted)
   if steps.size < @first_step_count {
     given = steps.flat_map(step => step.by_products().map(stack => stack.item))
     wanted.add_all(Set.of(given).filter(item => start.counted.shortfall(item) > 0))
@@ -54,7 +55,7 @@ pub fn Reordering.better_order(edit self, steps: [Step], goal: Stack) -> List<In
       steps,
       goal,
       to_save: item,
-      to_beat: start.counted.obtained(),
+      to_beat: obtained_in(start.counted),
       waits_for: by_product_order.waits_in(steps, start.order, supply_waits(steps)).by_node(),
       work_per_count,
       work_limit: @share(),
@@ -110,7 +111,7 @@ fn OrderSearch.up_to(edit self, step: Int) -> Set<Int> {
 
 // A pair that's been tried the other way round is then held as it is, so no order is counted twice.
 fn OrderSearch.improve(edit self, trial: Trial) -> List<Int>? {
-  obtained = trial.counted.obtained()
+  obtained = obtained_in(trial.counted)
   excess = obtained.filter_map((item, now) => if now.exceeds(@to_beat[item]) { item } else { none })
   if excess.is_empty() and obtained != @to_beat { return trial.order }
 

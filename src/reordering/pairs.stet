@@ -5,7 +5,7 @@ part of reordering
 
 // A step runs fewer batches only if it's needed less for all the products that it's picked for.
 fn OrderSearch.pairs_to_save(edit self, trial: Trial) -> List<(Int, Int)> {
-  costly = trial.counted.costly_tools()
+  costly = costly_tools(trial.counted)
   made_with = @steps.first_where(step => step.picked_for.has(@to_save))?.picked_for else [@to_save]
   var pairs = List<(Int, Int)>()
   for item in made_with {
@@ -40,7 +40,7 @@ fn OrderSearch.pairs_to_lessen(edit self, trial: Trial, item: ItemId) -> List<(I
     })
   })
 
-  costly = trial.counted.costly_tools()
+  costly = costly_tools(trial.counted)
   var pairs = List<(Int, Int)>()
   for (needed, direction) in changes {
     match direction {
@@ -77,7 +77,7 @@ fn OrderSearch.changes_for_batches(
 fn OrderSearch.saving_pairs(edit self, trial: Trial, tool: ItemId) -> List<(Int, Int)> {
   consumers = trial.counted.steps_with(tool, :ingredient)
   var choices = List<List<(Int, Int)>>()
-  for user in trial.counted.deciding_users(tool) {
+  for user in deciding_users(trial.counted, tool) {
     choices.push(@pairs_to_pass(trial, consumers, user))
   }
 
