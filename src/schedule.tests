@@ -175,6 +175,23 @@ test "a tool isn't saved if that makes its step run as often for another product
   expect request.summary().contains("| Iron x4, File x3, Rod x3, Pin x3, Set x1 |")
 }
 
+test "tools are weighed one by one once the only step with a tool count is dropped" {
+  rivals = "Pin = Vise + [File]\nRod = File + [Vise]\nFile + Saw = Ore"
+  dropped = "Steel + Slag = Iron\nSlag = Pin + [2 Vise]"
+  var request = Request.new("Set = Pin + Rod + Steel + Slag\n{rivals}\n{dropped}", 2)
+  request.pick_by_product("Saw")
+
+  // Weighing by batches would take 2 Ore and 3 Vises.
+  expect request.summary().starts_with("2 Iron, 3 Ore, 2 Vise |")
+}
+
+test "tools with counts are weighed by batches" {
+  rivals = "Pin = 2 File + [4 Saw]\nRod = Saw + [File]\nFile + Saw = Ore\n3 Saw + File = Ore"
+
+  // Weighing them one by one would take 3 Ore.
+  expect planned("Set = Pin + Rod\n{rivals}").starts_with("2 Ore |")
+}
+
 // Dropping steps
 
 test "a step is dropped if by-products cover it" {
