@@ -17,7 +17,7 @@ pub fn order_without_by_products(picked: [Step], goal: Stack) -> List<Step> {
   claim every step in result { picked.has(step) }
   claim makes_each_once(result) and makes_inputs_first(result)
 
-  var learned = Hindsight.new()
+  var learned = Hindsight.new(picked)
   var steps = in_order(picked, goal, learned)
   if not hindsight.is_needed(steps) { return steps }
 
@@ -66,7 +66,7 @@ fn final_count(take picked: List<Step>, choices: Choices, goal: Stack) -> Ledger
   claim every step in result.steps { follows_picks(choices, step) }
   claim makes_each_once(result.steps) and makes_inputs_first(result.steps)
 
-  var covered = Set<ItemId>(), tried = Set<ItemId>(), learned = Hindsight.new()
+  var covered = Set<ItemId>(), tried = Set<ItemId>(), learned = Hindsight.new(picked)
   loop {
     invariant makes_each_once(picked) and every step in picked { follows_picks(choices, step) }
 

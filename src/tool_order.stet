@@ -8,6 +8,7 @@ import ./book { ItemId, Stack }
 import ./by_product_order { Waits }
 import ./hindsight { Hindsight }
 import ./step { Amount, Step }
+import ./weighing { Weighing }
 
 // Returns pairs of a step and another that it should wait for. Steps are positions in `steps`,
 // and `earlier` has the pairs that have to hold anyway. The tools are taken in turn, and one is
@@ -20,14 +21,11 @@ pub fn waits(steps: [Step], goal: Stack, earlier: Waits, learned: Hindsight) -> 
     waits_for: earlier.by_node(),
     batches: steps.map(step => max(learned.tool_use.batches.get(step.key()) else 1, 1)),
     makers: makers(steps),
-    has_counts: steps.any(step => step.has_tool_count()),
+    weighing: Weighing.for_steps(steps),
   }
 
-  var wanted = tools.keys()
-  if constraints.has_counts {
-    wanted = wanted.flat_map(tool => constraints.made_with(steps, tool))
-  }
-
+  wanted = tools.keys()
+    .flat_map(tool => constraints.weighing.turn_of(tool, constraints.made_with(steps, tool)))
   items = downward(steps, wanted)
   constraints.save_as_learned(steps, items, edit tools, learned)
   constraints.save_tools(steps, goal, items, tools)
@@ -94,7 +92,8 @@ type Constraints {
   // For each step, as far as they're known.
   batches: List<Amount>,
   makers: Map<ItemId, Maker>,
-  has_counts: Bool,
+  // Unlike the hindsight's, this goes by just the steps that haven't been dropped.
+  weighing: Weighing,
   saved: List<Saved> = [],
   // The tools that are allowed some survivors since those cost nothing. They get a last turn.
   with_spare: List<Roles> = [],
@@ -141,16 +140,8 @@ fn Constraints.save_as_learned(
 ) {
   var reached = Set<ItemId>()
   for item in items {
-    if learned.tool_use.spare.is_empty() {
-      if learned.costly.has(item) and tools.swap_remove(item) is some(shifts) {
-        _ = @save_enough(shifts.map((_, roles) => Shift { roles }))
-      }
-
-      continue
-    }
-
     _ = reached.add(item)
-    together = @made_with(steps, item)
+    together = learned.weighing.turn_of(item, @made_with(steps, item))
     if not together.all(product => reached.has(product)) { continue }
 
     var found = List<Shift>()
@@ -158,13 +149,13 @@ fn Constraints.save_as_learned(
       spares = learned.tool_use.spare.get(tool) else continue
       shifts = tools.swap_remove(tool) else continue
       for _, roles in shifts {
-        // A step that has only just come back wasn't in the count.
+        // A user may not be listed, as when its step has only just come back.
         spare = roles.users.filter_map(user => spares.get(steps[user.step].key())).min() else 0
         found.push(Shift { roles, spare, batch_size: @batch_size(tool) })
       }
     }
 
-    _ = @save_enough(found)
+    if not found.is_empty() { _ = @save_enough(found) }
   }
 }
 
@@ -220,15 +211,12 @@ fn downward(steps: [Step], tools: [ItemId]) -> List<ItemId> {
 // saving more could cost another tool. Returns how many more batches it runs for the survivors.
 fn Constraints.save_enough(edit self, shifts: [Shift]) -> Int {
   var batches = 0
-  if @has_counts {
-    batches = @save(shifts)
-  } else {
-    // Files with no counts keep their bills, so there a shift is saved even if another can't be.
-    for at in 0..shifts.size { batches = max(batches, @save(shifts[at..at + 1])) }
+  for together in shifts.chunks(@weighing.shifts_at_a_time(shifts.size)) {
+    batches = max(batches, @save(together))
   }
 
   for shift in shifts {
-    if shift.spare > 0 or (@has_counts and batches > 0) { @with_spare.push(shift.roles) }
+    if @weighing.leaves_spare(shift.spare, batches) { @with_spare.push(shift.roles) }
   }
 
   batches
