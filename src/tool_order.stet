@@ -11,7 +11,7 @@ import ./step { Amount, Step }
 import ./weighing { Weighing }
 
 // Returns pairs of a step and another that it should wait for. Steps are positions in `steps`,
-// and `earlier` has the pairs that have to hold anyway. The tools are taken in turn, and one is
+// and `earlier` has the pairs that have to hold anyway. The tools each have a turn, and one is
 // only given up if no order saves it along with those that are saved already.
 pub fn waits(steps: [Step], goal: Stack, earlier: Waits, learned: Hindsight) -> List<(Int, Int)> {
   var tools = tool_roles(steps, earlier)
@@ -27,8 +27,8 @@ pub fn waits(steps: [Step], goal: Stack, earlier: Waits, learned: Hindsight) -> 
   wanted = tools.keys()
     .flat_map(tool => constraints.weighing.turn_of(tool, constraints.made_with(steps, tool)))
   items = downward(steps, wanted)
-  constraints.save_as_learned(steps, items, edit tools, learned)
-  constraints.save_tools(steps, goal, items, tools)
+  constraints.save_learned_tools(steps, items, edit tools, learned)
+  constraints.save_the_rest_by_estimate(steps, goal, items, tools)
   if constraints.saved.is_empty() { return [] }
 
   var placing = Placing.new(constraints, List.filled_by(constraints.waits_for.size, node => node))
@@ -130,8 +130,8 @@ fn Constraints.made_with(self, steps: [Step], item: ItemId) -> List<ItemId> {
 }
 
 // Saves the tools that an earlier count has shown something about, and takes them out of `tools`.
-// A step's products share its batches, so its tools wait for the last of those.
-fn Constraints.save_as_learned(
+// Items that share a turn wait for the last of them to be reached.
+fn Constraints.save_learned_tools(
   edit self,
   steps: [Step],
   items: [ItemId],
@@ -155,7 +155,7 @@ fn Constraints.save_as_learned(
       }
     }
 
-    if not found.is_empty() { _ = @save_enough(found) }
+    if not found.is_empty() { _ = @take_turn(found) }
   }
 }
 
@@ -163,7 +163,7 @@ fn Constraints.save_as_learned(
 // batches above it, so those are counted on the way down. If that overflows, the plan's own count
 // will too, and no order is shown. With several products it's only an estimate, and a tool that it
 // misjudges comes back as a costly one.
-fn Constraints.save_tools(
+fn Constraints.save_the_rest_by_estimate(
   edit self,
   steps: [Step],
   goal: Stack,
@@ -177,7 +177,7 @@ fn Constraints.save_tools(
     var batches = needed.ceil_div(batch_size)
     if tools.get(item) is some(shifts) {
       spare = (-needed).floor_mod(batch_size)
-      more = @save_enough(shifts.map((_, roles) => Shift { roles, spare, batch_size }))
+      more = @take_turn(shifts.map((_, roles) => Shift { roles, spare, batch_size }))
       if more > Int.max_value() - needed { return }
       batches += more
     }
@@ -191,7 +191,7 @@ fn Constraints.save_tools(
     }
   }
 
-  for roles in replace(edit @with_spare, []) { _ = @save([Shift { roles }]) }
+  for roles in replace(edit @with_spare, []) { _ = @keep_cheapest_orders([Shift { roles }]) }
 }
 
 // Lists the tools in the order given, except that an item comes after all that it goes into.
@@ -207,12 +207,12 @@ fn downward(steps: [Step], tools: [ItemId]) -> List<ItemId> {
   items
 }
 
-// Takes the shifts of what one step makes, and saves enough that it runs the fewest batches, since
-// saving more could cost another tool. Returns how many more batches it runs for the survivors.
-fn Constraints.save_enough(edit self, shifts: [Shift]) -> Int {
+// A turn has shifts of what one step makes. It saves just enough that the step runs the fewest
+// batches, since saving more could cost another tool. Returns how many more it runs for survivors.
+fn Constraints.take_turn(edit self, shifts: [Shift]) -> Int {
   var batches = 0
   for together in shifts.chunks(@weighing.shifts_at_a_time(shifts.size)) {
-    batches = max(batches, @save(together))
+    batches = max(batches, @keep_cheapest_orders(together))
   }
 
   for shift in shifts {
@@ -223,7 +223,7 @@ fn Constraints.save_enough(edit self, shifts: [Shift]) -> Int {
 }
 
 // Returns the fewest further batches that any order takes, and keeps to the orders that do.
-fn Constraints.save(edit self, shifts: [Shift]) -> Int {
+fn Constraints.keep_cheapest_orders(edit self, shifts: [Shift]) -> Int {
   var least = 0
   for shift in shifts {
     missing = max(shift.roles.most_needed() - @most_used_up(shift) - shift.spare, 0)
