@@ -1,4 +1,5 @@
 // The items and recipes of one game, linked in both directions.
+import graph
 import unicode
 
 pub type ItemId = index of Book.items
@@ -96,10 +97,22 @@ pub fn Book.new() -> Book { Book {} }
 
 pub fn Book.name(self, item: ItemId) -> Str { @items[item].name }
 
+// The item that a line makes first, which is the only one that can start with it.
+pub fn Book.output(self, line: RecipeId) -> ItemId { @recipes[line].first_product().item }
+
 // What picking this line picks. Lines with several products that differ only in their order are
 // one recipe, so that it's one step whichever of them each product's pick came from.
 pub fn Book.recipe_to_pick(self, line: RecipeId) -> read Recipe {
   @recipes[if @recipes[line].products.size > 1 { @earliest[@recipes[line].sorted()] } else { line }]
+}
+
+// Leads from each item to the inputs of these recipes for it.
+pub fn Book.needs_by(self, recipes_of: fn(Item) -> List<RecipeId>) -> graph.Graph {
+  graph.Graph.of(@items, (edges, item) => {
+    for recipe in recipes_of(item) {
+      for input in @recipes[recipe].inputs() { edges.add(Int(input)) }
+    }
+  })
 }
 
 // Names are compared without the characters that can't be seen, such as a soft hyphen.

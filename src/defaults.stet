@@ -2,8 +2,11 @@
 //
 // Each item gets its first recipe that makes no loop. Simply going down the file would let
 // "9 Ingot = Block" shut out both "Block = 9 Ingot" and "Ingot = Ore", and leave blocks as a raw
-// material. So the choices are first built upward from the raw materials.
-import graph
+// material. So the choices are built upward from the raw materials, and where only loops are left,
+// an item is gathered to break one.
+//
+// Such an item may turn out to be craftable once another loop has been broken. So a second pass
+// picks again for it and for all that's made from it, which gathering finds.
 import ./book { Book, Item, ItemId, RecipeId }
 import ./choices { Choices, Pick }
 import ./draft { Draft }
@@ -11,20 +14,17 @@ import ./gathering
 
 pub fn starting_choices(book: Book) -> Choices {
   var draft = Draft.new(book)
-  fallbacks = fallback_order(book)
-  pick_for(book, edit draft, fallbacks)
+  craftable = fallback_order(book)
+  pick_for(book, edit draft, craftable)
+  stale = gathering.items_to_pick_again(book, draft, craftable)
+  pick_for(book, edit draft, stale)
+  choices_from(book, draft)
+}
 
-  // Only what rests on an item that needn't be gathered is picked again.
-  gathered = fallbacks.filter(item => draft.is_gathered(item))
-  if not gathered.is_empty() {
-    needs = needs_by(book, item => if item.is_marked_raw { [] } else { item.made_by })
-    stale = draft.resting_on(book, gathering.needless(book, gathered, needs))
-    if not stale.is_empty() { pick_for(book, edit draft, stale) }
-  }
-
+fn choices_from(book: Book, draft: Draft) -> Choices {
   // From the top down, each check for a loop ends at once, since nothing below is chosen yet.
   layer = layers(book, item => item.made_by.filter(recipe => draft.is_picked(book, recipe)))
-  picked = draft.recipes().map(line => (book.recipes[line].first_product().item, line))
+  picked = draft.recipes().map(line => (book.output(line), line))
   var choices = Choices.new()
   for (item, line) in reverse picked.sorted_by(((item, _)) => layer[item]) {
     pick = Pick { item, recipe: book.recipe_to_pick(line) }
@@ -37,6 +37,7 @@ pub fn starting_choices(book: Book) -> Choices {
 }
 
 fn pick_for(book: Book, edit draft: Draft, items: [ItemId]) {
+  if items.is_empty() { return }
   for recipe in build_upward(book, items) { draft.pick(book, recipe) }
   while prefer_earlier_recipes(book, edit draft) {}
 }
@@ -82,7 +83,7 @@ fn Progress.settle(edit self, book: Book, item: ItemId) {
     @unsettled_inputs[recipe] -= 1
     if @unsettled_inputs[recipe] > 0 { continue }
 
-    output = book.recipes[recipe].first_product().item
+    output = book.output(recipe)
     is_later = recipe != book.items[output].made_by[0]
     @ready.push(Candidate { is_later, layer: @layers[output], recipe }, is_preferred)
   }
@@ -104,7 +105,7 @@ fn build_upward(book: Book, items: [ItemId]) -> List<RecipeId> {
 
   for fallback in items {
     while progress.ready.pop(is_preferred) is some(ready) {
-      output = book.recipes[ready.recipe].first_product().item
+      output = book.output(ready.recipe)
       if progress.settled.has(output) { continue }
       recipes.push(ready.recipe)
       progress.settle(book, output)
@@ -134,13 +135,5 @@ fn largest_batch(book: Book, item: Item) -> Int {
 
 // Numbers each item above all that these recipes need for it. The items of a loop share a number.
 fn layers(book: Book, recipes_of: fn(Item) -> List<RecipeId>) -> SideTable<ItemId, u32> {
-  SideTable { items: needs_by(book, recipes_of).strongly_connected_components().labels }
-}
-
-fn needs_by(book: Book, recipes_of: fn(Item) -> List<RecipeId>) -> graph.Graph {
-  graph.Graph.of(book.items, (edges, item) => {
-    for recipe in recipes_of(item) {
-      for input in book.recipes[recipe].inputs() { edges.add(Int(input)) }
-    }
-  })
+  SideTable { items: book.needs_by(recipes_of).strongly_connected_components().labels }
 }

@@ -1,6 +1,5 @@
 // The starting picks while they're being worked out. That may try every recipe in the file several
 // times, so unlike Choices it only says whether there's a loop, and searches far less to find out.
-import graph
 import ./book { Book, ItemId, RecipeId }
 
 pub type Draft {
@@ -23,24 +22,12 @@ pub fn Draft.new(book: Book) -> Draft {
 pub fn Draft.recipes(self) -> List<RecipeId> { @picks.items.filter_map(pick => pick) }
 
 pub fn Draft.is_picked(self, book: Book, recipe: RecipeId) -> Bool {
-  @picks[book.recipes[recipe].first_product().item] == recipe
+  @picks[book.output(recipe)] == recipe
 }
 
 pub fn Draft.is_gathered(self, item: ItemId) -> Bool { @picks[item] is none }
 
-// These items, and all whose picks depend on them.
-pub fn Draft.resting_on(self, book: Book, items: [ItemId]) -> List<ItemId> {
-  graph
-    .reachable(items, item => {
-      users = book.items[item].used_in.filter(recipe => @is_picked(book, recipe))
-      users.map(recipe => book.recipes[recipe].first_product().item)
-    })
-    .keys()
-}
-
-pub fn Draft.pick(edit self, book: Book, recipe: RecipeId) {
-  @picks[book.recipes[recipe].first_product().item] = recipe
-}
+pub fn Draft.pick(edit self, book: Book, recipe: RecipeId) { @picks[book.output(recipe)] = recipe }
 
 // One end of a search. `work` counts the links that it has looked at.
 type End { side: Side, found: List<ItemId> = [], next: Size = 0, work: Int = 0 }
@@ -56,7 +43,7 @@ fn End.meets_at(edit self, edit sides: SideTable<ItemId, Side>, item: ItemId) ->
 // Searches down from the recipe's inputs and up from its output, until the two meet or one ends.
 pub fn Draft.would_loop(edit self, book: Book, recipe: RecipeId) -> Bool {
   var down = End { side: :below }, up = End { side: :above }
-  _ = up.meets_at(edit @sides, book.recipes[recipe].first_product().item)
+  _ = up.meets_at(edit @sides, book.output(recipe))
   var has_met = @step_down(edit down, recipe)
   while not has_met
       and down.found.get(down.next) is some(lower)
@@ -87,10 +74,7 @@ fn Draft.step_down(edit self, edit down: End, recipe: RecipeId) -> Bool {
 fn Draft.step_up(edit self, edit up: End, book: Book, item: ItemId) -> Bool {
   up.work += book.items[item].used_in.size
   for user in book.items[item].used_in {
-    if @is_picked(book, user)
-        and up.meets_at(edit @sides, book.recipes[user].first_product().item) {
-      return true
-    }
+    if @is_picked(book, user) and up.meets_at(edit @sides, book.output(user)) { return true }
   }
 
   false

@@ -1,11 +1,26 @@
-// An item that's gathered to break one loop may turn out to be craftable once another is broken.
+// Finds the starting picks that have to be made again, because they rest on an item that was
+// gathered to break a loop, and that the other gathered items can make.
 import graph
 import ./book { Book, ItemId, RecipeId }
+import ./draft { Draft }
 
-// Returns the items that needn't be gathered, so that none of the rest can be made from the others.
-// `gathered` are those that break loops, and where there's a choice the earlier ones stay.
-// `needs` leads from each item to the inputs of all the recipes that it could start with.
-pub fn needless(book: Book, gathered: [ItemId], needs: graph.Graph) -> List<ItemId> {
+// Returns the items that needn't be gathered, and all whose picks depend on them. Where there's a
+// choice, those that are earlier in `craftable` stay gathered.
+pub fn items_to_pick_again(book: Book, draft: Draft, craftable: [ItemId]) -> List<ItemId> {
+  gathered = craftable.filter(item => draft.is_gathered(item))
+  if gathered.is_empty() { return [] }
+
+  stale = graph.reachable(needless(book, gathered), item => {
+    users = book.items[item].used_in.filter(recipe => draft.is_picked(book, recipe))
+    users.map(recipe => book.output(recipe))
+  })
+
+  stale.keys()
+}
+
+// Once these are taken out, none of the gathered items can be made from the others.
+fn needless(book: Book, gathered: [ItemId]) -> List<ItemId> {
+  needs = book.needs_by(item => if item.is_marked_raw { [] } else { item.made_by })
   var reach = Reach {
     uses: SideTable.filled(book.items, List<Use>()),
     missing_inputs: SideTable.filled(book.recipes, 0),
