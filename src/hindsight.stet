@@ -18,6 +18,8 @@ pub fn Hindsight.new(picked: [Step]) -> Hindsight {
 
 pub fn is_needed(steps: [Step]) -> Bool { steps.any(step => step.recipe.products.size > 1) }
 
+pub fn Hindsight.is_blank(self) -> Bool { @revisions == 0 }
+
 // Returns whether the count showed anything new.
 pub fn Hindsight.learn(edit self, counted: Ledger) -> Bool {
   if not is_needed(counted.steps) or not @weighing.may_revise(@revisions) { return false }

@@ -138,6 +138,8 @@ fn Constraints.save_learned_tools(
   edit tools: Map<ItemId, Shifts>,
   learned: Hindsight,
 ) {
+  if learned.is_blank() { return }  // This only saves time.
+
   var reached = Set<ItemId>()
   for item in items {
     _ = reached.add(item)
