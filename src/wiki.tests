@@ -82,6 +82,11 @@ test "a tool's count is in the nested list and the order" {
   expect page_for("Beam = [1000 Mirror]", 2).contains("# 2 Beam, using 1,000 Mirror (2 batches)")
 }
 
+test "a tool whose name starts with a number looks counted, unless it has a hyphen" {
+  (tool, shown) = each((`"3 Way Valve"`, "3 Way Valve"), ("3-Way Valve", "3-Way Valve"))
+  expect page_for("Pump = [{tool}]", 1).contains("# 1 Pump, using {shown} (1 batch)")
+}
+
 test "a count of 1 or a repeated tool changes nothing on the page" {
   expect page_for("Plank = Log + {each("[1 Saw]", "[Saw] + [1 Saw]")}", 1)
     == page_for("Plank = Log + [Saw]", 1)
