@@ -59,7 +59,7 @@ Type `wooden pickaxe` and press Enter to see its bill. Press `w` to preview the 
 - Outside quotes, `#` starts a comment if it comes first on its line or stands as a word by itself.
 
 ### By-products
-A recipe can be picked for any of its products, and the others are its by-products. It runs the fewest batches that cover what it's picked for. A by-product serves later steps, as an ingredient or a tool, so only the shortfall is made or gathered, and a step that's wholly covered is dropped. On the page, `5 Gold Dust (4 made in all, 2 from making Iron Dust)` gives the totals for every use of Gold Dust.
+A recipe can be picked for any of its products, and those that it isn't picked for are its by-products. It runs the fewest batches that cover what it's picked for. A by-product serves later steps, as an ingredient or a tool, so only the shortfall is made or gathered, and a step that's wholly covered is dropped. On the page, `5 Gold Dust (4 made in all, 2 from making Iron Dust)` gives the totals for every use of Gold Dust.
 
 A product that's repeated in a line is added up. Lines with several products that differ only in the order of their parts are one recipe, which the page shows as the earliest line has it.
 
@@ -101,7 +101,7 @@ In a circle, counting a by-product changes the batches of the step that gives it
 **That can cost far more than a batch, with no warning.** With `4 Plank + Sawdust = Log` and `Sawdust = Plank`, `Kit = 400 Plank + 101 Sawdust` takes 126 Logs where 101 would do. If an item is crafted while plenty of it is left over, pick the recipe that gives it as a by-product for that item too.
 
 ### The order isn't always the cheapest
-In these cases, list the goal's ingredients in another order, and compare the bills:
+Wherever the order allows, a by-product is given before the steps that could use it, and a tool does its work before it's used up. In these cases, list the goal's ingredients in another order, and compare the bills:
 - **If only one of two tools can be saved, it may be the cheaper one,** since there are no prices. A spare from a batch or a by-product is used first. Otherwise a tool is saved before one that it's made from, and then the tool that's used nearest the goal is.
 - **If two steps could use each other's by-products, only one does.** It's the first that's reached by working through the goal's ingredients from left to right, each with all that it needs.
 - **An order that needs a dropped step back isn't compared,** even if it would save a tool and take less.
@@ -123,7 +123,7 @@ The proofs start from the recipes as they were read, and end at the totals that 
 - Unless they're too large to count, the totals are always those for the current item, amount and picks, with each raw material and leftover listed once.
 
 More is proved of a plan without by-products:
-- The steps are just the picked recipes that your item depends on, and the bill has just the items that are needed and have no picked recipe.
+- The steps are just the picked recipes for your item and all that it depends on, and the bill has just the items that are needed and have no picked recipe.
 - Each step runs whole batches, and one fewer wouldn't make enough of something that it's picked for.
 - An item that's only a tool is obtained once. No more than its largest count is gathered, and a step that's picked only for such tools runs the fewest batches that reach their counts.
 - Nothing is left over of a raw material, and less than a batch of at least one product of each step. For a tool, up to its largest count may be left as well.
